@@ -1,0 +1,27 @@
+# Notes
+
+## Open questions
+The spec doesn't settle these. Each says what the service does today.
+
+- **Does the bell ring when the quorum rises, and not when the count falls?** Yes. If the clerk's
+  new figures leave a sitting short, as when a vacancy is filled, that counts as dropping below
+  quorum. Figures that bring the quorum down to the count stop a bell.
+- **May a sitting open without a quorum?** No. Opening or resuming one is refused until there is a
+  quorum, so a bell always follows a drop.
+- **Does a suspension end when members come back?** No. The clerk resumes the sitting or adjourns it.
+- **What if the service is down while a bell rings?** The bell runs on. A swipe counts from when the
+  service receives it, so if the bell has run out by the restart, the sitting is suspended as of the
+  bell's end, even if members walked in meanwhile.
+- **Is the chamber emptied overnight?** No. Someone who leaves without swiping is counted until they
+  swipe out, or the clerk does it for them.
+
+## Rules that must always hold
+1. A member is counted at most once, however many times they swipe in.
+2. An exit without a matching entry is flagged, and never lowers the count or makes it negative.
+3. The quorum is the stated fraction of the filled seats, rounded up.
+4. A bell starts only when the count drops below quorum during a sitting, and business never goes on
+   below quorum without one.
+5. A sitting is suspended only if the count stays below quorum for the whole bell period, and then
+   it always is.
+6. Nothing in the record is ever changed or removed.
+7. Only the doors and the clerks can change the count, and only the clerks the quorum or the sitting.
