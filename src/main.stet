@@ -1,0 +1,53 @@
+// Counts the members in the chamber, rings the bell when a sitting loses its quorum, and keeps the
+// day's record. NOTES.md lists the rules that must always hold.
+
+import cores
+import settings
+import system
+import server/auth
+import server/config
+import server/http
+import server/members
+import server/saved_state
+import ./accounts
+import ./clerk
+import ./state { database }
+
+// The board and the Speaker's page are in browsers, so a session is a cookie.
+const store_options: saved_state.Options = saved_state.Options {
+  members: members.Options { token_transport: :cookie },
+}
+
+fn add_routes(edit router: http.Router<Text>) {
+  accounts.add_routes(edit router)
+  clerk.add_routes(edit router)
+  router.health("/healthz", () => true)
+}
+
+fn sign_in(request: http.SignInRequest) -> auth.SignIn<Text> {
+  members.identify_caller(request, database.members())
+}
+
+pub fn main() {
+  system.private_file_modes()  // so that this machine's other users can't read what it saves
+  host = settings.host("HOST") else "127.0.0.1"
+  port = settings.port("PORT") else 8080
+  http_config = http.Config { max_body: 65_536, staff_role: 1, logged_params: ["id"] }
+
+  // Check the settings first, since opening the data may upgrade it, and that can't be undone.
+  http_config.validate(host)
+  with saved_state.Store = database.open(store_options) {
+    members.add_admin_from_env("ADMIN_NAME", "ADMIN_PASSWORD", database)
+    cores.each(config.core_count(port), _ => {
+      http.serve(
+        host,
+        port,
+        http_config,
+        sign_in,
+        http.coded_errors,
+        add_routes,
+        store: database.upkeep(),
+      )
+    })
+  }
+}

@@ -1,0 +1,37 @@
+// The stored data, and the rules that every change to it has to pass.
+import error
+import server/saved_state { Tx }
+import server/store
+import ./roll { Member, MemberId, Roll }
+
+pub const max_members = 10_000
+
+pub type State {
+  pub readonly roll: Roll = store.Table(),  // by member id
+}
+
+pub State is store.Tables
+
+pub const database = saved_state.Database<State>.new()
+
+pub State is saved_state.Stored {
+  keeps_members = true
+
+  fn rules(_before: State, after: State, edit tx: Tx) {
+    State { roll } = after  // A new table won't compile until it's listed here.
+    tx.guard_rule(
+      "the roll has at most 10,000 members",
+      roll.size() <= max_members,
+      message: "The roll is full.",
+    )
+  }
+}
+
+// Adds a member to the roll, or changes their name or badge.
+pub fn State.enroll(edit self, id: MemberId, take member: Member) {
+  if @roll.has_conflict(id, member) {
+    fail error.conflict("another member has that badge", code: "badge_taken")
+  }
+
+  @roll.put(id, member)
+}
