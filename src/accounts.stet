@@ -1,21 +1,76 @@
-// Logging in and out. Nobody can sign up by themselves.
-import server/http { Anyone, NoLimit, Request, Response, SignedIn }
+// Logging in and out, and the accounts that an admin hands out. Nobody can sign up by themselves.
+import error
+import json { Json }
+import server/account
+import server/http { Anyone, Created, NoLimit, Reply, Request, Response, SignedIn, Staff }
 import server/members
 import server/verbs { Verbs }
+import ./access { Role }
 import ./state { database }
 
 pub fn add_routes(edit router: http.Router<Text>) {
   router.write("POST /logout", log_out)
+  router.read("GET /accounts", list)
+  router.write("DELETE /accounts/:id", remove)
 
-  // This hashes a password, so it gets a longer time limit.
-  router.with(members.slow, group => group.write("POST /login", log_in))
+  // These hash a password, so they get a longer time limit.
+  router.with(members.slow, group => {
+    group.write("POST /login", log_in)
+    group.write("POST /password", change_password)
+    group.write("POST /accounts", create)
+  })
+}
+
+data Account is Json { id: Text, name: Text, role: Role }
+
+fn describe(member: members.Member) -> Account {
+  Account { id: member.id, name: member.name, role: access.role_with_rank(member.role) }
 }
 
 // server/members limits the guesses itself.
 fn log_in(_: Anyone<NoLimit>, request: Request) -> Response {
-  members.log_in_by_name(request, database)
+  login = members.login_in(request, "name")
+  members.log_in(request, login, database, (_, member) => http.json_of(200, describe(member)))
 }
 
 fn log_out(caller: SignedIn<Text>, request: Request) -> Response {
   members.log_out(request, caller, database)
+}
+
+data PasswordChange is Json { password: account.Password, new_password: account.Password }
+
+fn change_password(caller: SignedIn<Text>, request: Request, form: PasswordChange) -> Response {
+  members.new_password(request, caller, form.password, form.new_password, database, (_, _) => {
+    http.empty(204)
+  })
+}
+
+data Accounts is Json { accounts: List<Account> }
+
+fn list(_: Staff<Text>) -> Accounts {
+  Accounts { accounts: database.members().list().items.map(describe) }
+}
+
+data NewAccount is Json { name: Text, password: Text, role: Role }
+
+fn create(admin: Staff<Text>, request: Request, form: NewAccount) -> Response {
+  hash = members.hash_password(form.password, database)
+  database.write(request, admin, (_, tx) => {
+    added = members.add_account(edit tx, form.name, hash, database)
+    members.set_role(edit tx, added.id, form.role.rank, members.as_staff(admin), database)
+    Created(Account { id: added.id, name: added.name, role: form.role }).respond()
+  })
+}
+
+// Admins may remove each other, since they leave too. They can't remove themselves, so there's
+// always one left.
+fn remove(admin: Staff<Text>, request: Request, id: Str) -> Response {
+  database.write(request, admin, (_, tx) => {
+    if id == tx.user_id {
+      fail error.conflict("you can't remove yourself", code: "own_account")
+    }
+
+    members.remove_account(edit tx, id, members.allowed_by_app(), database)
+    http.empty(204)
+  })
 }

@@ -15,3 +15,10 @@ pub fn log_in(name: Str) -> TestClient {
 pub fn enroll(clerk: TestClient, id: Str, name: Str, badge: Str) -> Reply {
   clerk.put("/members/{id}", json.object().put("name", name).put("badge", badge).finish())
 }
+
+// Returns a client who is signed in to the new account.
+pub fn add_account(admin: TestClient, name: Str, role: Str) -> TestClient {
+  form = json.object().put("name", name).put("password", "{name} password").put("role", role)
+  expect admin.post("/accounts", form.finish()).status() == 201
+  log_in(name)
+}
