@@ -1,5 +1,5 @@
 import server/scenarios { anonymous, kill, start }
-import ./scenes { log_in, enroll, with_server }
+import ./scenes { log_in, enroll, set_seats, with_server }
 
 with scenarios
 
@@ -25,5 +25,32 @@ test "a member needs an id, a name and a badge, from someone who is signed in" {
     expect enroll(clerk, "ann", "Ann", "").status() == 400
     expect enroll(clerk, "ann", "Ann", "B1\n").status() == 400
     expect enroll(anonymous(), "ann", "Ann", "B1").status() == 401
+  })
+}
+
+test "the quorum is worked out from the seats and vacancies" {
+  with_server(() => {
+    clerk = log_in("admin")
+    expect clerk.get("/orders").status() == 404
+    expect set_seats(clerk, 101, 0).int_at("quorum") == 51
+    expect set_seats(clerk, 101, 1).int_at("quorum") == 50
+    expect clerk.get("/orders").int_at("filled_seats") == 100
+  })
+}
+
+test "figures that make no sense are refused" {
+  with_server(() => {
+    clerk = log_in("admin")
+    for (seats, vacancies) in [(0, 0), (5, 5), (5, 6), (5, -1), (10_001, 0)] {
+      expect set_seats(clerk, seats, vacancies).status() == 400
+    }
+
+    good = `{"seats":5,"vacancies":0,"fraction":{"numerator":1,"denominator":2},"bell_seconds":60}`
+    for (part, bad_part) in [(":1,", ":0,"), (":1,", ":3,"), (":2}", ":0}"), (":60", ":0")] {
+      expect clerk.put("/orders", good.replace(part, bad_part)).status() == 400
+    }
+
+    expect clerk.get("/orders").status() == 404
+    expect clerk.put("/orders", good).status() == 200
   })
 }

@@ -22,3 +22,10 @@ pub fn add_account(admin: TestClient, name: Str, role: Str) -> TestClient {
   expect admin.post("/accounts", form.finish()).status() == 201
   log_in(name)
 }
+
+// Enters a quorum of half of the filled seats, and a bell of four minutes.
+pub fn set_seats(clerk: TestClient, seats: Int, vacancies: Int) -> Reply {
+  half = json.object().put("numerator", 1).put("denominator", 2)
+  orders = json.object().put("seats", seats).put("vacancies", vacancies).object("fraction", half)
+  clerk.put("/orders", orders.put("bell_seconds", 240).finish())
+}

@@ -2,12 +2,12 @@
 import error
 import server/saved_state { Tx }
 import server/store
+import ./orders { Orders, max_seats }
 import ./roll { Member, MemberId, Roll }
-
-pub const max_members = 10_000
 
 pub type State {
   pub readonly roll: Roll = store.Table(),  // by member id
+  pub readonly orders: Orders? = none,      // none until the clerk first enters them
 }
 
 pub State is store.Tables
@@ -18,10 +18,10 @@ pub State is saved_state.Stored {
   keeps_members = true
 
   fn rules(_before: State, after: State, edit tx: Tx) {
-    State { roll } = after  // A new table won't compile until it's listed here.
+    State { roll, orders: _ } = after  // A new table won't compile until it's listed here.
     tx.guard_rule(
       "the roll has at most 10,000 members",
-      roll.size() <= max_members,
+      roll.size() <= max_seats,
       message: "The roll is full.",
     )
   }
@@ -35,3 +35,7 @@ pub fn State.enroll(edit self, id: MemberId, take member: Member) {
 
   @roll.put(id, member)
 }
+
+pub fn State.quorum(self) -> Int? { @orders?.quorum() }
+
+pub fn State.set_orders(edit self, orders: Orders) { @orders = orders }
