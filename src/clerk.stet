@@ -2,8 +2,10 @@
 import error
 import json { Json }
 import server/http { Request, Response }
+import server/saved_state { Tx }
 import server/verbs { Verbs }
 import ./access { Clerk }
+import ./journal { Direction, Outcome, Stamp }
 import ./orders { Orders }
 import ./roll { Badge, Member, MemberId, Name }
 import ./state { database }
@@ -13,7 +15,15 @@ pub fn add_routes(edit router: http.Router<Text>) {
 
   // allow(mass-assignment): the clerk sets every field of the orders.
   router.write("PUT /orders", put_orders)
+  router.read("GET /members", list_members)
   router.write("PUT /members/:id", put_member)
+  router.write("DELETE /members/:id", delete_member)
+  router.write("POST /members/:id/swipes", swipe_by_hand)
+}
+
+fn stamp(tx: Tx) -> Stamp {
+  account = tx.members.get(tx.user_id) else panic("the store checks the caller of each change")
+  Stamp { at: tx.now, by: account.name }
 }
 
 data OrdersReply is Json { orders: Orders, filled_seats: Int, quorum: Int }
@@ -25,18 +35,46 @@ fn describe(orders: Orders) -> OrdersReply {
 fn get_orders(_: Clerk) -> OrdersReply { describe(error.found(database.state().orders)) }
 
 fn put_orders(clerk: Clerk, request: Request, orders: Orders) -> Response {
-  database.write(request, clerk.caller, (state, _) => {
-    state.set_orders(orders)
+  database.write(request, clerk.caller, (state, tx) => {
+    state.set_orders(stamp(tx), orders)
     http.json_of(200, describe(orders))
   })
 }
 
 data MemberForm is Json { name: Name, badge: Badge }
 data MemberReply is Json { id: Text, name: Text, badge: Text }
+data RollReply is Json { members: List<MemberReply> }
+
+fn list_members(_: Clerk, request: Request) -> RollReply {
+  database.read(request, state => {
+    members = state.roll.all().map(row => {
+      MemberReply { id: row.key(), name: row.value().name, badge: row.value().badge }
+    })
+
+    RollReply { members }
+  })
+}
 
 fn put_member(clerk: Clerk, request: Request, id: MemberId, form: MemberForm) -> Response {
-  database.write(request, clerk.caller, (state, _) => {
-    state.enroll(id, Member { name: form.name, badge: form.badge })
+  database.write(request, clerk.caller, (state, tx) => {
+    state.enroll(stamp(tx), id, Member { name: form.name, badge: form.badge })
     http.json_of(200, MemberReply { id, name: form.name, badge: form.badge })
+  })
+}
+
+fn delete_member(clerk: Clerk, request: Request, id: MemberId) -> Response {
+  database.write(request, clerk.caller, (state, tx) => {
+    state.remove_member(stamp(tx), id)
+    http.empty(204)
+  })
+}
+
+data SwipeForm is Json { direction: Direction }
+data SwipeReply is Json { outcome: Outcome }
+
+// For a member who has no badge with them, or went through a door without swiping.
+fn swipe_by_hand(clerk: Clerk, request: Request, id: MemberId, form: SwipeForm) -> Response {
+  database.write(request, clerk.caller, (state, tx) => {
+    http.json_of(200, SwipeReply { outcome: state.swipe(stamp(tx), id, form.direction) })
   })
 }

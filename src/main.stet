@@ -9,8 +9,10 @@ import server/config
 import server/http
 import server/members
 import server/saved_state
+import server/saved_state_disk
 import ./access { Role }
 import ./accounts
+import ./board
 import ./clerk
 import ./state { database }
 
@@ -21,6 +23,7 @@ const store_options: saved_state.Options = saved_state.Options {
 
 fn add_routes(edit router: http.Router<Text>) {
   accounts.add_routes(edit router)
+  board.add_routes(edit router)
   clerk.add_routes(edit router)
   router.health("/healthz", () => true)
 }
@@ -37,7 +40,7 @@ pub fn main() {
 
   // Check the settings first, since opening the data may upgrade it, and that can't be undone.
   http_config.validate(host)
-  with saved_state.Store = database.open(store_options) {
+  with saved_state.Store = saved_state_disk.open(database, store_options) {
     members.add_admin_from_env("ADMIN_NAME", "ADMIN_PASSWORD", database, Role.admin.rank)
     cores.each(config.core_count(port), _ => {
       http.serve(

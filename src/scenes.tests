@@ -29,3 +29,11 @@ pub fn set_seats(clerk: TestClient, seats: Int, vacancies: Int) -> Reply {
   orders = json.object().put("seats", seats).put("vacancies", vacancies).object("fraction", half)
   clerk.put("/orders", orders.put("bell_seconds", 240).finish())
 }
+
+// Returns the swipe's outcome.
+pub fn swipe_by_hand(clerk: TestClient, id: Str, direction: Str) -> Text {
+  form = json.object().put("direction", direction).finish()
+  clerk.post("/members/{id}/swipes", form).text_at("outcome")
+}
+
+pub fn count(client: TestClient) -> Int { client.get("/chamber").int_at("count") }

@@ -1,13 +1,24 @@
-// The stored data, and the rules that every change to it has to pass.
+// The stored data, and the rules that every change to it has to pass. Only chamber.stet, which is
+// a part of this module, can edit it.
+part chamber
+
 import error
 import server/saved_state { Tx }
 import server/store
+import ./journal { Direction, Entry, Event, Journal, Outcome, Person, Stamp }
 import ./orders { Orders, max_seats }
 import ./roll { Member, MemberId, Roll }
 
 pub type State {
   pub readonly roll: Roll = store.Table(),  // by member id
-  pub readonly orders: Orders? = none,      // none until the clerk first enters them
+
+  // When each member who is in the chamber came in, by member id. The count is this table's size,
+  // so it can't hold anyone twice or be negative.
+  pub readonly present: store.Table<Text, Moment> = store.Table(),
+
+  pub readonly orders: Orders? = none,  // none until the clerk first enters them
+  pub readonly journal: Journal = store.Table(),
+  pub readonly last_entry_number: Int = 0,
 }
 
 pub State is store.Tables
@@ -17,25 +28,29 @@ pub const database = saved_state.Database<State>.new()
 pub State is saved_state.Stored {
   keeps_members = true
 
-  fn rules(_before: State, after: State, edit tx: Tx) {
-    State { roll, orders: _ } = after  // A new table won't compile until it's listed here.
+  fn rules(before: State, after: State, edit tx: Tx) {
+    // A new table won't compile until it's listed here.
+    State { roll, present, orders: _, journal, last_entry_number: _ } = after
+
     tx.guard_rule(
       "the roll has at most 10,000 members",
       roll.size() <= max_seats,
       message: "The roll is full.",
     )
+
+    only_members = present.all_changes(
+      before.present,
+      (id, _, since) => since is none or roll.has(id),
+    )
+      and roll.all_changes(
+        before.roll,
+        (id, _, member) => member is not none or not present.has(id),
+      )
+    kept_only_members = tx.keeps_rule("only members on the roll are counted", only_members)
+    proved require kept_only_members
+
+    only_grows = journal.all_old_rows(before.journal, _ => false)
+    kept_only_grows = tx.keeps_rule("nothing in the record is changed or removed", only_grows)
+    proved require kept_only_grows
   }
 }
-
-// Adds a member to the roll, or changes their name or badge.
-pub fn State.enroll(edit self, id: MemberId, take member: Member) {
-  if @roll.has_conflict(id, member) {
-    fail error.conflict("another member has that badge", code: "badge_taken")
-  }
-
-  @roll.put(id, member)
-}
-
-pub fn State.quorum(self) -> Int? { @orders?.quorum() }
-
-pub fn State.set_orders(edit self, orders: Orders) { @orders = orders }

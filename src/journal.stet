@@ -1,0 +1,28 @@
+// The record of all that has happened in the chamber.
+import server/store
+import ./orders { Orders }
+
+// A member as they were named at the time, since they may later be renamed or leave the roll.
+pub data Person { id: Text, name: Text }
+
+pub type Direction = entry | exit
+
+// What a swipe came to.
+pub type Outcome = entered | left | already_in | unmatched_exit
+
+pub type Event =
+  | swiped(Person, Outcome)
+  | enrolled(Person)
+  | member_edited(Person)
+  | member_removed(Person)
+  | orders_set(Orders)
+
+// When something is done, and by which account or door.
+pub data Stamp { at: Moment, by: Text }
+
+// `count` and `quorum` are as they were just after the event.
+pub data Entry { event: Event, by: Text, count: Size, quorum: Int? }
+
+// A key is an entry's time and its number. Entries are numbered from 1, in the order that they
+// happened. The journal only grows, so it's on disk.
+pub type Journal = store.Table<(Moment, Int), Entry, store.OnDisk>
