@@ -32,14 +32,16 @@ pub fn State.remove_member(edit self, stamp: Stamp, id: Str) {
 pub fn State.swipe(edit self, stamp: Stamp, id: Str, direction: Direction) -> Outcome {
   person = @person(id)
   outcome = outcome_of(direction, @present.has(id))
-  match outcome {
-    :entered => @present.insert(id, stamp.at)
-    :left => @present.remove(id)
-    :already_in | :unmatched_exit => {}
-  }
-
-  @record(stamp, :swiped(person, outcome))
+  if outcome is :entered { @present.insert(id, stamp.at) }
+  if outcome is :left { @present.remove(id) }
+  @record(stamp, :swiped(Swipe { direction, outcome, member: person }))
   outcome
+}
+
+pub fn State.swipe_badge(edit self, stamp: Stamp, badge: Str, direction: Direction) -> Outcome {
+  if @roll.find(it => it.badge, badge) is some((id, _)) { return @swipe(stamp, id, direction) }
+  @record(stamp, :swiped(Swipe { direction, outcome: :unknown_badge, member: none, badge }))
+  :unknown_badge
 }
 
 table outcome_of(direction: Direction, is_present: Bool) -> Outcome {

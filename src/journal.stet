@@ -8,10 +8,14 @@ pub data Person { id: Text, name: Text }
 pub type Direction = entry | exit
 
 // What a swipe came to.
-pub type Outcome = entered | left | already_in | unmatched_exit
+pub type Outcome = entered | left | already_in | unmatched_exit | unknown_badge
+
+// `member` is none if the badge is nobody's. Only then is the badge recorded, since whoever knows a
+// member's could copy it.
+pub data Swipe { direction: Direction, outcome: Outcome, member: Person?, badge: Text? = none }
 
 pub type Event =
-  | swiped(Person, Outcome)
+  | swiped(Swipe)
   | enrolled(Person)
   | member_edited(Person)
   | member_removed(Person)

@@ -14,6 +14,7 @@ import ./access { Role }
 import ./accounts
 import ./board
 import ./clerk
+import ./doors
 import ./state { database }
 
 // The board and the Speaker's page are in browsers, so a session is a cookie.
@@ -25,6 +26,7 @@ fn add_routes(edit router: http.Router<Text>) {
   accounts.add_routes(edit router)
   board.add_routes(edit router)
   clerk.add_routes(edit router)
+  doors.add_routes(edit router)
   router.health("/healthz", () => true)
 }
 

@@ -37,3 +37,13 @@ pub fn swipe_by_hand(clerk: TestClient, id: Str, direction: Str) -> Text {
 }
 
 pub fn count(client: TestClient) -> Int { client.get("/chamber").int_at("count") }
+
+// Returns a client that has the new door's key.
+pub fn add_door(admin: TestClient, name: Str) -> TestClient {
+  key = admin.post("/doors", json.object().put("name", name).finish()).text_at("key")
+  as_user(name).with_header("authorization", "Bearer {key}")
+}
+
+pub fn send_swipe(door: TestClient, badge: Str, direction: Str) -> Reply {
+  door.post("/swipes", json.object().put("badge", badge).put("direction", direction).finish())
+}

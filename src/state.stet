@@ -5,7 +5,7 @@ part chamber
 import error
 import server/saved_state { Tx }
 import server/store
-import ./journal { Direction, Entry, Event, Journal, Outcome, Person, Stamp }
+import ./journal { Direction, Entry, Event, Journal, Outcome, Person, Stamp, Swipe }
 import ./orders { Orders, max_seats }
 import ./roll { Member, MemberId, Roll }
 

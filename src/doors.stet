@@ -1,0 +1,74 @@
+// The doors' badge readers, which send swipes with a key that an admin gives them.
+import json { Json }
+import server/account
+import server/api_keys
+import server/http { Created, Reply, Request, Response, SignedIn, Staff }
+import server/members
+import server/saved_state { Tx }
+import server/verbs { Verbs }
+import ./journal { Direction, Outcome, Stamp }
+import ./roll { Badge, Name }
+import ./state { database }
+
+// Every door's key belongs to this team, and its label is the door's name.
+const team = "doors"
+
+pub fn add_routes(edit router: http.Router<Text>) {
+  router.read("GET /doors", list)
+  router.with(members.slow, group => group.write("POST /doors", create))
+  router.write("DELETE /doors/:id", remove)
+
+  // Only a door's key works here, and it works nowhere else. A door may not wait for the reply, and
+  // its swipe still has to count.
+  swipe_options = http.Options { caller_kinds: ["team_key"], slow: :finish }
+  router.with(swipe_options, group => group.write("POST /swipes", swipe))
+}
+
+data Door is Json { id: Text, name: Text }
+data Doors is Json { doors: List<Door> }
+
+fn list(_: Staff<Text>) -> Doors {
+  keys = api_keys.list(database.members(), :team(team))
+  Doors { doors: keys.map(key => Door { id: key.id, name: key.label }) }
+}
+
+// Ten minutes after logging in, the admin has to send their password too.
+data NewDoor is Json { name: Name, password: account.Password? }
+
+// The library adds the key to the response, and that's the only time it's shown.
+fn create(admin: Staff<Text>, request: Request, form: NewDoor) -> Response {
+  api_keys.create(
+    request,
+    http.caller_of_staff(admin),
+    form.password,
+    form.name,
+    database,
+    password_grace: 10m,
+    (_, _, key) => Created(Door { id: key.id, name: key.label }).respond(),
+    rights: :team(team),
+  )
+}
+
+fn remove(admin: Staff<Text>, request: Request, id: Str) -> Response {
+  database.write(request, admin, (_, tx) => {
+    api_keys.revoke(edit tx, :team(team), id)
+    http.empty(204)
+  })
+}
+
+// The name of the door that's making this change, or none if it isn't a door's.
+pub fn name_of_caller(tx: Tx) -> Text? {
+  keys = api_keys.list(tx.members, :team(team))
+  keys.first_where(key => tx.user_id == "key:{key.id}")?.label
+}
+
+data SwipeForm is Json { badge: Badge, direction: Direction }
+data SwipeReply is Json { outcome: Outcome }
+
+fn swipe(door: SignedIn<Text>, request: Request, form: SwipeForm) -> Response {
+  database.write(request, door, (state, tx) => {
+    by = name_of_caller(tx) else panic("the store checks the key again at each change")
+    outcome = state.swipe_badge(Stamp { at: tx.now, by }, form.badge, form.direction)
+    http.json_of(200, SwipeReply { outcome })
+  })
+}
