@@ -7,5 +7,6 @@ import ./state { database }
 pub fn add_routes(edit router: http.Router<Text>) { router.read("GET /chamber", show_chamber) }
 
 fn show_chamber(_: SignedIn<Text>, request: Request) -> Snapshot {
-  database.read(request, state => snapshot.of(state))
+  now = Clock.now()
+  database.read(request, state => snapshot.of(state, now))
 }

@@ -1,12 +1,23 @@
 // All that can happen in the chamber. Each change adds to the journal.
+//
+// A change begins with `suspend_if_due`, so that nothing which comes too late can save the sitting,
+// however late the timer is. If it may move the count or the quorum, it ends with `update_bell`.
 part of state
 
 pub fn State.count(self) -> Size { @present.size() }
 pub fn State.quorum(self) -> Int? { @orders?.quorum() }
+pub fn State.has_quorum(self) -> Bool { @quorum() is some(quorum) and @count() >= quorum }
+
+// As it was last saved. A bell may have run out since, which `Status.at` allows for.
+pub fn State.status(self) -> Status { @statuses.get(status_key) else :adjourned }
+
+// ## The figures and the roll
 
 pub fn State.set_orders(edit self, stamp: Stamp, orders: Orders) {
+  @suspend_if_due(stamp.at)
   @orders = orders
   @record(stamp, :orders_set(orders))
+  @update_bell(stamp.at)
 }
 
 // Adds a member to the roll, or changes their name or badge.
@@ -15,6 +26,7 @@ pub fn State.enroll(edit self, stamp: Stamp, id: MemberId, take member: Member) 
     fail error.conflict("another member has that badge", code: "badge_taken")
   }
 
+  @suspend_if_due(stamp.at)
   person = Person { id, name: member.name }
   event: Event = if @roll.has(id) { :member_edited(person) } else { :enrolled(person) }
   @roll.put(id, member)
@@ -24,22 +36,29 @@ pub fn State.enroll(edit self, stamp: Stamp, id: MemberId, take member: Member) 
 // Takes a member off the roll, and so out of the count.
 pub fn State.remove_member(edit self, stamp: Stamp, id: Str) {
   person = @person(id)
+  @suspend_if_due(stamp.at)
   @roll.remove(id)
   @present.remove(id)
   @record(stamp, :member_removed(person))
+  @update_bell(stamp.at)
 }
+
+// ## Swipes
 
 pub fn State.swipe(edit self, stamp: Stamp, id: Str, direction: Direction) -> Outcome {
   person = @person(id)
+  @suspend_if_due(stamp.at)
   outcome = outcome_of(direction, @present.has(id))
   if outcome is :entered { @present.insert(id, stamp.at) }
   if outcome is :left { @present.remove(id) }
   @record(stamp, :swiped(Swipe { direction, outcome, member: person }))
+  @update_bell(stamp.at)
   outcome
 }
 
 pub fn State.swipe_badge(edit self, stamp: Stamp, badge: Str, direction: Direction) -> Outcome {
   if @roll.find(it => it.badge, badge) is some((id, _)) { return @swipe(stamp, id, direction) }
+  @suspend_if_due(stamp.at)
   @record(stamp, :swiped(Swipe { direction, outcome: :unknown_badge, member: none, badge }))
   :unknown_badge
 }
@@ -53,6 +72,71 @@ table outcome_of(direction: Direction, is_present: Bool) -> Outcome {
 
 // Fails with 404 if they aren't on the roll.
 fn State.person(self, id: Str) -> Person { Person { id, name: error.found(@roll.get(id)).name } }
+
+// ## The sitting and the bell
+
+pub fn State.open(edit self, stamp: Stamp) {
+  if @status() is not :adjourned {
+    fail error.conflict("the last sitting hasn't been adjourned", code: "not_adjourned")
+  }
+
+  @begin_business(stamp, :opened)
+}
+
+pub fn State.resume(edit self, stamp: Stamp) {
+  @suspend_if_due(stamp.at)
+  if @status() is not :suspended {
+    fail error.conflict("no sitting is suspended", code: "not_suspended")
+  }
+
+  @begin_business(stamp, :resumed)
+}
+
+fn State.begin_business(edit self, stamp: Stamp, take event: Event) {
+  if @orders is none {
+    fail error.conflict("the seats haven't been entered", code: "no_orders")
+  }
+
+  if not @has_quorum() { fail error.conflict("there's no quorum", code: "no_quorum") }
+  @set_status(stamp, :sitting, event)
+}
+
+// This also ends a bell or a suspension.
+pub fn State.adjourn(edit self, stamp: Stamp) {
+  if @status() is :adjourned {
+    fail error.conflict("there's no sitting", code: "no_sitting")
+  }
+
+  @suspend_if_due(stamp.at)
+  @set_status(stamp, :adjourned, :adjourned)
+}
+
+// The suspension is recorded at the bell's end, even if it's only noticed later.
+pub fn State.suspend_if_due(edit self, now: Moment) {
+  status = @status()
+  if status is :ringing(bell) and status.at(now) is :suspended {
+    @set_status(Stamp { at: bell.ends }, :suspended, :suspended)
+  }
+}
+
+fn State.update_bell(edit self, now: Moment) {
+  match @status() {
+    :sitting => if not @has_quorum() {
+      orders = @orders else panic("a sitting can't open without orders")
+      bell = Bell { started: now, ends: now + orders.bell_period() }
+      @set_status(Stamp { at: now }, :ringing(bell), :bell_started(bell))
+    }
+    :ringing(_) => if @has_quorum() { @set_status(Stamp { at: now }, :sitting, :quorum_restored) }
+    :adjourned | :suspended => {}
+  }
+}
+
+fn State.set_status(edit self, stamp: Stamp, status: Status, take event: Event) {
+  @statuses.put(status_key, status)
+  @record(stamp, event)
+}
+
+// ## The journal
 
 fn State.record(edit self, stamp: Stamp, take event: Event) {
   @last_entry_number += 1

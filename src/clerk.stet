@@ -1,4 +1,4 @@
-// The clerk's routes.
+// The clerk's routes for the quorum's figures and the roll.
 import error
 import json { Json }
 import server/http { Request, Response }
@@ -21,7 +21,7 @@ pub fn add_routes(edit router: http.Router<Text>) {
   router.write("POST /members/:id/swipes", swipe_by_hand)
 }
 
-fn stamp(tx: Tx) -> Stamp {
+pub fn stamp(tx: Tx) -> Stamp {
   account = tx.members.get(tx.user_id) else panic("the store checks the caller of each change")
   Stamp { at: tx.now, by: account.name }
 }

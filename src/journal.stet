@@ -1,6 +1,7 @@
 // The record of all that has happened in the chamber.
 import server/store
 import ./orders { Orders }
+import ./status { Bell }
 
 // A member as they were named at the time, since they may later be renamed or leave the roll.
 pub data Person { id: Text, name: Text }
@@ -20,12 +21,19 @@ pub type Event =
   | member_edited(Person)
   | member_removed(Person)
   | orders_set(Orders)
+  | opened
+  | bell_started(Bell)
+  | quorum_restored
+  | suspended
+  | resumed
+  | adjourned
 
-// When something is done, and by which account or door.
-pub data Stamp { at: Moment, by: Text }
+// When something is done, and by which account or door. `by` is none for what the service does by
+// itself, such as starting the bell.
+pub data Stamp { at: Moment, by: Text? = none }
 
 // `count` and `quorum` are as they were just after the event.
-pub data Entry { event: Event, by: Text, count: Size, quorum: Int? }
+pub data Entry { event: Event, by: Text?, count: Size, quorum: Int? }
 
 // A key is an entry's time and its number. Entries are numbered from 1, in the order that they
 // happened. The journal only grows, so it's on disk.

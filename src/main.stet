@@ -15,6 +15,7 @@ import ./accounts
 import ./board
 import ./clerk
 import ./doors
+import ./sittings
 import ./state { database }
 
 // The board and the Speaker's page are in browsers, so a session is a cookie.
@@ -27,6 +28,7 @@ fn add_routes(edit router: http.Router<Text>) {
   board.add_routes(edit router)
   clerk.add_routes(edit router)
   doors.add_routes(edit router)
+  sittings.add_routes(edit router)
   router.health("/healthz", () => true)
 }
 

@@ -47,3 +47,20 @@ pub fn add_door(admin: TestClient, name: Str) -> TestClient {
 pub fn send_swipe(door: TestClient, badge: Str, direction: Str) -> Reply {
   door.post("/swipes", json.object().put("badge", badge).put("direction", direction).finish())
 }
+
+pub fn status(client: TestClient) -> Text { client.get("/chamber").text_at("status") }
+
+// Opens a sitting of four seats, so the quorum is two. Ann and Bo are in, and Cy and Di are out.
+// Each one's badge is their id in capitals. Returns the admin and a door.
+pub fn open_sitting() -> (TestClient, TestClient) {
+  admin = log_in("admin")
+  door = add_door(admin, "North")
+  _ = set_seats(admin, 4, 0)
+  for name in ["Ann", "Bo", "Cy", "Di"] {
+    _ = enroll(admin, name.lower_ascii(), name, name.upper_ascii())
+  }
+
+  for badge in ["ANN", "BO"] { _ = send_swipe(door, badge, "entry") }
+  expect admin.post("/sitting/open", "").status() == 204
+  (admin, door)
+}

@@ -1,18 +1,50 @@
 // How the chamber stands at one moment.
 import json { Json }
 import unicode
+import ./status { Status }
 import ./state { State }
 
 pub data Attendee { id: Text, name: Text, since: Moment }
-pub data Snapshot { count: Int, quorum: Int?, present: List<Attendee> }
+pub data Countdown { started: Moment, ends: Moment, remaining_ms: Int }
+pub type Phase = adjourned | sitting | bell | suspended
+
+pub data Snapshot {
+  status: Phase,
+  count: Int,
+  quorum: Int?,
+  has_quorum: Bool,
+  bell: Countdown?,
+  present: List<Attendee>,
+}
+
 pub Snapshot is Json { writes_null = true }
 
-pub fn of(state: State) -> Snapshot {
+pub fn of(state: State, now: Moment) -> Snapshot {
   var present = state.present.all().map(row => {
     member = state.roll.get(row.key()) else panic("only members on the roll are counted")
     Attendee { id: row.key(), name: member.name, since: row.value() }
   })
 
   present.sort_by(attendee => unicode.name_key(attendee.name))
-  Snapshot { count: state.count(), quorum: state.quorum(), present }
+  status = state.status().at(now)
+  Snapshot {
+    status: phase_of(status),
+    count: state.count(),
+    quorum: state.quorum(),
+    has_quorum: state.has_quorum(),
+    bell: countdown(status, now),
+    present,
+  }
+}
+
+table phase_of(status: Status) -> Phase {
+  :adjourned  => :adjourned
+  :sitting    => :sitting
+  :ringing(_) => :bell
+  :suspended  => :suspended
+}
+
+fn countdown(status: Status, now: Moment) -> Countdown? {
+  :ringing(bell) = status else return none
+  Countdown { started: bell.started, ends: bell.ends, remaining_ms: (bell.ends - now).ms() }
 }

@@ -8,6 +8,18 @@ import server/store
 import ./journal { Direction, Entry, Event, Journal, Outcome, Person, Stamp, Swipe }
 import ./orders { Orders, max_seats }
 import ./roll { Member, MemberId, Roll }
+import ./status { Bell, Status }
+
+// The status is the one row of a table, because `jobs.when_due` finds a deadline by its index.
+const status_key = 0
+
+pub data StatusIndexes { bell_ends: store.Due }
+
+pub StatusIndexes is store.Indexes<Int, Status> {
+  fn add_keys(edit self, _key: Int, status: Status) {
+    if status is :ringing(bell) { @bell_ends.add(bell.ends) }
+  }
+}
 
 pub type State {
   pub readonly roll: Roll = store.Table(),  // by member id
@@ -17,6 +29,7 @@ pub type State {
   pub readonly present: store.Table<Text, Moment> = store.Table(),
 
   pub readonly orders: Orders? = none,  // none until the clerk first enters them
+  pub readonly statuses: store.Table<Int, Status, store.InMemory, StatusIndexes> = store.Table(),
   pub readonly journal: Journal = store.Table(),
   pub readonly last_entry_number: Int = 0,
 }
@@ -30,7 +43,7 @@ pub State is saved_state.Stored {
 
   fn rules(before: State, after: State, edit tx: Tx) {
     // A new table won't compile until it's listed here.
-    State { roll, present, orders: _, journal, last_entry_number: _ } = after
+    State { roll, present, orders: _, statuses: _, journal, last_entry_number: _ } = after
 
     tx.guard_rule(
       "the roll has at most 10,000 members",
