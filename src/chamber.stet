@@ -46,6 +46,26 @@ pub fn State.remove_member(edit self, stamp: Stamp, id: Str) {
 // ## Swipes
 
 pub fn State.swipe(edit self, stamp: Stamp, id: Str, direction: Direction) -> Outcome {
+  // Any member's swipe is taken, and it leaves them in or out as they said, and moves nobody else.
+  claim succeeds == old @roll.has(id)
+  claim if succeeds { @present.has(id) == (direction is :entry) }
+  claim @present.differs_only_at(old @present, id)
+
+  // The count moves by one if they crossed the door, and otherwise not at all.
+  claim if succeeds {
+    match (direction, old @present.has(id)) {
+      (:entry, false) => result is :entered and @count() == old @count() + 1
+      (:entry, true) => result is :already_in and @count() == old @count()
+      (:exit, true) => result is :left and @count() == old @count() - 1
+      (:exit, false) => result is :unmatched_exit and @count() == old @count()
+    }
+  }
+
+  // A swipe that comes once the bell has ended is too late.
+  claim if succeeds and old @status() is :ringing(bell) and stamp.at >= bell.ends {
+    @status() is :suspended
+  }
+
   person = @person(id)
   @suspend_if_due(stamp.at)
   outcome = outcome_of(direction, @present.has(id))
@@ -113,6 +133,8 @@ pub fn State.adjourn(edit self, stamp: Stamp) {
 
 // The suspension is recorded at the bell's end, even if it's only noticed later.
 pub fn State.suspend_if_due(edit self, now: Moment) {
+  claim @status() == (old @status()).at(now)
+
   status = @status()
   if status is :ringing(bell) and status.at(now) is :suspended {
     @set_status(Stamp { at: bell.ends }, :suspended, :suspended)

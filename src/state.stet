@@ -65,5 +65,47 @@ pub State is saved_state.Stored {
     only_grows = journal.all_old_rows(before.journal, _ => false)
     kept_only_grows = tx.keeps_rule("nothing in the record is changed or removed", only_grows)
     proved require kept_only_grows
+
+    // A new State is in step, so by this rule every saved one is, and the next rule always applies.
+    in_step = not before.is_in_step() or after.is_in_step()
+    kept_in_step =
+      tx.keeps_rule("in a sitting, the bell rings just while there's no quorum", in_step)
+    proved require kept_in_step
+
+    in_order =
+      not before.is_in_step() or may_follow(before.status(), after.status(), tx.now, after.orders)
+    kept_in_order = tx.keeps_rule("a bell runs its period, and only then suspends", in_order)
+    proved require kept_in_order
+  }
+}
+
+// Business goes on only with a quorum, and the bell rings only without one. This compares the count
+// itself, so that it doesn't share a mistake with `has_quorum`.
+fn State.is_in_step(self) -> Bool {
+  match @status() {
+    :sitting => @orders is some(orders) and @present.size() >= orders.quorum()
+    :ringing(_) => @orders is some(orders) and @present.size() < orders.quorum()
+    :adjourned | :suspended => true
+  }
+}
+
+pub proof fn new_state_is_in_step() { claim State {}.is_in_step() }
+
+// Whether one change, made at `now`, may take the status from `before` to `after`.
+//
+// With `is_in_step`, this gives the rules about the bell. A bell only follows :sitting, which had a
+// quorum, so it takes a drop. A suspension only follows one bell that has rung from its start to
+// its end, and there was no quorum in any of that time.
+fn may_follow(before: Status, after: Status, now: Moment, orders: Orders?) -> Bool {
+  match (before, after) {
+    (:sitting, :ringing(bell)) => {
+      bell.started == now
+        and orders is some(given)
+        and bell.ends == now + Duration.from_seconds(given.bell_seconds)
+    }
+    (:ringing(bell), :sitting) => now < bell.ends
+    (:ringing(bell), :suspended) => now >= bell.ends
+    (_, :ringing(_)) | (_, :suspended) => after == before
+    (_, :sitting) | (_, :adjourned) => true
   }
 }

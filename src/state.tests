@@ -1,0 +1,89 @@
+// These tests break each rule in `State.rules` on purpose. The routes never do, so nothing else
+// would notice if a rule were weakened or removed.
+import ./orders { Fraction }
+
+const noon = Moment.from_seconds(1_800_014_400)
+const bell: Bell = Bell { started: noon, ends: noon + 60s }
+
+// A sitting whose quorum is one, with Ann in the chamber.
+fn sitting() -> State {
+  var state = State {}
+  stamp = Stamp { at: noon }
+  fraction = Fraction { numerator: 1, denominator: 1 }
+  state.set_orders(stamp, Orders { seats: 1, vacancies: 0, fraction, bell_seconds: 60 })
+  state.enroll(stamp, "ann", Member { name: "Ann", badge: "B1" })
+  _ = state.swipe(stamp, "ann", :entry)
+  state.open(stamp)
+  state
+}
+
+// The same, once Ann has left at noon.
+fn ringing() -> State {
+  var state = sitting()
+  _ = state.swipe(Stamp { at: noon }, "ann", :exit)
+  state
+}
+
+fn is_allowed(before: State, now: Moment, make_edit: fn(edit State)) -> Bool {
+  var after = copy before, tx = saved_state.fake_tx("clerk", now)
+  make_edit(edit after)
+  saved_state.run_rules(before, after, edit tx)
+  tx.broken_rule is none
+}
+
+fn State.force(edit self, status: Status, is_ann_present: Bool) {
+  @statuses.put(status_key, status)
+  if is_ann_present { @present.put("ann", noon) } else { @present.remove("ann") }
+}
+
+test "only members on the roll are counted" {
+  expect not is_allowed(sitting(), noon, state => state.present.put("eve", noon))
+  expect not is_allowed(sitting(), noon, state => state.roll.remove("ann"))
+}
+
+test "nothing in the record is changed or removed" {
+  expect not is_allowed(sitting(), noon, state => state.journal.remove((noon, 1)))
+  expect not is_allowed(sitting(), noon, state => {
+    _ = state.journal.update((noon, 1), entry => { entry.count = 9 })
+  })
+}
+
+test "a drop has to start a bell of the set length, and nothing else may" {
+  expect is_allowed(sitting(), noon, state => state.force(:ringing(bell), false))
+  expect not is_allowed(sitting(), noon, state => state.force(:sitting, false))
+  expect not is_allowed(sitting(), noon, state => state.force(:ringing(bell), true))
+  expect not is_allowed(sitting(), noon, state => state.force(:suspended, false))
+
+  short = Bell { ..bell, ends: noon + 59s }
+  expect not is_allowed(sitting(), noon, state => state.force(:ringing(short), false))
+  expect not is_allowed(ringing(), noon, state => state.force(:ringing(short), false))
+}
+
+test "a quorum stops the bell before its end, and a suspension comes no sooner than that" {
+  last = bell.ends - 1ms
+  expect is_allowed(ringing(), last, state => state.force(:sitting, true))
+  expect not is_allowed(ringing(), last, state => state.force(:ringing(bell), true))
+  expect not is_allowed(ringing(), last, state => state.force(:suspended, false))
+  expect is_allowed(ringing(), bell.ends, state => state.force(:suspended, false))
+  expect not is_allowed(ringing(), bell.ends, state => state.force(:sitting, true))
+}
+
+test "a swipe at the bell's very end is too late, though the timer hasn't run" {
+  for (at, status) in [(bell.ends - 1ms, Status.sitting), (bell.ends, Status.suspended)] {
+    var state = ringing()
+    _ = state.swipe(Stamp { at }, "ann", :entry)
+    expect state.status() == status
+  }
+}
+
+test "the roll has at most 10,000 members" {
+  for size in [10_000, 10_001] {
+    is_kept = is_allowed(
+      State {},
+      noon,
+      state => for i in 0..size { state.roll.put("{i}", Member { name: "Ann", badge: "{i}" }) },
+    )
+
+    expect is_kept == (size == 10_000)
+  }
+}
