@@ -4,8 +4,10 @@ import json { Json }
 import server/account
 import server/http { Anyone, Created, NoLimit, Reply, Request, Response, SignedIn, Staff }
 import server/members
+import server/page
 import server/verbs { Verbs }
 import ./access { Role }
+import ./pages
 import ./state { database }
 
 pub fn add_routes(edit router: http.Router<Text>) {
@@ -30,7 +32,23 @@ fn describe(member: members.Member) -> Account {
 // server/members limits the guesses itself.
 fn log_in(_: Anyone<NoLimit>, request: Request) -> Response {
   login = members.login_in(request, "name")
-  members.log_in(request, login, database, (_, member) => http.json_of(200, describe(member)))
+  is_browser = wants_page(request)
+  members.log_in(request, login, database, (_, member) => {
+    if is_browser { http.redirect("/board") } else { http.json_of(200, describe(member)) }
+  })
+}
+
+fn wants_page(request: Request) -> Bool {
+  request.accepts(["application/json", "text/html"]) == "text/html"
+}
+
+// The response to any failure. A browser that has to log in gets the form.
+pub fn respond_to_failure(request: Request, failure: error.Error) -> Response {
+  // A malformed Accept header just gets the usual JSON.
+  is_browser = wants_page(request) catch _ { false }
+  if failure.status != 401 or not is_browser { return http.coded_errors(request, failure) }
+  is_wrong = failure.server_kind() is :bad_password
+  page.html(401, pages.login(if is_wrong { "Wrong name or password." } else { "Please log in." }))
 }
 
 fn log_out(caller: SignedIn<Text>, request: Request) -> Response {

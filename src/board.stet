@@ -1,12 +1,26 @@
 // The routes that show how the chamber stands.
-import server/http { Request, SignedIn }
+import server/http { Anyone, Request, Response, SignedIn }
+import server/page
 import server/verbs { Verbs }
+import ./pages
 import ./snapshot { Snapshot }
 import ./state { database }
 
-pub fn add_routes(edit router: http.Router<Text>) { router.read("GET /chamber", show_chamber) }
+const style: Literal = embed "web/style.css"
+
+pub fn add_routes(edit router: http.Router<Text>) {
+  router.read("GET /chamber", show_chamber)
+  router.read("GET /", (_: Anyone) => http.redirect("/board"))
+  router.read("GET /board", show_board)
+  router.read("GET /style.css", (_: Anyone) => http.asset("text/css", style))
+}
 
 fn show_chamber(_: SignedIn<Text>, request: Request) -> Snapshot {
   now = Clock.now()
   database.read(request, state => snapshot.of(state, now))
+}
+
+fn show_board(_: SignedIn<Text>, request: Request) -> Response {
+  now = Clock.now()
+  page.html(200, database.read(request, state => pages.board(snapshot.of(state, now))))
 }

@@ -1,5 +1,7 @@
-import server/scenarios { kill, start }
-import ./scenes { count, enroll, log_in, swipe_by_hand, with_server }
+import server/scenarios { anonymous, kill, start, wait }
+import ./scenes {
+  add_account, count, enroll, log_in, open_sitting, send_swipe, swipe_by_hand, with_server,
+}
 
 with scenarios
 
@@ -43,5 +45,35 @@ test "those present are listed by name, until they're taken off the roll" {
     expect clerk.get("/chamber").text_at("present.0.name") == "Zoe"
     expect count(clerk) == 1 and clerk.get("/members").int_at("members.size") == 1
     expect clerk.post("/members/2/swipes", `{"direction":"entry"}`).status() == 404
+  })
+}
+
+test "the board shows who is present, the count against the quorum, and the bell" {
+  with_server(() => {
+    (admin, door) = open_sitting()
+    screen = add_account(admin, "screen", "board")
+    _ = enroll(admin, "bo", "<b>Bo</b>", "BO")
+    quorate = screen.get("/board").body
+    expect quorate.contains("<ul><li>&lt;b&gt;Bo&lt;/b&gt;</li><li>Ann</li></ul>")
+    expect quorate.contains("<strong>2</strong> present<br>Quorum of 2 met")
+
+    _ = send_swipe(door, "ANN", "exit")
+    wait(30s)
+    ringing = screen.get("/board").body
+    expect ringing.contains("1 short of a quorum of 2") and ringing.contains(">3:30<")
+    expect not ringing.contains("Ann")
+
+    wait(210s)
+    expect screen.get("/board").contains("Sitting suspended")
+  })
+}
+
+test "a browser is asked to log in, and then shown the board" {
+  with_server(() => {
+    var browser = anonymous().with_header("accept", "text/html,*/*;q=0.8").with_cookies()
+    form = browser.get("/")
+    expect form.status() == 401 and form.contains("Please log in.")
+    expect browser.post("/login", "name=admin&password=guess").contains("Wrong name")
+    expect browser.post("/login", "name=admin&password=admin+password").contains("Not sitting")
   })
 }

@@ -18,9 +18,10 @@ import ./doors
 import ./sittings
 import ./state { database }
 
-// The board and the Speaker's page are in browsers, so a session is a cookie.
+// The board and the Speaker's page are in browsers, so a session is a cookie. It lasts a year, so
+// that a screen that stays on isn't logged out every month.
 const store_options: saved_state.Options = saved_state.Options {
-  members: members.Options { token_transport: :cookie },
+  members: members.Options { token_transport: :cookie, lifetime: 24h * 365 },
 }
 
 fn add_routes(edit router: http.Router<Text>) {
@@ -52,7 +53,7 @@ pub fn main() {
         port,
         http_config,
         sign_in,
-        http.coded_errors,
+        accounts.respond_to_failure,
         add_routes,
         store: database.upkeep(),
       )

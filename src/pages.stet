@@ -1,0 +1,85 @@
+// The HTML of the board and the form for logging in.
+import markup
+import ./snapshot { Phase, Snapshot }
+
+fn document(title: Str, content: Html) -> Html {
+  """
+    <!doctype html>
+    <html lang="en">
+    <head>
+    <meta charset="utf-8">
+    <meta name="viewport" content="width=device-width, initial-scale=1">
+    <title>{title}</title>
+    <link rel="stylesheet" href="/style.css">
+    </head>
+    <body>{content}</body>
+    </html>
+    """
+}
+
+pub fn login(message: Str) -> Html {
+  document(
+    "Log in",
+    """
+      <form method="post" action="/login">
+      <h1>Quorum Bell Board</h1>
+      <p>{message}</p>
+      <label>Name <input name="name" autocomplete="username" required></label>
+      <label>Password <input name="password" type="password" autocomplete="current-password" required></label>
+      <button>Log in</button>
+      </form>
+      """,
+  )
+}
+
+pub fn board(chamber: Snapshot) -> Html {
+  names = chamber.present.map(attendee => item(attendee.name))
+  document("Chamber board", "<main>{headline(chamber)}<h2>Present</h2><ul>{names}</ul></main>")
+}
+
+fn item(text: Str) -> Html { "<li>{text}</li>" }
+
+// The status, the time left on the bell, and the count against the quorum.
+fn headline(chamber: Snapshot) -> Html {
+  countdown: Html = if chamber.bell is some(bell) {
+    """
+      <p id="countdown" role="timer">{minutes_and_seconds(bell.remaining_ms)}</p>
+      """
+  } else {
+    ""
+  }
+
+  """
+    <header class="{chamber.status.name}">
+    <h1>{title_of(chamber.status)}</h1>
+    {countdown}
+    <p><strong>{chamber.count}</strong> present<br>{against_quorum(chamber.count, chamber.quorum)}</p>
+    </header>
+    """
+}
+
+table title_of(phase: Phase) -> Str {
+  :adjourned => "Not sitting"
+  :sitting   => "Sitting"
+  :bell      => "Quorum bell"
+  :suspended => "Sitting suspended"
+}
+
+fn against_quorum(count: Int, quorum: Int?) -> Text {
+  needed = quorum else return "The quorum hasn't been set"
+  if count >= needed {
+    "Quorum of {needed} met"
+  } else {
+    "{needed - count} short of a quorum of {needed}"
+  }
+}
+
+// Rounds up, so that a bell that's still ringing never shows 0:00.
+fn minutes_and_seconds(ms: Int) -> Text {
+  seconds = ms.ceil_div(1000)
+  "{seconds / 60}:{(seconds % 60).zero_pad(2)}"
+}
+
+expect minutes_and_seconds(1) == "0:01"
+expect minutes_and_seconds(59_001) == "1:00"
+expect minutes_and_seconds(240_000) == "4:00"
