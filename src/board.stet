@@ -1,18 +1,22 @@
 // The routes that show how the chamber stands.
 import server/http { Anyone, Request, Response, SignedIn }
 import server/page
+import server/updates
 import server/verbs { Verbs }
 import ./pages
 import ./snapshot { Snapshot }
 import ./state { database }
 
 const style: Literal = embed "web/style.css"
+const script: Literal = embed "web/live.js"
 
 pub fn add_routes(edit router: http.Router<Text>) {
   router.read("GET /chamber", show_chamber)
   router.read("GET /", (_: Anyone) => http.redirect("/board"))
   router.read("GET /board", show_board)
   router.read("GET /style.css", (_: Anyone) => http.asset("text/css", style))
+  router.read("GET /live.js", (_: Anyone) => http.asset("text/javascript", script))
+  router.stream("GET /events", send_changes)
 }
 
 fn show_chamber(_: SignedIn<Text>, request: Request) -> Snapshot {
@@ -23,4 +27,10 @@ fn show_chamber(_: SignedIn<Text>, request: Request) -> Snapshot {
 fn show_board(_: SignedIn<Text>, request: Request) -> Response {
   now = Clock.now()
   page.html(200, database.read(request, state => pages.board(snapshot.of(state, now))))
+}
+
+// Every swipe and every change of the bell adds to the journal, so its last number stands for all
+// that a page shows.
+fn send_changes(caller: SignedIn<Text>, edit out: http.Stream, request: Request) {
+  updates.notify_on_change(request, caller.id, edit out, () => database.state().last_entry_number)
 }

@@ -77,3 +77,19 @@ test "a browser is asked to log in, and then shown the board" {
     expect browser.post("/login", "name=admin&password=admin+password").contains("Not sitting")
   })
 }
+
+test "a page is told of each swipe, and of a suspension that no request causes" {
+  with_server(() => {
+    (admin, door) = open_sitting()
+    live = add_account(admin, "screen", "board").stream("/events")
+    expect live.read_for(5s).size == 1  // One is sent at once.
+    for (badge, direction) in [("CY", "exit"), ("ANN", "exit")] {
+      _ = send_swipe(door, badge, direction)
+      expect live.read_for(1s).size == 1
+    }
+
+    expect live.read_for(238s).is_empty()
+    expect live.read_for(2s).size == 1
+    expect admin.get("/board").contains("Sitting suspended")
+  })
+}

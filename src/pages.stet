@@ -17,6 +17,15 @@ fn document(title: Str, content: Html) -> Html {
     """
 }
 
+// A page whose content web/live.js keeps current.
+fn live_document(title: Str, content: Html) -> Html {
+  document(title, """
+    <p id="offline" role="alert" hidden>No connection. This page may be out of date.</p>
+    <main>{content}</main>
+    <script src="/live.js"></script>
+    """)
+}
+
 pub fn login(message: Str) -> Html {
   document(
     "Log in",
@@ -34,7 +43,7 @@ pub fn login(message: Str) -> Html {
 
 pub fn board(chamber: Snapshot) -> Html {
   names = chamber.present.map(attendee => item(attendee.name))
-  document("Chamber board", "<main>{headline(chamber)}<h2>Present</h2><ul>{names}</ul></main>")
+  live_document("Chamber board", "{headline(chamber)}<h2>Present</h2><ul>{names}</ul>")
 }
 
 fn item(text: Str) -> Html { "<li>{text}</li>" }
@@ -43,7 +52,7 @@ fn item(text: Str) -> Html { "<li>{text}</li>" }
 fn headline(chamber: Snapshot) -> Html {
   countdown: Html = if chamber.bell is some(bell) {
     """
-      <p id="countdown" role="timer">{minutes_and_seconds(bell.remaining_ms)}</p>
+      <p id="countdown" role="timer" data-remaining-ms="{bell.remaining_ms}">{minutes_and_seconds(bell.remaining_ms)}</p>
       """
   } else {
     ""
