@@ -28,6 +28,19 @@ pub type Event =
   | resumed
   | adjourned
 
+pub fn Event.member(self) -> Person? {
+  match self {
+    :swiped(swipe) => swipe.member
+    :enrolled(person) | :member_edited(person) | :member_removed(person) => person
+    else => none
+  }
+}
+
+// Whether it's a swipe that someone should look into.
+pub fn Event.is_flagged(self) -> Bool {
+  self is :swiped(swipe) and swipe.outcome is :unmatched_exit | :unknown_badge
+}
+
 // When something is done, and by which account or door. `by` is none for what the service does by
 // itself, such as starting the bell.
 pub data Stamp { at: Moment, by: Text? = none }

@@ -4,6 +4,8 @@
 import cores
 import settings
 import system
+import tzdata
+import zone { Zone }
 import server/auth
 import server/config
 import server/http
@@ -15,6 +17,7 @@ import ./accounts
 import ./board
 import ./clerk
 import ./doors
+import ./record
 import ./sittings
 import ./state { database }
 
@@ -29,6 +32,7 @@ fn add_routes(edit router: http.Router<Text>) {
   board.add_routes(edit router)
   clerk.add_routes(edit router)
   doors.add_routes(edit router)
+  record.add_routes(edit router)
   sittings.add_routes(edit router)
   router.health("/healthz", () => true)
 }
@@ -41,11 +45,14 @@ pub fn main() {
   system.private_file_modes()  // so that this machine's other users can't read what it saves
   host = settings.host("HOST") else "127.0.0.1"
   port = settings.port("PORT") else 8080
+  local =
+    settings.parsed("TIME_ZONE", tzdata.load, "a zone such as Europe/Oslo") else Zone.new_utc()
   http_config = http.Config { max_body: 65_536, staff_role: Role.admin.rank, logged_params: ["id"] }
 
   // Check the settings first, since opening the data may upgrade it, and that can't be undone.
   http_config.validate(host)
-  with saved_state.Store = saved_state_disk.open(database, store_options) {
+  with saved_state.Store = saved_state_disk.open(database, store_options),
+      settings.Given = settings.give(local) {
     members.add_admin_from_env("ADMIN_NAME", "ADMIN_PASSWORD", database, Role.admin.rank)
     cores.each(config.core_count(port), _ => {
       http.serve(
