@@ -34,7 +34,12 @@ fn log_in(_: Anyone<NoLimit>, request: Request) -> Response {
   login = members.login_in(request, "name")
   is_browser = wants_page(request)
   members.log_in(request, login, database, (_, member) => {
-    if is_browser { http.redirect("/board") } else { http.json_of(200, describe(member)) }
+    if not is_browser { return http.json_of(200, describe(member)) }
+    if member.role >= Role.officer.rank {
+      http.redirect("/speaker")
+    } else {
+      http.redirect("/board")
+    }
   })
 }
 

@@ -68,7 +68,7 @@ test "the board shows who is present, the count against the quorum, and the bell
   })
 }
 
-test "a browser is asked to log in, and then shown the board" {
+test "a browser is asked to log in, and then shown the chamber" {
   with_server(() => {
     var browser = anonymous().with_header("accept", "text/html,*/*;q=0.8").with_cookies()
     form = browser.get("/")

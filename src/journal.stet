@@ -50,4 +50,12 @@ pub data Entry { event: Event, by: Text?, count: Size, quorum: Int? }
 
 // A key is an entry's time and its number. Entries are numbered from 1, in the order that they
 // happened. The journal only grows, so it's on disk.
-pub type Journal = store.Table<(Moment, Int), Entry, store.OnDisk>
+pub type Journal = store.Table<(Moment, Int), Entry, store.OnDisk, EntryIndexes>
+
+pub data EntryIndexes { flagged: store.Index<Moment> }
+
+pub EntryIndexes is store.Indexes<(Moment, Int), Entry> {
+  fn add_keys(edit self, key: (Moment, Int), entry: Entry) {
+    if entry.event.is_flagged() { @flagged.add(key.0) }
+  }
+}

@@ -19,6 +19,7 @@ import ./clerk
 import ./doors
 import ./record
 import ./sittings
+import ./speaker
 import ./state { database }
 
 // The board and the Speaker's page are in browsers, so a session is a cookie. It lasts a year, so
@@ -34,6 +35,7 @@ fn add_routes(edit router: http.Router<Text>) {
   doors.add_routes(edit router)
   record.add_routes(edit router)
   sittings.add_routes(edit router)
+  speaker.add_routes(edit router)
   router.health("/healthz", () => true)
 }
 

@@ -1,4 +1,4 @@
-// The HTML of the board and the form for logging in.
+// The HTML of the board and the form for logging in, and the parts that the Speaker's page shares.
 import markup
 import ./snapshot { Phase, Snapshot }
 
@@ -18,7 +18,7 @@ fn document(title: Str, content: Html) -> Html {
 }
 
 // A page whose content web/live.js keeps current.
-fn live_document(title: Str, content: Html) -> Html {
+pub fn live_document(title: Str, content: Html) -> Html {
   document(title, """
     <p id="offline" role="alert" hidden>No connection. This page may be out of date.</p>
     <main>{content}</main>
@@ -46,10 +46,10 @@ pub fn board(chamber: Snapshot) -> Html {
   live_document("Chamber board", "{headline(chamber)}<h2>Present</h2><ul>{names}</ul>")
 }
 
-fn item(text: Str) -> Html { "<li>{text}</li>" }
+pub fn item(text: Str) -> Html { "<li>{text}</li>" }
 
 // The status, the time left on the bell, and the count against the quorum.
-fn headline(chamber: Snapshot) -> Html {
+pub fn headline(chamber: Snapshot) -> Html {
   countdown: Html = if chamber.bell is some(bell) {
     """
       <p id="countdown" role="timer" data-remaining-ms="{bell.remaining_ms}">{minutes_and_seconds(bell.remaining_ms)}</p>

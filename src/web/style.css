@@ -20,6 +20,8 @@ header.suspended { background: #991b1b; }
   font-size: max(1.2rem, 2.5vw); font-weight: 700; text-align: center; }
 
 ul { columns: 13em; margin: 0; padding: 0; list-style: none; line-height: 1.5; }
+ul.wide { columns: 1; }
+.warning { margin-top: 1em; color: #f5b301; }
 li { break-inside: avoid; overflow-wrap: anywhere; }
 
 form { display: grid; gap: 1em; max-width: 20em; margin: 15vh auto; }

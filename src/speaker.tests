@@ -1,0 +1,45 @@
+import server/scenarios { anonymous, move_clock }
+import ./scenes { add_account, open_sitting, send_swipe, set_seats, with_server }
+
+with scenarios
+
+test "the Speaker sees the bell, who is in and out, and today's flags" {
+  with_server(() => {
+    (admin, door) = open_sitting()
+    speaker = add_account(admin, "speaker", "officer")
+    for badge in ["ANN", "CY", "X1"] { _ = send_swipe(door, badge, "exit") }
+    shown = speaker.get("/speaker").body
+    expect shown.contains(">4:00<") and shown.contains("1 short of a quorum of 2")
+    expect shown.contains("Present (1)</h2><ul><li>Bo, since 09:00</li></ul>")
+    expect shown.contains("Absent (3)</h2><ul><li>Ann</li><li>Cy</li><li>Di</li></ul>")
+    expect shown.contains(
+      "<li>09:00 Unknown badge (North)</li><li>09:00 Cy: exit without an entry (North)</li></ul>"
+    )
+    expect shown.contains(`href="/record/2027-03-01"`)
+
+    move_clock(24h)
+    next_day = speaker.get("/speaker").body
+    expect next_day.contains("Bo, since 1 Mar 09:00") and not next_day.contains("North")
+  })
+}
+
+test "the Speaker is warned if the roll doesn't match the filled seats" {
+  with_server(() => {
+    (admin, _) = open_sitting()
+    expect not admin.get("/speaker").contains("on the roll")
+    _ = set_seats(admin, 4, 1)
+    expect admin.get("/speaker").contains("Members on the roll: 4. Filled seats: 3.")
+  })
+}
+
+test "logging in leads to the Speaker's page, except for the chamber's screen" {
+  with_server(() => {
+    (admin, _) = open_sitting()
+    for (role, path) in [("officer", "/speaker"), ("board", "/board")] {
+      _ = add_account(admin, role, role)
+      var browser = anonymous().with_header("accept", "text/html").with_cookies()
+      expect browser.post("/login", "name={role}&password={role}+password").status() == 200
+      expect browser.path == path
+    }
+  })
+}
