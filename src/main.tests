@@ -1,0 +1,89 @@
+// Tests that try every route.
+import server/access_test { Customer }
+import server/request_search
+import server/scenarios { anonymous }
+import ./scenes { add_account, add_door, enroll, log_in, open_sitting, send_swipe, with_server }
+
+with scenarios
+
+// Each route that needs an account, with the least role that may use it.
+const least_roles: List<(Text, Text, Role)> = [
+  ("GET", "/board", :board),
+  ("GET", "/chamber", :board),
+  ("GET", "/speaker", :officer),
+  ("GET", "/record/2027-03-01", :officer),
+  ("GET", "/orders", :clerk),
+  ("PUT", "/orders", :clerk),
+  ("GET", "/members", :clerk),
+  ("PUT", "/members/eve", :clerk),
+  ("DELETE", "/members/eve", :clerk),
+  ("POST", "/members/eve/swipes", :clerk),
+  ("POST", "/sitting/open", :clerk),
+  ("POST", "/sitting/resume", :clerk),
+  ("POST", "/sitting/adjourn", :clerk),
+  ("GET", "/accounts", :admin),
+  ("POST", "/accounts", :admin),
+  ("DELETE", "/accounts/eve", :admin),
+  ("GET", "/doors", :admin),
+  ("POST", "/doors", :admin),
+  ("DELETE", "/doors/eve", :admin),
+]
+
+test "each route refuses strangers, doors and the roles below its own" {
+  with_server(() => {
+    (admin, door) = open_sitting()
+    clients = Role.all.map(role => (role, add_account(admin, "some-{role.name}", role.name)))
+    for (method, path, least) in least_roles {
+      for outsider in [anonymous(), door] { expect outsider.call(method, path, "").status() == 401 }
+      for (role, client) in clients {
+        status = client.call(method, path, "").status()
+        expect status != 401 and status < 500 and (status == 403) == (role.rank < least.rank)
+      }
+    }
+
+    for outsider in [anonymous(), door] { expect outsider.get("/events").status() == 401 }
+    expect send_swipe(anonymous(), "ANN", "exit").status() == 401
+    for (_, client) in clients { expect send_swipe(client, "ANN", "exit").status() == 401 }
+  })
+}
+
+// There's one chamber, so each "customer" is just another set of people in it. The set-up passes
+// through a bell and a suspension, so that the search can reach those.
+fn set_up(name: Str) -> Customer {
+  admin = log_in("admin")
+  clerk = add_account(admin, "{name}-clerk", "clerk")
+  officer = add_account(admin, "{name}-officer", "officer")
+  screen = add_account(admin, "{name}-screen", "board")
+  door = add_door(admin, "{name}-door")
+
+  _ = scenes.set_seats(clerk, 2, 0)
+  _ = enroll(clerk, name, name, "{name}-badge")
+  _ = send_swipe(door, "{name}-badge", "entry")
+  _ = clerk.post("/sitting/open", "")
+  _ = scenes.swipe_by_hand(clerk, name, "exit")
+  scenarios.move_clock(5m)
+  _ = send_swipe(door, "{name}-badge", "entry")
+  _ = clerk.post("/sitting/resume", "")
+  _ = clerk.post("/sitting/adjourn", "")
+  _ = send_swipe(door, "{name}-badge", "exit")
+  _ = officer.get("/record/2027-03-01")
+
+  Customer {
+    people: [admin, clerk, officer, screen, door],
+    refused: [
+      (officer, "POST PUT PATCH DELETE /* except /login /logout /password"),
+      (screen, "POST PUT PATCH DELETE /* except /login /logout /password"),
+    ],
+  }
+}
+
+// This finds each route by itself, including any that's added later.
+test "no route shows a stranger the chamber, or lets an onlooker change it" {
+  set_time_limit(5m)
+  access_test.run(with_server, set_up, [:shared("/*")])
+}
+
+test "no sequence of requests breaks a rule, panics or gets a 500" (seed: request_search.Seed) {
+  set_time_limit(5m)
+  request_search.run(with_server, seed, set_up)
+}
