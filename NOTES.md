@@ -25,3 +25,22 @@ The spec doesn't settle these. Each says what the service does today.
    it always is.
 6. Nothing in the record is ever changed or removed.
 7. Only the doors and the clerks can change the count, and only the clerks the quorum or the sitting.
+
+## Other rules
+- A swipe at the very moment that the bell ends is too late.
+- A bell keeps the length that it started with. A further drop doesn't restart it, and each new bell
+  gets a whole period.
+- The clerk may adjourn during a bell, which ends it without a suspension.
+- Swipes count outside a sitting too, but no bell rings then.
+- Only badges on the roll count, and a badge belongs to one member. Badges are compared exactly.
+- A member who is taken off the roll leaves the count at once, which can start the bell.
+- The roll needn't match the filled seats. The Speaker's page warns when it doesn't.
+- The Speaker's page lists the day's latest 20 flagged swipes. The record has them all.
+- A day's record is a calendar day, so a sitting that passes midnight is in two. It has a row for
+  each event, in order of time, with the count and quorum just after it, and names as they were then.
+- All times are by the server's clock, so setting it forward or back shortens or lengthens a bell.
+- The board needs a login, since it says where members are. A login lasts a year, or 30 days unused.
+- An admin may remove any account but their own.
+- The limits are 10,000 seats and members, 100 doors, a bell of a second to a day, a fraction whose
+  terms are up to a million, names of 200 characters, badges of 128 ASCII characters with no spaces,
+  and member ids of 64 letters, digits, hyphens and underscores.
