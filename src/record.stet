@@ -4,7 +4,6 @@ import error
 import settings
 import time
 import zone { Zone }
-import server/exports
 import server/http { Request }
 import server/sheets
 import server/verbs { Verbs }
@@ -12,31 +11,31 @@ import ./access { Officer }
 import ./journal { Entry, Event }
 import ./state { database }
 
-pub fn add_routes(edit router: http.Router<Text>) {
-  router.with(exports.long, group => group.stream("GET /record/:day", download))
-}
+const batch_size = 1_000
 
-fn download(officer: Officer, edit out: http.Stream, day: time.Date) {
+pub fn add_routes(edit router: http.Router<Text>) { router.stream("GET /record/:day", download) }
+
+// It's sent in batches, since a faulty door could fill a day with more than fits in memory.
+fn download(_: Officer, edit out: http.Stream, request: Request, day: time.Date) {
   local = settings.Given<Zone>.get()
-  start = local.start_of_day(day)
   end = local.start_of_day(error.found(day.plus_days(1)))
-
+  var last_sent = (local.start_of_day(day), 0)  // No entry has the number 0.
   var sheet = csv.Writer.for_people(',', formats)
   sheet.write_row(headings)
-  sheets.send(
-    database.upload_folder().path,
-    officer.caller.id,
-    exports.File { name: "record-{day}.csv" },
-    take sheet,
-    database.state(),
-    (state, rows) => {
-      rows.of(state.journal.all().from(start).before(end), ((at, number), entry, cells) => {
-        for cell in row(local, at, number, entry) { cells.write_cell(cell) }
+
+  head = http.bytes(200, sheets.content_type, []).as_attachment("record-{day}.csv")
+  out.send_with(head, to => {
+    to.add("\u{feff}{sheet.take_text()}")  // Excel needs this mark to read accents.
+    loop {
+      batch = database.read(request, state => {
+        state.journal.all().after(last_sent).before(end).limit(batch_size).to_list()
       })
-    },
-    () => database.members().get(officer.caller.id) is not none,
-    edit out,
-  )
+
+      last_sent = (batch.last() else break).0
+      for ((at, number), entry) in batch { sheet.write_row(row(local, at, number, entry)) }
+      to.add(sheet.take_text())
+    }
+  })
 }
 
 table Column | format: csv.ColumnFormat {

@@ -6,7 +6,8 @@ with scenarios
 // Each row of a day's record, with its cells joined by bars.
 fn lines(client: TestClient, day: Str) -> List<Text> {
   reply = client.get("/record/{day}")
-  expect reply.status() == 200
+  expect reply.status() == 200 and reply.header("content-type") == "text/csv; charset=utf-8"
+  expect reply.header("content-disposition").contains("record-{day}.csv")
   csv.rows(reply.body.trim_prefix("\u{feff}"), ',').map(cells => cells.join("|"))
 }
 
