@@ -60,6 +60,7 @@ swipe's reply before it sends the next.
 **Proved,** taking the store's library on trust:
 - A member's swipe leaves them in or out as it says, and moves nobody else. A repeated entry leaves
   the count alone, and so does an exit without an entry, whose outcome is `unmatched_exit`.
+- A badge at a door is a swipe by the member who holds it. Any other badge moves nobody.
 - The quorum is the fraction of the filled seats, rounded up. It's at least one, and no more than
   the filled seats.
 
@@ -71,7 +72,7 @@ These are proved for every route and the timer, and are also checked before each
   quorum that comes at or after the end doesn't stop the bell.
 - No entry in the record is changed or removed.
 
-**Only tested:** finding a badge's member, that each event and flag reaches the record, that the
+**Only tested:** that each event and flag reaches the record, that the
 timer saves a suspension on time, who may use each route, the pages, the events and the CSV. The
 tests compare the server with a plain model, race doors against each other, cut the power, and run a
 chamber of 10,000 through the built program.

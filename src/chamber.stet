@@ -46,20 +46,10 @@ pub fn State.remove_member(edit self, stamp: Stamp, id: Str) {
 // ## Swipes
 
 pub fn State.swipe(edit self, stamp: Stamp, id: Str, direction: Direction) -> Outcome {
-  // Any member's swipe is taken, and it leaves them in or out as they said, and moves nobody else.
+  // Any member's swipe is taken.
   claim succeeds == old @roll.has(id)
-  claim if succeeds { @present.has(id) == (direction is :entry) }
+  claim if succeeds { @follows_swipe(old self, id, direction, result) }
   claim @present.differs_only_at(old @present, id)
-
-  // The count moves by one if they crossed the door, and otherwise not at all.
-  claim if succeeds {
-    match (direction, old @present.has(id)) {
-      (:entry, false) => result is :entered and @count() == old @count() + 1
-      (:entry, true) => result is :already_in and @count() == old @count()
-      (:exit, true) => result is :left and @count() == old @count() - 1
-      (:exit, false) => result is :unmatched_exit and @count() == old @count()
-    }
-  }
 
   // A swipe that comes once the bell has ended is too late.
   claim if succeeds and old @status() is :ringing(bell) and stamp.at >= bell.ends {
@@ -77,10 +67,46 @@ pub fn State.swipe(edit self, stamp: Stamp, id: Str, direction: Direction) -> Ou
 }
 
 pub fn State.swipe_badge(edit self, stamp: Stamp, badge: Str, direction: Direction) -> Outcome {
+  claim succeeds
+
+  // A member's badge is that member's swipe.
+  claim every id: Text {
+    if (old self).holds(id, badge) { succeeds and @follows_swipe(old self, id, direction, result) }
+  }
+
+  // Any other badge moves nobody.
+  claim if every id: Text { not (old self).holds(id, badge) } {
+    succeeds and result is :unknown_badge and identical(@present, old @present)
+  }
+
   if @roll.find(it => it.badge, badge) is some((id, _)) { return @swipe(stamp, id, direction) }
   @suspend_if_due(stamp.at)
   @record(stamp, :swiped(Swipe { direction, outcome: :unknown_badge, member: none, badge }))
   :unknown_badge
+}
+
+// This reads the roll itself, and not its index of badges.
+spec fn State.holds(self, id: Str, badge: Str) -> Bool {
+  @roll.row(id) is some(member) and member.badge == badge
+}
+
+// A swipe leaves its member in or out as they said, and moves nobody else. The count moves by one
+// if they crossed the door, and otherwise not at all.
+spec fn State.follows_swipe(
+  self,
+  before: State,
+  id: Str,
+  direction: Direction,
+  outcome: Outcome,
+) -> Bool {
+  @present.has(id) == (direction is :entry)
+    and @present.differs_only_at(before.present, id)
+    and match (direction, before.present.has(id)) {
+      (:entry, false) => outcome is :entered and @count() == before.count() + 1
+      (:entry, true) => outcome is :already_in and @count() == before.count()
+      (:exit, true) => outcome is :left and @count() == before.count() - 1
+      (:exit, false) => outcome is :unmatched_exit and @count() == before.count()
+    }
 }
 
 table outcome_of(direction: Direction, is_present: Bool) -> Outcome {
