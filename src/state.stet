@@ -1,6 +1,6 @@
 // The stored data, and the rules that every change to it has to pass. Only chamber.stet, which is
 // a part of this module, can edit it.
-part chamber
+part chamber, recording
 
 import error
 import server/saved_state { Tx }
@@ -65,6 +65,13 @@ pub State is saved_state.Stored {
     only_grows = journal.all_old_rows(before.journal, _ => false)
     kept_only_grows = tx.keeps_rule("nothing in the record is changed or removed", only_grows)
     proved require kept_only_grows
+
+    rows_true = journal.all_changes(before.journal, (key, _, entry) => {
+      entry is some(added) and is_true_entry(before, after, tx.now, key, added)
+    })
+
+    kept_rows_true = tx.keeps_rule("each new entry in the record is true", rows_true)
+    proved require kept_rows_true
 
     // A new State is in step, so by this rule every saved one is, and the next rule always applies.
     in_step = not before.is_in_step() or after.is_in_step()

@@ -4,6 +4,7 @@ import ./orders { Fraction }
 
 const noon = Moment.from_seconds(1_800_014_400)
 const bell: Bell = Bell { started: noon, ends: noon + 60s }
+const ann: Person = Person { id: "ann", name: "Ann" }
 
 // A sitting whose quorum is one, with Ann in the chamber.
 fn sitting() -> State {
@@ -24,11 +25,18 @@ fn ringing() -> State {
   state
 }
 
-fn is_allowed(before: State, now: Moment, make_edit: fn(edit State)) -> Bool {
+const no_rule = ""
+
+// The name of the first rule that the edit breaks, or `no_rule`.
+fn broken_rule(before: State, now: Moment, make_edit: fn(edit State)) -> Text {
   var after = copy before, tx = saved_state.fake_tx("clerk", now)
   make_edit(edit after)
   saved_state.run_rules(before, after, edit tx)
-  tx.broken_rule is none
+  if tx.broken_rule is some(broken) { "{broken.text()}" } else { no_rule }
+}
+
+fn is_allowed(before: State, now: Moment, make_edit: fn(edit State)) -> Bool {
+  broken_rule(before, now, make_edit) == no_rule
 }
 
 fn State.force(edit self, status: Status, is_ann_present: Bool) {
@@ -46,6 +54,76 @@ test "nothing in the record is changed or removed" {
   expect not is_allowed(sitting(), noon, state => {
     _ = state.journal.update((noon, 1), entry => { entry.count = 9 })
   })
+}
+
+const untrue = "each new entry in the record is true"
+
+fn swiped(direction: Direction, outcome: Outcome, member: Person?, badge: Text? = none) -> Event {
+  :swiped(Swipe { direction, outcome, member, badge })
+}
+
+test "an entry has the true time, number, count and quorum" {
+  true_entry = Entry { event: swiped(:entry, :already_in, ann), by: none, count: 1, quorum: 1 }
+  for (key, entry, rule) in [
+    ((noon, 5), true_entry, no_rule),
+    ((noon - 1ms, 5), true_entry, untrue),
+    ((noon, 0), true_entry, untrue),
+    ((noon, 6), true_entry, untrue),
+    ((noon, 5), Entry { ..true_entry, count: 2 }, untrue),
+    ((noon, 5), Entry { ..true_entry, quorum: 2 }, untrue),
+  ] {
+    expect rule == broken_rule(sitting(), noon, state => {
+      state.last_entry_number = 5
+      state.journal.insert(key, entry)
+    })
+  }
+}
+
+test "the record can't have an event that didn't happen" {
+  orders = sitting().orders else panic("a sitting has orders")
+  events: List<Event> = [
+    swiped(:entry, :entered, ann),
+    swiped(:exit, :left, ann),
+    swiped(:exit, :unmatched_exit, ann),
+    swiped(:exit, :already_in, ann),
+    swiped(:entry, :already_in, none),
+    swiped(:entry, :already_in, Person { ..ann, name: "Eve" }),
+    swiped(:entry, :already_in, ann, badge: "B1"),
+    swiped(:entry, :unknown_badge, ann),
+    :enrolled(ann),
+    :member_edited(Person { ..ann, id: "eve" }),
+    :member_removed(ann),
+    :orders_set(Orders { ..orders, bell_seconds: 1 }),
+    :opened,
+    :bell_started(bell),
+    :quorum_restored,
+    :suspended,
+    :resumed,
+    :adjourned,
+  ]
+
+  for event in events {
+    expect broken_rule(sitting(), noon, state => state.record(Stamp { at: noon }, event)) == untrue
+  }
+}
+
+test "an exit without an entry can't be recorded as anything else" {
+  for outcome in Outcome.all {
+    rule = broken_rule(ringing(), noon, state => {
+      state.record(Stamp { at: noon }, swiped(:exit, outcome, ann))
+    })
+
+    expect rule == if outcome is :unmatched_exit { no_rule } else { untrue }
+  }
+}
+
+test "a suspension that's noticed late is dated at the bell's end" {
+  late = bell.ends + 1h
+  for (at, rule) in [(bell.ends, no_rule), (late, untrue)] {
+    expect rule == broken_rule(ringing(), late, state => {
+      state.set_status(Stamp { at }, :suspended, :suspended)
+    })
+  }
 }
 
 test "a drop has to start a bell of the set length, and nothing else may" {

@@ -1,0 +1,63 @@
+// What the record has to say about a change, for `State.rules`. None of this calls chamber.stet's
+// functions that write the record, so that it can't share their mistakes.
+part of state
+
+// Whether `entry` tells the truth about the change from `before` to `after`, made at `now`.
+fn is_true_entry(
+  before: State,
+  after: State,
+  now: Moment,
+  key: (Moment, Int),
+  entry: Entry,
+) -> Bool {
+  (at, number) = key
+
+  // A suspension happened at the bell's end, so it comes before whatever else this change did.
+  is_of_its_time = if entry.event is :suspended {
+    before.status() is :ringing(bell) and at == bell.ends and before.has_figures_of(entry)
+  } else {
+    at == now and after.has_figures_of(entry)
+  }
+
+  before.last_entry_number < number <= after.last_entry_number
+    and is_of_its_time
+    and has_happened(before, after, now, entry.event)
+}
+
+fn State.has_figures_of(self, entry: Entry) -> Bool {
+  entry.count == @present.size() and entry.quorum == @orders?.quorum()
+}
+
+fn has_happened(before: State, after: State, now: Moment, event: Event) -> Bool {
+  (was, status) = (before.status().at(now), after.status())
+  match event {
+    :swiped(swipe) => is_true_swipe(before, after, swipe)
+    :enrolled(person) => not before.roll.has(person.id) and after.has_on_roll(person)
+    :member_edited(person) => before.roll.has(person.id) and after.has_on_roll(person)
+    :member_removed(person) => before.has_on_roll(person) and not after.roll.has(person.id)
+    :orders_set(orders) => after.orders == orders
+    :opened => was is :adjourned and status is :sitting
+    :bell_started(bell) => was is :sitting and status == :ringing(bell)
+    :quorum_restored => was is :ringing(_) and status is :sitting
+    :suspended => before.status() is :ringing(_) and was is :suspended
+    :resumed => was is :suspended and status is :sitting
+    :adjourned => was is not :adjourned and status is :adjourned
+  }
+}
+
+fn is_true_swipe(before: State, after: State, swipe: Swipe) -> Bool {
+  person = swipe.member else return swipe.outcome is :unknown_badge
+  (was_in, is_in) = (before.present.has(person.id), after.present.has(person.id))
+  after.has_on_roll(person)
+    and swipe.badge is none
+    and is_in == (swipe.direction is :entry)
+    and match swipe.outcome {
+      :entered => not was_in and is_in
+      :already_in => was_in and is_in
+      :left => was_in and not is_in
+      :unmatched_exit => not was_in and not is_in
+      :unknown_badge => false
+    }
+}
+
+fn State.has_on_roll(self, person: Person) -> Bool { @roll.get(person.id)?.name == person.name }
