@@ -23,7 +23,8 @@ The spec doesn't settle these. Each says what the service does today.
    below quorum without one.
 5. A sitting is suspended only if the count stays below quorum for the whole bell period, and then
    it always is.
-6. Nothing in the record is ever changed or removed.
+6. Each swipe, and each change to the roll, the figures or the sitting, is in the record with the true
+   count and quorum. Nothing in the record is ever changed or removed.
 7. Only the doors and the clerks can change the count, and only the clerks the quorum or the sitting.
 
 ## Other rules

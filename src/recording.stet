@@ -61,3 +61,56 @@ fn is_true_swipe(before: State, after: State, swipe: Swipe) -> Bool {
 }
 
 fn State.has_on_roll(self, person: Person) -> Bool { @roll.get(person.id)?.name == person.name }
+
+// Whether there's a new entry for each thing that changed. `is_true_entry` checks their details.
+fn is_recorded(before: State, after: State, now: Moment) -> Bool {
+  has_moves = after.present.all_changes(before.present, (id, was_since, since) => {
+    (since is none or (was_since is none and since == now))
+      and has_new(before, after, event => is_move_of(event, id))
+  })
+
+  has_roll = after.roll.all_changes(before.roll, (id, _, _) => {
+    has_new(before, after, event => is_roll_edit_of(event, id))
+  })
+
+  has_orders =
+    after.orders == before.orders or has_new(before, after, event => event is :orders_set(_))
+  has_status = after.status() == before.status()
+    or has_new(before, after, event => leads_to(event, after.status()))
+
+  // So no number is used twice, and a page that watches this one hears of every entry.
+  numbers_rise = after.last_entry_number >= before.last_entry_number
+
+  has_moves and has_roll and has_orders and has_status and numbers_rise
+}
+
+// Whether this change added an entry whose event is wanted. It reads only the change's entries, but
+// once for each member who changed, so keep a change to a few members.
+fn has_new(before: State, after: State, is_wanted: fn(Event) -> Bool) -> Bool {
+  not after.journal.all_changes(before.journal, (_, _, entry) => {
+    not (entry is some(added) and is_wanted(added.event))
+  })
+}
+
+fn is_move_of(event: Event, id: Str) -> Bool {
+  match event {
+    :swiped(swipe) => swipe.member?.id == id
+    :member_removed(person) => person.id == id
+    else => false
+  }
+}
+
+fn is_roll_edit_of(event: Event, id: Str) -> Bool {
+  match event {
+    :enrolled(person) | :member_edited(person) | :member_removed(person) => person.id == id
+    else => false
+  }
+}
+
+table leads_to(event: Event, status: Status) -> Bool {
+  :opened or :resumed or :quorum_restored | :sitting    => true
+  :bell_started(_)                        | :ringing(_) => true
+  :suspended                              | :suspended  => true
+  :adjourned                              | :adjourned  => true
+  _                                       | _           => false
+}

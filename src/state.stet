@@ -66,13 +66,6 @@ pub State is saved_state.Stored {
     kept_only_grows = tx.keeps_rule("nothing in the record is changed or removed", only_grows)
     proved require kept_only_grows
 
-    rows_true = journal.all_changes(before.journal, (key, _, entry) => {
-      entry is some(added) and is_true_entry(before, after, tx.now, key, added)
-    })
-
-    kept_rows_true = tx.keeps_rule("each new entry in the record is true", rows_true)
-    proved require kept_rows_true
-
     // A new State is in step, so by this rule every saved one is, and the next rule always applies.
     in_step = not before.is_in_step() or after.is_in_step()
     kept_in_step =
@@ -83,6 +76,17 @@ pub State is saved_state.Stored {
       not before.is_in_step() or may_follow(before.status(), after.status(), tx.now, after.orders)
     kept_in_order = tx.keeps_rule("a bell runs its period, and only then suspends", in_order)
     proved require kept_in_order
+
+    rows_true = journal.all_changes(before.journal, (key, _, entry) => {
+      entry is some(added) and is_true_entry(before, after, tx.now, key, added)
+    })
+
+    kept_rows_true = tx.keeps_rule("each new entry in the record is true", rows_true)
+    proved require kept_rows_true
+
+    recorded = is_recorded(before, after, tx.now)
+    kept_recorded = tx.keeps_rule("each change to the chamber is in the record", recorded)
+    proved require kept_recorded
   }
 }
 

@@ -39,19 +39,22 @@ fn is_allowed(before: State, now: Moment, make_edit: fn(edit State)) -> Bool {
   broken_rule(before, now, make_edit) == no_rule
 }
 
+// This writes nothing in the record.
 fn State.force(edit self, status: Status, is_ann_present: Bool) {
   @statuses.put(status_key, status)
   if is_ann_present { @present.put("ann", noon) } else { @present.remove("ann") }
 }
 
 test "only members on the roll are counted" {
-  expect not is_allowed(sitting(), noon, state => state.present.put("eve", noon))
-  expect not is_allowed(sitting(), noon, state => state.roll.remove("ann"))
+  rule = "only members on the roll are counted"
+  expect broken_rule(sitting(), noon, state => state.present.put("eve", noon)) == rule
+  expect broken_rule(sitting(), noon, state => state.roll.remove("ann")) == rule
 }
 
 test "nothing in the record is changed or removed" {
-  expect not is_allowed(sitting(), noon, state => state.journal.remove((noon, 1)))
-  expect not is_allowed(sitting(), noon, state => {
+  rule = "nothing in the record is changed or removed"
+  expect broken_rule(sitting(), noon, state => state.journal.remove((noon, 1))) == rule
+  expect rule == broken_rule(sitting(), noon, state => {
     _ = state.journal.update((noon, 1), entry => { entry.count = 9 })
   })
 }
@@ -126,24 +129,80 @@ test "a suspension that's noticed late is dated at the bell's end" {
   }
 }
 
+const unrecorded = "each change to the chamber is in the record"
+
+// The same chamber, with no sitting, so that the count can change without a bell.
+fn adjourned() -> State {
+  var state = sitting()
+  state.adjourn(Stamp { at: noon })
+  state
+}
+
+test "nothing in the chamber can change without an entry" {
+  renamed = Member { name: "Anne", badge: "B1" }
+  expect broken_rule(adjourned(), noon, state => state.present.remove("ann")) == unrecorded
+  expect broken_rule(adjourned(), noon, state => state.present.put("ann", noon - 1h)) == unrecorded
+  expect broken_rule(adjourned(), noon, state => state.roll.put("ann", renamed)) == unrecorded
+  expect broken_rule(adjourned(), noon, state => { state.orders = none }) == unrecorded
+  expect broken_rule(adjourned(), noon, state => { state.last_entry_number = 0 }) == unrecorded
+  expect broken_rule(adjourned(), noon, state => state.force(:sitting, true)) == unrecorded
+  expect broken_rule(sitting(), noon, state => state.force(:adjourned, true)) == unrecorded
+}
+
+test "an entry about one thing doesn't cover another" {
+  stamp = Stamp { at: noon }
+  var chamber = adjourned()
+  chamber.enroll(stamp, "bo", Member { name: "Bo", badge: "B2" })
+  expect unrecorded == broken_rule(chamber, noon, state => {
+    state.present.put("bo", noon)
+    _ = state.swipe(stamp, "ann", :entry)
+  })
+
+  expect unrecorded == broken_rule(chamber, noon, state => {
+    state.present.put("bo", noon)
+    state.enroll(stamp, "bo", Member { name: "Bo", badge: "B3" })
+  })
+
+  expect unrecorded == broken_rule(sitting(), noon, state => {
+    state.force(:ringing(bell), false)
+    state.record(stamp, swiped(:exit, :left, ann))
+  })
+}
+
+const out_of_step = "in a sitting, the bell rings just while there's no quorum"
+const out_of_order = "a bell runs its period, and only then suspends"
+
 test "a drop has to start a bell of the set length, and nothing else may" {
-  expect is_allowed(sitting(), noon, state => state.force(:ringing(bell), false))
-  expect not is_allowed(sitting(), noon, state => state.force(:sitting, false))
-  expect not is_allowed(sitting(), noon, state => state.force(:ringing(bell), true))
-  expect not is_allowed(sitting(), noon, state => state.force(:suspended, false))
+  expect is_allowed(sitting(), noon, state => {
+    state.force(:ringing(bell), false)
+    for event in [swiped(:exit, :left, ann), :bell_started(bell)] {
+      state.record(Stamp { at: noon }, event)
+    }
+  })
+
+  expect broken_rule(sitting(), noon, state => state.force(:sitting, false)) == out_of_step
+  expect broken_rule(sitting(), noon, state => state.force(:ringing(bell), true)) == out_of_step
+  expect broken_rule(sitting(), noon, state => state.force(:suspended, false)) == out_of_order
 
   short = Bell { ..bell, ends: noon + 59s }
-  expect not is_allowed(sitting(), noon, state => state.force(:ringing(short), false))
-  expect not is_allowed(ringing(), noon, state => state.force(:ringing(short), false))
+  expect broken_rule(sitting(), noon, state => state.force(:ringing(short), false)) == out_of_order
+  expect broken_rule(ringing(), noon, state => state.force(:ringing(short), false)) == out_of_order
 }
 
 test "a quorum stops the bell before its end, and a suspension comes no sooner than that" {
   last = bell.ends - 1ms
-  expect is_allowed(ringing(), last, state => state.force(:sitting, true))
-  expect not is_allowed(ringing(), last, state => state.force(:ringing(bell), true))
-  expect not is_allowed(ringing(), last, state => state.force(:suspended, false))
-  expect is_allowed(ringing(), bell.ends, state => state.force(:suspended, false))
-  expect not is_allowed(ringing(), bell.ends, state => state.force(:sitting, true))
+  expect is_allowed(ringing(), last, state => {
+    _ = state.swipe(Stamp { at: last }, "ann", :entry)
+  })
+
+  expect broken_rule(ringing(), last, state => state.force(:ringing(bell), true)) == out_of_step
+  expect broken_rule(ringing(), last, state => state.force(:suspended, false)) == out_of_order
+  expect is_allowed(
+    ringing(),
+    bell.ends,
+    state => state.set_status(Stamp { at: bell.ends }, :suspended, :suspended),
+  )
+  expect broken_rule(ringing(), bell.ends, state => state.force(:sitting, true)) == out_of_order
 }
 
 test "a swipe at the bell's very end is too late, though the timer hasn't run" {
@@ -155,13 +214,14 @@ test "a swipe at the bell's very end is too late, though the timer hasn't run" {
 }
 
 test "the roll has at most 10,000 members" {
-  for size in [10_000, 10_001] {
-    is_kept = is_allowed(
-      State {},
-      noon,
-      state => for i in 0..size { state.roll.put("{i}", Member { name: "Ann", badge: "{i}" }) },
-    )
+  for (size, rule) in [(10_000, no_rule), (10_001, "The roll is full.")] {
+    var chamber = State {}
+    for i in 1..size {
+      chamber.roll.put("{i}", Member { name: "Ann", badge: "{i}" })
+    }
 
-    expect is_kept == (size == 10_000)
+    expect rule == broken_rule(chamber, noon, state => {
+      state.enroll(Stamp { at: noon }, "last", Member { name: "Bo", badge: "last" })
+    })
   }
 }
