@@ -51,6 +51,12 @@ pub fn State.swipe(edit self, stamp: Stamp, id: Str, direction: Direction) -> Ou
   claim if succeeds { @follows_swipe(old self, id, direction, result) }
   claim @present.differs_only_at(old @present, id)
 
+  // Even one that moves nobody is recorded, and it's flagged just if it's an exit without an entry.
+  claim if succeeds {
+    is_unmatched = direction is :exit and not old @present.has(id)
+    is_entry_of_swipe(@entry_at((old self).next_key(stamp.at)), id, result, is_unmatched)
+  }
+
   // A swipe that comes once the bell has ended is too late.
   claim if succeeds and old @status() is :ringing(bell) and stamp.at >= bell.ends {
     @status() is :suspended
@@ -71,12 +77,20 @@ pub fn State.swipe_badge(edit self, stamp: Stamp, badge: Str, direction: Directi
 
   // A member's badge is that member's swipe.
   claim every id: Text {
-    if (old self).holds(id, badge) { succeeds and @follows_swipe(old self, id, direction, result) }
+    if (old self).holds(id, badge) {
+      is_unmatched = direction is :exit and not old @present.has(id)
+      succeeds
+        and @follows_swipe(old self, id, direction, result)
+        and is_entry_of_swipe(@entry_at((old self).next_key(stamp.at)), id, result, is_unmatched)
+    }
   }
 
-  // Any other badge moves nobody.
+  // Any other badge moves nobody, and is flagged.
   claim if every id: Text { not (old self).holds(id, badge) } {
-    succeeds and result is :unknown_badge and identical(@present, old @present)
+    succeeds
+      and result is :unknown_badge
+      and identical(@present, old @present)
+      and is_entry_of_swipe(@entry_at((old self).next_key(stamp.at)), none, result, true)
   }
 
   if @roll.find(it => it.badge, badge) is some((id, _)) { return @swipe(stamp, id, direction) }
@@ -107,6 +121,28 @@ spec fn State.follows_swipe(
       (:exit, true) => outcome is :left and @count() == before.count() - 1
       (:exit, false) => outcome is :unmatched_exit and @count() == before.count()
     }
+}
+
+// The journal is on disk, and check refuses a claim that names it beside `has` on another table.
+spec fn State.entry_at(self, key: (Moment, Int)) -> Entry? { @journal.row(key) }
+
+// The key of the next entry, after any suspension that's due.
+spec fn State.next_key(self, now: Moment) -> (Moment, Int) {
+  is_due = @status() is :ringing(bell) and now >= bell.ends
+  (now, @last_entry_number + if is_due { 2 } else { 1 })
+}
+
+spec fn is_entry_of_swipe(
+  row: Entry?,
+  member_id: Str?,
+  outcome: Outcome,
+  is_flagged: Bool,
+) -> Bool {
+  row is some(entry)
+    and entry.event is :swiped(swipe)
+    and swipe.member?.id == member_id
+    and swipe.outcome == outcome
+    and entry.event.is_flagged() == is_flagged
 }
 
 table outcome_of(direction: Direction, is_present: Bool) -> Outcome {
