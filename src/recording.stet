@@ -14,7 +14,9 @@ fn is_true_entry(
 
   // A suspension happened at the bell's end, so it comes before whatever else this change did.
   is_of_its_time = if entry.event is :suspended {
-    before.status() is :ringing(bell) and at == bell.ends and before.has_figures_of(entry)
+    before.status() is :ringing(bell)
+      and key == (bell.ends, before.last_entry_number + 1)
+      and before.has_figures_of(entry)
   } else {
     at == now and after.has_figures_of(entry)
   }
@@ -39,7 +41,7 @@ fn has_happened(before: State, after: State, now: Moment, event: Event) -> Bool 
     :opened => was is :adjourned and status is :sitting
     :bell_started(bell) => was is :sitting and status == :ringing(bell)
     :quorum_restored => was is :ringing(_) and status is :sitting
-    :suspended => before.status() is :ringing(_) and was is :suspended
+    :suspended => before.status() is :ringing(_) and was is :suspended and status is not :ringing(_)
     :resumed => was is :suspended and status is :sitting
     :adjourned => was is not :adjourned and status is :adjourned
   }

@@ -87,6 +87,14 @@ pub State is saved_state.Stored {
     recorded = is_recorded(before, after, tx.now)
     kept_recorded = tx.keeps_rule("each change to the chamber is in the record", recorded)
     proved require kept_recorded
+
+    // Until the timer runs, only changes that leave the chamber alone, such as a login, can pass.
+    has_run_out = before.status() is :ringing(bell) and tx.now >= bell.ends
+    suspends = not has_run_out
+      or after.last_entry_number == before.last_entry_number
+      or has_new(before, after, event => event is :suspended)
+    kept_suspends = tx.keeps_rule("a bell that has run out suspends before all else", suspends)
+    proved require kept_suspends
   }
 }
 
@@ -107,6 +115,9 @@ pub proof fn new_state_is_in_step() { claim State {}.is_in_step() }
 // With `is_in_step`, this gives the rules about the bell. A bell only follows :sitting, which had a
 // quorum, so it takes a drop. A suspension only follows one bell that has rung from its start to
 // its end, and there was no quorum in any of that time.
+//
+// One change may both suspend and adjourn, so this lets any bell go to :adjourned. It's the rule
+// `suspends` that requires the suspension in between.
 fn may_follow(before: Status, after: Status, now: Moment, orders: Orders?) -> Bool {
   match (before, after) {
     (:sitting, :ringing(bell)) => {

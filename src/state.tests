@@ -205,6 +205,32 @@ test "a quorum stops the bell before its end, and a suspension comes no sooner t
   expect broken_rule(ringing(), bell.ends, state => state.force(:sitting, true)) == out_of_order
 }
 
+test "once a bell has run out, nothing can happen before the suspension" {
+  unsuspended = "a bell that has run out suspends before all else"
+  for (at, rule) in [(bell.ends - 1ms, no_rule), (bell.ends, unsuspended)] {
+    stamp = Stamp { at }
+    expect broken_rule(ringing(), at, state => state.set_status(stamp, :adjourned, :adjourned))
+      == rule
+    expect broken_rule(
+      ringing(),
+      at,
+      state => state.record(stamp, swiped(:exit, :unmatched_exit, ann)),
+    ) == rule
+  }
+
+  late = Stamp { at: bell.ends }
+  expect is_allowed(ringing(), late.at, state => state.adjourn(late))
+  expect is_allowed(ringing(), late.at, _ => {})
+
+  // Nor can it be written second, or written while the bell goes on.
+  expect untrue == broken_rule(ringing(), late.at, state => {
+    state.set_status(late, :adjourned, :adjourned)
+    state.record(late, :suspended)
+  })
+
+  expect broken_rule(ringing(), late.at, state => state.record(late, :suspended)) == untrue
+}
+
 test "a swipe at the bell's very end is too late, though the timer hasn't run" {
   for (at, status) in [(bell.ends - 1ms, Status.sitting), (bell.ends, Status.suspended)] {
     var state = ringing()
