@@ -25,7 +25,8 @@ The spec doesn't settle these. Each says what the service does today.
    it always is.
 6. Each swipe, and each change to the roll, the figures or the sitting, is in the record with the true
    count and quorum. Nothing in the record is ever changed or removed.
-7. Only the doors and the clerks can change the count, and only the clerks the quorum or the sitting.
+7. Only the doors and the clerks can change the count, and only the clerks the roll, the quorum or
+   the sitting. Opening or resuming a sitting is never a side effect of something else.
 
 ## Other rules
 - A swipe at the very moment that the bell ends is too late.

@@ -4,7 +4,7 @@ import json { Json }
 import server/http { Request, Response }
 import server/saved_state { Tx }
 import server/verbs { Verbs }
-import ./access { Clerk }
+import ./access { Clerk, Role }
 import ./journal { Direction, Outcome, Stamp }
 import ./orders { Orders }
 import ./roll { Badge, Member, MemberId, Name }
@@ -21,7 +21,9 @@ pub fn add_routes(edit router: http.Router<Text>) {
   router.write("POST /members/:id/swipes", swipe_by_hand)
 }
 
+// A route's `Clerk` has already tested the role, but `State.rules` needs it tested in the change.
 pub fn stamp(tx: Tx) -> Stamp {
+  if tx.role < Role.clerk.rank { fail error.forbidden() }
   account = tx.members.get(tx.user_id) else panic("the store checks the caller of each change")
   Stamp { at: tx.now, by: account.name }
 }

@@ -5,6 +5,7 @@ part chamber, recording
 import error
 import server/saved_state { Tx }
 import server/store
+import ./access { Role }
 import ./journal { Direction, Entry, Event, Journal, Outcome, Person, Stamp, Swipe }
 import ./orders { Orders, max_seats }
 import ./roll { Member, MemberId, Roll }
@@ -95,6 +96,30 @@ pub State is saved_state.Stored {
       or has_new(before, after, event => event is :suspended)
     kept_suspends = tx.keeps_rule("a bell that has run out suspends before all else", suspends)
     proved require kept_suspends
+
+    // Each change has its entry, so this covers all that can happen in the chamber.
+    permitted = not has_new(before, after, event => not may_cause(tx, event))
+    kept_permitted =
+      tx.keeps_rule("only a clerk changes the chamber, or a door the count", permitted)
+    proved require kept_permitted
+
+    // So a swipe or new figures can't restart business as a side effect, even if they're a clerk's.
+    deliberate = before.status() is :sitting | :ringing(_)
+      or after.status() is not :sitting
+      or after.last_entry_number == before.last_entry_number + 1
+    kept_deliberate =
+      tx.keeps_rule("a change that opens or resumes a sitting does nothing else", deliberate)
+    proved require kept_deliberate
+  }
+}
+
+fn may_cause(tx: Tx, event: Event) -> Bool {
+  is_clerk = tx.role >= Role.clerk.rank
+  is_door = tx.user_id.starts_with("key:")  // Doors have the only API keys.
+  match event {
+    :bell_started(_) | :quorum_restored | :suspended => true  // The other rules say when.
+    :swiped(_) => is_clerk or is_door
+    else => is_clerk
   }
 }
 
@@ -117,7 +142,8 @@ pub proof fn new_state_is_in_step() { claim State {}.is_in_step() }
 // its end, and there was no quorum in any of that time.
 //
 // One change may both suspend and adjourn, so this lets any bell go to :adjourned. It's the rule
-// `suspends` that requires the suspension in between.
+// `suspends` that requires the suspension in between, and `permitted` and `deliberate` say who
+// may open, resume or adjourn.
 fn may_follow(before: Status, after: Status, now: Moment, orders: Orders?) -> Bool {
   match (before, after) {
     (:sitting, :ringing(bell)) => {

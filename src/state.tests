@@ -29,7 +29,17 @@ const no_rule = ""
 
 // The name of the first rule that the edit breaks, or `no_rule`.
 fn broken_rule(before: State, now: Moment, make_edit: fn(edit State)) -> Text {
-  var after = copy before, tx = saved_state.fake_tx("clerk", now)
+  broken_rule_for("clerk", :clerk, before, now, make_edit)
+}
+
+fn broken_rule_for(
+  caller: Str,
+  role: Role,
+  before: State,
+  now: Moment,
+  make_edit: fn(edit State),
+) -> Text {
+  var after = copy before, tx = saved_state.fake_tx(caller, now, role.rank)
   make_edit(edit after)
   saved_state.run_rules(before, after, edit tx)
   if tx.broken_rule is some(broken) { "{broken.text()}" } else { no_rule }
@@ -229,6 +239,63 @@ test "once a bell has run out, nothing can happen before the suspension" {
   })
 
   expect broken_rule(ringing(), late.at, state => state.record(late, :suspended)) == untrue
+}
+
+// The sitting has been suspended, and Ann is back.
+fn suspended() -> State {
+  var state = ringing()
+  _ = state.swipe(Stamp { at: bell.ends }, "ann", :entry)
+  state
+}
+
+type Act = swipe | set_orders | enroll | remove_member | open | resume | adjourn
+
+test "only a clerk changes the chamber, or a door the count" {
+  stamp = Stamp { at: bell.ends }
+  orders = sitting().orders else panic("a sitting has orders")
+  callers: List<(Text, Role)> = [
+    ("", :board),
+    ("screen", :board),
+    ("speaker", :officer),
+    ("key:1", :board),
+    ("clerk", :clerk),
+    ("admin", :admin),
+  ]
+  for (caller, role) in callers {
+    for act in Act.all {
+      before = match act {
+        :open => adjourned()
+        :resume => suspended()
+        else => sitting()
+      }
+
+      rule = broken_rule_for(caller, role, before, stamp.at, state => match act {
+        :swipe => { _ = state.swipe(stamp, "ann", :exit) }
+        :set_orders => state.set_orders(stamp, orders)
+        :enroll => state.enroll(stamp, "bo", Member { name: "Bo", badge: "B2" })
+        :remove_member => state.remove_member(stamp, "ann")
+        :open => state.open(stamp)
+        :resume => state.resume(stamp)
+        :adjourn => state.adjourn(stamp)
+      })
+
+      may = role is :clerk | :admin or (caller == "key:1" and act is :swipe)
+      expect rule
+        == if may { no_rule } else { "only a clerk changes the chamber, or a door the count" }
+    }
+  }
+}
+
+test "a swipe can't open or resume a sitting, even if it's the clerk's" {
+  stamp = Stamp { at: bell.ends }
+  for (before, event) in [(adjourned(), Event.opened), (suspended(), Event.resumed)] {
+    rule = broken_rule(before, stamp.at, state => {
+      _ = state.swipe(stamp, "ann", :entry)
+      state.begin_business(stamp, event)
+    })
+
+    expect rule == "a change that opens or resumes a sitting does nothing else"
+  }
 }
 
 test "a swipe at the bell's very end is too late, though the timer hasn't run" {
