@@ -14,6 +14,9 @@ pub fn State.status(self) -> Status { @statuses.get(status_key) else :adjourned 
 // ## The figures and the roll
 
 pub fn State.set_orders(edit self, stamp: Stamp, orders: Orders) {
+  claim succeeds and @orders == orders
+  claim identical(@present, old @present)
+
   @suspend_if_due(stamp.at)
   @orders = orders
   @record(stamp, :orders_set(orders))
@@ -22,6 +25,9 @@ pub fn State.set_orders(edit self, stamp: Stamp, orders: Orders) {
 
 // Adds a member to the roll, or changes their name or badge.
 pub fn State.enroll(edit self, stamp: Stamp, id: MemberId, take member: Member) {
+  claim if succeeds { @roll.row(id) == old member }
+  claim @roll.differs_only_at(old @roll, id) and identical(@present, old @present)
+
   if @roll.has_conflict(id, member) {
     fail error.conflict("another member has that badge", code: "badge_taken")
   }
@@ -35,6 +41,10 @@ pub fn State.enroll(edit self, stamp: Stamp, id: MemberId, take member: Member) 
 
 // Takes a member off the roll, and so out of the count.
 pub fn State.remove_member(edit self, stamp: Stamp, id: Str) {
+  claim succeeds == old @roll.has(id)
+  claim if succeeds { not @roll.has(id) and not @present.has(id) }
+  claim @roll.differs_only_at(old @roll, id) and @present.differs_only_at(old @present, id)
+
   person = @person(id)
   @suspend_if_due(stamp.at)
   @roll.remove(id)
@@ -158,6 +168,9 @@ fn State.person(self, id: Str) -> Person { Person { id, name: error.found(@roll.
 // ## The sitting and the bell
 
 pub fn State.open(edit self, stamp: Stamp) {
+  claim succeeds == (old @status() is :adjourned and (old self).is_quorate())
+  claim if succeeds { @status() is :sitting }
+
   if @status() is not :adjourned {
     fail error.conflict("the last sitting hasn't been adjourned", code: "not_adjourned")
   }
@@ -166,12 +179,20 @@ pub fn State.open(edit self, stamp: Stamp) {
 }
 
 pub fn State.resume(edit self, stamp: Stamp) {
+  claim succeeds == ((old @status()).at(stamp.at) is :suspended and (old self).is_quorate())
+  claim if succeeds { @status() is :sitting }
+
   @suspend_if_due(stamp.at)
   if @status() is not :suspended {
     fail error.conflict("no sitting is suspended", code: "not_suspended")
   }
 
   @begin_business(stamp, :resumed)
+}
+
+// For claims, so that they don't share a mistake with `has_quorum`.
+pub spec fn State.is_quorate(self) -> Bool {
+  @orders is some(orders) and @present.size() >= orders.quorum()
 }
 
 fn State.begin_business(edit self, stamp: Stamp, take event: Event) {
@@ -185,6 +206,9 @@ fn State.begin_business(edit self, stamp: Stamp, take event: Event) {
 
 // This also ends a bell or a suspension.
 pub fn State.adjourn(edit self, stamp: Stamp) {
+  claim succeeds == (old @status() is not :adjourned)
+  claim @status() is :adjourned
+
   if @status() is :adjourned {
     fail error.conflict("there's no sitting", code: "no_sitting")
   }
