@@ -55,6 +55,11 @@ const headings: List<Text> = Column.all.map(column => column.name)
 const formats: List<csv.ColumnFormat> = Column.all.map(column => column.format)
 
 fn row(local: Zone, at: Moment, number: Int, entry: Entry) -> List<Text> {
+  claim result.size == headings.size
+  claim result[Int(Column.flagged)] == if entry.event.is_flagged() { "yes" } else { "" }
+  claim result[Int(Column.count)] == "{entry.count}"
+  claim if entry.quorum is some(quorum) { result[Int(Column.quorum)] == "{quorum}" }
+
   member = entry.event.member()
   Column.all.map(column => match column {
     :number => "{number}"

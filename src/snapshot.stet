@@ -20,6 +20,19 @@ pub data Snapshot {
 pub Snapshot is Json { writes_null = true }
 
 pub fn of(state: State, now: Moment) -> Snapshot {
+  claim result.count == state.present.size() and result.present.size == result.count
+  claim every attendee in result.present { state.present.has(attendee.id) }
+  claim result.quorum == state.orders?.quorum() and result.has_quorum == state.is_quorate()
+
+  // A bell is shown with the time that's really left, and as a suspension once there's none.
+  claim match state.status() {
+    :ringing(bell) if now < bell.ends =>
+      result.status is :bell and result.bell?.remaining_ms == (bell.ends - now).ms()
+    :ringing(_) | :suspended => result.status is :suspended and result.bell is none
+    :sitting => result.status is :sitting and result.bell is none
+    :adjourned => result.status is :adjourned and result.bell is none
+  }
+
   var present = state.present.all().map(row => {
     member = state.roll.get(row.key()) else panic("only members on the roll are counted")
     Attendee { id: row.key(), name: member.name, since: row.value() }
