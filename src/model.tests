@@ -1,102 +1,354 @@
 // Compares the server with a plain model, which is written from the spec and calls none of its
 // code.
+//
+// The model counts whole minutes from 09:00. A pause is two and a bell an odd number, so the
+// moments that requests take never decide a race with the bell's end. state.tests has those.
 import csv
-import server/scenarios { TestClient, move_clock, power_loss, start }
-import ./scenes { open_sitting, send_swipe, set_seats, with_server }
+import json
+import random
+import server/scenarios { Reply, TestClient, move_clock, power_loss, start }
+import ./scenes { enroll, open_sitting, send_swipe, with_server }
 
-type Who = ann | bo | cy
+with scenarios
+
+type Who = ann | bo | cy | di
+
+// At first each member has the badge with their name, and nobody has the spare.
+type Badge = ann | bo | cy | di | spare
+
+fn Badge.code(self) -> Text { @name.upper_ascii() }
+
+type Way = entry | exit
+
+table Share  | numerator: Int | denominator: Int {
+  half       | 1              | 2
+  third      | 1              | 3
+  two_thirds | 2              | 3
+  whole      | 1              | 1
+}
+
+table BellLength | minutes: Int {
+  short          | 1
+  medium         | 3
+  long           | 5
+}
+
 type Seats = Int where 1 <= it <= 6
+type Vacancies = Int where 0 <= it <= 2
+data Figures { seats: Seats, vacancies: Vacancies, share: Share, bell: BellLength }
 
-// The bell lasts 240 s, so it outlasts one pause and not two.
-type Step = enter(Who) | leave(Who) | pause | seats(Seats) | open | resume | adjourn | power_cut
+type Step =
+  | swipe(Badge, Way)
+  | swipe_by_hand(Who, Way)
+  | figures(Figures)
+  | put_member(Who, Badge)
+  | remove_member(Who)
+  | open
+  | resume
+  | adjourn
+  | pause
+  | pause_unnoticed  // The timer hasn't run when the next step comes.
+  | power_cut
+
 type Steps = List<Step> where it.size <= 24
 
-const pause_seconds = 150
+const pause_minutes = 2
+const first_figures: Figures = Figures { seats: 4, vacancies: 0, share: :half, bell: :medium }
 
-// It starts as `open_sitting` leaves the server. `events` is what the record should gain.
+// It changes with the badge, so that the record has to give the name as it was then.
+fn name_for(who: Who, badge: Badge) -> Text { "{who.name} with {badge.name}" }
+
+fn clock(minute: Int) -> Text {
+  "2027-03-01T{(9 + minute / 60).zero_pad(2)}:{(minute % 60).zero_pad(2)}"
+}
+
+// ## The model
+
+data Person { who: Who, name: Text, badge: Badge, in_since: Int? = none }
+
+// It starts as `compare` sets the server up. `rows` is what the record should gain.
 data Model {
-  inside: List<Who> = [:ann, :bo],
-  seats: Int = 4,
+  roll: List<Person> = [
+    Person { who: :ann, name: "Ann", badge: :ann, in_since: 0 },
+    Person { who: :bo, name: "Bo", badge: :bo, in_since: 0 },
+    Person { who: :cy, name: "Cy", badge: :cy },
+    Person { who: :di, name: "Di", badge: :di },
+  ],
+  figures: Figures = first_figures,
   status: Text = "sitting",
-  seconds_rung: Int = 0,
-  events: List<Text> = [],
+  minute: Int = 0,
+  bell_ends: Int = 0,
+  rows: List<Text> = [],
 }
 
-fn Model.is_quorate(self) -> Bool { @inside.size * 2 >= @seats }
+fn Model.inside(self) -> List<Person> { @roll.filter(person => person.in_since is not none) }
 
-fn Model.become(edit self, status: Str, event: Str) {
-  @status = status
-  @seconds_rung = 0
-  @events.push(event)
+fn Model.quorum(self) -> Int {
+  filled = @figures.seats - @figures.vacancies
+  var quorum = 0
+  while quorum * @figures.share.denominator < filled * @figures.share.numerator { quorum += 1 }
+  quorum
 }
 
-fn Model.apply(edit self, step: Step) {
-  was_quorate = @is_quorate()
-  match step {
-    :enter(who) => {
-      @events.push(if @inside.has(who) { "already_in" } else { "entered" })
-      @inside.push_unique(who)
-    }
-    :leave(who) => {
-      @events.push(if @inside.has(who) { "left" } else { "unmatched_exit" })
-      @inside.retain(other => other != who)
-    }
-    :pause => @seconds_rung += pause_seconds
-    :seats(seats) => {
-      @events.push("orders_set")
-      @seats = seats
-    }
-    :open => if @status == "adjourned" and was_quorate { @become("sitting", "opened") }
-    :resume => if @status == "suspended" and was_quorate { @become("sitting", "resumed") }
-    :adjourn => if @status != "adjourned" { @become("adjourned", "adjourned") }
-    :power_cut => {}
+fn Model.is_quorate(self) -> Bool { @inside().size >= @quorum() }
+
+// Every cell of a row but its number.
+fn Model.write(edit self, event: Str, by: Str = "", person: Person? = none, detail: Str = "") {
+  flag = if event == "unmatched_exit" or event == "unknown_badge" { "yes" } else { "" }
+  member = if person is some(known) { "{known.who.name}|{known.name}" } else { "|" }
+  @rows.push("{clock(@minute)}|{event}|{flag}|{member}|{by}|{@inside().size}|{@quorum()}|{detail}")
+}
+
+fn Model.swipe(edit self, at: Int, way: Way, by: Str) -> Text {
+  was_in = @roll[at].in_since is not none
+  outcome = if way is :entry {
+    if was_in { "already_in" } else { "entered" }
+  } else {
+    if was_in { "left" } else { "unmatched_exit" }
   }
 
-  if @status == "sitting" and was_quorate and not @is_quorate() { @become("bell", "bell_started") }
-  if @status == "bell" and @is_quorate() { @become("sitting", "quorum_restored") }
-  if @status == "bell" and @seconds_rung >= 240 { @become("suspended", "suspended") }
+  @roll[at].in_since = if way is :entry { some(@roll[at].in_since else @minute) } else { none }
+  @write(outcome, by, @roll[at])
+  outcome
 }
 
-fn perform(admin: TestClient, door: TestClient, step: Step) {
+fn Model.run_sitting(edit self, is_allowed: Bool, status: Str, event: Str) -> Text {
+  if not is_allowed { return "409" }
+  @status = status
+  @write(event, "admin")
+  "204"
+}
+
+// Returns a swipe's outcome, or else the response's status.
+fn Model.act(edit self, step: Step) -> Text {
   match step {
-    :enter(who) => expect send_swipe(door, who.name.upper_ascii(), "entry").status() == 200
-    :leave(who) => expect send_swipe(door, who.name.upper_ascii(), "exit").status() == 200
-    :pause => move_clock(Duration.from_seconds(pause_seconds))  // The timer hasn't noticed yet.
-    :seats(seats) => expect set_seats(admin, seats, 0).status() == 200
-    :open => _ = admin.post("/sitting/open", "")
-    :resume => _ = admin.post("/sitting/resume", "")
-    :adjourn => _ = admin.post("/sitting/adjourn", "")
+    :swipe(badge, way) => {
+      if @roll.find_where(person => person.badge == badge) is some(at) {
+        return @swipe(at, way, "North")
+      }
+
+      @write("unknown_badge", "North", detail: "{way.name} with badge {badge.code()}")
+      "unknown_badge"
+    }
+    :swipe_by_hand(who, way) => {
+      at = @roll.find_where(person => person.who == who) else return "404"
+      @swipe(at, way, "admin")
+    }
+    :figures(given) => {
+      if given.vacancies >= given.seats { return "400" }
+      @figures = given
+      share = "{given.share.numerator}/{given.share.denominator}"
+      detail = "{given.seats} seats, {given.vacancies} vacant, quorum {share}, bell {given.bell.minutes * 60} s"
+      @write("orders_set", "admin", detail: detail)
+      "200"
+    }
+    :put_member(who, badge) => {
+      if @roll.any(other => other.badge == badge and other.who != who) { return "409" }
+      earlier = @roll.first_where(other => other.who == who)
+      person = Person { who, name: name_for(who, badge), badge, in_since: earlier?.in_since }
+      event = if earlier is none { "enrolled" } else { "member_edited" }
+      @roll = @roll.filter(other => other.who != who) + [person]
+      @write(event, "admin", person)
+      "200"
+    }
+    :remove_member(who) => {
+      at = @roll.find_where(person => person.who == who) else return "404"
+      person = @roll.remove(at)
+      @write("member_removed", "admin", person)
+      "204"
+    }
+    :open => @run_sitting(@status == "adjourned" and @is_quorate(), "sitting", "opened")
+    :resume => @run_sitting(@status == "suspended" and @is_quorate(), "sitting", "resumed")
+    :adjourn => @run_sitting(@status != "adjourned", "adjourned", "adjourned")
+    :pause | :pause_unnoticed => {
+      for _ in 0..pause_minutes {
+        @minute += 1
+        if @status == "bell" and @minute == @bell_ends {
+          @status = "suspended"
+          @write("suspended")
+        }
+      }
+
+      ""
+    }
+    :power_cut => ""
+  }
+}
+
+fn Model.apply(edit self, step: Step) -> Text {
+  was_quorate = @is_quorate()
+  answer = @act(step)
+  if @status == "sitting" and was_quorate and not @is_quorate() {
+    @status = "bell"
+    @bell_ends = @minute + @figures.bell.minutes
+    @write("bell_started", detail: "until {clock(@bell_ends)}")
+  } else if @status == "bell" and @is_quorate() {
+    @status = "sitting"
+    @write("quorum_restored")
+  }
+
+  answer
+}
+
+// ## The server
+
+fn put_figures(admin: TestClient, given: Figures) -> Reply {
+  share = json.object()
+    .put("numerator", given.share.numerator)
+    .put("denominator", given.share.denominator)
+  orders = json.object()
+    .put("seats", given.seats)
+    .put("vacancies", given.vacancies)
+    .object("fraction", share)
+  admin.put("/orders", orders.put("bell_seconds", given.bell.minutes * 60).finish())
+}
+
+// Returns what `Model.act` does.
+fn perform(admin: TestClient, door: TestClient, step: Step) -> Text {
+  reply = match step {
+    :swipe(badge, way) => send_swipe(door, badge.code(), way.name)
+    :swipe_by_hand(who, way) =>
+      admin.post("/members/{who.name}/swipes", json.object().put("direction", way.name).finish())
+    :figures(given) => put_figures(admin, given)
+    :put_member(who, badge) => enroll(admin, who.name, name_for(who, badge), badge.code())
+    :remove_member(who) => admin.delete("/members/{who.name}")
+    :open => admin.post("/sitting/open", "")
+    :resume => admin.post("/sitting/resume", "")
+    :adjourn => admin.post("/sitting/adjourn", "")
+    :pause => {
+      scenarios.wait(1m * pause_minutes)
+      return ""
+    }
+    :pause_unnoticed => {
+      move_clock(1m * pause_minutes)
+      return ""
+    }
     :power_cut => {
       power_loss()
       start([])
+      return ""
     }
+  }
+
+  is_swipe = step is :swipe(_, _) | :swipe_by_hand(_, _)
+  if is_swipe and reply.status() == 200 { reply.text_at("outcome") } else { "{reply.status()}" }
+}
+
+fn to_minute(time: Str) -> Text { time.first_bytes(clock(0).size) }
+
+// The record's rows as `Model.write` has them.
+fn recorded_rows(admin: TestClient) -> List<Text> {
+  var rows = List<Text>()
+  for i, cells in csv.rows(admin.get("/record/2027-03-01").body, ',')[1..] {
+    expect cells[0] == "{i + 1}"
+    detail = if cells[9].strip_prefix("until ") is some(end) {
+      "until {to_minute(end)}"
+    } else {
+      cells[9]
+    }
+
+    rows.push("{to_minute(cells[1])}|{cells[2..9].join("|")}|{detail}")
+  }
+
+  rows
+}
+
+fn expect_chamber(chamber: Reply, model: Model) {
+  inside = model.inside().sorted_by(person => person.who.name)
+  expect chamber.text_at("status") == model.status
+  expect chamber.int_at("count") == inside.size and chamber.int_at("present.size") == inside.size
+  expect chamber.int_at("quorum") == model.quorum()
+  expect chamber.json_at("has_quorum") == "{model.is_quorate()}"
+  for i, person in inside {
+    expect chamber.text_at("present.{i}.id") == person.who.name
+    expect chamber.text_at("present.{i}.name") == person.name
+    expect to_minute(chamber.text_at("present.{i}.since")) == person.in_since.map(clock)
+  }
+
+  if model.status == "bell" {
+    expect to_minute(chamber.text_at("bell.ends")) == clock(model.bell_ends)
+    expect chamber.int_at("bell.remaining_ms").ceil_div(60_000) == model.bell_ends - model.minute
+  } else {
+    expect chamber.json_at("bell") == "null"
   }
 }
 
-fn recorded_events(admin: TestClient) -> List<Text> {
-  csv.rows(admin.get("/record/2027-03-01").body, ',').map(cells => cells[2])
-}
-
-test "the server agrees with a plain model of the chamber" (steps: Steps) with scenarios {
-  set_time_limit(120s)
+fn compare(steps: [Step]) {
   with_server(() => {
     (admin, door) = open_sitting()
-    earlier = recorded_events(admin)
+    _ = put_figures(admin, first_figures)
+    earlier = recorded_rows(admin)
     var model = Model {}
     for step in steps {
-      perform(admin, door, step)
-      model.apply(step)
-
-      chamber = admin.get("/chamber")
-      expect chamber.text_at("status") == model.status
-      expect chamber.int_at("count") == model.inside.size
-      expect chamber.json_at("has_quorum") == "{model.is_quorate()}"
-      for i, who in model.inside.sorted_by(who => who.name) {
-        expect chamber.text_at("present.{i}.id") == who.name
-      }
+      expect perform(admin, door, step) == model.apply(step)
+      expect_chamber(admin.get("/chamber"), model)
     }
 
     scenarios.wait(3s)  // for the timer
-    expect recorded_events(admin) == earlier + model.events
+    expect recorded_rows(admin) == earlier + model.rows
   })
+}
+
+// ## The tests
+
+test "the server agrees with a plain model of the chamber" (steps: Steps) {
+  set_time_limit(120s)
+  compare(steps)
+}
+
+fn pick<T: Copy>(edit rng: random.Rng, choices: [T]) -> T { choices[rng.below(choices.size)] }
+
+// The weights keep the chamber near its quorum, and in a sitting for most of the time.
+fn draw_step(edit rng: random.Rng) -> Step {
+  (who, badge) = (pick(edit rng, Who.all), pick(edit rng, Badge.all))
+  way = pick(edit rng, [Way.entry, :entry, :exit])
+  match rng.below(40) {
+    0..=11 => :swipe(badge, way)
+    12..=15 => :swipe_by_hand(who, way)
+    16..=19 => :figures(Figures {
+      seats: pick<Seats>(edit rng, [1, 2, 3, 4, 5, 6]),
+      vacancies: pick<Vacancies>(edit rng, [0, 1, 2]),
+      share: pick(edit rng, Share.all),
+      bell: pick(edit rng, BellLength.all),
+    })
+    20..=23 => :put_member(who, badge)
+    24 => :remove_member(who)
+    25..=27 => :open
+    28..=31 => :resume
+    32 => :adjourn
+    33..=35 => :pause
+    36..=38 => :pause_unnoticed
+    else => :power_cut
+  }
+}
+
+// Short lists seldom get far into a bell. This also checks that its own steps do.
+test "the server agrees with the model through a long, busy day" {
+  set_time_limit(120s)
+  var rng = random.new(1), steps = List<Step>(), model = Model {}, seen = Set<Text>()
+  for _ in 0..1_500 {
+    step = draw_step(edit rng)
+    before = copy model
+    _ = model.apply(step)
+    steps.push(step)
+    for row in model.rows[before.rows.size..] {
+      seen.add("{row.split('|').get(1) else ""} during {before.status}")
+    }
+
+    if before.status == "bell" and model.status == "bell" {
+      if model.figures.bell != before.figures.bell { seen.add("new length during bell") }
+      if step is :power_cut { seen.add("power cut during bell") }
+    }
+  }
+
+  during_bell = [
+    "entered", "left", "already_in", "unmatched_exit", "unknown_badge", "enrolled", "member_edited",
+    "member_removed", "orders_set", "quorum_restored", "suspended", "adjourned", "new length",
+    "power cut",
+  ]
+
+  wanted = during_bell.map(event => "{event} during bell")
+    + ["opened during adjourned", "resumed during suspended", "adjourned during suspended"]
+  expect wanted.filter(case => not seen.has(case)) == []
+  compare(steps)
 }
