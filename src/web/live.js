@@ -1,53 +1,60 @@
 // Keeps a page current. The server draws it, so at each change this fetches the same page again and
 // swaps in its <main>. In between, it only counts the bell down.
+//
+// It's ES5, with no promises, because that's what the engine in test/live_page.py runs.
 "use strict";
 
-const offlineWarning = document.getElementById("offline");
+var offlineWarning = document.getElementById("offline");
 
 // The bell's end by performance.now(), so that it doesn't matter if this screen's clock is wrong.
-let bellEnds = 0;
+var bellEnds = 0;
 
 function startCountdown() {
-  const countdown = document.getElementById("countdown");
+  var countdown = document.getElementById("countdown");
   if (countdown) bellEnds = performance.now() + Number(countdown.dataset.remainingMs);
 }
 
 function drawCountdown() {
-  const countdown = document.getElementById("countdown");
+  var countdown = document.getElementById("countdown");
   if (!countdown) return;
-  const seconds = Math.max(0, Math.ceil((bellEnds - performance.now()) / 1000));
-  countdown.textContent = Math.floor(seconds / 60) + ":" + String(seconds % 60).padStart(2, "0");
+  var seconds = Math.max(0, Math.ceil((bellEnds - performance.now()) / 1000));
+  countdown.textContent = Math.floor(seconds / 60) + ":" + ("0" + (seconds % 60)).slice(-2);
 }
 
-async function load() {
-  const options = { cache: "no-store", signal: AbortSignal.timeout(5000) };
-  const response = await fetch(location.pathname, options);
-  if (response.status === 401) location.reload(); // That shows the form for logging in.
-  if (!response.ok) throw new Error("the server responded with " + response.status);
-  const page = new DOMParser().parseFromString(await response.text(), "text/html");
-  document.querySelector("main").replaceWith(page.querySelector("main"));
+// Returns whether the response was a page to show.
+function show(request) {
+  if (request.status === 401) location.reload(); // That shows the form for logging in.
+  if (request.status !== 200) return false;
+  document.querySelector("main").replaceWith(request.response.querySelector("main"));
   startCountdown();
+  return true;
 }
 
 // One load at a time, so that an older page can't arrive after a newer one.
-let isLoading = false;
-let isWanted = false;
+var isLoading = false;
+var isWanted = false;
 
-async function refresh() {
-  isWanted = true;
+function refresh() {
+  isWanted = isLoading;
   if (isLoading) return;
   isLoading = true;
-  while (isWanted) {
-    isWanted = false;
-    offlineWarning.hidden = await load().then(() => true, () => false);
-  }
-  isLoading = false;
+
+  var request = new XMLHttpRequest();
+  request.open("GET", location.pathname);
+  request.responseType = "document";
+  request.timeout = 5000;
+  request.addEventListener("loadend", function () {
+    isLoading = false;
+    offlineWarning.hidden = show(request);
+    if (isWanted) refresh();
+  });
+  request.send();
 }
 
 function listen() {
-  const events = new EventSource("/events");
+  var events = new EventSource("/events");
   events.addEventListener("changed", refresh);
-  events.addEventListener("error", () => {
+  events.addEventListener("error", function () {
     refresh();
     // The browser reconnects by itself, unless the server refused the stream.
     if (events.readyState === EventSource.CLOSED) setTimeout(listen, 3000);

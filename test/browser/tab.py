@@ -1,0 +1,135 @@
+"""A stand-in for a browser tab. It runs a page's script in Duktape, against a real server."""
+import ctypes
+import ctypes.util
+import html.parser
+import http.client
+import json
+import pathlib
+
+ENGINE = ctypes.util.find_library("duktape")
+
+
+class Script:
+    """One JavaScript heap. An exception that the script doesn't catch fails the test."""
+
+    # From duktape.h: DUK_COMPILE_SAFE, _NOSOURCE and _NOFILENAME.
+    FLAGS = 1 << 7 | 1 << 9 | 1 << 11
+
+    def __init__(self):
+        self.duk = ctypes.CDLL(ENGINE)
+        self.duk.duk_create_heap.restype = ctypes.c_void_p
+        self.duk.duk_safe_to_lstring.restype = ctypes.c_char_p
+        self.heap = ctypes.c_void_p(self.duk.duk_create_heap(None, None, None, None, None))
+
+    def run(self, source):
+        code = source.encode()
+        failed = self.duk.duk_compile_raw(self.heap, code, ctypes.c_size_t(len(code)), self.FLAGS)
+        failed = failed or self.duk.duk_pcall(self.heap, 0)
+        text = self.duk.duk_safe_to_lstring(self.heap, -1, None).decode()
+        self.duk.duk_pop(self.heap)
+        assert not failed, text
+        return text
+
+    def value(self, expression):
+        return json.loads(self.run(f"JSON.stringify({expression})"))
+
+
+class TreeBuilder(html.parser.HTMLParser):
+    def __init__(self):
+        super().__init__()
+        self.open = [["document", {}, []]]
+
+    def handle_starttag(self, tag, attributes):
+        element = [tag, dict(attributes), []]
+        self.open[-1][2].append(element)
+        if tag not in ["meta", "link", "br", "input"]:
+            self.open.append(element)
+
+    def handle_endtag(self, tag):
+        assert self.open.pop()[0] == tag
+
+    def handle_data(self, text):
+        self.open[-1][2].append(text)
+
+
+def parse(page):
+    builder = TreeBuilder()
+    builder.feed(page)
+    return json.dumps(builder.open[0])
+
+
+class Tab:
+    def __init__(self, port, headers, path):
+        self.port, self.headers, self.stream = port, headers, None
+        self.script = Script()
+        self.script.run(pathlib.Path(__file__).with_name("window.js").read_text())
+        page = parse(self.get(path).read().decode())
+        self.script.run(f"document = new Element({page}, null); location.pathname = '{path}'")
+        source = self.script.value("document.querySelector('script').attributes.src")
+        self.script.run(self.get(source).read().decode())
+
+    def get(self, path):
+        connection = http.client.HTTPConnection("127.0.0.1", self.port, timeout=60)
+        connection.request("GET", path, headers={"accept": "*/*"} | self.headers)
+        return connection.getresponse()
+
+    def wait(self, ms):
+        """Moves the tab's clock, and not the server's. No request is answered meanwhile."""
+        self.script.run(f"fake.wait({ms})")
+
+    def requests_waiting(self):
+        return self.script.value("fake.requests.length")
+
+    def fetch(self):
+        """Sends the oldest request to the server, and returns its response, for `deliver`."""
+        assert self.script.value("fake.requests[0].method") == "GET"
+        try:
+            response = self.get(self.script.value("fake.requests[0].path"))
+        except ConnectionError:
+            return 0, None
+        is_html = response.headers["content-type"].startswith("text/html")
+        return response.status, response.read().decode() if is_html else None
+
+    def deliver(self, status, page):
+        tree = parse(page) if page else "null"
+        self.script.run(f"fake.finish(fake.requests[0], {status}, {tree})")
+
+    def answer_all(self):
+        for _ in range(10):
+            if not self.requests_waiting():
+                return
+            self.deliver(*self.fetch())
+        raise AssertionError("the page never stops loading")
+
+    def hear(self):
+        """Waits for the stream's next event or error, connecting first if need be, and fires it."""
+        [path] = self.script.value("fake.streams.map(function (stream) { return stream.path })")
+        try:
+            self.stream = self.stream or self.get(path)
+            if self.stream.status != 200:
+                return self.end_stream("CLOSED")
+            while line := self.stream.readline().decode():
+                if line.startswith("event: "):
+                    return self.script.run(f"fake.signal('OPEN', '{line[7:].strip()}')")
+        except (ConnectionError, http.client.IncompleteRead):
+            pass
+        self.end_stream("CONNECTING")
+
+    def end_stream(self, state):
+        self.close()
+        self.script.run(f"fake.signal('{state}', 'error')")
+
+    def close(self):
+        if self.stream:
+            self.stream.close()
+        self.stream = None
+
+    def texts(self, tag):
+        text_of = "function (element) { return element.textContent }"
+        return self.script.value(f"document.querySelectorAll('{tag}').map({text_of})")
+
+    def countdown(self):
+        return self.script.value("document.getElementById('countdown').textContent")
+
+    def is_warning(self):
+        return not self.script.value("document.getElementById('offline').hidden")

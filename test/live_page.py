@@ -1,0 +1,213 @@
+#!/usr/bin/env python3
+"""Runs src/web/live.js on the built server's own pages and events, in a stand-in for a browser."""
+import http.client
+import json
+import os
+import re
+import subprocess
+import sys
+
+sys.dont_write_bytecode = True
+from browser.tab import ENGINE, Tab
+
+ADMIN = {"name": "admin", "password": "a long password"}
+PORT = int(os.environ["PORT"])
+
+if not ENGINE:
+    with open(os.environ["SKIP_FILE"], "w") as reason:
+        reason.write("it needs libduktape, to run JavaScript")
+    sys.exit()
+
+
+def start():
+    global server
+    settings = {"ADMIN_NAME": ADMIN["name"], "ADMIN_PASSWORD": ADMIN["password"]}
+    with open("server.log", "a") as log:
+        server = subprocess.Popen(
+            [os.environ["PROGRAM"]], env=os.environ | settings, stdout=subprocess.PIPE, stderr=log
+        )
+    assert server.stdout.readline(), "the server didn't start"
+
+
+def call(caller, method, path, body=None):
+    connection = http.client.HTTPConnection("127.0.0.1", PORT, timeout=60)
+    headers = caller | {"content-type": "application/json"}
+    connection.request(method, path, body and json.dumps(body), headers)
+    response = connection.getresponse()
+    assert response.status < 300, f"{method} {path}: {response.status} {response.read()}"
+    return response
+
+
+def log_in():
+    return {"cookie": call({}, "POST", "/login", ADMIN).headers["set-cookie"].split(";")[0]}
+
+
+def set_bell(seconds):
+    everyone = {"numerator": 1, "denominator": 1}
+    orders = {"seats": 2, "vacancies": 0, "fraction": everyone, "bell_seconds": seconds}
+    call(admin, "PUT", "/orders", orders)
+
+
+def swipe(name, direction):
+    call(admin, "POST", f"/members/{name}/swipes", {"direction": direction})
+
+
+def open_tab(path="/board", caller=None):
+    """Returns a tab that has dealt with the event that's sent at once. Its clock is at 0."""
+    tab = Tab(PORT, caller or admin, path)
+    tabs.append(tab)
+    catch_up(tab)
+    return tab
+
+
+def catch_up(tab):
+    tab.hear()
+    tab.answer_all()
+
+
+def headline(tab):
+    return tab.texts("h1") + tab.texts("strong")
+
+
+def with_time_left(response, ms):
+    """The server's clock is real, so this pins the one figure that depends on it."""
+    status, page = response
+    page, found = re.subn(r'(data-remaining-ms=")\d+', rf"\g<1>{ms}", page)
+    assert found == 1
+    return status, page
+
+
+# Each test starts in a sitting with Ann and Bo, who are both needed, and a bell of four minutes.
+
+
+def test_both_pages_follow_each_swipe_at_once():
+    board, speaker = open_tab(), open_tab("/speaker")
+    for direction, shown, names in [
+        ("exit", ["Quorum bell", "1"], ["Bo"]),
+        ("entry", ["Sitting", "2"], ["Ann", "Bo"]),
+    ]:
+        swipe("Ann", direction)
+        for tab in [board, speaker]:
+            catch_up(tab)
+            assert headline(tab) == shown and not tab.is_warning()
+        assert board.texts("li") == names
+        assert speaker.texts("h2")[0] == f"Present ({len(names)})"
+
+
+def test_the_bell_counts_down_to_zero_and_no_further():
+    tab = open_tab()
+    tab.wait(1_000)
+    swipe("Ann", "exit")
+    tab.hear()
+    tab.deliver(*with_time_left(tab.fetch(), 70_500))
+    for ms, shown in [
+        (200, "1:11"),
+        (400, "1:10"),
+        (1_000, "1:09"),
+        (10_000, "0:59"),
+        (58_800, "0:01"),
+        (200, "0:00"),
+        (9_000, "0:00"),
+    ]:
+        tab.wait(ms)
+        assert tab.countdown() == shown, (tab.countdown(), shown)
+
+
+def test_a_page_that_opens_during_a_bell_counts_down_without_an_event():
+    swipe("Ann", "exit")
+    tab = Tab(PORT, admin, "/board")
+    minutes, seconds = map(int, tab.countdown().split(":"))
+    assert 0 < minutes * 60 + seconds <= 240
+    tab.wait(60_000)
+    assert tab.countdown() == f"{minutes - 1}:{seconds:02}"
+
+
+def test_a_suspension_shows_though_no_request_causes_it():
+    set_bell(1)
+    tab = open_tab()
+    swipe("Ann", "exit")
+    catch_up(tab)
+    if headline(tab) == ["Quorum bell", "1"]:  # On a slow machine, the second may be over already.
+        catch_up(tab)
+    assert headline(tab) == ["Sitting suspended", "1"]
+    tab.wait(1_000)  # There's no countdown to draw.
+
+
+def test_a_swipe_during_a_load_is_loaded_after_it():
+    tab = open_tab()
+    swipe("Ann", "exit")
+    tab.hear()
+    stale = tab.fetch()
+    swipe("Bo", "exit")
+    tab.hear()
+    assert tab.requests_waiting() == 1
+    tab.deliver(*stale)
+    tab.answer_all()
+    assert headline(tab) == ["Quorum bell", "0"]
+
+
+def test_a_lost_event_is_made_up_for_in_five_seconds():
+    tab = open_tab()
+    swipe("Ann", "exit")
+    tab.wait(5_000)
+    tab.answer_all()
+    assert headline(tab) == ["Quorum bell", "1"]
+
+
+def test_a_silent_connection_gets_a_warning_in_ten_seconds():
+    tab = open_tab()
+    tab.wait(10_000)
+    assert tab.is_warning()
+    tab.answer_all()
+    assert not tab.is_warning()
+
+
+def test_a_page_warns_while_the_server_is_down_and_then_recovers():
+    tab = open_tab()
+    server.kill()
+    server.wait()
+    catch_up(tab)
+    assert tab.is_warning() and headline(tab) == ["Sitting", "2"]
+    start()
+    swipe("Ann", "exit")
+    catch_up(tab)
+    assert not tab.is_warning() and headline(tab) == ["Quorum bell", "1"]
+
+
+def test_a_refused_stream_is_opened_again():
+    tab = open_tab()
+    tab.end_stream("CLOSED")
+    tab.answer_all()
+    tab.wait(3_000)
+    swipe("Ann", "exit")
+    catch_up(tab)
+    assert headline(tab) == ["Quorum bell", "1"]
+
+
+def test_a_screen_that_is_logged_out_reloads_to_get_the_form():
+    screen = log_in()
+    tab = open_tab(caller=screen)
+    assert tab.script.value("fake.reloads") == 0
+    call(screen, "POST", "/logout")
+    tab.wait(5_000)
+    tab.answer_all()
+    assert tab.script.value("fake.reloads") == 1 and tab.is_warning()
+
+
+start()
+try:
+    admin, tabs = log_in(), []
+    for name in ["Ann", "Bo"]:
+        call(admin, "PUT", f"/members/{name}", {"name": name, "badge": name})
+    for test in [value for name, value in globals().items() if name.startswith("test_")]:
+        set_bell(240)
+        for name in ["Ann", "Bo"]:
+            swipe(name, "entry")
+        call(admin, "POST", "/sitting/open")
+        test()
+        print("passed:", test.__name__)
+        call(admin, "POST", "/sitting/adjourn")
+        while tabs:
+            tabs.pop().close()
+finally:
+    server.kill()
