@@ -46,3 +46,6 @@ The spec doesn't settle these. Each says what the service does today.
 - The limits are 10,000 seats and members, 100 doors, a bell of a second to a day, a fraction whose
   terms are up to a million, names of 200 characters, badges of 128 ASCII characters with no spaces,
   and member ids of 64 letters, digits, hyphens and underscores.
+- An open page reloads its figures every five seconds as well as at each change, and warns that it
+  may be out of date if that fails or takes five seconds. A slow connection makes its countdown run
+  early, and never late.

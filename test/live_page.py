@@ -113,6 +113,16 @@ def test_the_bell_counts_down_to_zero_and_no_further():
         assert tab.countdown() == shown, (tab.countdown(), shown)
 
 
+def test_a_slow_response_does_not_add_to_the_time_left():
+    tab = open_tab()
+    swipe("Ann", "exit")
+    tab.hear()
+    response = with_time_left(tab.fetch(), 10_000)
+    tab.wait(4_000)
+    tab.deliver(*response)
+    assert tab.countdown() == "0:06", tab.countdown()
+
+
 def test_a_page_that_opens_during_a_bell_counts_down_without_an_event():
     swipe("Ann", "exit")
     tab = Tab(PORT, admin, "/board")
@@ -172,6 +182,17 @@ def test_a_page_warns_while_the_server_is_down_and_then_recovers():
     swipe("Ann", "exit")
     catch_up(tab)
     assert not tab.is_warning() and headline(tab) == ["Quorum bell", "1"]
+
+
+def test_a_response_that_is_not_the_page_gets_a_warning_and_does_no_damage():
+    for response in [(200, "<p>Back soon.</p>"), (200, None), (502, "<main>Bad gateway</main>")]:
+        tab = open_tab()
+        tab.wait(5_000)
+        tab.deliver(*response)
+        assert tab.is_warning() and headline(tab) == ["Sitting", "2"], response
+        tab.wait(5_000)
+        tab.answer_all()
+        assert not tab.is_warning() and headline(tab) == ["Sitting", "2"]
 
 
 def test_a_refused_stream_is_opened_again():

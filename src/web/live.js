@@ -9,9 +9,12 @@ var offlineWarning = document.getElementById("offline");
 // The bell's end by performance.now(), so that it doesn't matter if this screen's clock is wrong.
 var bellEnds = 0;
 
-function startCountdown() {
+// It counts from when the page was asked for, so a slow response can't promise more time than
+// there is.
+function startCountdown(askedAt) {
   var countdown = document.getElementById("countdown");
-  if (countdown) bellEnds = performance.now() + Number(countdown.dataset.remainingMs);
+  if (countdown) bellEnds = askedAt + Number(countdown.dataset.remainingMs);
+  drawCountdown();
 }
 
 function drawCountdown() {
@@ -22,11 +25,14 @@ function drawCountdown() {
 }
 
 // Returns whether the response was a page to show.
-function show(request) {
+function show(request, askedAt) {
   if (request.status === 401) location.reload(); // That shows the form for logging in.
-  if (request.status !== 200) return false;
-  document.querySelector("main").replaceWith(request.response.querySelector("main"));
-  startCountdown();
+
+  // A proxy may answer in the server's place, even with 200.
+  var main = request.status === 200 && request.response && request.response.querySelector("main");
+  if (!main) return false;
+  document.querySelector("main").replaceWith(main);
+  startCountdown(askedAt);
   return true;
 }
 
@@ -39,13 +45,14 @@ function refresh() {
   if (isLoading) return;
   isLoading = true;
 
+  var askedAt = performance.now();
   var request = new XMLHttpRequest();
   request.open("GET", location.pathname);
   request.responseType = "document";
   request.timeout = 5000;
   request.addEventListener("loadend", function () {
     isLoading = false;
-    offlineWarning.hidden = show(request);
+    offlineWarning.hidden = show(request, askedAt);
     if (isWanted) refresh();
   });
   request.send();
@@ -61,7 +68,7 @@ function listen() {
   });
 }
 
-startCountdown();
+startCountdown(0); // performance.now() counts from when this page was asked for.
 listen();
 setInterval(drawCountdown, 200);
 setInterval(refresh, 5000); // A dead connection raises no error, and the page mustn't look current.
