@@ -1,7 +1,8 @@
 // Tests that try every route.
 import server/access_test { Customer }
 import server/request_search
-import server/scenarios { anonymous }
+import server/scenarios { Reply, TestClient, anonymous }
+import server/two_worlds
 import ./scenes { add_account, add_door, enroll, log_in, open_sitting, send_swipe, with_server }
 
 with scenarios
@@ -86,4 +87,63 @@ test "no route shows a stranger the chamber, or lets an onlooker change it" {
 test "no sequence of requests breaks a rule, panics or gets a 500" (seed: request_search.Seed) {
   set_time_limit(5m)
   request_search.run(with_server, seed, set_up)
+}
+
+// Whoever knows a member's badge could copy it, and move the count.
+test "only the clerks can tell which badge a member has" {
+  set_time_limit(120s)
+  two_worlds.run(with_server, worlds => {
+    (admin, door) = open_sitting()
+    onlookers = [
+      add_account(admin, "speaker", "officer"),
+      add_account(admin, "screen", "board"),
+      anonymous(),
+    ]
+    _ = worlds.secretly_either(
+      owner: admin,
+      outsiders: onlookers,
+      () => issue_and_use_badge(admin, door, "FIRST-BADGE"),
+      () => issue_and_use_badge(admin, door, "OTHER-BADGE"),
+    )
+
+    for onlooker in onlookers { _ = onlooker.post("/sitting/resume", "") }
+    worlds.also_get(["/record/2027-03-01"])
+  })
+}
+
+// This puts the badge through each kind of entry in the record that could show it.
+fn issue_and_use_badge(admin: TestClient, door: TestClient, badge: Str) -> Reply {
+  _ = enroll(admin, "eve", "Eve", badge)
+  for direction in ["exit", "entry", "entry", "exit", "entry"] {
+    _ = send_swipe(door, badge, direction)
+  }
+
+  enroll(admin, "eve", "Eve Ek", badge)
+}
+
+// There's no door here, since two_worlds would send a door's swipes again as the stranger's, with
+// the door's key still on them.
+test "a stranger can't tell who is in the chamber, or that the bell is ringing" {
+  set_time_limit(120s)
+  two_worlds.run(with_server, worlds => {
+    admin = log_in("admin")
+    _ = scenes.set_seats(admin, 1, 0)
+    _ = enroll(admin, "ann", "Ann", "ANN")
+    _ = scenes.swipe_by_hand(admin, "ann", "entry")
+    expect admin.post("/sitting/open", "").status() == 204
+
+    strangers = [anonymous(), anonymous().with_header("accept", "text/html")]
+    _ = worlds.secretly(
+      owner: admin,
+      outsiders: strangers,
+      () => admin.post("/members/ann/swipes", `{"direction":"exit"}`),
+    )
+
+    for stranger in strangers {
+      _ = send_swipe(stranger, "ANN", "exit")
+      _ = stranger.post("/sitting/resume", "")
+    }
+
+    worlds.also_get(["/record/2027-03-01"])
+  })
 }
