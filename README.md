@@ -57,25 +57,62 @@ swipe's reply before it sends the next.
 
 ## What's proved, and what's tested
 
-**Proved,** taking the store's library on trust:
-- A member's swipe leaves them in or out as it says, and moves nobody else. A repeated entry leaves
-  the count alone, and so does an exit without an entry, whose outcome is `unmatched_exit`.
-- A badge at a door is a swipe by the member who holds it. Any other badge moves nobody.
-- The quorum is the fraction of the filled seats, rounded up. It's at least one, and no more than
-  the filled seats.
+The proofs take the store's library on trust, and say nothing of a call that panics, which saves
+nothing. The numbers are those of the rules in NOTES.md.
 
-These are proved for every route and the timer, and are also checked before each change is saved:
+**Proved of the functions that the routes call** (src/chamber.stet, orders.stet, snapshot.stet and
+record.stet):
+- A member's swipe is always taken, leaves them in or out as it says, and moves nobody else. A
+  repeated entry leaves the count alone, and so does an exit without an entry (1, 2).
+- A badge is a swipe by the member who holds it. Any other badge moves nobody.
+- Every swipe gets an entry in the record, which is flagged just if it's an exit without an entry or
+  an unknown badge (2, 6).
+- The quorum is the fraction of the filled seats, rounded up. It's at least one, and no more than
+  the filled seats (3).
+- An adjourned sitting can be opened, and a suspended one resumed, just when there's a quorum. Any
+  sitting can be adjourned, any member removed, and new figures are always taken.
+- The board is given the true count, quorum, status and time left. An entry's row for the CSV has
+  its flag, count and quorum.
+
+Those stop at the function. That a route passes on what its request said, and that the answer gets
+into the JSON, the HTML or the file unharmed, is only tested.
+
+**Proved for every route and the timer,** including any that's added later, and also checked before
+each change is saved (`State.rules` in src/state.stet):
 - Only members on the roll are counted.
 - Business goes on only with a quorum, and the bell rings only without one. A bell starts only in a
-  sitting that had a quorum until then, and its end is set one bell period later and never moved.
-- A suspension only follows a bell that has reached its end, with no quorum in all that time. A
-  quorum that comes at or after the end doesn't stop the bell.
-- No entry in the record is changed or removed.
+  sitting that had a quorum until then, and its end is set one bell period later and never moved (4).
+- A suspension only follows a bell that has reached its end, with no quorum in all that time. Once
+  it has, nothing can happen in the chamber, not even an adjournment, until the suspension is in the
+  record, dated at the bell's end (5).
+- Each change to who is present, the roll, the figures or the sitting adds an entry that says so.
+  Each new entry is of something that happened, and has the true time, count and quorum. No entry
+  is changed or removed (6).
+- Only a clerk or an admin changes the roll or the figures, or opens, resumes or adjourns a sitting,
+  and only they and the doors swipe. A change that opens or resumes one does nothing else (7). This
+  holds because the caller is checked in every such change, by the role or key that the library
+  reports.
+- The entry for a member's swipe doesn't hold their badge (8).
 
-**Only tested:** that each event and flag reaches the record, that the
-timer saves a suspension on time, who may use each route, the pages, the events and the CSV. The
-tests compare the server with a plain model, race doors against each other, cut the power, and run a
-chamber of 10,000 through the built program.
+These are about each change, so they say nothing of entries that an earlier version wrote. The
+order of a swipe's entry and its bell's, and whom an entry names as its cause, are only tested.
 
-**Not tested:** src/web/live.js, which refreshes a page and counts the bell down, and the style
-sheet. Neither has been run in a browser.
+**Only checked as it runs:** that the roll has at most 10,000 members, that no two share a badge,
+and the limits on what a request may hold.
+
+**Only tested:**
+- That the timer saves a suspension on time when nothing else happens.
+- That a member with a free badge can be enrolled, and who may use each route.
+- That no reply tells an officer or the board a member's badge, or tells a stranger about the
+  chamber (8). Two runs that differ only in the secret are compared byte for byte.
+- The pages, the events, and which entries a day's CSV has.
+
+The tests compare the server's replies, its board and every cell of its record with a plain model,
+with times to the minute. They also race doors against each other, cut the power, and run a chamber
+of 10,000 through the built program.
+
+test/live_page.py runs src/web/live.js on the built server's pages and events, and checks the count,
+the countdown and the warning of a lost connection. It uses the Duktape engine, with a small
+stand-in for a browser in test/browser, and is skipped on a machine without libduktape.
+
+**Not tested:** the pages in a real browser, and so the style sheet.

@@ -1,5 +1,5 @@
-// The stored data, and the rules that every change to it has to pass. Only chamber.stet, which is
-// a part of this module, can edit it.
+// The stored data, and the rules that every change to it has to pass. Of this module's parts,
+// chamber.stet makes every edit, and recording.stet has the rules' tests of the journal.
 part chamber, recording
 
 import error
