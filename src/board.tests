@@ -1,6 +1,7 @@
-import server/scenarios { anonymous, kill, start, wait }
+import tasks
+import server/scenarios { anonymous, kill, set_disk_fault, start, wait }
 import ./scenes {
-  add_account, count, enroll, log_in, open_sitting, send_swipe, swipe_by_hand, with_server,
+  add_account, count, enroll, log_in, open_sitting, send_swipe, status, swipe_by_hand, with_server,
 }
 
 with scenarios
@@ -91,5 +92,24 @@ test "a page is told of each swipe, and of a suspension that no request causes" 
     expect live.read_for(238s).is_empty()
     expect live.read_for(2s).size == 1
     expect admin.get("/board").contains("Sitting suspended")
+  })
+}
+
+test "no suspension is shown while the swipe that prevents it is being saved" {
+  with_server(() => {
+    (admin, door) = open_sitting()
+    _ = send_swipe(door, "ANN", "exit")
+    wait(239s)
+    set_disk_fault(:slow(3s))
+    (outcome, shown_meanwhile) = tasks.all(
+      () => send_swipe(door, "ANN", "entry").text_at("outcome"),
+      () => {
+        wait(2s)
+        admin.get("/board").body
+      },
+    )
+
+    expect shown_meanwhile.contains("<h1>Quorum bell</h1>") and shown_meanwhile.contains(">0:00<")
+    expect outcome == "entered" and status(admin) == "sitting"
   })
 }
