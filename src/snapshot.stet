@@ -24,13 +24,17 @@ pub fn of(state: State, now: Moment) -> Snapshot {
   claim every attendee in result.present { state.present.has(attendee.id) }
   claim result.quorum == state.orders?.quorum() and result.has_quorum == state.is_quorate()
 
-  // A bell is shown with the time that's really left, and as a suspension once there's none.
+  // The status is the one that's saved, and so in the record, whatever the time is.
   claim match state.status() {
-    :ringing(bell) if now < bell.ends =>
-      result.status is :bell and result.bell?.remaining_ms == (bell.ends - now).ms()
-    :ringing(_) | :suspended => result.status is :suspended and result.bell is none
-    :sitting => result.status is :sitting and result.bell is none
     :adjourned => result.status is :adjourned and result.bell is none
+    :sitting => result.status is :sitting and result.bell is none
+    :ringing(_) => result.status is :bell
+    :suspended => result.status is :suspended and result.bell is none
+  }
+
+  // A bell is shown with the time that's really left.
+  claim if state.status() is :ringing(bell) {
+    result.bell?.remaining_ms == if now < bell.ends { (bell.ends - now).ms() } else { 0 }
   }
 
   var present = state.present.all().map(row => {
