@@ -35,6 +35,8 @@ The spec doesn't settle these. Each says what the service does today.
 
 ## Other rules
 - A swipe at the very moment that the bell ends is too late.
+- The pages show a suspension once it's saved. Until then, which is usually a few milliseconds, they
+  show the bell at 0:00.
 - A bell keeps the length that it started with. A further drop doesn't restart it, and each new bell
   gets a whole period.
 - The clerk may adjourn during a bell, which ends it without a suspension.

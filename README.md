@@ -71,8 +71,9 @@ record.stet):
   the filled seats (3).
 - An adjourned sitting can be opened, and a suspended one resumed, just when there's a quorum. Any
   sitting can be adjourned, any member removed, and new figures are always taken.
-- The board is given the true count, quorum, status and time left. An entry's row for the CSV has
-  its flag, count and quorum.
+- The board is given the count, quorum and status that are saved, and the bell's true time left. So
+  it never shows a suspension that isn't in the record. An entry's row for the CSV has its flag,
+  count and quorum.
 
 Those stop at the function. That a route passes on what its request said, and that the answer gets
 into the JSON, the HTML or the file unharmed, is only tested.

@@ -64,7 +64,7 @@ test "the board shows who is present, the count against the quorum, and the bell
     expect ringing.contains("1 short of a quorum of 2") and ringing.contains(">3:30<")
     expect not ringing.contains("Ann")
 
-    wait(210s)
+    wait(210s + 50ms)  // The suspension takes a moment to save.
     expect screen.get("/board").contains("Sitting suspended")
   })
 }

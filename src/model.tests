@@ -78,6 +78,7 @@ data Model {
   status: Text = "sitting",
   minute: Int = 0,
   bell_ends: Int = 0,
+  is_timer_late: Bool = false,  // The last row is a suspension that may not be saved yet.
   rows: List<Text> = [],
 }
 
@@ -96,6 +97,7 @@ fn Model.is_quorate(self) -> Bool { @inside().size >= @quorum() }
 fn Model.write(edit self, event: Str, by: Str = "", person: Person? = none, detail: Str = "") {
   flag = if event == "unmatched_exit" or event == "unknown_badge" { "yes" } else { "" }
   member = if person is some(known) { "{known.who.name}|{known.name}" } else { "|" }
+  @is_timer_late = false
   @rows.push("{clock(@minute)}|{event}|{flag}|{member}|{by}|{@inside().size}|{@quorum()}|{detail}")
 }
 
@@ -166,8 +168,11 @@ fn Model.act(edit self, step: Step) -> Text {
         if @status == "bell" and @minute == @bell_ends {
           @status = "suspended"
           @write("suspended")
+          @is_timer_late = true
         }
       }
+
+      if step is :pause { @is_timer_late = false }
 
       ""
     }
@@ -255,7 +260,8 @@ fn recorded_rows(admin: TestClient) -> List<Text> {
 
 fn expect_chamber(chamber: Reply, model: Model) {
   inside = model.inside().sorted_by(person => person.who.name)
-  expect chamber.text_at("status") == model.status
+  is_unsaved = model.is_timer_late and chamber.text_at("status") == "bell"
+  expect is_unsaved or chamber.text_at("status") == model.status
   expect chamber.int_at("count") == inside.size and chamber.int_at("present.size") == inside.size
   expect chamber.int_at("quorum") == model.quorum()
   expect chamber.json_at("has_quorum") == "{model.is_quorate()}"
@@ -265,9 +271,10 @@ fn expect_chamber(chamber: Reply, model: Model) {
     expect to_minute(chamber.text_at("present.{i}.since")) == person.in_since.map(clock)
   }
 
-  if model.status == "bell" {
+  if model.status == "bell" or is_unsaved {
+    minutes_left = if is_unsaved { 0 } else { model.bell_ends - model.minute }
     expect to_minute(chamber.text_at("bell.ends")) == clock(model.bell_ends)
-    expect chamber.int_at("bell.remaining_ms").ceil_div(60_000) == model.bell_ends - model.minute
+    expect chamber.int_at("bell.remaining_ms").ceil_div(60_000) == minutes_left
   } else {
     expect chamber.json_at("bell") == "null"
   }

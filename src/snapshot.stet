@@ -43,7 +43,10 @@ pub fn of(state: State, now: Moment) -> Snapshot {
   })
 
   present.sort_by(attendee => unicode.name_key(attendee.name))
-  status = state.status().at(now)
+
+  // A bell that has run out isn't a suspension yet, since a swipe that came in time may still be on
+  // its way to the disk.
+  status = state.status()
   Snapshot {
     status: phase_of(status),
     count: state.count(),
@@ -63,5 +66,5 @@ table phase_of(status: Status) -> Phase {
 
 fn countdown(status: Status, now: Moment) -> Countdown? {
   :ringing(bell) = status else return none
-  Countdown { started: bell.started, ends: bell.ends, remaining_ms: (bell.ends - now).ms() }
+  Countdown { started: bell.started, ends: bell.ends, remaining_ms: max((bell.ends - now).ms(), 0) }
 }
