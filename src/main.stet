@@ -22,10 +22,13 @@ import ./sittings
 import ./speaker
 import ./state { database }
 
-// The board and the Speaker's page are in browsers, so a session is a cookie. It lasts a year, so
-// that a screen that stays on isn't logged out every month.
 const store_options: saved_state.Options = saved_state.Options {
+  // The board and the Speaker's page are in browsers, so a session is a cookie. It lasts a year, so
+  // that a screen that stays on isn't logged out every month.
   members: members.Options { token_transport: :cookie, lifetime: 24h * 365 },
+
+  // A door's swipes have to count, however many it has sent. The keys are on disk, for a day.
+  max_idempotency_keys_per_caller: system.no_limit,
 }
 
 fn add_routes(edit router: http.Router<Text>) {
