@@ -83,3 +83,15 @@ test "a name can't run as a formula" {
     expect lines(admin, "2027-03-01")[1].contains("|'=1+1, \"Ann\"|")
   })
 }
+
+test "only a clerk is shown the code of a badge that was tried before it was issued" {
+  with_server(() => {
+    (admin, door) = open_sitting()
+    _ = send_swipe(door, "NEW-BADGE", "entry")
+    _ = enroll(admin, "eve", "Eve", "NEW-BADGE")
+    for (role, detail) in [("officer", "entry"), ("clerk", "entry with badge NEW-BADGE")] {
+      expect lines(add_account(admin, role, role), "2027-03-01")[9]
+        == "9|2027-03-01T09:00:00+00:00|unknown_badge|yes|||North|2|2|{detail}"
+    }
+  })
+}
