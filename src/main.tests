@@ -111,14 +111,21 @@ test "only the clerks can tell which badge a member has" {
   })
 }
 
-// This puts the badge through each kind of entry in the record that could show it.
+// This swipes the badge at each stage of its life, and so puts it through each kind of entry in the
+// record that could show it.
 fn issue_and_use_badge(admin: TestClient, door: TestClient, badge: Str) -> Reply {
+  _ = send_swipe(door, badge, "entry")
   _ = enroll(admin, "eve", "Eve", badge)
   for direction in ["exit", "entry", "entry", "exit", "entry"] {
     _ = send_swipe(door, badge, direction)
   }
 
-  enroll(admin, "eve", "Eve Ek", badge)
+  _ = enroll(admin, "eve", "Eve", "STAND-IN")
+  _ = send_swipe(door, badge, "exit")
+  _ = enroll(admin, "eve", "Eve Ek", badge)
+  _ = admin.delete("/members/eve")
+  _ = send_swipe(door, badge, "entry")
+  enroll(admin, "fay", "Fay", badge)
 }
 
 // There's no door here, since two_worlds would send a door's swipes again as the stranger's, with
