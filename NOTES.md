@@ -3,9 +3,6 @@
 ## Open questions
 The spec doesn't settle these. Each says what the service does today.
 
-- **Should the record hide a badge that was tried before it was issued?** It doesn't. An unknown
-  badge's code is written in the record, which officers can read, and stays there if the clerk then
-  gives that badge to a member. Whoever knows a code could copy the badge, so enroll it before use.
 - **Does the bell ring when the quorum rises, and not when the count falls?** Yes. If the clerk's
   new figures leave a sitting short, as when a vacancy is filled, that counts as dropping below
   quorum. Figures that bring the quorum down to the count stop a bell.
@@ -30,8 +27,8 @@ The spec doesn't settle these. Each says what the service does today.
    count and quorum. Nothing in the record is ever changed or removed.
 7. Only the doors and the clerks can change the count, and only the clerks the roll, the quorum or
    the sitting. Opening or resuming a sitting is never a side effect of something else.
-8. Only the clerks are shown a member's badge, apart from the first open question, and nobody sees
-   the chamber without logging in.
+8. Only the clerks are shown a badge's code, even an unknown one's, and nobody sees the chamber
+   without logging in.
 
 ## Other rules
 - A swipe at the very moment that the bell ends is too late.

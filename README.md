@@ -42,7 +42,7 @@ Each role may also use the routes of the roles above it in this table. A door's 
 | board | `GET /events` | Sends a server-sent event named `changed` at every change |
 | board | `POST /logout`, `POST /password` | The second takes `password` and `new_password` |
 | officer | `GET /speaker` | The Speaker's page, which adds absentees and flagged swipes |
-| officer | `GET /record/2027-03-01` | That day's record, for the journal clerk |
+| officer | `GET /record/2027-03-01` | That day's record, for the journal clerk. A clerk's copy also has the codes of unknown badges |
 | clerk | `GET`, `PUT /orders` | The seats, vacancies, fraction and length of the bell |
 | clerk | `GET /members`, `PUT`, `DELETE /members/:id` | The roll. Put a member again to replace their badge |
 | clerk | `POST /members/:id/swipes` | Takes `direction`, to swipe for a member by hand |

@@ -7,7 +7,7 @@ import zone { Zone }
 import server/http { Request }
 import server/sheets
 import server/verbs { Verbs }
-import ./access { Officer }
+import ./access { Officer, Role }
 import ./journal { Entry, Event }
 import ./state { database }
 
@@ -16,7 +16,9 @@ const batch_size = 1_000
 pub fn add_routes(edit router: http.Router<Text>) { router.stream("GET /record/:day", download) }
 
 // It's sent in batches, since a faulty door could fill a day with more than fits in memory.
-fn download(_: Officer, edit out: http.Stream, request: Request, day: time.Date) {
+fn download(officer: Officer, edit out: http.Stream, request: Request, day: time.Date) {
+  // A badge that was nobody's when it was swiped may be a member's by now, or later.
+  shows_badges = officer.caller.role >= Role.clerk.rank
   local = settings.Given<Zone>.get()
   end = local.start_of_day(error.found(day.plus_days(1)))
   var last_sent = (local.start_of_day(day), 0)  // No entry has the number 0.
@@ -32,7 +34,10 @@ fn download(_: Officer, edit out: http.Stream, request: Request, day: time.Date)
       })
 
       last_sent = (batch.last() else break).0
-      for ((at, number), entry) in batch { sheet.write_row(row(local, at, number, entry)) }
+      for ((at, number), entry) in batch {
+        sheet.write_row(row(local, at, number, entry, shows_badges))
+      }
+
       to.add(sheet.take_text())
     }
   })
@@ -54,7 +59,7 @@ table Column | format: csv.ColumnFormat {
 const headings: List<Text> = Column.all.map(column => column.name)
 const formats: List<csv.ColumnFormat> = Column.all.map(column => column.format)
 
-fn row(local: Zone, at: Moment, number: Int, entry: Entry) -> List<Text> {
+fn row(local: Zone, at: Moment, number: Int, entry: Entry, shows_badges: Bool) -> List<Text> {
   claim result.size == headings.size
   claim result[Int(Column.flagged)] == if entry.event.is_flagged() { "yes" } else { "" }
   claim result[Int(Column.count)] == "{entry.count}"
@@ -71,7 +76,7 @@ fn row(local: Zone, at: Moment, number: Int, entry: Entry) -> List<Text> {
     :by => entry.by else ""
     :count => "{entry.count}"
     :quorum => if entry.quorum is some(quorum) { "{quorum}" } else { "" }
-    :detail => detail(local, entry.event)
+    :detail => detail(local, entry.event, shows_badges)
   })
 }
 
@@ -93,9 +98,11 @@ fn name_of(event: Event) -> Text {
   }
 }
 
-fn detail(local: Zone, event: Event) -> Text {
+fn detail(local: Zone, event: Event, shows_badges: Bool) -> Text {
   match event {
-    :swiped(swipe) if swipe.badge is some(badge) => "{swipe.direction.name} with badge {badge}"
+    :swiped(swipe) if swipe.badge is some(badge) => {
+      if shows_badges { "{swipe.direction.name} with badge {badge}" } else { swipe.direction.name }
+    }
     :bell_started(bell) => "until {timestamp(local, bell.ends)}"
     :orders_set(orders) => {
       fraction = "{orders.fraction.numerator}/{orders.fraction.denominator}"

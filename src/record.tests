@@ -42,7 +42,7 @@ test "the record has the day's attendance and bells, in order" {
       7|09:00:00+00:00|entered||bo|Bo|North|2|2|
       8|09:00:00+00:00|opened||||admin|2|2|
       9|09:01:00+00:00|unmatched_exit|yes|cy|Cy|North|2|2|
-      10|09:01:00+00:00|unknown_badge|yes|||North|2|2|entry with badge X1
+      10|09:01:00+00:00|unknown_badge|yes|||North|2|2|entry
       11|09:01:00+00:00|already_in||bo|Bo|North|2|2|
       12|09:01:00+00:00|left||ann|Ann|North|1|2|
       13|09:01:00+00:00|bell_started|||||1|2|until 09:05:00+00:00
