@@ -43,3 +43,15 @@ test "logging in leads to the Speaker's page, except for the chamber's screen" {
     }
   })
 }
+
+test "flags that were dated by a fast clock don't hide today's" {
+  with_server(() => {
+    (admin, door) = open_sitting()
+    move_clock(48h)
+    for _ in 0..20 { _ = send_swipe(door, "X1", "entry") }
+    move_clock(0h - 48h)
+    _ = send_swipe(door, "CY", "exit")
+    expect admin.get("/speaker").body
+      .contains(`<ul class="wide"><li>09:00 Cy: exit without an entry (North)</li></ul>`)
+  })
+}
