@@ -1,3 +1,4 @@
+import csv
 import server/scenarios { anonymous, move_clock }
 import ./scenes { add_account, open_sitting, send_swipe, set_seats, with_server }
 
@@ -54,4 +55,32 @@ test "flags that were dated by a fast clock don't hide today's" {
     expect admin.get("/speaker").body
       .contains(`<ul class="wide"><li>09:00 Cy: exit without an entry (North)</li></ul>`)
   })
+}
+
+type Hours = Int where -30 <= it <= 30
+type Flags = Int where 0 <= it <= 12
+
+// The clock is set forward or back, and then some unknown badges are swiped.
+data Burst { clock_change: Hours, flags: Flags }
+type Bursts = List<Burst> where it.size <= 5
+
+test "the Speaker's flags are the last 20 in the record that the page links to" (bursts: Bursts) {
+  set_time_limit(120s)
+  with_server(() => {
+    (admin, door) = open_sitting()
+    for burst in bursts {
+      move_clock(1h * burst.clock_change)
+      for _ in 0..burst.flags { _ = send_swipe(door, "X1", "entry") }
+    }
+
+    page = admin.get("/speaker").body
+    record = csv.rows(admin.get(between(page, `<a href="`, `"`)).body, ',')
+    flagged = record.filter(cells => cells[3] == "yes").last_items(20).reversed()
+    expect between(page, `<ul class="wide">`, "</ul>")
+      == flagged.map(cells => "<li>{cells[1][11..16]} Unknown badge (North)</li>").join("")
+  })
+}
+
+fn between(text: Str, before: Str, after: Str) -> Text {
+  (text.cut_text(before).1 else panic("the page has that part")).cut_text(after).0
 }
