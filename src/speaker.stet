@@ -30,7 +30,7 @@ fn draw(state: State, local: Zone, now: Moment) -> Html {
   })
 
   absent = absent_names(state).map(name => item(name))
-  flags = latest_flags(state, local.start_of_day(today))
+  flags = latest_flags(state, local, today)
     .map(((at, entry)) => item("{short_time(local, today, at)} {describe_flag(entry)}"))
 
   day = "{today}"
@@ -62,8 +62,14 @@ fn absent_names(state: State) -> List<Text> {
 }
 
 // The newest comes first.
-fn latest_flags(state: State, from: Moment) -> List<(Moment, Entry)> {
-  flagged = state.journal.all_by(it => it.flagged).from(from).reversed().limit(max_flags_shown)
+fn latest_flags(state: State, local: Zone, day: time.Date) -> List<(Moment, Entry)> {
+  next_day = day.plus_days(1) else panic("today isn't the calendar's last day")
+  flagged = state.journal
+    .all_by(it => it.flagged)
+    .from(local.start_of_day(day))
+    .before(local.start_of_day(next_day))
+    .reversed()
+    .limit(max_flags_shown)
   flagged.map(row => (row.key().0, row.value()))
 }
 
