@@ -113,3 +113,20 @@ test "no suspension is shown while the swipe that prevents it is being saved" {
     expect outcome == "entered" and status(admin) == "sitting"
   })
 }
+
+const refusal_warning = "A swipe could not be saved"
+
+test "the board warns that its count may be wrong while the disk is full" {
+  with_server(() => {
+    (admin, door) = open_sitting()
+    expect not admin.get("/board").contains(refusal_warning)
+    set_disk_fault(:full)
+    expect send_swipe(door, "ANN", "exit").status() == 507
+    expect admin.get("/board").contains(refusal_warning)
+
+    set_disk_fault(:ok)
+    wait(1m)
+    expect send_swipe(door, "ANN", "exit").text_at("outcome") == "left"
+    expect not admin.get("/board").contains(refusal_warning)
+  })
+}
