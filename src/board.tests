@@ -130,3 +130,34 @@ test "the board warns that its count may be wrong while the disk is full" {
     expect not admin.get("/board").contains(refusal_warning)
   })
 }
+
+type Trouble = nothing | full_disk | failing_disk | slow_disk | reused_key
+
+test "whatever stops a door's swipe, each view of the chamber either counts it or warns" {
+  trouble = each(Trouble.all)
+  (badge, direction, true_count) = each(("ANN", "exit", 1), ("CY", "entry", 3))
+  with_server(() => {
+    (admin, door) = open_sitting()
+    earlier = door.with_header("idempotency-key", "earlier")
+    _ = send_swipe(earlier, "BO", "entry")
+    live = admin.stream("/events")
+    _ = live.read_for(1s)
+    match trouble {
+      :nothing | :reused_key => {}
+      :full_disk => set_disk_fault(:full)
+      :failing_disk => set_disk_fault(:error)
+      :slow_disk => set_disk_fault(:slow(3s))
+    }
+
+    _ = send_swipe(if trouble is :reused_key { earlier } else { door }, badge, direction)
+    _ = send_swipe(earlier, "BO", "entry")  // A retry saves nothing, so it's no sign of recovery.
+
+    is_wrong = count(admin) != true_count
+    expect is_wrong == (trouble is not :nothing | :slow_disk)
+    for path in ["/board", "/speaker"] {
+      expect admin.get(path).contains(refusal_warning) == is_wrong
+    }
+
+    expect live.read_for(2s).size == 1
+  })
+}
