@@ -41,6 +41,9 @@ The spec doesn't settle these. Each says what the service does today.
 - Only badges on the roll count, and a badge belongs to one member. Badges are compared exactly.
 - A member who is taken off the roll leaves the count at once, which can start the bell.
 - The roll needn't match the filled seats. The Speaker's page warns when it doesn't.
+- If a door's swipe is refused, as when the disk is full, both pages warn that the count may be wrong,
+  until any door's swipe is saved or the service restarts. The refused one only counts if it's sent
+  again. `GET /chamber` has no such warning.
 - The Speaker's page lists the day's latest 20 flagged swipes. The record has them all.
 - A day's record is a calendar day, so a sitting that passes midnight is in two. It has a row for
   each event, in order of time, with the count and quorum just after it, and names as they were then.

@@ -4,6 +4,7 @@ import server/page
 import server/updates
 import server/verbs { Verbs }
 import ./pages
+import ./refusals { Refusals }
 import ./snapshot { Snapshot }
 import ./state { database }
 
@@ -25,12 +26,14 @@ fn show_chamber(_: SignedIn<Text>, request: Request) -> Snapshot {
 }
 
 fn show_board(_: SignedIn<Text>, request: Request) -> Response {
-  now = Clock.now()
-  page.html(200, database.read(request, state => pages.board(snapshot.of(state, now))))
+  (now, is_refused) = (Clock.now(), Refusals.is_swipe_refused())
+  page.html(200, database.read(request, state => pages.board(snapshot.of(state, now), is_refused)))
 }
 
 // Every swipe and every change of the bell adds to the journal, so its last number stands for all
-// that a page shows.
+// that a page shows of the saved data.
 fn send_changes(caller: SignedIn<Text>, edit out: http.Stream, request: Request) {
-  updates.notify_on_change(request, caller.id, edit out, () => database.state().last_entry_number)
+  updates.notify_on_change(request, caller.id, edit out, () => {
+    (database.state().last_entry_number, Refusals.is_swipe_refused())
+  })
 }

@@ -133,7 +133,7 @@ test "the board warns that its count may be wrong while the disk is full" {
 
 type Trouble = nothing | full_disk | failing_disk | slow_disk | reused_key
 
-test "whatever stops a door's swipe, each view of the chamber either counts it or warns" {
+test "whatever stops a door's swipe, each page either counts it or warns" {
   trouble = each(Trouble.all)
   (badge, direction, true_count) = each(("ANN", "exit", 1), ("CY", "entry", 3))
   with_server(() => {

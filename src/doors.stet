@@ -7,6 +7,7 @@ import server/members
 import server/saved_state { Tx }
 import server/verbs { Verbs }
 import ./journal { Direction, Outcome, Stamp }
+import ./refusals { Refusals }
 import ./roll { Badge, Name }
 import ./state { database }
 
@@ -66,9 +67,16 @@ data SwipeForm is Json { badge: Badge, direction: Direction }
 data SwipeReply is Json { outcome: Outcome }
 
 fn swipe(door: SignedIn<Text>, request: Request, form: SwipeForm) -> Response {
-  database.write(request, door, (state, tx) => {
+  response = database.write(request, door, (state, tx) => {
     by = name_of_caller(tx) else panic("the store checks the key again at each change")
     outcome = state.swipe_badge(Stamp { at: tx.now, by }, form.badge, form.direction)
     http.json_of(200, SwipeReply { outcome })
-  })
+  }) catch e {
+    Refusals.note(is_refused: true)
+    fail e
+  }
+
+  // A repeat is answered without a save, so it doesn't show that saves work again.
+  if not response.is_repeat { Refusals.note(is_refused: false) }
+  response
 }

@@ -18,6 +18,7 @@ import ./board
 import ./clerk
 import ./doors
 import ./record
+import ./refusals { LatestSwipe, Refusals }
 import ./sittings
 import ./speaker
 import ./state { database }
@@ -57,7 +58,8 @@ pub fn main() {
   // Check the settings first, since opening the data may upgrade it, and that can't be undone.
   http_config.validate(host)
   with saved_state.Store = saved_state_disk.open(database, store_options),
-      settings.Given = settings.give(local) {
+      settings.Given = settings.give(local),
+      Refusals = LatestSwipe {} {
     members.add_admin_from_env("ADMIN_NAME", "ADMIN_PASSWORD", database, Role.admin.rank)
     cores.each(config.core_count(port), _ => {
       http.serve(

@@ -18,10 +18,16 @@ fn document(title: Str, content: Html) -> Html {
 }
 
 // A page whose content web/live.js keeps current.
-pub fn live_document(title: Str, content: Html) -> Html {
+pub fn live_document(title: Str, is_swipe_refused: Bool, content: Html) -> Html {
+  warning: Html = if is_swipe_refused {
+    `<p id="refused">A swipe could not be saved. The count may be wrong.</p>`
+  } else {
+    ""
+  }
+
   document(title, """
     <p id="offline" role="alert" hidden>No connection. This page may be out of date.</p>
-    <main>{content}</main>
+    <main>{warning}{content}</main>
     <script src="/live.js"></script>
     """)
 }
@@ -41,9 +47,13 @@ pub fn login(message: Str) -> Html {
   )
 }
 
-pub fn board(chamber: Snapshot) -> Html {
+pub fn board(chamber: Snapshot, is_swipe_refused: Bool) -> Html {
   names = chamber.present.map(attendee => item(attendee.name))
-  live_document("Chamber board", "{headline(chamber)}<h2>Present</h2><ul>{names}</ul>")
+  live_document(
+    "Chamber board",
+    is_swipe_refused,
+    "{headline(chamber)}<h2>Present</h2><ul>{names}</ul>",
+  )
 }
 
 pub fn item(text: Str) -> Html { "<li>{text}</li>" }

@@ -10,6 +10,7 @@ import server/verbs { Verbs }
 import ./access { Officer }
 import ./journal { Entry }
 import ./pages { item }
+import ./refusals { Refusals }
 import ./snapshot
 import ./state { State, database }
 
@@ -18,11 +19,11 @@ const max_flags_shown = 20
 pub fn add_routes(edit router: http.Router<Text>) { router.read("GET /speaker", show) }
 
 fn show(_: Officer, request: Request) -> Response {
-  (local, now) = (settings.Given<Zone>.get(), Clock.now())
-  page.html(200, database.read(request, state => draw(state, local, now)))
+  (local, now, is_refused) = (settings.Given<Zone>.get(), Clock.now(), Refusals.is_swipe_refused())
+  page.html(200, database.read(request, state => draw(state, local, now, is_refused)))
 }
 
-fn draw(state: State, local: Zone, now: Moment) -> Html {
+fn draw(state: State, local: Zone, now: Moment, is_swipe_refused: Bool) -> Html {
   chamber = snapshot.of(state, now)
   today = local.to_local(now).date
   present = chamber.present.map(attendee => {
@@ -34,17 +35,14 @@ fn draw(state: State, local: Zone, now: Moment) -> Html {
     .map(((at, entry)) => item("{short_time(local, today, at)} {describe_flag(entry)}"))
 
   day = "{today}"
-  pages.live_document(
-    "Speaker's page",
-    """
-      {pages.headline(chamber)}
-      {roll_warning(state)}
-      <h2>Present ({present.size})</h2><ul>{present}</ul>
-      <h2>Absent ({absent.size})</h2><ul>{absent}</ul>
-      <h2>Today's latest flagged swipes</h2><ul class="wide">{flags}</ul>
-      <h2>Record</h2><p><a href="/record/{day}">Download today's record</a></p>
-      """,
-  )
+  pages.live_document("Speaker's page", is_swipe_refused, """
+    {pages.headline(chamber)}
+    {roll_warning(state)}
+    <h2>Present ({present.size})</h2><ul>{present}</ul>
+    <h2>Absent ({absent.size})</h2><ul>{absent}</ul>
+    <h2>Today's latest flagged swipes</h2><ul class="wide">{flags}</ul>
+    <h2>Record</h2><p><a href="/record/{day}">Download today's record</a></p>
+    """)
 }
 
 // An earlier day is spelled out, since that member probably left without swiping.

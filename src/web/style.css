@@ -16,7 +16,7 @@ header.sitting { background: #14532d; }
 header.bell { background: #f5b301; color: #1a1400; }
 header.suspended { background: #991b1b; }
 
-#offline { position: sticky; top: 0; padding: 0.6em; background: #fff; color: #991b1b;
+#offline, #refused { position: sticky; top: 0; padding: 0.6em; background: #fff; color: #991b1b;
   font-size: max(1.2rem, 2.5vw); font-weight: 700; text-align: center; }
 
 ul { columns: 13em; margin: 0; padding: 0; list-style: none; line-height: 1.5; }
