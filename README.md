@@ -87,16 +87,17 @@ each change is saved (`State.rules` in src/state.stet):
   it has, nothing can happen in the chamber, not even an adjournment, until the suspension is in the
   record, dated at the bell's end (5).
 - Each change to who is present, the roll, the figures or the sitting adds an entry that says so.
-  Each new entry is of something that happened, and has the true time, count and quorum. No entry
-  is changed or removed (6).
+  Each new entry is of something that happened, and has the true time, count and quorum. So a
+  member's badge is never recorded as unknown. No entry is changed or removed (6).
 - Only a clerk or an admin changes the roll or the figures, or opens, resumes or adjourns a sitting,
   and only they and the doors swipe. A change that opens or resumes one does nothing else (7). This
   holds because the caller is checked in every such change, by the role or key that the library
   reports.
 - The entry for a member's swipe doesn't hold their badge (8).
 
-These are about each change, so they say nothing of entries that an earlier version wrote. The
-order of a swipe's entry and its bell's, and whom an entry names as its cause, are only tested.
+These are about each change, so they say nothing of entries that an earlier version wrote. That an
+event is written just once, the order of a swipe's entry and its bell's, and whom an entry names as
+its cause, are only tested.
 
 **Only checked as it runs:** that the roll has at most 10,000 members, that no two share a badge,
 and the limits on what a request may hold.

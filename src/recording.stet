@@ -48,7 +48,11 @@ fn has_happened(before: State, after: State, now: Moment, event: Event) -> Bool 
 }
 
 fn is_true_swipe(before: State, after: State, swipe: Swipe) -> Bool {
-  person = swipe.member else return swipe.outcome is :unknown_badge
+  person = swipe.member
+    else return swipe.outcome is :unknown_badge
+      and swipe.badge is some(badge)
+      and after.roll.count_by(it => it.badge, badge) == 0
+
   (was_in, is_in) = (before.present.has(person.id), after.present.has(person.id))
   after.has_on_roll(person)
     and swipe.badge is none
@@ -92,6 +96,14 @@ fn has_new(before: State, after: State, is_wanted: fn(Event) -> Bool) -> Bool {
   not after.journal.all_changes(before.journal, (_, _, entry) => {
     not (entry is some(added) and is_wanted(added.event))
   })
+}
+
+// Whether this change added a suspension, and numbered every other entry after it.
+fn begins_with_suspension(before: State, after: State) -> Bool {
+  has_new(before, after, event => event is :suspended)
+    and after.journal.all_changes(before.journal, (key, _, entry) => {
+      key.1 > before.last_entry_number + 1 or (entry is some(added) and added.event is :suspended)
+    })
 }
 
 fn is_move_of(event: Event, id: Str) -> Bool {

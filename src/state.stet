@@ -93,7 +93,7 @@ pub State is saved_state.Stored {
     has_run_out = before.status() is :ringing(bell) and tx.now >= bell.ends
     suspends = not has_run_out
       or after.last_entry_number == before.last_entry_number
-      or has_new(before, after, event => event is :suspended)
+      or begins_with_suspension(before, after)
     kept_suspends = tx.keeps_rule("a bell that has run out suspends before all else", suspends)
     proved require kept_suspends
 

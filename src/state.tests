@@ -103,6 +103,8 @@ test "the record can't have an event that didn't happen" {
     swiped(:entry, :already_in, Person { ..ann, name: "Eve" }),
     swiped(:entry, :already_in, ann, badge: "B1"),
     swiped(:entry, :unknown_badge, ann),
+    swiped(:exit, :unknown_badge, none, badge: "B1"),
+    swiped(:exit, :unknown_badge, none),
     :enrolled(ann),
     :member_edited(Person { ..ann, id: "eve" }),
     :member_removed(ann),
@@ -215,8 +217,9 @@ test "a quorum stops the bell before its end, and a suspension comes no sooner t
   expect broken_rule(ringing(), bell.ends, state => state.force(:sitting, true)) == out_of_order
 }
 
+const unsuspended = "a bell that has run out suspends before all else"
+
 test "once a bell has run out, nothing can happen before the suspension" {
-  unsuspended = "a bell that has run out suspends before all else"
   for (at, rule) in [(bell.ends - 1ms, no_rule), (bell.ends, unsuspended)] {
     stamp = Stamp { at }
     expect broken_rule(ringing(), at, state => state.set_status(stamp, :adjourned, :adjourned))
@@ -239,6 +242,15 @@ test "once a bell has run out, nothing can happen before the suspension" {
   })
 
   expect broken_rule(ringing(), late.at, state => state.record(late, :suspended)) == untrue
+}
+
+test "no entry shares a suspension's number" {
+  late = Stamp { at: bell.ends + 1s }
+  expect unsuspended == broken_rule(ringing(), late.at, state => {
+    state.suspend_if_due(late.at)
+    state.last_entry_number -= 1
+    state.set_status(late, :adjourned, :adjourned)
+  })
 }
 
 // The sitting has been suspended, and Ann is back.
