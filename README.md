@@ -70,7 +70,8 @@ record.stet):
 - The quorum is the fraction of the filled seats, rounded up. It's at least one, and no more than
   the filled seats (3).
 - An adjourned sitting can be opened, and a suspended one resumed, just when there's a quorum. Any
-  sitting can be adjourned, any member removed, and new figures are always taken.
+  sitting can be adjourned, any member removed, and new figures are always taken. Enrolling is
+  refused only for another member's badge, or a full roll.
 - The board is given the count, quorum and status that are saved, and the bell's true time left. So
   it never shows a suspension that isn't in the record. An entry's row for the CSV has its flag,
   count and quorum.
@@ -104,7 +105,7 @@ and the limits on what a request may hold.
 
 **Only tested:**
 - That the timer saves a suspension on time when nothing else happens.
-- That a member with a free badge can be enrolled, and who may use each route.
+- Who may use each route.
 - That no reply tells an officer or the board a member's badge, or tells a stranger about the
   chamber (8). Two runs that differ only in the secret are compared byte for byte.
 - The pages, the events, and which entries a day's CSV has.

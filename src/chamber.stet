@@ -25,10 +25,12 @@ pub fn State.set_orders(edit self, stamp: Stamp, orders: Orders) {
 
 // Adds a member to the roll, or changes their name or badge.
 pub fn State.enroll(edit self, stamp: Stamp, id: MemberId, take member: Member) {
+  // Only another member's badge is refused.
+  claim succeeds or any other: Text { other != id and (old self).holds(other, old member.badge) }
   claim if succeeds { @roll.row(id) == old member }
   claim @roll.differs_only_at(old @roll, id) and identical(@present, old @present)
 
-  if @roll.has_conflict(id, member) {
+  if @roll.find(it => it.badge, member.badge) is some((holder, _)) and holder != id {
     fail error.conflict("another member has that badge", code: "badge_taken")
   }
 
