@@ -3,17 +3,26 @@
 ## Open questions
 The spec doesn't settle these. Each says what the service does today.
 
+- **Should a bell outlast a jump of the server's clock?** It doesn't. Setting the clock forward
+  shortens a bell, and can suspend the sitting at once, against rule 5. Setting it back lengthens
+  one, and by over a minute also puts the record's rows out of their numbers' order. The bell could
+  use a stopwatch instead, except across a restart, but its times would then not match the record's.
 - **Does the bell ring when the quorum rises, and not when the count falls?** Yes. If the clerk's
   new figures leave a sitting short, as when a vacancy is filled, that counts as dropping below
   quorum. Figures that bring the quorum down to the count stop a bell.
 - **May a sitting open without a quorum?** No. Opening or resuming one is refused until there is a
   quorum, so a bell always follows a drop.
 - **Does a suspension end when members come back?** No. The clerk resumes the sitting or adjourns it.
-- **What if the service is down while a bell rings?** The bell runs on. A swipe counts from when the
-  service receives it, so if the bell has run out by the restart, the sitting is suspended as of the
-  bell's end, even if members walked in meanwhile.
+- **What if the service is down, or its disk is full, while a bell rings?** The bell runs on. A swipe
+  counts from when the service takes it, so if the bell has run out by then, the sitting is suspended
+  as of the bell's end, even if members walked in meanwhile. It could ring a new bell instead, or
+  the doors could send each swipe's time.
 - **Is the chamber emptied overnight?** No. Someone who leaves without swiping is counted until they
-  swipe out, or the clerk does it for them.
+  swipe out, or the clerk does it for them. So they count toward the next day's quorum, with no row
+  in that day's record. Adjourning could empty the chamber instead.
+- **Should a door's key end when the admin who made it is removed?** It doesn't, so that doors don't
+  stop. But that admin saw the key, and can still send swipes until the door is removed, and the list
+  of doors doesn't say who made each.
 
 ## Rules that must always hold
 1. A member is counted at most once, however many times they swipe in.
@@ -39,6 +48,7 @@ The spec doesn't settle these. Each says what the service does today.
 - The clerk may adjourn during a bell, which ends it without a suspension.
 - Swipes count outside a sitting too, but no bell rings then.
 - Only badges on the roll count, and a badge belongs to one member. Badges are compared exactly.
+  A code that's outside the limits below gets 400, and isn't recorded.
 - A member who is taken off the roll leaves the count at once, which can start the bell.
 - The roll needn't match the filled seats. The Speaker's page warns when it doesn't.
 - If a door's swipe is refused, as when the disk is full, both pages warn that the count may be wrong,
@@ -47,8 +57,10 @@ The spec doesn't settle these. Each says what the service does today.
 - The Speaker's page lists the day's latest 20 flagged swipes. The record has them all.
 - A day's record is a calendar day, so a sitting that passes midnight is in two. It has a row for
   each event, in order of time, with the count and quorum just after it, and names as they were then.
-- All times are by the server's clock, so setting it forward or back shortens or lengthens a bell.
+- The record puts a ' before a cell that a spreadsheet might run or convert, and before any member
+  id that has a digit.
 - The board needs a login, since it says where members are. A login lasts a year, or 30 days unused.
+  An account has at most 20, so a 21st logs out the one that was used least recently.
 - An admin may remove any account but their own.
 - The limits are 10,000 seats and members, 100 doors, a bell of a second to a day, a fraction whose
   terms are up to a million, names of 200 characters, badges of 128 ASCII characters with no spaces,

@@ -11,7 +11,9 @@ suspends the sitting. It serves a live board, a page for the Speaker, and each d
 
 `ADMIN_NAME` and `ADMIN_PASSWORD` make the first account. `TIME_ZONE` (UTC) says when a day begins,
 `DATA` (data) is the folder for its data, and it listens on `HOST` (127.0.0.1) and `PORT` (8080). To
-reach it from other machines, put it behind HTTPS.
+reach it from other machines, put it behind a proxy for HTTPS, and set `STET_BEHIND_PROXY=https` and
+`HOSTS` to its name, as in `HOSTS=board.example.org`. The bell goes by the machine's clock, so don't
+let that jump during a sitting.
 
 In another terminal, set up a chamber of two, and open a sitting:
 
@@ -58,7 +60,8 @@ swipe's reply before it sends the next.
 ## What's proved, and what's tested
 
 The proofs take the store's library on trust, and say nothing of a call that panics, which saves
-nothing. The numbers are those of the rules in NOTES.md.
+nothing. In them, time is the server's clock, and the count is of the swipes that were saved. The
+numbers are those of the rules in NOTES.md.
 
 **Proved of the functions that the routes call** (src/chamber.stet, orders.stet, snapshot.stet and
 record.stet):
@@ -104,15 +107,15 @@ its cause, are only tested.
 and the limits on what a request may hold.
 
 **Only tested:**
-- That the timer saves a suspension on time when nothing else happens.
+- That the timer saves a suspension on time when nothing else happens. The pages wait for that.
 - Who may use each route.
 - That no reply tells an officer or the board a member's badge, or tells a stranger about the
   chamber (8). Two runs that differ only in the secret are compared byte for byte.
-- The pages, the events, and which entries a day's CSV has.
+- The pages, their warning of a refused swipe, the events, and which entries a day's CSV has.
 
 The tests compare the server's replies, its board and every cell of its record with a plain model,
 with times to the minute. They also race doors against each other, cut the power, and run a chamber
-of 10,000 through the built program.
+of 10,000 and a door's 100,000 swipes through the built program.
 
 test/live_page.py runs src/web/live.js on the built server's pages and events, and checks the count,
 the countdown and the warning of a lost connection. It uses the Duktape engine, with a small
