@@ -12,17 +12,18 @@ The spec doesn't settle these. Each says what the service does today.
   quorum. Figures that bring the quorum down to the count stop a bell.
 - **May a sitting open without a quorum?** No. Opening or resuming one is refused until there is a
   quorum, so a bell always follows a drop.
-- **Does a suspension end when members come back?** No. The clerk resumes the sitting or adjourns it.
-- **What if the service is down, or its disk is full, while a bell rings?** The bell runs on. A swipe
-  counts from when the service takes it, so if the bell has run out by then, the sitting is suspended
-  as of the bell's end, even if members walked in meanwhile. It could ring a new bell instead, or
-  the doors could send each swipe's time.
+- **Does a suspension end when members come back?** No. The clerk resumes the sitting or adjourns
+  it.
+- **What if the service is down, or its disk is full, while a bell rings?** The bell runs on. A
+  swipe counts from when the service takes it, so if the bell has run out by then, the sitting is
+  suspended as of the bell's end, even if members walked in meanwhile. It could ring a new bell
+  instead, or the doors could send each swipe's time.
 - **Is the chamber emptied overnight?** No. Someone who leaves without swiping is counted until they
   swipe out, or the clerk does it for them. So they count toward the next day's quorum, with no row
   in that day's record. Adjourning could empty the chamber instead.
 - **Should a door's key end when the admin who made it is removed?** It doesn't, so that doors don't
-  stop. But that admin saw the key, and can still send swipes until the door is removed, and the list
-  of doors doesn't say who made each.
+  stop. But that admin saw the key, and can still send swipes until the door is removed, and the
+  list of doors doesn't say who made each.
 
 ## Rules that must always hold
 1. A member is counted at most once, however many times they swipe in.
@@ -51,12 +52,13 @@ The spec doesn't settle these. Each says what the service does today.
   A code that's outside the limits below gets 400, and isn't recorded.
 - A member who is taken off the roll leaves the count at once, which can start the bell.
 - The roll needn't match the filled seats. The Speaker's page warns when it doesn't.
-- If a door's swipe is refused, as when the disk is full, both pages warn that the count may be wrong,
-  until any door's swipe is saved or the service restarts. The refused one only counts if it's sent
-  again. `GET /chamber` has no such warning.
+- If a door's swipe is refused, as when the disk is full, both pages warn that the count may be
+  wrong, until any door's swipe is saved or the service restarts. The refused one only counts if
+  it's sent again. `GET /chamber` has no such warning.
 - The Speaker's page lists the day's latest 20 flagged swipes. The record has them all.
 - A day's record is a calendar day, so a sitting that passes midnight is in two. It has a row for
-  each event, in order of time, with the count and quorum just after it, and names as they were then.
+  each event, in order of time, with the count and quorum just after it, and names as they were
+  then.
 - The record puts a ' before a cell that a spreadsheet might run or convert, and before any member
   id that has a digit.
 - The board needs a login, since it says where members are. A login lasts a year, or 30 days unused.

@@ -86,7 +86,8 @@ into the JSON, the HTML or the file unharmed, is only tested.
 each change is saved (`State.rules` in src/state.stet):
 - Only members on the roll are counted.
 - Business goes on only with a quorum, and the bell rings only without one. A bell starts only in a
-  sitting that had a quorum until then, and its end is set one bell period later and never moved (4).
+  sitting that had a quorum until then, and its end is set one bell period later and never moved
+  (4).
 - A suspension only follows a bell that has reached its end, with no quorum in all that time. Once
   it has, nothing can happen in the chamber, not even an adjournment, until the suspension is in the
   record, dated at the bell's end (5).
