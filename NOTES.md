@@ -7,20 +7,6 @@ The spec doesn't settle these. Each says what the service does today.
   shortens a bell, and can suspend the sitting at once, against rule 5. Setting it back lengthens
   one, and by over a minute also puts the record's rows out of their numbers' order. The bell could
   use a stopwatch instead, except across a restart, but its times would then not match the record's.
-- **Does the bell ring when the quorum rises, and not when the count falls?** Yes. If the clerk's
-  new figures leave a sitting short, as when a vacancy is filled, that counts as dropping below
-  quorum. Figures that bring the quorum down to the count stop a bell.
-- **May a sitting open without a quorum?** No. Opening or resuming one is refused until there is a
-  quorum, so a bell always follows a drop.
-- **Does a suspension end when members come back?** No. The clerk resumes the sitting or adjourns
-  it.
-- **What if the service is down, or its disk is full, while a bell rings?** The bell runs on. A
-  swipe counts from when the service takes it, so if the bell has run out by then, the sitting is
-  suspended as of the bell's end, even if members walked in meanwhile. It could ring a new bell
-  instead, or the doors could send each swipe's time.
-- **Is the chamber emptied overnight?** No. Someone who leaves without swiping is counted until they
-  swipe out, or the clerk does it for them. So they count toward the next day's quorum, with no row
-  in that day's record. Adjourning could empty the chamber instead.
 - **Should a door's key end when the admin who made it is removed?** It doesn't, so that doors don't
   stop. But that admin saw the key, and can still send swipes until the door is removed, and the
   list of doors doesn't say who made each.
@@ -41,6 +27,16 @@ The spec doesn't settle these. Each says what the service does today.
    without logging in.
 
 ## Other rules
+- A rise in the quorum rings the bell, as when a vacancy is filled and leaves a sitting short.
+  Figures that bring the quorum down to the count stop it.
+- No sitting opens or resumes without a quorum, so a bell always follows a drop.
+- Only the clerk ends a suspension, by resuming the sitting or adjourning it. Members who come back
+  don't.
+- A bell runs on while the service is down or can't save. A swipe counts from when the service takes
+  it, so if the bell has run out by then, the sitting is suspended as of the bell's end, even if
+  members walked in meanwhile.
+- Adjourning doesn't empty the chamber. Someone who leaves without swiping is counted until they
+  swipe out, or the clerk does it for them, even on a later day whose record has no row for them.
 - A swipe at the very moment that the bell ends is too late.
 - The pages show a suspension once it's saved. Until then, which is usually a few milliseconds, they
   show the bell at 0:00.
@@ -58,7 +54,7 @@ The spec doesn't settle these. Each says what the service does today.
 - The Speaker's page lists the day's latest 20 flagged swipes. The record has them all.
 - A day's record is a calendar day, so a sitting that passes midnight is in two. It has a row for
   each event, in order of time, with the count and quorum just after it, and names as they were
-  then.
+  then. The rows stay in order of time even if the clock was put back.
 - The record puts a ' before a cell that a spreadsheet might run or convert, and before any member
   id that has a digit.
 - The board needs a login, since it says where members are. A login lasts a year, or 30 days unused.

@@ -57,6 +57,16 @@ A swipe's `outcome` is `entered`, `left`, `already_in`, `unmatched_exit` or `unk
 last two are flagged. A door that retries should send an `Idempotency-Key` header, and wait for one
 swipe's reply before it sends the next.
 
+## The bell and the clock
+
+There are two limits:
+- A bell runs on while the service is down or can't save, as when the disk is full. Swipes aren't
+  taken then, so a sitting can be suspended with members in the room.
+- While the service is down, only the machine's clock can measure the bell. Changing the clock then
+  makes the bell shorter or longer.
+
+A day's rows are in order of time. If the clock was put back, their numbers give the true order.
+
 ## What's proved, and what's tested
 
 The proofs take the store's library on trust, and say nothing of a call that panics, which saves
