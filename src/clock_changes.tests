@@ -1,6 +1,8 @@
 // What happens to a bell when the machine's clock is changed.
 import csv
-import server/scenarios { TestClient, kill, move_clock, start, wait }
+import random
+import time
+import server/scenarios { TestClient, checkpoint, kill, move_clock, set_disk_fault, start, wait }
 import ./scenes { count, open_sitting, send_swipe, status, with_server }
 
 with scenarios
@@ -88,4 +90,164 @@ test "a bell runs on by the clock while the service is down" {
     wait(50ms)
     expect status(admin) == "suspended" and times_of(admin, "suspended") == ["09:04:00"]
   })
+}
+
+// ## Any changes of the clock, at any time
+
+// The store's own time stands still through a step back of up to a minute, and follows a larger
+// one.
+const shifts: List<Duration> = [200ms, 900ms, 2s, 30s, 1m, 61s, 4m, 10m]
+
+type Shift = Int where 0 <= it < shifts.size
+type Way = forward | back
+type Seconds = Int where 1 <= it <= 250
+
+type Step =
+  | pause(Seconds)
+  | change_clock(Way, Shift)
+  | nudge_clock_often(Way)
+  | move_ann  // in if she's out, and out if she's in
+  | restart
+  | fill_disk  // until the next step that has to save
+
+type Steps = List<Step> where it.size <= 12
+
+// What someone with a stopwatch expects. `shift` is how far the clock has been moved in all, and
+// `real_end` is by a clock that never was.
+data Witness {
+  status: Text = "sitting",
+  shift: Duration = 0s,
+  real_end: Moment = Moment.epoch(),
+  suspensions: List<Moment> = [],
+  is_disk_full: Bool = false,
+}
+
+fn Witness.time_left(self) -> Duration { @real_end - (Moment.from_ms(checkpoint().at) - @shift) }
+
+fn Witness.change_clock(edit self, way: Way, size: Duration) {
+  by = if way is :forward { size } else { -size }
+  move_clock(by)
+  @shift += by
+}
+
+// It never stops within a second of the bell's end, where either status would be right.
+fn Witness.pause(edit self, length: Duration) {
+  wait(length)
+  if @status != "bell" { return }
+  if @time_left().abs() <= 1s { wait(2s) }
+  if @time_left() < 0s {
+    @status = "suspended"
+    @suspensions.push(@real_end + @shift)
+  }
+}
+
+fn Witness.make_room(edit self) {
+  if @is_disk_full { set_disk_fault(:ok) }
+  @is_disk_full = false
+}
+
+fn Witness.perform(edit self, admin: TestClient, door: TestClient, step: Step) {
+  match step {
+    :pause(seconds) => @pause(1s * seconds)
+    :change_clock(way, shift) => @change_clock(way, shifts[shift])
+    :nudge_clock_often(way) => for _ in 0..10 {
+      @change_clock(way, 200ms)
+      @pause(1s)
+    }
+    :move_ann => {
+      @make_room()
+      if @status == "sitting" {
+        expect send_swipe(door, "ANN", "exit").status() == 200
+        @status = "bell"
+        @real_end = Moment.from_ms(checkpoint().at) - @shift + 4m
+      } else {
+        expect send_swipe(door, "ANN", "entry").status() == 200
+        expect admin.post("/sitting/resume", "").status()
+          == if @status == "bell" { 409 } else { 204 }
+        @status = "sitting"
+      }
+    }
+    :restart => {
+      @make_room()
+      @pause(5s)
+      scenarios.power_loss()
+      start([])
+    }
+    :fill_disk => {
+      set_disk_fault(:full, optional: true)
+      @is_disk_full = true
+    }
+  }
+}
+
+fn Witness.expect_chamber(self, chamber: scenarios.Reply) {
+  if @is_disk_full and @status == "suspended" and chamber.text_at("status") == "bell" {
+    expect chamber.int_at("bell.remaining_ms") == 0
+    return
+  }
+
+  expect chamber.text_at("status") == @status
+  if @status == "bell" {
+    expect (1ms * chamber.int_at("bell.remaining_ms") - @time_left()).abs() < 1s
+    expect (moment_of(chamber.text_at("bell.ends")) - (@real_end + @shift)).abs() < 1s
+  }
+}
+
+fn moment_of(timestamp: Str) -> Moment {
+  time.parse(timestamp) else panic("the server's times parse")
+}
+
+fn compare(steps: [Step]) {
+  with_server(() => {
+    (admin, door) = open_sitting()
+    var witness = Witness {}
+    for step in [Step.move_ann] + steps + [Step.restart] {
+      witness.perform(admin, door, step)
+      witness.expect_chamber(admin.get("/chamber"))
+    }
+
+    rows = csv.rows(admin.get("/record/2027-03-01").body, ',')
+    suspensions = rows
+      .filter(cells => cells[2] == "suspended")
+      .sorted_by(cells => cells[0].to_int() else panic("a row has a number"))
+    expect suspensions.size == witness.suspensions.size
+    for i, cells in suspensions {
+      expect (moment_of(cells[1]) - witness.suspensions[i].round_down(1s)).abs() <= 1s
+    }
+  })
+}
+
+test "a bell lasts its length by a stopwatch, whatever is done to the clock" (steps: Steps) {
+  set_time_limit(120s)
+  compare(steps)
+}
+
+// Short lists seldom change the clock both before and after a bell's end.
+test "bells last their length through a morning of changes to the clock" {
+  set_time_limit(120s)
+  var rng = random.new(1)
+  compare(List.filled_by(400, _ => {
+    way = Way.all[rng.below(2)]
+    match rng.below(16) {
+      0..=4 => Step.pause(1 + rng.below(250))
+      5..=9 => :change_clock(way, rng.below(shifts.size))
+      10 => :nudge_clock_often(way)
+      11..=13 => :move_ann
+      14 => :restart
+      else => :fill_disk
+    }
+  }))
+}
+
+test "a suspension that can't be saved yet is dated as the clock read at the bell's end" {
+  (before_end, after_end) = (each(Way.all), each(Way.all))
+  compare([
+    :fill_disk,
+    :pause(200),
+    :change_clock(before_end, 7),
+    :pause(50),
+    :change_clock(after_end, 6),
+    :pause(10),
+    each(Step.move_ann, Step.restart),
+  ])
 }
