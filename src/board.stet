@@ -7,6 +7,7 @@ import ./pages
 import ./refusals { Refusals }
 import ./snapshot { Snapshot }
 import ./state { database }
+import ./stopwatch
 
 const style: Literal = embed "web/style.css"
 const script: Literal = embed "web/live.js"
@@ -21,12 +22,12 @@ pub fn add_routes(edit router: http.Router<Text>) {
 }
 
 fn show_chamber(_: SignedIn<Text>, request: Request) -> Snapshot {
-  now = Clock.now()
+  now = stopwatch.now()
   database.read(request, state => snapshot.of(state, now))
 }
 
 fn show_board(_: SignedIn<Text>, request: Request) -> Response {
-  (now, is_refused) = (Clock.now(), Refusals.is_swipe_refused())
+  (now, is_refused) = (stopwatch.now(), Refusals.is_swipe_refused())
   page.html(200, database.read(request, state => pages.board(snapshot.of(state, now), is_refused)))
 }
 

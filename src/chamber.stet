@@ -17,10 +17,10 @@ pub fn State.set_orders(edit self, stamp: Stamp, orders: Orders) {
   claim succeeds and @orders == orders
   claim identical(@present, old @present)
 
-  @suspend_if_due(stamp.at)
+  @suspend_if_due(stamp.now)
   @orders = orders
   @record(stamp, :orders_set(orders))
-  @update_bell(stamp.at)
+  @update_bell(stamp.now)
 }
 
 // Adds a member to the roll, or changes their name or badge.
@@ -34,7 +34,7 @@ pub fn State.enroll(edit self, stamp: Stamp, id: MemberId, take member: Member) 
     fail error.conflict("another member has that badge", code: "badge_taken")
   }
 
-  @suspend_if_due(stamp.at)
+  @suspend_if_due(stamp.now)
   person = Person { id, name: member.name }
   event: Event = if @roll.has(id) { :member_edited(person) } else { :enrolled(person) }
   @roll.put(id, member)
@@ -48,11 +48,11 @@ pub fn State.remove_member(edit self, stamp: Stamp, id: Str) {
   claim @roll.differs_only_at(old @roll, id) and @present.differs_only_at(old @present, id)
 
   person = @person(id)
-  @suspend_if_due(stamp.at)
+  @suspend_if_due(stamp.now)
   @roll.remove(id)
   @present.remove(id)
   @record(stamp, :member_removed(person))
-  @update_bell(stamp.at)
+  @update_bell(stamp.now)
 }
 
 // ## Swipes
@@ -66,21 +66,21 @@ pub fn State.swipe(edit self, stamp: Stamp, id: Str, direction: Direction) -> Ou
   // Even one that moves nobody is recorded, and it's flagged just if it's an exit without an entry.
   claim if succeeds {
     is_unmatched = direction is :exit and not old @present.has(id)
-    is_entry_of_swipe(@entry_at((old self).next_key(stamp.at)), id, result, is_unmatched)
+    is_entry_of_swipe(@entry_at((old self).next_key(stamp.now)), id, result, is_unmatched)
   }
 
   // A swipe that comes once the bell has ended is too late.
-  claim if succeeds and old @status() is :ringing(bell) and stamp.at >= bell.ends {
+  claim if succeeds and old @status() is :ringing(bell) and bell.has_run_out(stamp.now.reading) {
     @status() is :suspended
   }
 
   person = @person(id)
-  @suspend_if_due(stamp.at)
+  @suspend_if_due(stamp.now)
   outcome = outcome_of(direction, @present.has(id))
-  if outcome is :entered { @present.insert(id, stamp.at) }
+  if outcome is :entered { @present.insert(id, stamp.now.at) }
   if outcome is :left { @present.remove(id) }
   @record(stamp, :swiped(Swipe { direction, outcome, member: person }))
-  @update_bell(stamp.at)
+  @update_bell(stamp.now)
   outcome
 }
 
@@ -93,7 +93,7 @@ pub fn State.swipe_badge(edit self, stamp: Stamp, badge: Str, direction: Directi
       is_unmatched = direction is :exit and not old @present.has(id)
       succeeds
         and @follows_swipe(old self, id, direction, result)
-        and is_entry_of_swipe(@entry_at((old self).next_key(stamp.at)), id, result, is_unmatched)
+        and is_entry_of_swipe(@entry_at((old self).next_key(stamp.now)), id, result, is_unmatched)
     }
   }
 
@@ -102,11 +102,11 @@ pub fn State.swipe_badge(edit self, stamp: Stamp, badge: Str, direction: Directi
     succeeds
       and result is :unknown_badge
       and identical(@present, old @present)
-      and is_entry_of_swipe(@entry_at((old self).next_key(stamp.at)), none, result, true)
+      and is_entry_of_swipe(@entry_at((old self).next_key(stamp.now)), none, result, true)
   }
 
   if @roll.find(it => it.badge, badge) is some((id, _)) { return @swipe(stamp, id, direction) }
-  @suspend_if_due(stamp.at)
+  @suspend_if_due(stamp.now)
   @record(stamp, :swiped(Swipe { direction, outcome: :unknown_badge, member: none, badge }))
   :unknown_badge
 }
@@ -139,9 +139,9 @@ spec fn State.follows_swipe(
 spec fn State.entry_at(self, key: (Moment, Int)) -> Entry? { @journal.row(key) }
 
 // The key of the next entry, after any suspension that's due.
-spec fn State.next_key(self, now: Moment) -> (Moment, Int) {
-  is_due = @status() is :ringing(bell) and now >= bell.ends
-  (now, @last_entry_number + if is_due { 2 } else { 1 })
+spec fn State.next_key(self, now: Now) -> (Moment, Int) {
+  is_due = @status() is :ringing(bell) and bell.has_run_out(now.reading)
+  (now.at, @last_entry_number + if is_due { 2 } else { 1 })
 }
 
 spec fn is_entry_of_swipe(
@@ -181,10 +181,10 @@ pub fn State.open(edit self, stamp: Stamp) {
 }
 
 pub fn State.resume(edit self, stamp: Stamp) {
-  claim succeeds == ((old @status()).at(stamp.at) is :suspended and (old self).is_quorate())
+  claim succeeds == ((old @status()).at(stamp.now) is :suspended and (old self).is_quorate())
   claim if succeeds { @status() is :sitting }
 
-  @suspend_if_due(stamp.at)
+  @suspend_if_due(stamp.now)
   if @status() is not :suspended {
     fail error.conflict("no sitting is suspended", code: "not_suspended")
   }
@@ -215,28 +215,39 @@ pub fn State.adjourn(edit self, stamp: Stamp) {
     fail error.conflict("there's no sitting", code: "no_sitting")
   }
 
-  @suspend_if_due(stamp.at)
+  @suspend_if_due(stamp.now)
   @set_status(stamp, :adjourned, :adjourned)
 }
 
 // The suspension is recorded at the bell's end, even if it's only noticed later.
-pub fn State.suspend_if_due(edit self, now: Moment) {
+pub fn State.suspend_if_due(edit self, now: Now) {
   claim @status() == (old @status()).at(now)
 
   status = @status()
   if status is :ringing(bell) and status.at(now) is :suspended {
-    @set_status(Stamp { at: bell.ends }, :suspended, :suspended)
+    @statuses.put(status_key, :suspended)
+    @record_at(bell.end(now), Stamp { now }, :suspended)
   }
 }
 
-fn State.update_bell(edit self, now: Moment) {
+// The timer's change. It saves a bell's end by a clock that has been changed, since that's all that
+// the next run of the service has to go by.
+pub fn State.keep_time(edit self, now: Now) {
+  @suspend_if_due(now)
+  if @status() is :ringing(bell) and bell.end_by(now.reading) != bell.ends {
+    adjusted = bell.adjusted(now.reading)
+    @set_status(Stamp { now }, :ringing(adjusted), :clock_changed(adjusted))
+  }
+}
+
+fn State.update_bell(edit self, now: Now) {
   match @status() {
     :sitting => if not @has_quorum() {
       orders = @orders else panic("a sitting can't open without orders")
-      bell = Bell { started: now, ends: now + orders.bell_period() }
-      @set_status(Stamp { at: now }, :ringing(bell), :bell_started(bell))
+      bell = Bell(now.reading, orders.bell_period())
+      @set_status(Stamp { now }, :ringing(bell), :bell_started(bell))
     }
-    :ringing(_) => if @has_quorum() { @set_status(Stamp { at: now }, :sitting, :quorum_restored) }
+    :ringing(_) => if @has_quorum() { @set_status(Stamp { now }, :sitting, :quorum_restored) }
     :adjourned | :suspended => {}
   }
 }
@@ -249,7 +260,12 @@ fn State.set_status(edit self, stamp: Stamp, status: Status, take event: Event) 
 // ## The journal
 
 fn State.record(edit self, stamp: Stamp, take event: Event) {
+  @record_at(stamp.now.at, stamp, event)
+}
+
+fn State.record_at(edit self, at: Moment, stamp: Stamp, take event: Event) {
+  @times.put(time_key, stamp.now)
   @last_entry_number += 1
   entry = Entry { event, by: stamp.by, count: @count(), quorum: @quorum() }
-  @journal.insert((stamp.at, @last_entry_number), entry)
+  @journal.insert((at, @last_entry_number), entry)
 }

@@ -9,6 +9,7 @@ import ./journal { Direction, Outcome, Stamp }
 import ./orders { Orders }
 import ./roll { Badge, Member, MemberId, Name }
 import ./state { database }
+import ./stopwatch { Stopwatch, Timekeeper }
 
 pub fn add_routes(edit router: http.Router<Text>) {
   router.read("GET /orders", get_orders)
@@ -22,10 +23,10 @@ pub fn add_routes(edit router: http.Router<Text>) {
 }
 
 // A route's `Clerk` has already tested the role, but `State.rules` needs it tested in the change.
-pub fn stamp(tx: Tx) -> Stamp {
+pub fn stamp(tx: Tx, watch: Stopwatch) -> Stamp {
   if tx.role < Role.clerk.rank { fail error.forbidden() }
   account = tx.members.get(tx.user_id) else panic("the store checks the caller of each change")
-  Stamp { at: tx.now, by: account.name }
+  Stamp { now: watch.read(tx.now), by: account.name }
 }
 
 data OrdersReply is Json { orders: Orders, filled_seats: Int, quorum: Int }
@@ -37,8 +38,9 @@ fn describe(orders: Orders) -> OrdersReply {
 fn get_orders(_: Clerk) -> OrdersReply { describe(error.found(database.state().orders)) }
 
 fn put_orders(clerk: Clerk, request: Request, orders: Orders) -> Response {
+  watch = Timekeeper.stopwatch()
   database.write(request, clerk.caller, (state, tx) => {
-    state.set_orders(stamp(tx), orders)
+    state.set_orders(stamp(tx, watch), orders)
     http.json_of(200, describe(orders))
   })
 }
@@ -58,15 +60,17 @@ fn list_members(_: Clerk, request: Request) -> RollReply {
 }
 
 fn put_member(clerk: Clerk, request: Request, id: MemberId, form: MemberForm) -> Response {
+  watch = Timekeeper.stopwatch()
   database.write(request, clerk.caller, (state, tx) => {
-    state.enroll(stamp(tx), id, Member { name: form.name, badge: form.badge })
+    state.enroll(stamp(tx, watch), id, Member { name: form.name, badge: form.badge })
     http.json_of(200, MemberReply { id, name: form.name, badge: form.badge })
   })
 }
 
 fn delete_member(clerk: Clerk, request: Request, id: MemberId) -> Response {
+  watch = Timekeeper.stopwatch()
   database.write(request, clerk.caller, (state, tx) => {
-    state.remove_member(stamp(tx), id)
+    state.remove_member(stamp(tx, watch), id)
     http.empty(204)
   })
 }
@@ -76,7 +80,8 @@ data SwipeReply is Json { outcome: Outcome }
 
 // For a member who has no badge with them, or went through a door without swiping.
 fn swipe_by_hand(clerk: Clerk, request: Request, id: MemberId, form: SwipeForm) -> Response {
+  watch = Timekeeper.stopwatch()
   database.write(request, clerk.caller, (state, tx) => {
-    http.json_of(200, SwipeReply { outcome: state.swipe(stamp(tx), id, form.direction) })
+    http.json_of(200, SwipeReply { outcome: state.swipe(stamp(tx, watch), id, form.direction) })
   })
 }

@@ -3,7 +3,7 @@ import csv
 import random
 import time
 import server/scenarios { TestClient, checkpoint, kill, move_clock, set_disk_fault, start, wait }
-import ./scenes { count, open_sitting, send_swipe, status, with_server }
+import ./scenes { count, once_there_is_room, open_sitting, send_swipe, status, with_server }
 
 with scenarios
 
@@ -157,11 +157,11 @@ fn Witness.perform(edit self, admin: TestClient, door: TestClient, step: Step) {
     :move_ann => {
       @make_room()
       if @status == "sitting" {
-        expect send_swipe(door, "ANN", "exit").status() == 200
+        expect once_there_is_room(() => send_swipe(door, "ANN", "exit")).status() == 200
         @status = "bell"
         @real_end = Moment.from_ms(checkpoint().at) - @shift + 4m
       } else {
-        expect send_swipe(door, "ANN", "entry").status() == 200
+        expect once_there_is_room(() => send_swipe(door, "ANN", "entry")).status() == 200
         expect admin.post("/sitting/resume", "").status()
           == if @status == "bell" { 409 } else { 204 }
         @status = "sitting"

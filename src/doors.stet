@@ -10,6 +10,7 @@ import ./journal { Direction, Outcome, Stamp }
 import ./refusals { Refusals }
 import ./roll { Badge, Name }
 import ./state { database }
+import ./stopwatch { Timekeeper }
 
 // Every door's key belongs to this team, and its label is the door's name.
 const team = "doors"
@@ -67,9 +68,10 @@ data SwipeForm is Json { badge: Badge, direction: Direction }
 data SwipeReply is Json { outcome: Outcome }
 
 fn swipe(door: SignedIn<Text>, request: Request, form: SwipeForm) -> Response {
+  watch = Timekeeper.stopwatch()
   response = database.write(request, door, (state, tx) => {
     by = name_of_caller(tx) else panic("the store checks the key again at each change")
-    outcome = state.swipe_badge(Stamp { at: tx.now, by }, form.badge, form.direction)
+    outcome = state.swipe_badge(Stamp { now: watch.read(tx.now), by }, form.badge, form.direction)
     http.json_of(200, SwipeReply { outcome })
   }) catch e {
     Refusals.note(is_refused: true)

@@ -2,6 +2,7 @@
 import server/store
 import ./orders { Orders }
 import ./status { Bell }
+import ./stopwatch { Now }
 
 // A member as they were named at the time, since they may later be renamed or leave the roll.
 pub data Person { id: Text, name: Text }
@@ -27,6 +28,7 @@ pub type Event =
   | suspended
   | resumed
   | adjourned
+  | clock_changed(Bell)  // during this bell, whose `ends` is by the new time
 
 pub fn Event.member(self) -> Person? {
   match self {
@@ -43,7 +45,7 @@ pub fn Event.is_flagged(self) -> Bool {
 
 // When something is done, and by which account or door. `by` is none for what the service does by
 // itself, such as starting the bell.
-pub data Stamp { at: Moment, by: Text? = none }
+pub data Stamp { now: Now, by: Text? = none }
 
 // `count` and `quorum` are as they were just after the event.
 pub data Entry { event: Event, by: Text?, count: Size, quorum: Int? }

@@ -22,6 +22,8 @@ import ./refusals { LatestSwipe, Refusals }
 import ./sittings
 import ./speaker
 import ./state { database }
+import ./stopwatch { Timekeeper }
+import ./timer
 
 const store_options: saved_state.Options = saved_state.Options {
   // The board and the Speaker's page are in browsers, so a session is a cookie. It lasts a year, so
@@ -40,6 +42,7 @@ fn add_routes(edit router: http.Router<Text>) {
   record.add_routes(edit router)
   sittings.add_routes(edit router)
   speaker.add_routes(edit router)
+  timer.add_tasks(edit router)
   router.health("/healthz", () => true)
 }
 
@@ -59,7 +62,8 @@ pub fn main() {
   http_config.validate(host)
   with saved_state.Store = saved_state_disk.open(database, store_options),
       settings.Given = settings.give(local),
-      Refusals = LatestSwipe {} {
+      Refusals = LatestSwipe {},
+      Timekeeper = stopwatch.start() {
     members.add_admin_from_env("ADMIN_NAME", "ADMIN_PASSWORD", database, Role.admin.rank)
     cores.each(config.core_count(port), _ => {
       http.serve(

@@ -57,12 +57,12 @@ fn set_up(name: Str) -> Customer {
   screen = add_account(admin, "{name}-screen", "board")
   door = add_door(admin, "{name}-door")
 
-  _ = scenes.set_seats(clerk, 2, 0)
+  _ = scenes.set_seats(clerk, 2, 0, bell_seconds: 1)
   _ = enroll(clerk, name, name, "{name}-badge")
   _ = send_swipe(door, "{name}-badge", "entry")
   _ = clerk.post("/sitting/open", "")
   _ = scenes.swipe_by_hand(clerk, name, "exit")
-  scenarios.move_clock(5m)
+  scenarios.wait(1s)
   _ = send_swipe(door, "{name}-badge", "entry")
   _ = clerk.post("/sitting/resume", "")
   _ = clerk.post("/sitting/adjourn", "")

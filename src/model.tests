@@ -6,7 +6,7 @@
 import csv
 import json
 import random
-import server/scenarios { Reply, TestClient, move_clock, power_loss, start }
+import server/scenarios { Reply, TestClient, move_clock, power_loss, set_disk_fault, start }
 import ./scenes { enroll, open_sitting, send_swipe, with_server }
 
 with scenarios
@@ -33,6 +33,11 @@ table BellLength | minutes: Int {
   long           | 5
 }
 
+table Shift | minutes: Int {
+  forward   | 10
+  back      | -10
+}
+
 type Seats = Int where 1 <= it <= 6
 type Vacancies = Int where 0 <= it <= 2
 data Figures { seats: Seats, vacancies: Vacancies, share: Share, bell: BellLength }
@@ -47,7 +52,8 @@ type Step =
   | resume
   | adjourn
   | pause
-  | pause_unnoticed  // The timer hasn't run when the next step comes.
+  | pause_unnoticed  // The disk is full, so the timer has saved nothing when the next step comes.
+  | change_clock(Shift)  // and then pause
   | power_cut
 
 type Steps = List<Step> where it.size <= 24
@@ -59,7 +65,7 @@ const first_figures: Figures = Figures { seats: 4, vacancies: 0, share: :half, b
 fn name_for(who: Who, badge: Badge) -> Text { "{who.name} with {badge.name}" }
 
 fn clock(minute: Int) -> Text {
-  "2027-03-01T{(9 + minute / 60).zero_pad(2)}:{(minute % 60).zero_pad(2)}"
+  "2027-03-01T{(9 + minute.floor_div(60)).zero_pad(2)}:{minute.floor_mod(60).zero_pad(2)}"
 }
 
 // ## The model
@@ -176,6 +182,12 @@ fn Model.act(edit self, step: Step) -> Text {
 
       ""
     }
+    :change_clock(shift) => {
+      @minute += shift.minutes
+      @bell_ends += shift.minutes
+      if @status == "bell" { @write("clock_changed", detail: "until {clock(@bell_ends)}") }
+      @act(:pause)
+    }
     :power_cut => ""
   }
 }
@@ -208,9 +220,44 @@ fn put_figures(admin: TestClient, given: Figures) -> Reply {
   admin.put("/orders", orders.put("bell_seconds", given.bell.minutes * 60).finish())
 }
 
+// It ends on a whole minute, so that the moments that requests take never add up to one.
+fn pause() {
+  scenarios.wait(1m * pause_minutes - 1ms * (scenarios.checkpoint().at % 60_000))
+}
+
 // Returns what `Model.act` does.
 fn perform(admin: TestClient, door: TestClient, step: Step) -> Text {
-  reply = match step {
+  match step {
+    :pause => pause()
+    :pause_unnoticed => {
+      set_disk_fault(:full, optional: true)
+      pause()
+      set_disk_fault(:ok)
+    }
+    :change_clock(shift) => {
+      move_clock(1m * shift.minutes)
+      pause()
+    }
+    :power_cut => {
+      power_loss()
+      start([])
+    }
+    else => {
+      reply = scenes.once_there_is_room(() => send(admin, door, step))
+      is_swipe = step is :swipe(_, _) | :swipe_by_hand(_, _)
+      return if is_swipe and reply.status() == 200 {
+        reply.text_at("outcome")
+      } else {
+        "{reply.status()}"
+      }
+    }
+  }
+
+  ""
+}
+
+fn send(admin: TestClient, door: TestClient, step: Step) -> Reply {
+  match step {
     :swipe(badge, way) => send_swipe(door, badge.code(), way.name)
     :swipe_by_hand(who, way) =>
       admin.post("/members/{who.name}/swipes", json.object().put("direction", way.name).finish())
@@ -220,31 +267,23 @@ fn perform(admin: TestClient, door: TestClient, step: Step) -> Text {
     :open => admin.post("/sitting/open", "")
     :resume => admin.post("/sitting/resume", "")
     :adjourn => admin.post("/sitting/adjourn", "")
-    :pause => {
-      scenarios.wait(1m * pause_minutes)
-      return ""
-    }
-    :pause_unnoticed => {
-      move_clock(1m * pause_minutes)
-      return ""
-    }
-    :power_cut => {
-      power_loss()
-      start([])
-      return ""
-    }
+    :pause | :pause_unnoticed | :change_clock(_) | :power_cut => panic("that isn't a request")
   }
-
-  is_swipe = step is :swipe(_, _) | :swipe_by_hand(_, _)
-  if is_swipe and reply.status() == 200 { reply.text_at("outcome") } else { "{reply.status()}" }
 }
 
 fn to_minute(time: Str) -> Text { time.first_bytes(clock(0).size) }
 
-// The record's rows as `Model.write` has them.
-fn recorded_rows(admin: TestClient) -> List<Text> {
+// The record's rows as `Model.write` has them. They come in order of time, which is also the order
+// of their numbers unless the clock was put back.
+fn recorded_rows(admin: TestClient, was_put_back: Bool) -> List<Text> {
+  var sheet = copy csv.rows(admin.get("/record/2027-03-01").body, ',')[1..]
+  expect sheet.map(cells => cells[1]).is_sorted()
+  if was_put_back {
+    sheet.sort_by(cells => cells[0].to_int() else panic("a row has a number"))
+  }
+
   var rows = List<Text>()
-  for i, cells in csv.rows(admin.get("/record/2027-03-01").body, ',')[1..] {
+  for i, cells in sheet {
     expect cells[0] == "{i + 1}"
     detail = if cells[9].strip_prefix("until ") is some(end) {
       "until {to_minute(end)}"
@@ -272,9 +311,13 @@ fn expect_chamber(chamber: Reply, model: Model) {
   }
 
   if model.status == "bell" or is_unsaved {
-    minutes_left = if is_unsaved { 0 } else { model.bell_ends - model.minute }
+    left = 1ms * chamber.int_at("bell.remaining_ms")
     expect to_minute(chamber.text_at("bell.ends")) == clock(model.bell_ends)
-    expect chamber.int_at("bell.remaining_ms").ceil_div(60_000) == minutes_left
+    expect if is_unsaved {
+      left == 0s
+    } else {
+      (left - 1m * (model.bell_ends - model.minute)).abs() < 5s
+    }
   } else {
     expect chamber.json_at("bell") == "null"
   }
@@ -284,7 +327,7 @@ fn compare(steps: [Step]) {
   with_server(() => {
     (admin, door) = open_sitting()
     _ = put_figures(admin, first_figures)
-    earlier = recorded_rows(admin)
+    earlier = recorded_rows(admin, was_put_back: false)
     var model = Model {}
     for step in steps {
       expect perform(admin, door, step) == model.apply(step)
@@ -292,7 +335,7 @@ fn compare(steps: [Step]) {
     }
 
     scenarios.wait(3s)  // for the timer
-    expect recorded_rows(admin) == earlier + model.rows
+    expect recorded_rows(admin, steps.has(:change_clock(:back))) == earlier + model.rows
   })
 }
 
@@ -309,7 +352,7 @@ fn pick<T: Copy>(edit rng: random.Rng, choices: [T]) -> T { choices[rng.below(ch
 fn draw_step(edit rng: random.Rng) -> Step {
   (who, badge) = (pick(edit rng, Who.all), pick(edit rng, Badge.all))
   way = pick(edit rng, [Way.entry, :entry, :exit])
-  match rng.below(40) {
+  match rng.below(42) {
     0..=11 => :swipe(badge, way)
     12..=15 => :swipe_by_hand(who, way)
     16..=19 => :figures(Figures {
@@ -325,13 +368,14 @@ fn draw_step(edit rng: random.Rng) -> Step {
     32 => :adjourn
     33..=35 => :pause
     36..=38 => :pause_unnoticed
+    39..=40 => :change_clock(pick(edit rng, Shift.all))
     else => :power_cut
   }
 }
 
 // Short lists seldom get far into a bell. This also checks that its own steps do.
 test "the server agrees with the model through a long, busy day" {
-  set_time_limit(120s)
+  set_time_limit(480s)
   var rng = random.new(1), steps = List<Step>(), model = Model {}, seen = Set<Text>()
   for _ in 0..1_500 {
     step = draw_step(edit rng)
@@ -351,11 +395,12 @@ test "the server agrees with the model through a long, busy day" {
   during_bell = [
     "entered", "left", "already_in", "unmatched_exit", "unknown_badge", "enrolled", "member_edited",
     "member_removed", "orders_set", "quorum_restored", "suspended", "adjourned", "new length",
-    "power cut",
+    "power cut", "clock_changed",
   ]
 
   wanted = during_bell.map(event => "{event} during bell")
     + ["opened during adjourned", "resumed during suspended", "adjourned during suspended"]
   expect wanted.filter(case => not seen.has(case)) == []
   compare(steps)
+  compare(steps.filter(step => step is not :change_clock(_)))
 }

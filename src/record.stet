@@ -95,6 +95,7 @@ fn name_of(event: Event) -> Text {
     :suspended => "suspended"
     :resumed => "resumed"
     :adjourned => "adjourned"
+    :clock_changed(_) => "clock_changed"
   }
 }
 
@@ -103,7 +104,7 @@ fn detail(local: Zone, event: Event, shows_badges: Bool) -> Text {
     :swiped(swipe) if swipe.badge is some(badge) => {
       if shows_badges { "{swipe.direction.name} with badge {badge}" } else { swipe.direction.name }
     }
-    :bell_started(bell) => "until {timestamp(local, bell.ends)}"
+    :bell_started(bell) | :clock_changed(bell) => "until {timestamp(local, bell.ends)}"
     :orders_set(orders) => {
       fraction = "{orders.fraction.numerator}/{orders.fraction.denominator}"
       "{orders.seats} seats, {orders.vacancies} vacant, quorum {fraction}, bell {orders.bell_seconds} s"

@@ -3,22 +3,16 @@
 part of state
 
 // Whether `entry` tells the truth about the change from `before` to `after`, made at `now`.
-fn is_true_entry(
-  before: State,
-  after: State,
-  now: Moment,
-  key: (Moment, Int),
-  entry: Entry,
-) -> Bool {
+fn is_true_entry(before: State, after: State, now: Now, key: (Moment, Int), entry: Entry) -> Bool {
   (at, number) = key
 
   // A suspension happened at the bell's end, so it comes before whatever else this change did.
   is_of_its_time = if entry.event is :suspended {
     before.status() is :ringing(bell)
-      and key == (bell.ends, before.last_entry_number + 1)
+      and key == (bell.end(now), before.last_entry_number + 1)
       and before.has_figures_of(entry)
   } else {
-    at == now and after.has_figures_of(entry)
+    at == now.at and after.has_figures_of(entry)
   }
 
   before.last_entry_number < number <= after.last_entry_number
@@ -30,7 +24,7 @@ fn State.has_figures_of(self, entry: Entry) -> Bool {
   entry.count == @present.size() and entry.quorum == @orders?.quorum()
 }
 
-fn has_happened(before: State, after: State, now: Moment, event: Event) -> Bool {
+fn has_happened(before: State, after: State, now: Now, event: Event) -> Bool {
   (was, status) = (before.status().at(now), after.status())
   match event {
     :swiped(swipe) => is_true_swipe(before, after, swipe)
@@ -44,6 +38,7 @@ fn has_happened(before: State, after: State, now: Moment, event: Event) -> Bool 
     :suspended => before.status() is :ringing(_) and was is :suspended and status is not :ringing(_)
     :resumed => was is :suspended and status is :sitting
     :adjourned => was is not :adjourned and status is :adjourned
+    :clock_changed(bell) => was is :ringing(_) and status != was and status == :ringing(bell)
   }
 }
 
@@ -123,7 +118,7 @@ fn is_roll_edit_of(event: Event, id: Str) -> Bool {
 
 table leads_to(event: Event, status: Status) -> Bool {
   :opened or :resumed or :quorum_restored | :sitting    => true
-  :bell_started(_)                        | :ringing(_) => true
+  :bell_started(_) or :clock_changed(_)   | :ringing(_) => true
   :suspended                              | :suspended  => true
   :adjourned                              | :adjourned  => true
   _                                       | _           => false

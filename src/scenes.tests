@@ -23,11 +23,11 @@ pub fn add_account(admin: TestClient, name: Str, role: Str) -> TestClient {
   log_in(name)
 }
 
-// Enters a quorum of half of the filled seats, and a bell of four minutes.
-pub fn set_seats(clerk: TestClient, seats: Int, vacancies: Int) -> Reply {
+// Enters a quorum of half of the filled seats.
+pub fn set_seats(clerk: TestClient, seats: Int, vacancies: Int, bell_seconds: Int = 240) -> Reply {
   half = json.object().put("numerator", 1).put("denominator", 2)
   orders = json.object().put("seats", seats).put("vacancies", vacancies).object("fraction", half)
-  clerk.put("/orders", orders.put("bell_seconds", 240).finish())
+  clerk.put("/orders", orders.put("bell_seconds", bell_seconds).finish())
 }
 
 // Returns the swipe's outcome.
@@ -46,6 +46,18 @@ pub fn add_door(admin: TestClient, name: Str) -> TestClient {
 
 pub fn send_swipe(door: TestClient, badge: Str, direction: Str) -> Reply {
   door.post("/swipes", json.object().put("badge", badge).put("direction", direction).finish())
+}
+
+// The store goes on refusing for up to a second after a full disk has room again, so this retries,
+// as a door would.
+pub fn once_there_is_room(call: fn() -> Reply) -> Reply {
+  for _ in 0..20 {
+    reply = call()
+    if reply.status() != 507 { return reply }
+    scenarios.wait(50ms)
+  }
+
+  call()
 }
 
 pub fn status(client: TestClient) -> Text { client.get("/chamber").text_at("status") }

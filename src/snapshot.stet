@@ -3,6 +3,7 @@ import json { Json }
 import unicode
 import ./status { Status }
 import ./state { State }
+import ./stopwatch { Now }
 
 pub data Attendee { id: Text, name: Text, since: Moment }
 pub data Countdown { started: Moment, ends: Moment, remaining_ms: Int }
@@ -19,7 +20,7 @@ pub data Snapshot {
 
 pub Snapshot is Json { writes_null = true }
 
-pub fn of(state: State, now: Moment) -> Snapshot {
+pub fn of(state: State, now: Now) -> Snapshot {
   claim result.count == state.present.size() and result.present.size == result.count
   claim every attendee in result.present { state.present.has(attendee.id) }
   claim result.quorum == state.orders?.quorum() and result.has_quorum == state.is_quorate()
@@ -34,7 +35,9 @@ pub fn of(state: State, now: Moment) -> Snapshot {
 
   // A bell is shown with the time that's really left.
   claim if state.status() is :ringing(bell) {
-    result.bell?.remaining_ms == if now < bell.ends { (bell.ends - now).ms() } else { 0 }
+    left = bell.time_left(now.reading)
+    result.bell?.remaining_ms == (if left > 0s { left.ms() } else { 0 })
+      and result.bell?.ends == bell.end(now)
   }
 
   var present = state.present.all().map(row => {
@@ -64,7 +67,8 @@ table phase_of(status: Status) -> Phase {
   :suspended  => :suspended
 }
 
-fn countdown(status: Status, now: Moment) -> Countdown? {
+fn countdown(status: Status, now: Now) -> Countdown? {
   :ringing(bell) = status else return none
-  Countdown { started: bell.started, ends: bell.ends, remaining_ms: max((bell.ends - now).ms(), 0) }
+  remaining_ms = max(bell.time_left(now.reading).ms(), 0)
+  Countdown { started: bell.started, ends: bell.end(now), remaining_ms }
 }

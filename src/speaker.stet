@@ -13,19 +13,21 @@ import ./pages { item }
 import ./refusals { Refusals }
 import ./snapshot
 import ./state { State, database }
+import ./stopwatch { Now }
 
 const max_flags_shown = 20
 
 pub fn add_routes(edit router: http.Router<Text>) { router.read("GET /speaker", show) }
 
 fn show(_: Officer, request: Request) -> Response {
-  (local, now, is_refused) = (settings.Given<Zone>.get(), Clock.now(), Refusals.is_swipe_refused())
+  local = settings.Given<Zone>.get()
+  (now, is_refused) = (stopwatch.now(), Refusals.is_swipe_refused())
   page.html(200, database.read(request, state => draw(state, local, now, is_refused)))
 }
 
-fn draw(state: State, local: Zone, now: Moment, is_swipe_refused: Bool) -> Html {
+fn draw(state: State, local: Zone, now: Now, is_swipe_refused: Bool) -> Html {
   chamber = snapshot.of(state, now)
-  today = local.to_local(now).date
+  today = local.to_local(now.at).date
   present = chamber.present.map(attendee => {
     item("{attendee.name}, since {short_time(local, today, attendee.since)}")
   })

@@ -10,17 +10,11 @@ import ./journal { Direction, Entry, Event, Journal, Outcome, Person, Stamp, Swi
 import ./orders { Orders, max_seats }
 import ./roll { Member, MemberId, Roll }
 import ./status { Bell, Status }
+import ./stopwatch { Now, Reading }
 
-// The status is the one row of a table, because `jobs.when_due` finds a deadline by its index.
+// `statuses` and `times` have one row each.
 const status_key = 0
-
-pub data StatusIndexes { bell_ends: store.Due }
-
-pub StatusIndexes is store.Indexes<Int, Status> {
-  fn add_keys(edit self, _key: Int, status: Status) {
-    if status is :ringing(bell) { @bell_ends.add(bell.ends) }
-  }
-}
+const time_key = 0
 
 pub type State {
   pub readonly roll: Roll = store.Table(),  // by member id
@@ -30,9 +24,12 @@ pub type State {
   pub readonly present: store.Table<Text, Moment> = store.Table(),
 
   pub readonly orders: Orders? = none,  // none until the clerk first enters them
-  pub readonly statuses: store.Table<Int, Status, store.InMemory, StatusIndexes> = store.Table(),
+  pub readonly statuses: store.Table<Int, Status> = store.Table(),
   pub readonly journal: Journal = store.Table(),
   pub readonly last_entry_number: Int = 0,
+
+  // The time of the latest change to the chamber, for the rules, which can't read the stopwatch.
+  times: store.Table<Int, Now, store.Unsaved> = store.Table(),
 }
 
 pub State is store.Tables
@@ -44,7 +41,7 @@ pub State is saved_state.Stored {
 
   fn rules(before: State, after: State, edit tx: Tx) {
     // A new table won't compile until it's listed here.
-    State { roll, present, orders: _, statuses: _, journal, last_entry_number: _ } = after
+    State { roll, present, orders: _, statuses: _, journal, last_entry_number: _, times } = after
 
     tx.guard_rule(
       "the roll has at most 10,000 members",
@@ -73,13 +70,19 @@ pub State is saved_state.Stored {
       tx.keeps_rule("in a sitting, the bell rings just while there's no quorum", in_step)
     proved require kept_in_step
 
-    in_order =
-      not before.is_in_step() or may_follow(before.status(), after.status(), tx.now, after.orders)
+    // Each change to the chamber has an entry, so any other passes the rules below at any time.
+    now = times.get(time_key) else Now {}
+    timed = after.last_entry_number == before.last_entry_number or now.at == tx.now
+    kept_timed = tx.keeps_rule("a change to the chamber reads the time itself", timed)
+    proved require kept_timed
+
+    in_order = not before.is_in_step()
+      or may_follow(before.status(), after.status(), now.reading, after.orders)
     kept_in_order = tx.keeps_rule("a bell runs its period, and only then suspends", in_order)
     proved require kept_in_order
 
     rows_true = journal.all_changes(before.journal, (key, _, entry) => {
-      entry is some(added) and is_true_entry(before, after, tx.now, key, added)
+      entry is some(added) and is_true_entry(before, after, now, key, added)
     })
 
     kept_rows_true = tx.keeps_rule("each new entry in the record is true", rows_true)
@@ -90,7 +93,7 @@ pub State is saved_state.Stored {
     proved require kept_recorded
 
     // Until the timer runs, only changes that leave the chamber alone, such as a login, can pass.
-    has_run_out = before.status() is :ringing(bell) and tx.now >= bell.ends
+    has_run_out = before.status() is :ringing(bell) and bell.has_run_out(now.reading)
     suspends = not has_run_out
       or after.last_entry_number == before.last_entry_number
       or begins_with_suspension(before, after)
@@ -117,7 +120,8 @@ fn may_cause(tx: Tx, event: Event) -> Bool {
   is_clerk = tx.role >= Role.clerk.rank
   is_door = tx.user_id.starts_with("key:")  // Doors have the only API keys.
   match event {
-    :bell_started(_) | :quorum_restored | :suspended => true  // The other rules say when.
+    // The other rules say when.
+    :bell_started(_) | :quorum_restored | :suspended | :clock_changed(_) => true
     :swiped(_) => is_clerk or is_door
     else => is_clerk
   }
@@ -144,15 +148,24 @@ pub proof fn new_state_is_in_step() { claim State {}.is_in_step() }
 // One change may both suspend and adjourn, so this lets any bell go to :adjourned. It's the rule
 // `suspends` that requires the suspension in between, and `permitted` and `deliberate` say who
 // may open, resume or adjourn.
-fn may_follow(before: Status, after: Status, now: Moment, orders: Orders?) -> Bool {
+fn may_follow(before: Status, after: Status, now: Reading, orders: Orders?) -> Bool {
   match (before, after) {
     (:sitting, :ringing(bell)) => {
-      bell.started == now
+      bell.started == now.clock
         and orders is some(given)
-        and bell.ends == now + Duration.from_seconds(given.bell_seconds)
+        and bell.ends == now.clock + Duration.from_seconds(given.bell_seconds)
+        and bell.steady_end(now.run) == now.steady + Duration.from_seconds(given.bell_seconds)
     }
-    (:ringing(bell), :sitting) => now < bell.ends
-    (:ringing(bell), :suspended) => now >= bell.ends
+
+    // Its real end never moves, and `ends` only does to follow the clock.
+    (:ringing(was), :ringing(bell)) if bell != was => {
+      bell.started == was.started
+        and bell.steady_end(now.run) == was.steady_end(now.run)
+        and bell.ends == was.end_by(now)
+        and bell.ends != was.ends
+    }
+    (:ringing(bell), :sitting) => not bell.has_run_out(now)
+    (:ringing(bell), :suspended) => bell.has_run_out(now)
     (_, :ringing(_)) | (_, :suspended) => after == before
     (_, :sitting) | (_, :adjourned) => true
   }

@@ -3,13 +3,24 @@
 import ./orders { Fraction }
 
 const noon = Moment.from_seconds(1_800_014_400)
-const bell: Bell = Bell { started: noon, ends: noon + 60s }
+const bell: Bell = Bell(time_at(noon).reading, 60s)
 const ann: Person = Person { id: "ann", name: "Ann" }
+
+// `at` is what the clock would show, had it not been put forward by `shift` since noon.
+fn time_at(at: Moment, shift: Duration = 0s) -> Now {
+  Now {
+    at: at + shift,
+    reading: Reading { run: 1, clock: at + shift, steady: at },
+    earlier: Reading { run: 1, clock: noon, steady: noon },
+  }
+}
+
+fn stamp_at(at: Moment) -> Stamp { Stamp { now: time_at(at) } }
 
 // A sitting whose quorum is one, with Ann in the chamber.
 fn sitting() -> State {
   var state = State {}
-  stamp = Stamp { at: noon }
+  stamp = stamp_at(noon)
   fraction = Fraction { numerator: 1, denominator: 1 }
   state.set_orders(stamp, Orders { seats: 1, vacancies: 0, fraction, bell_seconds: 60 })
   state.enroll(stamp, "ann", Member { name: "Ann", badge: "B1" })
@@ -21,7 +32,7 @@ fn sitting() -> State {
 // The same, once Ann has left at noon.
 fn ringing() -> State {
   var state = sitting()
-  _ = state.swipe(Stamp { at: noon }, "ann", :exit)
+  _ = state.swipe(stamp_at(noon), "ann", :exit)
   state
 }
 
@@ -29,17 +40,18 @@ const no_rule = ""
 
 // The name of the first rule that the edit breaks, or `no_rule`.
 fn broken_rule(before: State, now: Moment, make_edit: fn(edit State)) -> Text {
-  broken_rule_for("clerk", :clerk, before, now, make_edit)
+  broken_rule_for("clerk", :clerk, before, time_at(now), make_edit)
 }
 
 fn broken_rule_for(
   caller: Str,
   role: Role,
   before: State,
-  now: Moment,
+  now: Now,
   make_edit: fn(edit State),
 ) -> Text {
-  var after = copy before, tx = saved_state.fake_tx(caller, now, role.rank)
+  var after = copy before, tx = saved_state.fake_tx(caller, now.at, role.rank)
+  after.times.put(time_key, now)
   make_edit(edit after)
   saved_state.run_rules(before, after, edit tx)
   if tx.broken_rule is some(broken) { "{broken.text()}" } else { no_rule }
@@ -115,17 +127,18 @@ test "the record can't have an event that didn't happen" {
     :suspended,
     :resumed,
     :adjourned,
+    :clock_changed(bell),
   ]
 
   for event in events {
-    expect broken_rule(sitting(), noon, state => state.record(Stamp { at: noon }, event)) == untrue
+    expect broken_rule(sitting(), noon, state => state.record(stamp_at(noon), event)) == untrue
   }
 }
 
 test "an exit without an entry can't be recorded as anything else" {
   for outcome in Outcome.all {
     rule = broken_rule(ringing(), noon, state => {
-      state.record(Stamp { at: noon }, swiped(:exit, outcome, ann))
+      state.record(stamp_at(noon), swiped(:exit, outcome, ann))
     })
 
     expect rule == if outcome is :unmatched_exit { no_rule } else { untrue }
@@ -136,7 +149,8 @@ test "a suspension that's noticed late is dated at the bell's end" {
   late = bell.ends + 1h
   for (at, rule) in [(bell.ends, no_rule), (late, untrue)] {
     expect rule == broken_rule(ringing(), late, state => {
-      state.set_status(Stamp { at }, :suspended, :suspended)
+      state.statuses.put(status_key, :suspended)
+      state.record_at(at, stamp_at(late), :suspended)
     })
   }
 }
@@ -146,7 +160,7 @@ const unrecorded = "each change to the chamber is in the record"
 // The same chamber, with no sitting, so that the count can change without a bell.
 fn adjourned() -> State {
   var state = sitting()
-  state.adjourn(Stamp { at: noon })
+  state.adjourn(stamp_at(noon))
   state
 }
 
@@ -162,7 +176,7 @@ test "nothing in the chamber can change without an entry" {
 }
 
 test "an entry about one thing doesn't cover another" {
-  stamp = Stamp { at: noon }
+  stamp = stamp_at(noon)
   var chamber = adjourned()
   chamber.enroll(stamp, "bo", Member { name: "Bo", badge: "B2" })
   expect unrecorded == broken_rule(chamber, noon, state => {
@@ -188,7 +202,7 @@ test "a drop has to start a bell of the set length, and nothing else may" {
   expect is_allowed(sitting(), noon, state => {
     state.force(:ringing(bell), false)
     for event in [swiped(:exit, :left, ann), :bell_started(bell)] {
-      state.record(Stamp { at: noon }, event)
+      state.record(stamp_at(noon), event)
     }
   })
 
@@ -199,29 +213,84 @@ test "a drop has to start a bell of the set length, and nothing else may" {
   short = Bell { ..bell, ends: noon + 59s }
   expect broken_rule(sitting(), noon, state => state.force(:ringing(short), false)) == out_of_order
   expect broken_rule(ringing(), noon, state => state.force(:ringing(short), false)) == out_of_order
+
+  really_short = Bell { ..bell, deadline: Bell(time_at(noon).reading, 59s).deadline }
+  expect broken_rule(sitting(), noon, state => state.force(:ringing(really_short), false))
+    == out_of_order
 }
 
 test "a quorum stops the bell before its end, and a suspension comes no sooner than that" {
   last = bell.ends - 1ms
-  expect is_allowed(ringing(), last, state => {
-    _ = state.swipe(Stamp { at: last }, "ann", :entry)
-  })
+  expect is_allowed(ringing(), last, state => { _ = state.swipe(stamp_at(last), "ann", :entry) })
 
   expect broken_rule(ringing(), last, state => state.force(:ringing(bell), true)) == out_of_step
   expect broken_rule(ringing(), last, state => state.force(:suspended, false)) == out_of_order
   expect is_allowed(
     ringing(),
     bell.ends,
-    state => state.set_status(Stamp { at: bell.ends }, :suspended, :suspended),
+    state => state.set_status(stamp_at(bell.ends), :suspended, :suspended),
   )
   expect broken_rule(ringing(), bell.ends, state => state.force(:sitting, true)) == out_of_order
+}
+
+test "a change can't go by a time that was read before it" {
+  expect broken_rule(ringing(), bell.ends, state => {
+    _ = state.swipe(stamp_at(noon), "ann", :entry)
+  }) == "a change to the chamber reads the time itself"
+}
+
+fn broken_rule_in_bell(now: Now, make_edit: fn(edit State)) -> Text {
+  broken_rule_for("clerk", :clerk, ringing(), now, make_edit)
+}
+
+test "it's the stopwatch that says whether a bell has run out" {
+  shift = each(-10m, 10m)
+  (early, late) = (time_at(bell.ends - 1ms, shift), time_at(bell.ends, shift))
+  expect broken_rule_in_bell(early, state => state.force(:suspended, false)) == out_of_order
+  expect broken_rule_in_bell(late, state => state.force(:sitting, true)) == out_of_order
+  for (at, rule) in [(bell.ends + shift, no_rule), (bell.ends, untrue)] {
+    expect rule == broken_rule_in_bell(late, state => {
+      state.statuses.put(status_key, :suspended)
+      state.record_at(at, Stamp { now: late }, :suspended)
+    })
+  }
+}
+
+test "a bell's end only moves to follow the clock, and its real end never does" {
+  now = time_at(noon + 30s, shift: 10m)
+  adjusted = Bell { ..bell, ends: bell.ends + 10m }
+  for (moved, rule) in [
+    (adjusted, no_rule),
+    (Bell { ..adjusted, ends: adjusted.ends + 1s }, out_of_order),
+    (Bell { ..adjusted, started: noon + 10m }, out_of_order),
+    (Bell { ..adjusted, deadline: none }, out_of_order),
+    (bell, untrue),
+  ] {
+    expect rule == broken_rule_in_bell(now, state => {
+      state.set_status(Stamp { now }, :ringing(moved), :clock_changed(moved))
+    })
+  }
+
+  expect broken_rule_in_bell(now, state => state.force(:ringing(adjusted), false)) == unrecorded
+}
+
+test "a bell that was saved without a deadline still ends on time" {
+  var state = ringing()
+  state.force(:ringing(Bell { started: noon, ends: noon + 60s }), false)
+  for now in [time_at(noon + 10s, shift: 10m), time_at(noon + 59s, shift: -10m)] {
+    state.keep_time(now)
+    expect state.status() is :ringing(_)
+  }
+
+  state.keep_time(time_at(noon + 60s, shift: -10m))
+  expect state.status() is :suspended
 }
 
 const unsuspended = "a bell that has run out suspends before all else"
 
 test "once a bell has run out, nothing can happen before the suspension" {
   for (at, rule) in [(bell.ends - 1ms, no_rule), (bell.ends, unsuspended)] {
-    stamp = Stamp { at }
+    stamp = stamp_at(at)
     expect broken_rule(ringing(), at, state => state.set_status(stamp, :adjourned, :adjourned))
       == rule
     expect broken_rule(
@@ -231,23 +300,23 @@ test "once a bell has run out, nothing can happen before the suspension" {
     ) == rule
   }
 
-  late = Stamp { at: bell.ends }
-  expect is_allowed(ringing(), late.at, state => state.adjourn(late))
-  expect is_allowed(ringing(), late.at, _ => {})
+  late = stamp_at(bell.ends)
+  expect is_allowed(ringing(), late.now.at, state => state.adjourn(late))
+  expect is_allowed(ringing(), late.now.at, _ => {})
 
   // Nor can it be written second, or written while the bell goes on.
-  expect untrue == broken_rule(ringing(), late.at, state => {
+  expect untrue == broken_rule(ringing(), late.now.at, state => {
     state.set_status(late, :adjourned, :adjourned)
     state.record(late, :suspended)
   })
 
-  expect broken_rule(ringing(), late.at, state => state.record(late, :suspended)) == untrue
+  expect broken_rule(ringing(), late.now.at, state => state.record(late, :suspended)) == untrue
 }
 
 test "no entry shares a suspension's number" {
-  late = Stamp { at: bell.ends + 1s }
-  expect unsuspended == broken_rule(ringing(), late.at, state => {
-    state.suspend_if_due(late.at)
+  late = stamp_at(bell.ends + 1s)
+  expect unsuspended == broken_rule(ringing(), late.now.at, state => {
+    state.suspend_if_due(late.now)
     state.last_entry_number -= 1
     state.set_status(late, :adjourned, :adjourned)
   })
@@ -256,14 +325,14 @@ test "no entry shares a suspension's number" {
 // The sitting has been suspended, and Ann is back.
 fn suspended() -> State {
   var state = ringing()
-  _ = state.swipe(Stamp { at: bell.ends }, "ann", :entry)
+  _ = state.swipe(stamp_at(bell.ends), "ann", :entry)
   state
 }
 
 type Act = swipe | set_orders | enroll | remove_member | open | resume | adjourn
 
 test "only a clerk changes the chamber, or a door the count" {
-  stamp = Stamp { at: bell.ends }
+  stamp = stamp_at(bell.ends)
   orders = sitting().orders else panic("a sitting has orders")
   callers: List<(Text, Role)> = [
     ("", :board),
@@ -281,7 +350,7 @@ test "only a clerk changes the chamber, or a door the count" {
         else => sitting()
       }
 
-      rule = broken_rule_for(caller, role, before, stamp.at, state => match act {
+      rule = broken_rule_for(caller, role, before, stamp.now, state => match act {
         :swipe => { _ = state.swipe(stamp, "ann", :exit) }
         :set_orders => state.set_orders(stamp, orders)
         :enroll => state.enroll(stamp, "bo", Member { name: "Bo", badge: "B2" })
@@ -299,9 +368,9 @@ test "only a clerk changes the chamber, or a door the count" {
 }
 
 test "a swipe can't open or resume a sitting, even if it's the clerk's" {
-  stamp = Stamp { at: bell.ends }
+  stamp = stamp_at(bell.ends)
   for (before, event) in [(adjourned(), Event.opened), (suspended(), Event.resumed)] {
-    rule = broken_rule(before, stamp.at, state => {
+    rule = broken_rule(before, stamp.now.at, state => {
       _ = state.swipe(stamp, "ann", :entry)
       state.begin_business(stamp, event)
     })
@@ -313,7 +382,7 @@ test "a swipe can't open or resume a sitting, even if it's the clerk's" {
 test "a swipe at the bell's very end is too late, though the timer hasn't run" {
   for (at, status) in [(bell.ends - 1ms, Status.sitting), (bell.ends, Status.suspended)] {
     var state = ringing()
-    _ = state.swipe(Stamp { at }, "ann", :entry)
+    _ = state.swipe(stamp_at(at), "ann", :entry)
     expect state.status() == status
   }
 }
@@ -326,7 +395,7 @@ test "the roll has at most 10,000 members" {
     }
 
     expect rule == broken_rule(chamber, noon, state => {
-      state.enroll(Stamp { at: noon }, "last", Member { name: "Bo", badge: "last" })
+      state.enroll(stamp_at(noon), "last", Member { name: "Bo", badge: "last" })
     })
   }
 }

@@ -1,0 +1,49 @@
+// Measures the time that really passes, which the machine's clock doesn't if someone changes it.
+import clock
+
+// The machine's clock and the stopwatch, read together.
+//
+// `steady` is what the clock would show if nobody had changed it since the service started. So it
+// can only be compared within one `run` of the service.
+pub data Reading { run: Int = 0, clock: Moment = Moment.epoch(), steady: Moment = Moment.epoch() }
+
+// The time of a change, or of a look at the chamber.
+//
+// `at` dates a change's entries. It's the store's time, which stands still if the clock is put back
+// by up to a minute, so the bell goes by `reading`. `earlier` is the one that was last kept.
+pub data Now {
+  at: Moment = Moment.epoch(),
+  reading: Reading = Reading {},
+  earlier: Reading = Reading {},
+} where reading.clock == at or not is_near(reading.clock, at)
+
+// Two times that are closer than this don't show a change of the clock, since no two clocks are
+// read at quite the same moment.
+pub const tolerance = 250ms
+
+pub fn is_near(a: Moment, b: Moment) -> Bool { (a - b).abs() < tolerance }
+
+// A change can't call a port, so get a copy of the stopwatch first, and read that in the change.
+pub locked port Timekeeper = Stopwatch { stopwatch, keep }
+
+pub type Stopwatch { first: Reading, started: MonotonicTime, kept: Reading }
+
+pub fn start() -> Stopwatch {
+  time = Clock.now().round_down(1ms)
+  first = Reading { run: clock.random_id(1 << 62), clock: time, steady: time }
+  Stopwatch { first, started: Clock.monotonic(), kept: first }
+}
+
+pub fn Stopwatch.stopwatch(self) -> Stopwatch { self }
+pub fn Stopwatch.keep(edit self, reading: Reading) { @kept = reading }
+
+// In a change, `at` is `tx.now`. Like that, a reading is in whole milliseconds.
+pub fn Stopwatch.read(self, at: Moment) -> Now {
+  time = Clock.now().round_down(1ms)
+  steady = (@first.steady + clock.since(@started)).round_down(1ms)
+  reading = Reading { run: @first.run, clock: if is_near(time, at) { at } else { time }, steady }
+  Now { at, reading, earlier: @kept }
+}
+
+// For use outside a change.
+pub fn now() -> Now { Timekeeper.stopwatch().read(Clock.now().round_down(1ms)) }
