@@ -3,10 +3,9 @@
 ## Open questions
 The spec doesn't settle these. Each says what the service does today.
 
-- **Should a bell outlast a jump of the server's clock?** It doesn't. Setting the clock forward
-  shortens a bell, and can suspend the sitting at once, against rule 5. Setting it back lengthens
-  one, and by over a minute also puts the record's rows out of their numbers' order. The bell could
-  use a stopwatch instead, except across a restart, but its times would then not match the record's.
+- **Should a bell run on while the machine is asleep?** It doesn't. The stopwatch stops when the
+  whole machine is suspended, so waking looks like a clock that was put forward, and the bell goes
+  on with the time that it had left. Don't let the machine sleep during a sitting.
 - **Should a door's key end when the admin who made it is removed?** It doesn't, so that doors don't
   stop. But that admin saw the key, and can still send swipes until the door is removed, and the
   list of doors doesn't say who made each.
@@ -17,8 +16,8 @@ The spec doesn't settle these. Each says what the service does today.
 3. The quorum is the stated fraction of the filled seats, rounded up.
 4. A bell starts only when the count drops below quorum during a sitting, and business never goes on
    below quorum without one.
-5. A sitting is suspended only if the count stays below quorum for the whole bell period, and then
-   it always is.
+5. A sitting is suspended only after a whole bell period has really passed below quorum, and then it
+   always is, whatever is done to the clock while the service runs.
 6. Each swipe, and each change to the roll, the figures or the sitting, is in the record with the true
    count and quorum. Nothing in the record is ever changed or removed.
 7. Only the doors and the clerks can change the count, and only the clerks the roll, the quorum or
@@ -37,6 +36,11 @@ The spec doesn't settle these. Each says what the service does today.
   members walked in meanwhile.
 - Adjourning doesn't empty the chamber. Someone who leaves without swiping is counted until they
   swipe out, or the clerk does it for them, even on a later day whose record has no row for them.
+- The pages and `remaining_ms` give the time that's really left, and `ends` is what the clock will
+  then show. A suspension is dated as the clock read at the bell's real end.
+- A change of the clock during a bell adds a `clock_changed` row with the bell's new end, about a
+  second later, if the bell is still ringing and it can be saved. Changes are ignored until they add
+  up to a quarter of a second. The bell's `started` and the rows already written stay as they are.
 - A swipe at the very moment that the bell ends is too late.
 - The pages show a suspension once it's saved. Until then, which is usually a few milliseconds, they
   show the bell at 0:00.

@@ -12,8 +12,7 @@ suspends the sitting. It serves a live board, a page for the Speaker, and each d
 `ADMIN_NAME` and `ADMIN_PASSWORD` make the first account. `TIME_ZONE` (UTC) says when a day begins,
 `DATA` (data) is the folder for its data, and it listens on `HOST` (127.0.0.1) and `PORT` (8080). To
 reach it from other machines, put it behind a proxy for HTTPS, and set `STET_BEHIND_PROXY=https` and
-`HOSTS` to its name, as in `HOSTS=board.example.org`. The bell goes by the machine's clock, so don't
-let that jump during a sitting.
+`HOSTS` to its name, as in `HOSTS=board.example.org`.
 
 In another terminal, set up a chamber of two, and open a sitting:
 
@@ -59,22 +58,25 @@ swipe's reply before it sends the next.
 
 ## The bell and the clock
 
-There are two limits:
+While the service runs, a bell goes by a stopwatch, so changing the machine's clock doesn't make it
+shorter or longer. The change is saved within five seconds, and a restart after that keeps the
+bell's time too. There are two limits:
 - A bell runs on while the service is down or can't save, as when the disk is full. Swipes aren't
   taken then, so a sitting can be suspended with members in the room.
 - While the service is down, only the machine's clock can measure the bell. Changing the clock then
-  makes the bell shorter or longer.
+  makes the bell shorter or longer, and so does a change that couldn't be saved before it stopped.
 
 A day's rows are in order of time. If the clock was put back, their numbers give the true order.
 
 ## What's proved, and what's tested
 
 The proofs take the store's library on trust, and say nothing of a call that panics, which saves
-nothing. In them, time is the server's clock, and the count is of the swipes that were saved. The
-numbers are those of the rules in NOTES.md.
+nothing. In them, time is what src/stopwatch.stet reads from the machine's clock and its own
+stopwatch, and the count is of the swipes that were saved. The numbers are those of the rules in
+NOTES.md.
 
-**Proved of the functions that the routes call** (src/chamber.stet, orders.stet, snapshot.stet and
-record.stet):
+**Proved of the functions that the routes call** (src/chamber.stet, orders.stet, status.stet,
+snapshot.stet and record.stet):
 - A member's swipe is always taken, leaves them in or out as it says, and moves nobody else. A
   repeated entry leaves the count alone, and so does an exit without an entry (1, 2).
 - A badge is a swipe by the member who holds it. Any other badge moves nobody.
@@ -85,6 +87,9 @@ record.stet):
 - An adjourned sitting can be opened, and a suspended one resumed, just when there's a quorum. Any
   sitting can be adjourned, any member removed, and new figures are always taken. Enrolling is
   refused only for another member's badge, or a full roll.
+- Within one run of the service, a bell runs out within a second of its end by the stopwatch,
+  whatever the clock shows, and its time left is as close (5). With the clock left alone, it runs
+  out just when the record's time reaches its end, and that's the suspension's date.
 - The board is given the count, quorum and status that are saved, and the bell's true time left. So
   it never shows a suspension that isn't in the record. An entry's row for the CSV has its flag,
   count and quorum.
@@ -97,10 +102,10 @@ each change is saved (`State.rules` in src/state.stet):
 - Only members on the roll are counted.
 - Business goes on only with a quorum, and the bell rings only without one. A bell starts only in a
   sitting that had a quorum until then, and its end is set one bell period later and never moved
-  (4).
-- A suspension only follows a bell that has reached its end, with no quorum in all that time. Once
-  it has, nothing can happen in the chamber, not even an adjournment, until the suspension is in the
-  record, dated at the bell's end (5).
+  by the stopwatch (4). The clock's time for that end only moves to follow a change of the clock.
+- A suspension only follows a bell that has run out, with no quorum in all that time. Once it has,
+  nothing can happen in the chamber, not even an adjournment, until the suspension is in the record,
+  dated at the bell's end (5).
 - Each change to who is present, the roll, the figures or the sitting adds an entry that says so.
   Each new entry is of something that happened, and has the true time, count and quorum. So a
   member's badge is never recorded as unknown. No entry is changed or removed (6).
@@ -119,6 +124,9 @@ and the limits on what a request may hold.
 
 **Only tested:**
 - That the timer saves a suspension on time when nothing else happens. The pages wait for that.
+- That the stopwatch is read rightly, that a change of the clock is saved for a restart, and that a
+  suspension is dated as the clock read at the bell's end when it was also changed afterward. The
+  tests change a simulated clock, and compare each bell with the time that really passed.
 - Who may use each route.
 - That no reply tells an officer or the board a member's badge, or tells a stranger about the
   chamber (8). Two runs that differ only in the secret are compared byte for byte.

@@ -21,12 +21,38 @@ pub fn Bell.steady_end(self, run: Int) -> Moment {
 
 // What the clock shows at the bell's real end, if it's set as it was at this reading.
 pub fn Bell.end_by(self, reading: Reading) -> Moment {
+  claim if @is_in_range(reading) {
+    ((result - reading.clock) - (@steady_end(reading.run) - reading.steady)).abs() < 1s
+  }
+
   end = reading.clock + (@steady_end(reading.run) - reading.steady)
   if is_near(end, @ends) { @ends } else { end }
 }
 
-pub fn Bell.time_left(self, reading: Reading) -> Duration { @end_by(reading) - reading.clock }
-pub fn Bell.has_run_out(self, reading: Reading) -> Bool { @time_left(reading) <= 0s }
+pub fn Bell.time_left(self, reading: Reading) -> Duration {
+  claim if @is_in_range(reading) {
+    (result - (@steady_end(reading.run) - reading.steady)).abs() < 1s
+  }
+
+  @end_by(reading) - reading.clock
+}
+
+pub fn Bell.has_run_out(self, reading: Reading) -> Bool {
+  // Whatever the clock shows, it's never a second early or late by the stopwatch.
+  claim if @is_in_range(reading) {
+    really_left = @steady_end(reading.run) - reading.steady
+    if result { really_left < 1s } else { really_left > -1s }
+  }
+
+  @time_left(reading) <= 0s
+}
+
+// Sums of times stop at 18,000 years from 1970, so the claims keep within 5,000.
+spec fn Bell.is_in_range(self, reading: Reading) -> Bool {
+  limit = 24h * 365 * 5_000
+  (reading.clock - Moment.epoch()).abs() < limit
+    and (@steady_end(reading.run) - reading.steady).abs() < limit
+}
 
 // The same bell, with `ends` by the clock as it's set at this reading.
 pub fn Bell.adjusted(self, reading: Reading) -> Bell {
@@ -42,6 +68,22 @@ pub fn Bell.reading_for_end(self, now: Now) -> Reading {
 
 // What the clock will show at the bell's real end, or did.
 pub fn Bell.end(self, now: Now) -> Moment { @end_by(@reading_for_end(now)) }
+
+// The clock and the stopwatch agree on how long it has to go, but for the moment between reading
+// them.
+spec fn Bell.is_undisturbed_at(self, reading: Reading) -> Bool {
+  is_near(reading.clock + (@steady_end(reading.run) - reading.steady), @ends)
+}
+
+// With the clock left alone, a bell goes exactly by the time that dates the record's rows.
+pub proof fn undisturbed_bell_goes_by_the_clock(bell: Bell, now: Now) {
+  require is_near(now.reading.clock, now.at)
+  require bell.is_undisturbed_at(now.reading) and bell.is_undisturbed_at(now.earlier)
+  claim now.reading.clock == now.at
+  claim bell.has_run_out(now.reading) == (now.at >= bell.ends)
+  claim bell.time_left(now.reading) == bell.ends - now.at
+  claim bell.end_by(now.reading) == bell.ends and bell.end(now) == bell.ends
+}
 
 pub type Status = adjourned | sitting | ringing(Bell) | suspended
 
