@@ -1,6 +1,6 @@
 import tasks
 import server/scenarios { TestClient }
-import ./scenes { add_door, count, enroll, log_in, send_swipe, with_server }
+import ./scenes { add_account, add_door, count, enroll, log_in, send_swipe, with_server }
 
 with scenarios
 
@@ -31,6 +31,37 @@ test "a door's key only sends swipes, and only until it's removed" {
     id = admin.get("/doors").text_at("doors.0.id")
     expect admin.delete("/doors/{id}").status() == 204
     expect send_swipe(door, "B1", "entry").status() == 401
+  })
+}
+
+test "each door says when it was made, and by whom until that account is removed" {
+  with_server(() => {
+    admin = log_in("admin")
+    _ = add_door(admin, "North")
+    scenarios.wait(1m)
+    kari = add_account(admin, "kari", "admin")
+    south = add_door(kari, "South")
+    listed = admin.get("/doors")
+    for (i, name, maker, at) in [
+      (0, "North", "admin", "09:00:00"),
+      (1, "South", "kari", "09:01:00"),
+    ] {
+      expect listed.text_at("doors.{i}.name") == name
+        and listed.text_at("doors.{i}.made_by") == maker
+      expect listed.text_at("doors.{i}.made_at").starts_with("2027-03-01T{at}")
+    }
+
+    expect admin.get("/accounts").text_at("accounts.1.name") == "kari"
+    expect admin.delete("/accounts/{admin.get("/accounts").text_at("accounts.1.id")}").status()
+      == 204
+    orphaned = admin.get("/doors").body
+    expect orphaned == listed.body.replace(`"made_by":"kari"`, `"made_by":null`)
+    expect send_swipe(south, "B1", "entry").status() == 200
+
+    _ = add_account(admin, "kari", "admin")
+    scenarios.kill()
+    scenarios.start([])
+    expect admin.get("/doors").body == orphaned
   })
 }
 
