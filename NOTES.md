@@ -6,9 +6,6 @@ The spec doesn't settle these. Each says what the service does today.
 - **Should a bell run on while the machine is asleep?** It doesn't. The stopwatch stops when the
   whole machine is suspended, so waking looks like a clock that was put forward, and the bell goes
   on with the time that it had left. Don't let the machine sleep during a sitting.
-- **Should a door's key end when the admin who made it is removed?** It doesn't, so that doors don't
-  stop. But that admin saw the key, and can still send swipes until the door is removed, and the
-  list of doors doesn't say who made each.
 
 ## Rules that must always hold
 1. A member is counted at most once, however many times they swipe in.
@@ -63,7 +60,8 @@ The spec doesn't settle these. Each says what the service does today.
   id that has a digit.
 - The board needs a login, since it says where members are. A login lasts a year, or 30 days unused.
   An account has at most 20, so a 21st logs out the one that was used least recently.
-- An admin may remove any account but their own.
+- An admin may remove any account but their own. The doors that it made go on working, and their
+  `made_by` is null from then on, even if a new account gets the same name.
 - The limits are 10,000 seats and members, 100 doors, a bell of a second to a day, a fraction whose
   terms are up to a million, names of 200 characters, badges of 128 ASCII characters with no spaces,
   and member ids of 64 letters, digits, hyphens and underscores.

@@ -49,12 +49,23 @@ Each role may also use the routes of the roles above it in this table. A door's 
 | clerk | `POST /members/:id/swipes` | Takes `direction`, to swipe for a member by hand |
 | clerk | `POST /sitting/open`, `/sitting/resume`, `/sitting/adjourn` | Runs the sitting |
 | admin | `GET`, `POST /accounts`, `DELETE /accounts/:id` | A new account takes `name`, `password` and `role` |
-| admin | `GET`, `POST /doors`, `DELETE /doors/:id` | A new door takes `name`, and your `password` if you logged in over ten minutes ago. Its key is shown once |
+| admin | `GET`, `POST /doors`, `DELETE /doors/:id` | A new door takes `name`, and your `password` if you logged in over ten minutes ago. Its key is shown once. The list has each door's `made_at` and `made_by` |
 | a door | `POST /swipes` | Takes `badge`, and `direction`, which is `entry` or `exit` |
 
 A swipe's `outcome` is `entered`, `left`, `already_in`, `unmatched_exit` or `unknown_badge`, and the
 last two are flagged. A door that retries should send an `Idempotency-Key` header, and wait for one
 swipe's reply before it sends the next.
+
+## Replacing a door's key
+
+An admin who makes a door sees its key, and the key goes on working after their account is removed.
+`GET /doors` then gives that door a `made_by` of null. To replace it without losing a swipe:
+
+1. Make a new door with `POST /doors`. It may have the same name, and both keys now work. This needs
+   one of the 100 places to be free.
+2. Let the reader get a reply to any swipe that it's still sending, and then give it the new key. A
+   retry with the new key would be taken as a second swipe.
+3. Once a swipe with the new key has been taken, remove the old door with `DELETE /doors/:id`.
 
 ## The bell and the clock
 
@@ -127,7 +138,7 @@ and the limits on what a request may hold.
 - That the stopwatch is read rightly, that a change of the clock is saved for a restart, and that a
   suspension is dated as the clock read at the bell's end when it was also changed afterward. The
   tests change a simulated clock, and compare each bell with the time that really passed.
-- Who may use each route.
+- Who may use each route, and who is said to have made each door.
 - That no reply tells an officer or the board a member's badge, or tells a stranger about the
   chamber (8). Two runs that differ only in the secret are compared byte for byte.
 - The pages, their warning of a refused swipe, the events, and which entries a day's CSV has.

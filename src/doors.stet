@@ -27,11 +27,20 @@ pub fn add_routes(edit router: http.Router<Text>) {
 }
 
 data Door is Json { id: Text, name: Text }
-data Doors is Json { doors: List<Door> }
+
+// `made_by` is none once that account is removed. Its holder saw the key, which still works.
+data ListedDoor { id: Text, name: Text, made_at: Moment, made_by: Text? }
+ListedDoor is Json { writes_null = true }
+data Doors is Json { doors: List<ListedDoor> }
 
 fn list(_: Staff<Text>) -> Doors {
-  keys = api_keys.list(database.members(), :team(team))
-  Doors { doors: keys.map(key => Door { id: key.id, name: key.label }) }
+  accounts = database.members()
+  doors = api_keys.list(accounts, :team(team)).map(key => {
+    maker = if key.creator is some(id) { accounts.get(id) } else { none }
+    ListedDoor { id: key.id, name: key.label, made_at: key.created_at, made_by: maker?.name }
+  })
+
+  Doors { doors }
 }
 
 // Ten minutes after logging in, the admin has to send their password too.

@@ -65,6 +65,21 @@ test "each door says when it was made, and by whom until that account is removed
   })
 }
 
+test "a door is replaced as README.md says, and no swipe is lost" {
+  with_server(() => {
+    admin = log_in("admin")
+    for id in ["ann", "bo"] { _ = enroll(admin, id, id, id) }
+    old_key = add_door(admin, "North")
+    new_key = add_door(admin, "North")
+    expect send_swipe(old_key, "ann", "entry").text_at("outcome") == "entered"
+    expect send_swipe(new_key, "bo", "entry").text_at("outcome") == "entered"
+
+    expect admin.delete("/doors/{admin.get("/doors").text_at("doors.0.id")}").status() == 204
+    expect send_swipe(old_key, "ann", "exit").status() == 401
+    expect send_swipe(new_key, "bo", "exit").text_at("outcome") == "left" and count(admin) == 1
+  })
+}
+
 test "a badge that's swiped at several doors at once is counted once" {
   with_server(() => {
     admin = log_in("admin")
