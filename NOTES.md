@@ -60,6 +60,8 @@ The spec doesn't settle these. Each says what the service does today.
   id that has a digit.
 - The board needs a login, since it says where members are. A login lasts a year, or 30 days unused.
   An account has at most 20, so a 21st logs out the one that was used least recently.
+- Logging out ends that login alone. A caller whose `Accept` header prefers HTML is led to the form
+  for logging in, and any other gets 204.
 - An admin may remove any account but their own. The doors that it made go on working, and their
   `made_by` is null from then on, even if a new account gets the same name.
 - The limits are 10,000 seats and members, 100 doors, a bell of a second to a day, a fraction whose

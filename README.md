@@ -41,7 +41,7 @@ Each role may also use the routes of the roles above it in this table. A door's 
 | anyone | `POST /login` | Takes `name` and `password`, and sets a cookie |
 | board | `GET /board`, `GET /chamber` | Who is present, the count against the quorum, and the bell, as a live page and as JSON |
 | board | `GET /events` | Sends a server-sent event named `changed` at every change |
-| board | `POST /logout`, `POST /password` | The second takes `password` and `new_password` |
+| board | `POST /logout`, `POST /password` | The first ends that login, as the pages' "Log out" button does. The second takes `password` and `new_password` |
 | officer | `GET /speaker` | The Speaker's page, which adds absentees and flagged swipes |
 | officer | `GET /record/2027-03-01` | That day's record, for the journal clerk. A clerk's copy also has the codes of unknown badges |
 | clerk | `GET`, `PUT /orders` | The seats, vacancies, fraction and length of the bell |

@@ -56,8 +56,11 @@ pub fn respond_to_failure(request: Request, failure: error.Error) -> Response {
   page.html(401, pages.login(if is_wrong { "Wrong name or password." } else { "Please log in." }))
 }
 
+// A browser is sent to the board, which then asks it to log in.
 fn log_out(caller: SignedIn<Text>, request: Request) -> Response {
-  members.log_out(request, caller, database)
+  is_browser = wants_page(request) catch _ { false }
+  response = if is_browser { http.redirect("/board") } else { http.empty(204) }
+  members.log_out(request, caller, database, response)
 }
 
 data PasswordChange is Json { password: account.Password, new_password: account.Password }

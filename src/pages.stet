@@ -27,6 +27,7 @@ pub fn live_document(title: Str, is_swipe_refused: Bool, content: Html) -> Html 
 
   document(title, """
     <p id="offline" role="alert" hidden>No connection. This page may be out of date.</p>
+    <form id="log-out" method="post" action="/logout"><button>Log out</button></form>
     <main>{warning}{content}</main>
     <script src="/live.js"></script>
     """)

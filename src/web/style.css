@@ -27,3 +27,6 @@ li { break-inside: avoid; overflow-wrap: anywhere; }
 form { display: grid; gap: 1em; max-width: 20em; margin: 15vh auto; }
 label { display: grid; gap: 0.3em; }
 input, button { padding: 0.5em; font: inherit; }
+
+#log-out { justify-content: end; max-width: none; margin: 0.5em 3vw 0; font-size: 0.8rem; }
+#log-out button { padding: 0.2em 0.6em; }
