@@ -215,6 +215,18 @@ def test_a_screen_that_is_logged_out_reloads_to_get_the_form():
     assert tab.script.value("fake.reloads") == 1 and tab.is_warning()
 
 
+def test_the_focus_stays_on_the_download_link():
+    tab = open_tab("/speaker")
+    link = ["a", "Download today's record"]
+    tab.focus("a")
+    swipe("Ann", "exit")
+    catch_up(tab)
+    assert headline(tab) == ["Quorum bell", "1"] and tab.focused() == link, tab.focused()[0]
+    tab.wait(5_000)
+    tab.answer_all()
+    assert tab.focused() == link, tab.focused()[0]
+
+
 start()
 try:
     admin, tabs = log_in(), []

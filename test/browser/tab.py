@@ -128,6 +128,13 @@ class Tab:
         text_of = "function (element) { return element.textContent }"
         return self.script.value(f"document.querySelectorAll('{tag}').map({text_of})")
 
+    def focus(self, tag, index=0):
+        self.script.run(f"document.querySelectorAll('{tag}')[{index}].focus({{preventScroll: true}})")
+
+    def focused(self):
+        """Returns the tag and the text of the element that has the keyboard's focus."""
+        return self.script.value("[document.activeElement.tag, document.activeElement.textContent]")
+
     def countdown(self):
         return self.script.value("document.getElementById('countdown').textContent")
 

@@ -2,7 +2,7 @@
 // Nothing happens by itself: tab.py moves the clock, and answers the requests and the streams.
 "use strict";
 
-var fake = { now: 0, timers: [], requests: [], streams: [], reloads: 0 };
+var fake = { now: 0, timers: [], requests: [], streams: [], reloads: 0, focused: null, scrolls: 0 };
 
 // ## Documents. A tree is [tag, attributes, children], and a child is a tree or a text.
 
@@ -10,6 +10,7 @@ function Element(tree, parent) {
   this.tag = tree[0];
   this.attributes = tree[1];
   this.parent = parent;
+  this.id = this.attributes.id || "";
   this.hidden = "hidden" in this.attributes;
   this.dataset = {};
   Object.keys(this.attributes).forEach(function (name) {
@@ -42,6 +43,15 @@ Element.prototype = {
     var siblings = this.parent.children;
     if (other instanceof Element) other.parent = this.parent;
     siblings[siblings.indexOf(this)] = other instanceof Element ? other : String(other);
+  },
+  // As in a browser, the body has the focus once the element that had it has left the document.
+  get activeElement() {
+    var found = this.findAll(function (element) { return element === fake.focused; });
+    return found[0] || this.querySelector("body");
+  },
+  focus: function (options) {
+    fake.focused = this;
+    if (!(options && options.preventScroll)) fake.scrolls += 1;
   },
   get textContent() {
     return this.children.map(function (child) {
