@@ -215,6 +215,20 @@ def test_a_screen_that_is_logged_out_reloads_to_get_the_form():
     assert tab.script.value("fake.reloads") == 1 and tab.is_warning()
 
 
+def test_no_refresh_moves_the_focus_or_scrolls_to_it():
+    for path in ["/board", "/speaker"]:
+        for tag in ["body", "a", "button", "input", "select", "textarea", "summary"]:
+            for index in range(len(Tab(PORT, admin, path).texts(tag))):
+                tab = open_tab(path)
+                tab.focus(tag, index)
+                for direction in ["exit", "entry"]:
+                    swipe("Ann", direction)
+                    tab.wait(5_000)
+                    tab.answer_all()
+                    assert tab.focused() == [tag, tab.texts(tag)[index]], (path, tag, index)
+                    assert tab.script.value("fake.scrolls") == 0, (path, tag, index)
+
+
 def test_the_focus_stays_on_the_download_link():
     tab = open_tab("/speaker")
     link = ["a", "Download today's record"]
