@@ -69,4 +69,4 @@ The spec doesn't settle these. Each says what the service does today.
   and member ids of 64 letters, digits, hyphens and underscores.
 - An open page reloads its figures every five seconds as well as at each change, and warns that it
   may be out of date if that fails or takes five seconds. A slow connection makes its countdown run
-  early, and never late.
+  early, and never late. The keyboard's focus stays on the link or button that had it.

@@ -148,7 +148,7 @@ with times to the minute. They also race doors against each other, cut the power
 of 10,000 and a door's 100,000 swipes through the built program.
 
 test/live_page.py runs src/web/live.js on the built server's pages and events, and checks the count,
-the countdown and the warning of a lost connection. It uses the Duktape engine, with a small
-stand-in for a browser in test/browser, and is skipped on a machine without libduktape.
+the countdown, the keyboard's focus and the warning of a lost connection. It uses the Duktape engine,
+with a small stand-in for a browser in test/browser, and is skipped on a machine without libduktape.
 
 **Not tested:** the pages in a real browser, and so the style sheet.

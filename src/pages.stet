@@ -17,7 +17,8 @@ fn document(title: Str, content: Html) -> Html {
     """
 }
 
-// A page whose content web/live.js keeps current.
+// A page whose content web/live.js keeps current. A link or a button in it needs an id, to keep the
+// focus.
 pub fn live_document(title: Str, is_swipe_refused: Bool, content: Html) -> Html {
   warning: Html = if is_swipe_refused {
     `<p id="refused">A swipe could not be saved. The count may be wrong.</p>`

@@ -43,7 +43,7 @@ fn draw(state: State, local: Zone, now: Now, is_swipe_refused: Bool) -> Html {
     <h2>Present ({present.size})</h2><ul>{present}</ul>
     <h2>Absent ({absent.size})</h2><ul>{absent}</ul>
     <h2>Today's latest flagged swipes</h2><ul class="wide">{flags}</ul>
-    <h2>Record</h2><p><a href="/record/{day}">Download today's record</a></p>
+    <h2>Record</h2><p><a href="/record/{day}" id="download">Download today's record</a></p>
     """)
 }
 

@@ -31,9 +31,17 @@ function show(request, askedAt) {
   // A proxy may answer in the server's place, even with 200.
   var main = request.status === 200 && request.response && request.response.querySelector("main");
   if (!main) return false;
-  document.querySelector("main").replaceWith(main);
+  replaceMain(main);
   startCountdown(askedAt);
   return true;
+}
+
+// If the keyboard's focus was in the old one, it goes to the element that has the same id.
+function replaceMain(main) {
+  var focused = document.activeElement;
+  document.querySelector("main").replaceWith(main);
+  var successor = focused && focused.id && document.getElementById(focused.id);
+  if (successor && successor !== focused) successor.focus({ preventScroll: true });
 }
 
 // One load at a time, so that an older page can't arrive after a newer one.
