@@ -95,3 +95,15 @@ test "only a clerk is shown the code of a badge that was tried before it was iss
     }
   })
 }
+
+test "a member id with a digit gets a ', unless it's a plain number that a spreadsheet keeps" {
+  with_server(() => {
+    admin = log_in("admin")
+    cells = [
+      "ann", "0", "1001", "12345678901", "'123456789012", "'007", "'m1", "'3-4", "'1E5", "'-1",
+      "'-a", "'true", "'FALSE",
+    ]
+    for i, cell in cells { _ = enroll(admin, cell.trim_prefix("'"), "Ann", "B{i}") }
+    expect lines(admin, "2027-03-01")[1..].map(line => line.split('|').list()[4]) == cells
+  })
+}
