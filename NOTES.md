@@ -57,7 +57,7 @@ The spec doesn't settle these. Each says what the service does today.
   each event, in order of time, with the count and quorum just after it, and names as they were
   then. The rows stay in order of time even if the clock was put back.
 - The record puts a ' before a cell that a spreadsheet might run or convert. A member id with a
-  digit gets one, as `m1` and `007` do, unless it's a plain number of up to 11 digits, such as `1001`.
+  digit gets one, as `m1` and `007` do, unless it's a plain number of up to 11 digits, like `1001`.
 - The board needs a login, since it says where members are. A login lasts a year, or 30 days unused.
   An account has at most 20, so a 21st logs out the one that was used least recently.
 - Logging out ends that login alone. A caller whose `Accept` header prefers HTML is led to the form

@@ -112,8 +112,8 @@ into the JSON, the HTML or the file unharmed, is only tested.
 each change is saved (`State.rules` in src/state.stet):
 - Only members on the roll are counted.
 - Business goes on only with a quorum, and the bell rings only without one. A bell starts only in a
-  sitting that had a quorum until then, and its end is set one bell period later and never moved
-  by the stopwatch (4). The clock's time for that end only moves to follow a change of the clock.
+  sitting that had a quorum until then, and its end by the stopwatch is set one bell period later
+  and never moved (4). The clock's time for that end only moves to follow a change of the clock.
 - A suspension only follows a bell that has run out, with no quorum in all that time. Once it has,
   nothing can happen in the chamber, not even an adjournment, until the suspension is in the record,
   dated at the bell's end (5).
@@ -148,7 +148,9 @@ with times to the minute. They also race doors against each other, cut the power
 of 10,000 and a door's 100,000 swipes through the built program.
 
 test/live_page.py runs src/web/live.js on the built server's pages and events, and checks the count,
-the countdown, the keyboard's focus and the warning of a lost connection. It uses the Duktape engine,
-with a small stand-in for a browser in test/browser, and is skipped on a machine without libduktape.
+the countdown, the keyboard's focus and the warning of a lost connection. It uses the Duktape
+engine, with a small stand-in for a browser in test/browser, and is skipped on a machine without
+libduktape.
 
-**Not tested:** the pages in a real browser, and so the style sheet.
+**Not tested:** the pages in a real browser, and so the style sheet, and a change of a real
+machine's clock.

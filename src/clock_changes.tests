@@ -1,6 +1,7 @@
 // What happens to a bell when the machine's clock is changed.
 import csv
 import random
+import tasks
 import time
 import server/scenarios { TestClient, checkpoint, kill, move_clock, set_disk_fault, start, wait }
 import ./scenes { count, once_there_is_room, open_sitting, send_swipe, status, with_server }
@@ -89,6 +90,37 @@ test "a bell runs on by the clock while the service is down" {
     start([])
     wait(50ms)
     expect status(admin) == "suspended" and times_of(admin, "suspended") == ["09:04:00"]
+  })
+}
+
+test "swipes that race a change of the clock are in time, even on a slow disk" {
+  shift = each(10m, -30s)
+  with_server(() => {
+    (admin, door) = start_bell()
+    wait(200s)
+    set_disk_fault(:slow(3s))
+    _ = simulate(
+      only: [],
+      () => tasks.all(
+        () => send_swipe(door, "CY", "entry").status(),
+        () => move_clock(shift),
+        () => send_swipe(door, "DI", "entry").status(),
+      ),
+    )
+
+    wait(1m)
+    expect status(admin) == "sitting" and count(admin) == 3
+    expect times_of(admin, "quorum_restored").size == 1 and times_of(admin, "suspended") == []
+  })
+}
+
+test "a slow disk isn't taken for a change of the clock" {
+  with_server(() => {
+    (admin, door) = start_bell()
+    set_disk_fault(:slow(3s))
+    _ = tasks.map_index(4, _ => send_swipe(door, "BO", "entry").status())
+    wait(4m)
+    expect times_of(admin, "clock_changed") == [] and times_of(admin, "suspended") == ["09:04:00"]
   })
 }
 

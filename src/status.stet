@@ -72,12 +72,12 @@ pub fn Bell.end(self, now: Now) -> Moment { @end_by(@reading_for_end(now)) }
 // The clock and the stopwatch agree on how long it has to go, but for the moment between reading
 // them.
 spec fn Bell.is_undisturbed_at(self, reading: Reading) -> Bool {
-  is_near(reading.clock + (@steady_end(reading.run) - reading.steady), @ends)
+  (reading.clock + (@steady_end(reading.run) - reading.steady) - @ends).abs() <= 200ms
 }
 
 // With the clock left alone, a bell goes exactly by the time that dates the record's rows.
 pub proof fn undisturbed_bell_goes_by_the_clock(bell: Bell, now: Now) {
-  require is_near(now.reading.clock, now.at)
+  require (now.reading.clock - now.at).abs() <= 200ms
   require bell.is_undisturbed_at(now.reading) and bell.is_undisturbed_at(now.earlier)
   claim now.reading.clock == now.at
   claim bell.has_run_out(now.reading) == (now.at >= bell.ends)

@@ -10,7 +10,8 @@ pub data Reading { run: Int = 0, clock: Moment = Moment.epoch(), steady: Moment 
 // The time of a change, or of a look at the chamber.
 //
 // `at` dates a change's entries. It's the store's time, which stands still if the clock is put back
-// by up to a minute, so the bell goes by `reading`. `earlier` is the one that was last kept.
+// by up to a minute, so the bell goes by `reading`. `earlier` is the one that the timer last kept,
+// which is the first after a bell's end once that has come.
 pub data Now {
   at: Moment = Moment.epoch(),
   reading: Reading = Reading {},
@@ -19,7 +20,7 @@ pub data Now {
 
 // Two times that are closer than this don't show a change of the clock, since no two clocks are
 // read at quite the same moment.
-pub const tolerance = 250ms
+const tolerance = 250ms
 
 pub fn is_near(a: Moment, b: Moment) -> Bool { (a - b).abs() < tolerance }
 
