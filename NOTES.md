@@ -1,11 +1,7 @@
 # Notes
 
 ## Open questions
-The spec doesn't settle these. Each says what the service does today.
-
-- **Should a bell run on while the machine is asleep?** It doesn't. The stopwatch stops when the
-  whole machine is suspended, so waking looks like a clock that was put forward, and the bell goes
-  on with the time that it had left. Don't let the machine sleep during a sitting.
+None.
 
 ## Rules that must always hold
 1. A member is counted at most once, however many times they swipe in.
@@ -15,12 +11,16 @@ The spec doesn't settle these. Each says what the service does today.
    below quorum without one.
 5. A sitting is suspended only after a whole bell period has really passed below quorum, and then it
    always is, whatever is done to the clock while the service runs.
-6. Each swipe, and each change to the roll, the figures or the sitting, is in the record with the true
-   count and quorum. Nothing in the record is ever changed or removed.
-7. Only the doors and the clerks can change the count, and only the clerks the roll, the quorum or
-   the sitting. Opening or resuming a sitting is never a side effect of something else.
-8. Only the clerks are shown a badge's code, even an unknown one's, and nobody sees the chamber
-   without logging in.
+6. Each swipe, each start and end of a roll call, and each change to the count, the roll, the figures
+   or the sitting, is in the record with the true count and quorum. Nothing in the record is ever
+   changed or removed.
+7. Only the doors and the clerks can change the count or the marks, and only the clerks the roll, the
+   quorum, the sitting or a roll call. Opening or resuming a sitting is never a side effect of
+   something else.
+8. Only the clerks are shown a roll call's marks or a badge's code, even an unknown one's, and nobody
+   sees the chamber without logging in.
+9. Closing a roll call leaves counted exactly the members then marked, all at once or not at all,
+   even through a power cut. Until then, marks move nobody.
 
 ## Other rules
 - A rise in the quorum rings the bell, as when a vacancy is filled and leaves a sitting short.
@@ -32,7 +32,8 @@ The spec doesn't settle these. Each says what the service does today.
   it, so if the bell has run out by then, the sitting is suspended as of the bell's end, even if
   members walked in meanwhile.
 - Adjourning doesn't empty the chamber. Someone who leaves without swiping is counted until they
-  swipe out, or the clerk does it for them, even on a later day whose record has no row for them.
+  swipe out, the clerk does it for them or a roll call finds them absent, even on a later day whose
+  record has no row for them.
 - The pages and `remaining_ms` give the time that's really left, and `ends` is what the clock will
   then show. A suspension is dated as the clock read at the bell's real end.
 - A change of the clock during a bell adds a `clock_changed` row with the bell's new end, about a
@@ -70,3 +71,31 @@ The spec doesn't settle these. Each says what the service does today.
 - An open page reloads its figures every five seconds as well as at each change, and warns that it
   may be out of date if that fails or takes five seconds. A slow connection makes its countdown run
   early, and never late. The keyboard's focus stays on the link or button that had it.
+
+### The roll call
+- One may start in any status, with nobody marked, and only one runs at a time. It goes on through a
+  restart and any change of status.
+- While none is running, every route of a roll call but the one that starts it gets 409, even for an
+  id that isn't on the roll. An id that no member could have always gets 404.
+- Swipes still count at once. Any entry also marks its member and any exit unmarks them, whatever its
+  outcome, and the latest swipe or mark wins.
+- A member who is removed loses their mark, and a new one starts unmarked. A new name or badge leaves
+  the mark alone.
+- Closing judges the quorum once, on the final count, which may start a bell or stop one. A bell
+  that's still short keeps its end. A bell doesn't wait for a roll call, and closing never ends a
+  suspension.
+- Members who stay counted keep their `since`, and those added get the time of closing.
+- Closing takes under two seconds, even if it moves all of 10,000 members.
+- The record has `roll_call_started` and `roll_call_cancelled`, and nothing for a mark. Closing writes
+  `called_present` or `called_absent` for every member in ASCII order of id, then `roll_call_closed`,
+  then any row for the bell. These have the final count, and all but the bell's name the clerk who
+  closed it. A member whom it moved has the detail `corrected`. None is flagged.
+- All three pages say "Roll call in progress" while one is. A mark sends an event to the clerks alone.
+
+### The clerk's page
+- The other two pages link to it, for clerks and admins.
+- It offers to open, resume or adjourn by the status alone, so opening is offered without a quorum,
+  and then refused.
+- Beside "Close" is the count that closing would give, against the quorum.
+- A refusal is explained in words, which stay until the next press.
+- Neither a press nor a refresh loses the clerk's place in the list, the focus, or figures being typed.

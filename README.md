@@ -71,11 +71,13 @@ An admin who makes a door sees its key, and the key goes on working after their 
 
 While the service runs, a bell goes by a stopwatch, so changing the machine's clock doesn't make it
 shorter or longer. The change is saved within five seconds, and a restart after that keeps the
-bell's time too. There are two limits:
+bell's time too. There are three limits:
 - A bell runs on while the service is down or can't save, as when the disk is full. Swipes aren't
   taken then, so a sitting can be suspended with members in the room.
 - While the service is down, only the machine's clock can measure the bell. Changing the clock then
   makes the bell shorter or longer, and so does a change that couldn't be saved before it stopped.
+- A bell pauses while the whole machine sleeps, and goes on with the time that it had left. So don't
+  let the machine sleep during a sitting.
 
 A day's rows are in order of time. If the clock was put back, their numbers give the true order.
 
