@@ -39,7 +39,7 @@ Each role may also use the routes of the roles above it in this table. A door's 
 | Who | Route | What it does |
 |-|-|-|
 | anyone | `POST /login` | Takes `name` and `password`, and sets a cookie |
-| board | `GET /board`, `GET /chamber` | Who is present, the count against the quorum, and the bell, as a live page and as JSON |
+| board | `GET /board`, `GET /chamber` | Who is present, the count against the quorum, the bell, and whether a roll call is running, as a live page and as JSON |
 | board | `GET /events` | Sends a server-sent event named `changed` at every change |
 | board | `POST /logout`, `POST /password` | The first ends that login, as the pages' "Log out" button does. The second takes `password` and `new_password` |
 | officer | `GET /speaker` | The Speaker's page, which adds absentees and flagged swipes |
@@ -48,6 +48,9 @@ Each role may also use the routes of the roles above it in this table. A door's 
 | clerk | `GET /members`, `PUT`, `DELETE /members/:id` | The roll. Put a member again to replace their badge |
 | clerk | `POST /members/:id/swipes` | Takes `direction`, to swipe for a member by hand |
 | clerk | `POST /sitting/open`, `/sitting/resume`, `/sitting/adjourn` | Runs the sitting |
+| clerk | `GET`, `POST /roll-call` | The first gives a roll call's `started_at` and the ids that are `marked`. The second starts one |
+| clerk | `PUT`, `DELETE /roll-call/marks/:id` | Marks a member present, or unmarks them. Any swipe does so too |
+| clerk | `POST /roll-call/cancel` | Ends it, and moves nobody |
 | admin | `GET`, `POST /accounts`, `DELETE /accounts/:id` | A new account takes `name`, `password` and `role` |
 | admin | `GET`, `POST /doors`, `DELETE /doors/:id` | A new door takes `name`, and your `password` if you logged in over ten minutes ago. Its key is shown once. The list has each door's `made_at` and `made_by` |
 | a door | `POST /swipes` | Takes `badge`, and `direction`, which is `entry` or `exit` |

@@ -1,4 +1,4 @@
-// All that can happen in the chamber. Each change adds to the journal.
+// All that can happen in the chamber. Each change but a mark adds to the journal.
 //
 // A change begins with `suspend_if_due`, so that nothing which comes too late can save the sitting,
 // however late the timer is. If it may move the count or the quorum, it ends with `update_bell`.
@@ -29,6 +29,7 @@ pub fn State.enroll(edit self, stamp: Stamp, id: MemberId, take member: Member) 
   claim succeeds or any other: Text { other != id and (old self).holds(other, old member.badge) }
   claim if succeeds { @roll.row(id) == old member }
   claim @roll.differs_only_at(old @roll, id) and identical(@present, old @present)
+  claim identical(@marks, old @marks)
 
   if @roll.find(it => it.badge, member.badge) is some((holder, _)) and holder != id {
     fail error.conflict("another member has that badge", code: "badge_taken")
@@ -44,13 +45,18 @@ pub fn State.enroll(edit self, stamp: Stamp, id: MemberId, take member: Member) 
 // Takes a member off the roll, and so out of the count.
 pub fn State.remove_member(edit self, stamp: Stamp, id: Str) {
   claim succeeds == old @roll.has(id)
-  claim if succeeds { not @roll.has(id) and not @present.has(id) }
+  claim if succeeds {
+    not @roll.has(id) and not @present.has(id) and not @marks.has(id)
+  }
+
   claim @roll.differs_only_at(old @roll, id) and @present.differs_only_at(old @present, id)
+  claim @marks.differs_only_at(old @marks, id)
 
   person = @person(id)
   @suspend_if_due(stamp.now)
   @roll.remove(id)
   @present.remove(id)
+  @marks.remove(id)
   @record(stamp, :member_removed(person))
   @update_bell(stamp.now)
 }
@@ -62,6 +68,10 @@ pub fn State.swipe(edit self, stamp: Stamp, id: Str, direction: Direction) -> Ou
   claim succeeds == old @roll.has(id)
   claim if succeeds { @follows_swipe(old self, id, direction, result) }
   claim @present.differs_only_at(old @present, id)
+
+  // In a roll call, it marks or unmarks them too, whatever its outcome.
+  claim if succeeds and @roll_call is not none { @marks.has(id) == (direction is :entry) }
+  claim @marks.differs_only_at(old @marks, id)
 
   // Even one that moves nobody is recorded, and it's flagged just if it's an exit without an entry.
   claim if succeeds {
@@ -79,6 +89,7 @@ pub fn State.swipe(edit self, stamp: Stamp, id: Str, direction: Direction) -> Ou
   outcome = outcome_of(direction, @present.has(id))
   if outcome is :entered { @present.insert(id, stamp.now.at) }
   if outcome is :left { @present.remove(id) }
+  if @roll_call is not none { @set_mark(id, is_marked: direction is :entry) }
   @record(stamp, :swiped(Swipe { direction, outcome, member: person }))
   @update_bell(stamp.now)
   outcome
@@ -166,6 +177,61 @@ table outcome_of(direction: Direction, is_present: Bool) -> Outcome {
 
 // Fails with 404 if they aren't on the roll.
 fn State.person(self, id: Str) -> Person { Person { id, name: error.found(@roll.get(id)).name } }
+
+// ## The roll call
+
+pub fn State.start_roll_call(edit self, stamp: Stamp) {
+  claim succeeds == (old @roll_call is none)
+  claim if succeeds {
+    @roll_call?.started_at == stamp.now.at and @marks.size() == 0
+  }
+
+  claim identical(@present, old @present)
+
+  if @roll_call is not none {
+    fail error.conflict("a roll call is already running", code: "roll_call_running")
+  }
+
+  @suspend_if_due(stamp.now)
+  @set_roll_call(stamp, RollCall { started_at: stamp.now.at }, :roll_call_started)
+}
+
+// Fails with 409 if there's none.
+pub fn State.running_roll_call(self) -> RollCall {
+  @roll_call else fail error.conflict("no roll call is running", code: "no_roll_call")
+}
+
+pub fn State.mark(edit self, id: Str, is_marked: Bool) {
+  claim succeeds == (old @roll_call is not none and old @roll.has(id))
+  claim if succeeds { @marks.has(id) == is_marked }
+
+  // It changes that one mark, and nothing else.
+  claim @marks.differs_only_at(old @marks, id)
+  claim identical(self, State { ..old self, marks: @marks })
+
+  _ = @running_roll_call()
+  if not @roll.has(id) { fail error.not_found() }
+  @set_mark(id, is_marked)
+}
+
+fn State.set_mark(edit self, id: Str, is_marked: Bool) {
+  if is_marked { @marks.put(id, ()) } else { @marks.remove(id) }
+}
+
+pub fn State.cancel_roll_call(edit self, stamp: Stamp) {
+  claim succeeds == (old @roll_call is not none)
+  claim @roll_call is none and identical(@present, old @present)
+
+  _ = @running_roll_call()
+  @suspend_if_due(stamp.now)
+  @set_roll_call(stamp, none, :roll_call_cancelled)
+}
+
+fn State.set_roll_call(edit self, stamp: Stamp, roll_call: RollCall?, take event: Event) {
+  @roll_call = roll_call
+  @marks.clear()
+  @record(stamp, event)
+}
 
 // ## The sitting and the bell
 

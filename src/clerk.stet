@@ -23,8 +23,12 @@ pub fn add_routes(edit router: http.Router<Text>) {
 }
 
 // A route's `Clerk` has already tested the role, but `State.rules` needs it tested in the change.
-pub fn stamp(tx: Tx, watch: Stopwatch) -> Stamp {
+pub fn check_clerk(tx: Tx) {
   if tx.role < Role.clerk.rank { fail error.forbidden() }
+}
+
+pub fn stamp(tx: Tx, watch: Stopwatch) -> Stamp {
+  check_clerk(tx)
   account = tx.members.get(tx.user_id) else panic("the store checks the caller of each change")
   Stamp { now: watch.read(tx.now), by: account.name }
 }

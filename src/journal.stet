@@ -29,6 +29,8 @@ pub type Event =
   | resumed
   | adjourned
   | clock_changed(Bell)  // during this bell, whose `ends` is by the new time
+  | roll_call_started
+  | roll_call_cancelled
 
 pub fn Event.member(self) -> Person? {
   match self {

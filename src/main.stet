@@ -19,6 +19,7 @@ import ./clerk
 import ./doors
 import ./record
 import ./refusals { LatestSwipe, Refusals }
+import ./roll_call
 import ./sittings
 import ./speaker
 import ./state { database }
@@ -40,6 +41,7 @@ fn add_routes(edit router: http.Router<Text>) {
   clerk.add_routes(edit router)
   doors.add_routes(edit router)
   record.add_routes(edit router)
+  roll_call.add_routes(edit router)
   sittings.add_routes(edit router)
   speaker.add_routes(edit router)
   timer.add_tasks(edit router)

@@ -22,6 +22,11 @@ const least_roles: List<(Text, Text, Role)> = [
   ("POST", "/sitting/open", :clerk),
   ("POST", "/sitting/resume", :clerk),
   ("POST", "/sitting/adjourn", :clerk),
+  ("POST", "/roll-call", :clerk),
+  ("GET", "/roll-call", :clerk),
+  ("PUT", "/roll-call/marks/ann", :clerk),
+  ("DELETE", "/roll-call/marks/ann", :clerk),
+  ("POST", "/roll-call/cancel", :clerk),
   ("GET", "/accounts", :admin),
   ("POST", "/accounts", :admin),
   ("DELETE", "/accounts/eve", :admin),
@@ -49,7 +54,7 @@ test "each route refuses strangers, doors and the roles below its own" {
 }
 
 // There's one chamber, so each "customer" is just another set of people in it. The set-up passes
-// through a bell and a suspension, so that the search can reach those.
+// through a bell, a suspension and a roll call, so that the search can reach those.
 fn set_up(name: Str) -> Customer {
   admin = log_in("admin")
   clerk = add_account(admin, "{name}-clerk", "clerk")
@@ -67,6 +72,9 @@ fn set_up(name: Str) -> Customer {
   _ = clerk.post("/sitting/resume", "")
   _ = clerk.post("/sitting/adjourn", "")
   _ = send_swipe(door, "{name}-badge", "exit")
+  _ = clerk.post("/roll-call", "")
+  _ = clerk.put("/roll-call/marks/{name}", "")
+  _ = clerk.post("/roll-call/cancel", "")
   _ = officer.get("/record/2027-03-01")
 
   Customer {
@@ -106,7 +114,36 @@ test "only the clerks can tell which badge a member has" {
       () => issue_and_use_badge(admin, door, "OTHER-BADGE"),
     )
 
-    for onlooker in onlookers { _ = onlooker.post("/sitting/resume", "") }
+    for onlooker in onlookers {
+      _ = onlooker.post("/sitting/resume", "")
+      try_marking(onlooker)
+    }
+
+    worlds.also_get(["/record/2027-03-01"])
+  })
+}
+
+fn try_marking(client: TestClient) {
+  for method in ["PUT", "DELETE"] { _ = client.call(method, "/roll-call/marks/ann", "") }
+}
+
+test "only the clerks can tell who is marked" {
+  set_time_limit(120s)
+  two_worlds.run(with_server, worlds => {
+    (admin, clerk, _) = scenes.start_roll_call()
+    onlookers = [add_account(admin, "speaker", "officer"), add_account(admin, "screen", "board")]
+    _ = worlds.secretly(
+      owner: clerk,
+      outsiders: onlookers,
+      () => clerk.put("/roll-call/marks/ann", ""),
+    )
+
+    for onlooker in onlookers {
+      for path in ["/accounts/eve", "/doors/eve"] { _ = onlooker.delete(path) }
+      _ = onlooker.post("/sitting/resume", "")
+      try_marking(onlooker)
+    }
+
     worlds.also_get(["/record/2027-03-01"])
   })
 }
@@ -149,6 +186,7 @@ test "a stranger can't tell who is in the chamber, or that the bell is ringing" 
     for stranger in strangers {
       _ = send_swipe(stranger, "ANN", "exit")
       _ = stranger.post("/sitting/resume", "")
+      try_marking(stranger)
     }
 
     worlds.also_get(["/record/2027-03-01"])

@@ -96,6 +96,8 @@ fn name_of(event: Event) -> Text {
     :resumed => "resumed"
     :adjourned => "adjourned"
     :clock_changed(_) => "clock_changed"
+    :roll_call_started => "roll_call_started"
+    :roll_call_cancelled => "roll_call_cancelled"
   }
 }
 

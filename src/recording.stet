@@ -39,7 +39,15 @@ fn has_happened(before: State, after: State, now: Now, event: Event) -> Bool {
     :resumed => was is :suspended and status is :sitting
     :adjourned => was is not :adjourned and status is :adjourned
     :clock_changed(bell) => was is :ringing(_) and status != was and status == :ringing(bell)
+    :roll_call_started => {
+      before.roll_call is none and after.roll_call?.started_at == now.at and after.marks.size() == 0
+    }
+    :roll_call_cancelled => ends_roll_call(before, after)
   }
+}
+
+fn ends_roll_call(before: State, after: State) -> Bool {
+  before.roll_call is not none and after.roll_call is none and after.marks.size() == 0
 }
 
 fn is_true_swipe(before: State, after: State, swipe: Swipe) -> Bool {
@@ -52,6 +60,7 @@ fn is_true_swipe(before: State, after: State, swipe: Swipe) -> Bool {
   after.has_on_roll(person)
     and swipe.badge is none
     and is_in == (swipe.direction is :entry)
+    and (after.roll_call is none or after.marks.has(person.id) == is_in)
     and match swipe.outcome {
       :entered => not was_in and is_in
       :already_in => was_in and is_in
@@ -78,11 +87,13 @@ fn is_recorded(before: State, after: State, now: Moment) -> Bool {
     after.orders == before.orders or has_new(before, after, event => event is :orders_set(_))
   has_status = after.status() == before.status()
     or has_new(before, after, event => leads_to(event, after.status()))
+  has_roll_call = after.roll_call == before.roll_call
+    or has_new(before, after, event => event is :roll_call_started | :roll_call_cancelled)
 
   // So no number is used twice, and a page that watches this one hears of every entry.
   numbers_rise = after.last_entry_number >= before.last_entry_number
 
-  has_moves and has_roll and has_orders and has_status and numbers_rise
+  has_moves and has_roll and has_orders and has_status and has_roll_call and numbers_rise
 }
 
 // Whether this change added an entry whose event is wanted. It reads only the change's entries, but

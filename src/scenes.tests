@@ -1,4 +1,5 @@
 // Helpers for the tests that run the real server, on a simulated network, disk and clock.
+import csv
 import json
 import server/scenarios { Reply, TestClient, anonymous, as_user }
 import ./main
@@ -75,4 +76,39 @@ pub fn open_sitting() -> (TestClient, TestClient) {
   for badge in ["ANN", "BO"] { _ = send_swipe(door, badge, "entry") }
   expect admin.post("/sitting/open", "").status() == 204
   (admin, door)
+}
+
+// Opens a sitting of five seats, whose quorum is three, and starts a roll call. Ann, Bo and Cy are
+// in, and Di and Ed are out. Returns the admin, the clerk who started it, and a door.
+pub fn start_roll_call() -> (TestClient, TestClient, TestClient) {
+  (admin, door) = open_sitting()
+  clerk = add_account(admin, "clerk", "clerk")
+  _ = enroll(clerk, "ed", "Ed", "ED")
+  _ = send_swipe(door, "CY", "entry")
+  orders = `{"seats":5,"vacancies":0,"fraction":{"numerator":3,"denominator":5},"bell_seconds":240}`
+  expect clerk.put("/orders", orders).int_at("quorum") == 3
+  expect clerk.post("/roll-call", "").status() == 204
+  (admin, clerk, door)
+}
+
+pub fn mark_all(clerk: TestClient, ids: [Str]) {
+  for id in ids {
+    expect clerk.put("/roll-call/marks/{id}", "").status() == 204
+  }
+}
+
+pub fn marked(clerk: TestClient) -> List<Text> {
+  json.decode<List<Text>>(clerk.get("/roll-call").json_at("marked"))
+}
+
+// The ids of those who are counted.
+pub fn present(client: TestClient) -> List<Text> {
+  chamber = client.get("/chamber")
+  List.filled_by(chamber.int_at("count"), i => chamber.text_at("present.{i}.id"))
+}
+
+// The end of the first day's record. Each row has its time of day, and then the cells after that.
+pub fn last_rows(client: TestClient, n: Size) -> List<Text> {
+  rows = csv.rows(client.get("/record/2027-03-01").body, ',')
+  rows.last_items(n).map(cells => "{cells[1][11..19]}|{cells[2..].join("|")}")
 }

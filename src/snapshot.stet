@@ -16,6 +16,7 @@ pub data Snapshot {
   has_quorum: Bool,
   bell: Countdown?,
   present: List<Attendee>,
+  roll_call: Bool,
 }
 
 pub Snapshot is Json { writes_null = true }
@@ -24,6 +25,7 @@ pub fn of(state: State, now: Now) -> Snapshot {
   claim result.count == state.present.size() and result.present.size == result.count
   claim every attendee in result.present { state.present.has(attendee.id) }
   claim result.quorum == state.orders?.quorum() and result.has_quorum == state.is_quorate()
+  claim result.roll_call == (state.roll_call is not none)
 
   // The status is the one that's saved, and so in the record, whatever the time is.
   claim match state.status() {
@@ -57,6 +59,7 @@ pub fn of(state: State, now: Now) -> Snapshot {
     has_quorum: state.has_quorum(),
     bell: countdown(status, now),
     present,
+    roll_call: state.roll_call is not none,
   }
 }
 

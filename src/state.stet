@@ -16,6 +16,8 @@ import ./stopwatch { Now, Reading }
 const status_key = 0
 const time_key = 0
 
+pub data RollCall { started_at: Moment }
+
 pub type State {
   pub readonly roll: Roll = store.Table(),  // by member id
 
@@ -27,6 +29,9 @@ pub type State {
   pub readonly statuses: store.Table<Int, Status> = store.Table(),
   pub readonly journal: Journal = store.Table(),
   pub readonly last_entry_number: Int = 0,
+
+  pub readonly roll_call: RollCall? = none,                   // none unless one is running
+  pub readonly marks: store.Table<Text, ()> = store.Table(),  // the ids that it has marked present
 
   // The time of the latest change to the chamber, for the rules, which can't read the stopwatch.
   times: store.Table<Int, Now, store.Unsaved> = store.Table(),
@@ -41,7 +46,17 @@ pub State is saved_state.Stored {
 
   fn rules(before: State, after: State, edit tx: Tx) {
     // A new table won't compile until it's listed here.
-    State { roll, present, orders: _, statuses: _, journal, last_entry_number: _, times } = after
+    State {
+      roll,
+      present,
+      orders: _,
+      statuses: _,
+      journal,
+      last_entry_number: _,
+      roll_call,
+      marks,
+      times,
+    } = after
 
     tx.guard_rule(
       "the roll has at most 10,000 members",
@@ -59,6 +74,13 @@ pub State is saved_state.Stored {
       )
     kept_only_members = tx.keeps_rule("only members on the roll are counted", only_members)
     proved require kept_only_members
+
+    marks_fit = marks.all_changes(before.marks, (id, _, mark) => {
+      mark is none or (roll.has(id) and roll_call is not none)
+    }) and roll.all_changes(before.roll, (id, _, member) => member is not none or not marks.has(id))
+
+    kept_marks_fit = tx.keeps_rule("only members are marked, and only in a roll call", marks_fit)
+    proved require kept_marks_fit
 
     only_grows = journal.all_old_rows(before.journal, _ => false)
     kept_only_grows = tx.keeps_rule("nothing in the record is changed or removed", only_grows)
@@ -100,11 +122,18 @@ pub State is saved_state.Stored {
     kept_suspends = tx.keeps_rule("a bell that has run out suspends before all else", suspends)
     proved require kept_suspends
 
-    // Each change has its entry, so this covers all that can happen in the chamber.
+    // Each change has its entry, so this covers all that can happen in the chamber but marks.
     permitted = not has_new(before, after, event => not may_cause(tx, event))
     kept_permitted =
       tx.keeps_rule("only a clerk changes the chamber, or a door the count", permitted)
     proved require kept_permitted
+
+    may_mark = tx.role >= Role.clerk.rank or marks.all_changes(before.marks, (id, _, _) => {
+      has_new(before, after, event => is_move_of(event, id))
+    })
+
+    kept_may_mark = tx.keeps_rule("only a clerk or a member's own swipe changes a mark", may_mark)
+    proved require kept_may_mark
 
     // So a swipe or new figures can't restart business as a side effect, even if they're a clerk's.
     deliberate = before.status() is :sitting | :ringing(_)

@@ -73,6 +73,31 @@ test "only members on the roll are counted" {
   expect broken_rule(sitting(), noon, state => state.roll.remove("ann")) == rule
 }
 
+// The same as `sitting`, in a roll call with nobody marked.
+fn calling() -> State {
+  var state = sitting()
+  state.start_roll_call(stamp_at(noon))
+  state
+}
+
+// The same, once Ann is marked.
+fn marked() -> State {
+  var state = calling()
+  state.mark("ann", is_marked: true)
+  state
+}
+
+test "only members are marked, and only in a roll call" {
+  rule = "only members are marked, and only in a roll call"
+  expect is_allowed(calling(), noon, state => state.marks.put("ann", ()))
+  expect broken_rule(calling(), noon, state => state.marks.put("eve", ())) == rule
+  expect broken_rule(sitting(), noon, state => state.marks.put("ann", ())) == rule
+  expect rule == broken_rule(marked(), noon, state => {
+    state.remove_member(stamp_at(noon), "ann")
+    state.marks.put("ann", ())
+  })
+}
+
 test "nothing in the record is changed or removed" {
   rule = "nothing in the record is changed or removed"
   expect broken_rule(sitting(), noon, state => state.journal.remove((noon, 1))) == rule
@@ -128,6 +153,8 @@ test "the record can't have an event that didn't happen" {
     :resumed,
     :adjourned,
     :clock_changed(bell),
+    :roll_call_started,
+    :roll_call_cancelled,
   ]
 
   for event in events {
@@ -143,6 +170,23 @@ test "an exit without an entry can't be recorded as anything else" {
 
     expect rule == if outcome is :unmatched_exit { no_rule } else { untrue }
   }
+}
+
+test "a swipe sets its member's mark, and a roll call begins and ends with none" {
+  stamp = stamp_at(noon)
+  expect untrue == broken_rule(calling(), noon, state => {
+    state.record(stamp, swiped(:entry, :already_in, ann))
+  })
+
+  expect untrue == broken_rule(sitting(), noon, state => {
+    state.start_roll_call(stamp)
+    state.mark("ann", is_marked: true)
+  })
+
+  expect untrue == broken_rule(marked(), noon, state => {
+    state.roll_call = none
+    state.record(stamp, :roll_call_cancelled)
+  })
 }
 
 test "a suspension that's noticed late is dated at the bell's end" {
@@ -173,6 +217,7 @@ test "nothing in the chamber can change without an entry" {
   expect broken_rule(adjourned(), noon, state => { state.last_entry_number = 0 }) == unrecorded
   expect broken_rule(adjourned(), noon, state => state.force(:sitting, true)) == unrecorded
   expect broken_rule(sitting(), noon, state => state.force(:adjourned, true)) == unrecorded
+  expect broken_rule(calling(), noon, state => { state.roll_call = none }) == unrecorded
 }
 
 test "an entry about one thing doesn't cover another" {
@@ -329,7 +374,7 @@ fn suspended() -> State {
   state
 }
 
-type Act = swipe | set_orders | enroll | remove_member | open | resume | adjourn
+type Act = swipe | set_orders | enroll | remove_member | open | resume | adjourn | start | cancel
 
 test "only a clerk changes the chamber, or a door the count" {
   stamp = stamp_at(bell.ends)
@@ -347,6 +392,7 @@ test "only a clerk changes the chamber, or a door the count" {
       before = match act {
         :open => adjourned()
         :resume => suspended()
+        :cancel => marked()
         else => sitting()
       }
 
@@ -358,12 +404,31 @@ test "only a clerk changes the chamber, or a door the count" {
         :open => state.open(stamp)
         :resume => state.resume(stamp)
         :adjourn => state.adjourn(stamp)
+        :start => state.start_roll_call(stamp)
+        :cancel => state.cancel_roll_call(stamp)
       })
 
       may = role is :clerk | :admin or (caller == "key:1" and act is :swipe)
       expect rule
         == if may { no_rule } else { "only a clerk changes the chamber, or a door the count" }
     }
+  }
+}
+
+test "only a clerk or a member's own swipe changes a mark" {
+  rule = "only a clerk or a member's own swipe changes a mark"
+  stamp = stamp_at(noon)
+  var chamber = calling()
+  chamber.enroll(stamp, "bo", Member { name: "Bo", badge: "B2" })
+  expect rule == broken_rule_for("speaker", :officer, chamber, stamp.now, state => {
+    state.mark("ann", is_marked: true)
+  })
+
+  for (id, broken) in [("ann", no_rule), ("bo", rule)] {
+    expect broken == broken_rule_for("key:1", :board, chamber, stamp.now, state => {
+      _ = state.swipe(stamp, "ann", :entry)
+      state.mark(id, is_marked: true)
+    })
   }
 }
 

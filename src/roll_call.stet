@@ -1,0 +1,60 @@
+// The clerk's routes for a roll call.
+import json { Json }
+import server/http { Request, Response }
+import server/verbs { Verbs }
+import ./access { Clerk }
+import ./clerk { check_clerk, stamp }
+import ./roll { MemberId }
+import ./state { database }
+import ./stopwatch { Timekeeper }
+
+pub fn add_routes(edit router: http.Router<Text>) {
+  router.read("GET /roll-call", show)
+  router.write("POST /roll-call", start)
+  router.write("PUT /roll-call/marks/:id", mark)
+  router.write("DELETE /roll-call/marks/:id", unmark)
+  router.write("POST /roll-call/cancel", cancel)
+}
+
+data RollCallReply is Json { started_at: Moment, marked: List<Text> }
+
+fn show(_: Clerk, request: Request) -> RollCallReply {
+  database.read(request, state => {
+    RollCallReply {
+      started_at: state.running_roll_call().started_at,
+      marked: state.marks.all().keys(),
+    }
+  })
+}
+
+fn start(clerk: Clerk, request: Request) -> Response {
+  watch = Timekeeper.stopwatch()
+  database.write(request, clerk.caller, (state, tx) => {
+    state.start_roll_call(stamp(tx, watch))
+    http.empty(204)
+  })
+}
+
+fn mark(clerk: Clerk, request: Request, id: MemberId) -> Response {
+  save_mark(clerk, request, id, is_marked: true)
+}
+
+fn unmark(clerk: Clerk, request: Request, id: MemberId) -> Response {
+  save_mark(clerk, request, id, is_marked: false)
+}
+
+fn save_mark(clerk: Clerk, request: Request, id: MemberId, is_marked: Bool) -> Response {
+  database.write(request, clerk.caller, (state, tx) => {
+    check_clerk(tx)
+    state.mark(id, is_marked)
+    http.empty(204)
+  })
+}
+
+fn cancel(clerk: Clerk, request: Request) -> Response {
+  watch = Timekeeper.stopwatch()
+  database.write(request, clerk.caller, (state, tx) => {
+    state.cancel_roll_call(stamp(tx, watch))
+    http.empty(204)
+  })
+}
