@@ -50,7 +50,7 @@ Each role may also use the routes of the roles above it in this table. A door's 
 | clerk | `POST /sitting/open`, `/sitting/resume`, `/sitting/adjourn` | Runs the sitting |
 | clerk | `GET`, `POST /roll-call` | The first gives a roll call's `started_at` and the ids that are `marked`. The second starts one |
 | clerk | `PUT`, `DELETE /roll-call/marks/:id` | Marks a member present, or unmarks them. Any swipe does so too |
-| clerk | `POST /roll-call/cancel` | Ends it, and moves nobody |
+| clerk | `POST /roll-call/close`, `/roll-call/cancel` | Ends it. Closing counts the marked members and nobody else, and canceling moves nobody |
 | admin | `GET`, `POST /accounts`, `DELETE /accounts/:id` | A new account takes `name`, `password` and `role` |
 | admin | `GET`, `POST /doors`, `DELETE /doors/:id` | A new door takes `name`, and your `password` if you logged in over ten minutes ago. Its key is shown once. The list has each door's `made_at` and `made_by` |
 | a door | `POST /swipes` | Takes `badge`, and `direction`, which is `entry` or `exit` |

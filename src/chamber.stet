@@ -218,6 +218,30 @@ fn State.set_mark(edit self, id: Str, is_marked: Bool) {
   if is_marked { @marks.put(id, ()) } else { @marks.remove(id) }
 }
 
+// Everyone is moved before anything is recorded or judged, so that all of it has the final count.
+pub fn State.close_roll_call(edit self, stamp: Stamp) {
+  _ = @running_roll_call()
+  @suspend_if_due(stamp.now)
+  calls = @roll.all().map(row => @call_of(Person { id: row.key(), name: row.value().name }))
+  for call in calls {
+    if not call.is_correction { continue }
+    if call.is_present {
+      @present.insert(call.member.id, stamp.now.at)
+    } else {
+      @present.remove(call.member.id)
+    }
+  }
+
+  for call in calls { @record(stamp, :called(call)) }
+  @set_roll_call(stamp, none, :roll_call_closed)
+  @update_bell(stamp.now)
+}
+
+fn State.call_of(self, take member: Person) -> Call {
+  is_present = @marks.has(member.id)
+  Call { is_present, is_correction: is_present != @present.has(member.id), member }
+}
+
 pub fn State.cancel_roll_call(edit self, stamp: Stamp) {
   claim succeeds == (old @roll_call is not none)
   claim @roll_call is none and identical(@present, old @present)

@@ -16,6 +16,9 @@ pub type Outcome = entered | left | already_in | unmatched_exit | unknown_badge
 // member's could copy it.
 pub data Swipe { direction: Direction, outcome: Outcome, member: Person?, badge: Text? = none }
 
+// What closing a roll call found of one member. It's a correction if that moved them in or out.
+pub data Call { member: Person, is_present: Bool, is_correction: Bool }
+
 pub type Event =
   | swiped(Swipe)
   | enrolled(Person)
@@ -31,11 +34,14 @@ pub type Event =
   | clock_changed(Bell)  // during this bell, whose `ends` is by the new time
   | roll_call_started
   | roll_call_cancelled
+  | called(Call)
+  | roll_call_closed
 
 pub fn Event.member(self) -> Person? {
   match self {
     :swiped(swipe) => swipe.member
     :enrolled(person) | :member_edited(person) | :member_removed(person) => person
+    :called(call) => call.member
     else => none
   }
 }

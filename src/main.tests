@@ -26,6 +26,7 @@ const least_roles: List<(Text, Text, Role)> = [
   ("GET", "/roll-call", :clerk),
   ("PUT", "/roll-call/marks/ann", :clerk),
   ("DELETE", "/roll-call/marks/ann", :clerk),
+  ("POST", "/roll-call/close", :clerk),
   ("POST", "/roll-call/cancel", :clerk),
   ("GET", "/accounts", :admin),
   ("POST", "/accounts", :admin),
@@ -74,7 +75,8 @@ fn set_up(name: Str) -> Customer {
   _ = send_swipe(door, "{name}-badge", "exit")
   _ = clerk.post("/roll-call", "")
   _ = clerk.put("/roll-call/marks/{name}", "")
-  _ = clerk.post("/roll-call/cancel", "")
+  _ = clerk.delete("/roll-call/marks/{name}")
+  _ = clerk.post("/roll-call/close", "")
   _ = officer.get("/record/2027-03-01")
 
   Customer {

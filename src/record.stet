@@ -98,6 +98,8 @@ fn name_of(event: Event) -> Text {
     :clock_changed(_) => "clock_changed"
     :roll_call_started => "roll_call_started"
     :roll_call_cancelled => "roll_call_cancelled"
+    :called(call) => if call.is_present { "called_present" } else { "called_absent" }
+    :roll_call_closed => "roll_call_closed"
   }
 }
 
@@ -111,6 +113,7 @@ fn detail(local: Zone, event: Event, shows_badges: Bool) -> Text {
       fraction = "{orders.fraction.numerator}/{orders.fraction.denominator}"
       "{orders.seats} seats, {orders.vacancies} vacant, quorum {fraction}, bell {orders.bell_seconds} s"
     }
+    :called(call) if call.is_correction => "corrected"
     else => ""
   }
 }

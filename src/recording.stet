@@ -18,6 +18,7 @@ fn is_true_entry(before: State, after: State, now: Now, key: (Moment, Int), entr
   before.last_entry_number < number <= after.last_entry_number
     and is_of_its_time
     and has_happened(before, after, now, entry.event)
+    and (entry.event is not :roll_call_closed or follows_every_call(before, after, key))
 }
 
 fn State.has_figures_of(self, entry: Entry) -> Bool {
@@ -42,12 +43,36 @@ fn has_happened(before: State, after: State, now: Now, event: Event) -> Bool {
     :roll_call_started => {
       before.roll_call is none and after.roll_call?.started_at == now.at and after.marks.size() == 0
     }
-    :roll_call_cancelled => ends_roll_call(before, after)
+    :roll_call_cancelled | :roll_call_closed => ends_roll_call(before, after)
+    :called(call) => ends_roll_call(before, after) and is_true_call(before, after, call)
   }
 }
 
 fn ends_roll_call(before: State, after: State) -> Bool {
   before.roll_call is not none and after.roll_call is none and after.marks.size() == 0
+}
+
+fn is_true_call(before: State, after: State, call: Call) -> Bool {
+  id = call.member.id
+  after.has_on_roll(call.member)
+    and call.is_present == before.marks.has(id)
+    and call.is_present == after.present.has(id)
+    and call.is_correction == (call.is_present != before.present.has(id))
+}
+
+// Whether the entries just before the one at `key` are new, and call the whole roll in order of id.
+fn follows_every_call(before: State, after: State, key: (Moment, Int)) -> Bool {
+  ids = after.roll.all().keys()
+  first = key.1 - ids.size
+  for i, id in ids {
+    if not is_call_of(after.journal.get((key.0, first + i)), id) { return false }
+  }
+
+  first > before.last_entry_number
+}
+
+fn is_call_of(row: Entry?, id: Str) -> Bool {
+  row is some(entry) and entry.event is :called(call) and call.member.id == id
 }
 
 fn is_true_swipe(before: State, after: State, swipe: Swipe) -> Bool {
@@ -74,9 +99,12 @@ fn State.has_on_roll(self, person: Person) -> Bool { @roll.get(person.id)?.name 
 
 // Whether there's a new entry for each thing that changed. `is_true_entry` checks their details.
 fn is_recorded(before: State, after: State, now: Moment) -> Bool {
+  // A closing has an entry for everyone on the roll, which `follows_every_call` checks in one pass.
+  is_roll_called = is_closing(before, after)
   has_moves = after.present.all_changes(before.present, (id, was_since, since) => {
     (since is none or (was_since is none and since == now))
-      and has_new(before, after, event => is_move_of(event, id))
+      and ((is_roll_called and after.roll.has(id))
+        or has_new(before, after, event => is_move_of(event, id)))
   })
 
   has_roll = after.roll.all_changes(before.roll, (id, _, _) => {
@@ -88,7 +116,11 @@ fn is_recorded(before: State, after: State, now: Moment) -> Bool {
   has_status = after.status() == before.status()
     or has_new(before, after, event => leads_to(event, after.status()))
   has_roll_call = after.roll_call == before.roll_call
-    or has_new(before, after, event => event is :roll_call_started | :roll_call_cancelled)
+    or has_new(
+      before,
+      after,
+      event => event is :roll_call_started | :roll_call_cancelled | :roll_call_closed,
+    )
 
   // So no number is used twice, and a page that watches this one hears of every entry.
   numbers_rise = after.last_entry_number >= before.last_entry_number
@@ -96,8 +128,12 @@ fn is_recorded(before: State, after: State, now: Moment) -> Bool {
   has_moves and has_roll and has_orders and has_status and has_roll_call and numbers_rise
 }
 
+fn is_closing(before: State, after: State) -> Bool {
+  has_new(before, after, event => event is :roll_call_closed)
+}
+
 // Whether this change added an entry whose event is wanted. It reads only the change's entries, but
-// once for each member who changed, so keep a change to a few members.
+// may read them all, so don't ask it about each of many members.
 fn has_new(before: State, after: State, is_wanted: fn(Event) -> Bool) -> Bool {
   not after.journal.all_changes(before.journal, (_, _, entry) => {
     not (entry is some(added) and is_wanted(added.event))

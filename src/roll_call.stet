@@ -13,6 +13,7 @@ pub fn add_routes(edit router: http.Router<Text>) {
   router.write("POST /roll-call", start)
   router.write("PUT /roll-call/marks/:id", mark)
   router.write("DELETE /roll-call/marks/:id", unmark)
+  router.write("POST /roll-call/close", close)
   router.write("POST /roll-call/cancel", cancel)
 }
 
@@ -47,6 +48,14 @@ fn save_mark(clerk: Clerk, request: Request, id: MemberId, is_marked: Bool) -> R
   database.write(request, clerk.caller, (state, tx) => {
     check_clerk(tx)
     state.mark(id, is_marked)
+    http.empty(204)
+  })
+}
+
+fn close(clerk: Clerk, request: Request) -> Response {
+  watch = Timekeeper.stopwatch()
+  database.write(request, clerk.caller, (state, tx) => {
+    state.close_roll_call(stamp(tx, watch))
     http.empty(204)
   })
 }

@@ -1,7 +1,7 @@
-import server/scenarios { kill, wait }
+import server/scenarios { TestClient, kill, wait }
 import ./scenes {
-  add_account, enroll, last_rows, mark_all, marked, present, send_swipe, start_roll_call, status,
-  swipe_by_hand, with_server,
+  add_account, count, enroll, last_rows, mark_all, marked, present, send_swipe, start_roll_call,
+  status, swipe_by_hand, with_server,
 }
 
 with scenarios
@@ -81,11 +81,156 @@ test "a roll call outlasts a crash, and canceling it moves nobody" {
       ("PUT", "/roll-call/marks/ann"),
       ("PUT", "/roll-call/marks/zed"),
       ("DELETE", "/roll-call/marks/ann"),
+      ("POST", "/roll-call/close"),
       ("POST", "/roll-call/cancel"),
     ] {
       expect clerk.call(method, path, "").status() == 409
     }
 
     expect clerk.post("/roll-call", "").status() == 204 and marked(clerk) == []
+  })
+}
+
+fn close_now(clerk: TestClient) { expect clerk.post("/roll-call/close", "").status() == 204 }
+
+// The ticket's case 1.
+test "closing counts just those marked, and rings no false bell on the way" {
+  with_server(() => {
+    (admin, clerk, door) = start_roll_call()
+    since = clerk.get("/chamber").text_at("present.0.since")
+    mark_all(clerk, ["ed", "ann", "di"])
+    expect marked(clerk) == ["ann", "di", "ed"] and present(clerk) == ["ann", "bo", "cy"]
+    wait(1m)
+    close_now(admin)
+    expect present(clerk) == ["ann", "di", "ed"] and status(clerk) == "sitting"
+
+    chamber = clerk.get("/chamber")
+    expect chamber.json_at("roll_call") == "false" and chamber.text_at("present.0.since") == since
+    expect chamber.text_at("present.1.since").starts_with("2027-03-01T09:01:00")
+
+    _ = send_swipe(door, "BO", "exit")
+    expect last_rows(clerk, 8) == [
+      "09:00:00|roll_call_started||||clerk|3|3|",
+      "09:01:00|called_present||ann|Ann|admin|3|3|",
+      "09:01:00|called_absent||bo|Bo|admin|3|3|corrected",
+      "09:01:00|called_absent||cy|Cy|admin|3|3|corrected",
+      "09:01:00|called_present||di|Di|admin|3|3|corrected",
+      "09:01:00|called_present||ed|Ed|admin|3|3|corrected",
+      "09:01:00|roll_call_closed||||admin|3|3|",
+      "09:01:00|unmatched_exit|yes|bo|Bo|North|3|3|",
+    ]
+  })
+}
+
+// Case 2.
+test "the latest swipe or mark wins, and a closing that's short starts a whole bell" {
+  with_server(() => {
+    (_, clerk, door) = start_roll_call()
+    mark_all(clerk, ["ann", "bo", "ed"])
+    for (badge, direction, outcome, counted) in [
+      ("DI", "entry", "entered", 4),
+      ("BO", "exit", "left", 3),
+      ("ED", "exit", "unmatched_exit", 3),
+      ("CY", "entry", "already_in", 3),
+    ] {
+      expect send_swipe(door, badge, direction).text_at("outcome") == outcome
+      expect count(clerk) == counted
+    }
+
+    expect marked(clerk) == ["ann", "cy", "di"]
+    _ = clerk.delete("/roll-call/marks/cy")
+    wait(1m)
+    close_now(clerk)
+    expect last_rows(clerk, 7) == [
+      "09:01:00|called_present||ann|Ann|clerk|2|3|",
+      "09:01:00|called_absent||bo|Bo|clerk|2|3|",
+      "09:01:00|called_absent||cy|Cy|clerk|2|3|corrected",
+      "09:01:00|called_present||di|Di|clerk|2|3|",
+      "09:01:00|called_absent||ed|Ed|clerk|2|3|",
+      "09:01:00|roll_call_closed||||clerk|2|3|",
+      "09:01:00|bell_started|||||2|3|until 2027-03-01T09:05:00+00:00",
+    ]
+  })
+}
+
+// Cy leaves at 09:00, which starts the bell. Returns the clerk, who has then marked `ids`.
+fn mark_during_bell(ids: [Str]) -> TestClient {
+  (_, clerk, door) = start_roll_call()
+  _ = send_swipe(door, "CY", "exit")
+  mark_all(clerk, ids)
+  expect status(clerk) == "bell"
+  clerk
+}
+
+// Case 3.
+test "a closing that finds a quorum stops the bell" {
+  with_server(() => {
+    clerk = mark_during_bell(["ann", "bo", "di"])
+    wait(3m)
+    close_now(clerk)
+    expect status(clerk) == "sitting"
+    expect last_rows(clerk, 2)
+      == ["09:03:00|roll_call_closed||||clerk|3|3|", "09:03:00|quorum_restored|||||3|3|"]
+  })
+}
+
+test "a bell that's still short after a closing keeps its end" {
+  with_server(() => {
+    clerk = mark_during_bell(["ann"])
+    ends = clerk.get("/chamber").text_at("bell.ends")
+    wait(3m)
+    close_now(clerk)
+    expect count(clerk) == 1 and clerk.get("/chamber").text_at("bell.ends") == ends
+    wait(2m)
+    expect last_rows(clerk, 2)
+      == ["09:03:00|roll_call_closed||||clerk|1|3|", "09:04:00|suspended|||||1|3|"]
+  })
+}
+
+// Case 4.
+test "a bell doesn't wait for a roll call, and closing doesn't end a suspension" {
+  with_server(() => {
+    clerk = mark_during_bell(["ann", "bo", "di"])
+    wait(5m)
+    close_now(clerk)
+    expect last_rows(clerk, 7)[..2]
+      == ["09:04:00|suspended|||||2|3|", "09:05:00|called_present||ann|Ann|clerk|3|3|"]
+    expect count(clerk) == 3 and status(clerk) == "suspended"
+    expect clerk.post("/sitting/resume", "").status() == 204
+  })
+}
+
+// Case 6, as far as its page.
+test "closing outside a sitting can empty the chamber, and rings no bell" {
+  with_server(() => {
+    (_, clerk, _) = start_roll_call()
+    _ = clerk.post("/sitting/adjourn", "")
+    close_now(clerk)
+    expect count(clerk) == 0 and status(clerk) == "adjourned"
+    expect last_rows(clerk, 6) == [
+      "09:00:00|called_absent||ann|Ann|clerk|0|3|corrected",
+      "09:00:00|called_absent||bo|Bo|clerk|0|3|corrected",
+      "09:00:00|called_absent||cy|Cy|clerk|0|3|corrected",
+      "09:00:00|called_absent||di|Di|clerk|0|3|",
+      "09:00:00|called_absent||ed|Ed|clerk|0|3|",
+      "09:00:00|roll_call_closed||||clerk|0|3|",
+    ]
+  })
+}
+
+test "the roll is called in ASCII order of id, even if it's empty or there are no figures" {
+  with_server(() => {
+    admin = scenes.log_in("admin")
+    _ = admin.post("/roll-call", "")
+    close_now(admin)
+    expect last_rows(admin, 1) == ["09:00:00|roll_call_closed||||admin|0||"]
+
+    in_order: List<Text> = ["10", "9", "B", "_", "a", "a-b", "aa", "b"]
+    for i, id in in_order.reversed() { _ = enroll(admin, id, "Name {i}", id) }
+    _ = admin.post("/roll-call", "")
+    mark_all(admin, ["b", "aa", "a-b", "a", "_", "B", "9", "10"])
+    expect marked(admin) == in_order
+    close_now(admin)
+    expect last_rows(admin, 9)[..8].map(row => copy row.split('|').list()[3]) == in_order
   })
 }

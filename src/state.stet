@@ -6,7 +6,7 @@ import error
 import server/saved_state { Tx }
 import server/store
 import ./access { Role }
-import ./journal { Direction, Entry, Event, Journal, Outcome, Person, Stamp, Swipe }
+import ./journal { Call, Direction, Entry, Event, Journal, Outcome, Person, Stamp, Swipe }
 import ./orders { Orders, max_seats }
 import ./roll { Member, MemberId, Roll }
 import ./status { Bell, Status }
@@ -102,6 +102,12 @@ pub State is saved_state.Stored {
       or may_follow(before.status(), after.status(), now.reading, after.orders)
     kept_in_order = tx.keeps_rule("a bell runs its period, and only then suspends", in_order)
     proved require kept_in_order
+
+    counts_marked = not is_closing(before, after)
+      or roll.all().keys().all(id => present.has(id) == before.marks.has(id))
+    kept_counts_marked =
+      tx.keeps_rule("closing a roll call counts just those marked", counts_marked)
+    proved require kept_counts_marked
 
     rows_true = journal.all_changes(before.journal, (key, _, entry) => {
       entry is some(added) and is_true_entry(before, after, now, key, added)

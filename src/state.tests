@@ -155,6 +155,7 @@ test "the record can't have an event that didn't happen" {
     :clock_changed(bell),
     :roll_call_started,
     :roll_call_cancelled,
+    :called(Call { member: ann, is_present: true, is_correction: false }),
   ]
 
   for event in events {
@@ -238,6 +239,75 @@ test "an entry about one thing doesn't cover another" {
     state.force(:ringing(bell), false)
     state.record(stamp, swiped(:exit, :left, ann))
   })
+}
+
+const bo: Person = Person { id: "bo", name: "Bo" }
+
+// A roll call outside a sitting. Ann is counted, and only Bo is marked.
+fn miscounted() -> State {
+  var state = adjourned()
+  state.enroll(stamp_at(noon), "bo", Member { name: "Bo", badge: "B2" })
+  state.start_roll_call(stamp_at(noon))
+  state.mark("bo", is_marked: true)
+  state
+}
+
+fn State.count_bo_for_ann(edit self) {
+  @present.remove("ann")
+  @present.put("bo", noon)
+}
+
+test "a closing has a true entry for every member, in order" {
+  absent = Call { member: ann, is_present: false, is_correction: true }
+  present = Call { member: bo, is_present: true, is_correction: true }
+  cases: List<(List<Call>, Text)> = [
+    ([absent, present], no_rule),
+    ([], untrue),
+    ([absent], untrue),
+    ([present], untrue),
+    ([present, absent], untrue),
+    ([absent, Call { ..present, is_correction: false }], untrue),
+    ([absent, Call { ..present, is_present: false, is_correction: false }], untrue),
+    ([absent, Call { ..present, member: Person { ..bo, name: "Eve" } }], untrue),
+  ]
+  for (calls, rule) in cases {
+    expect rule == broken_rule(miscounted(), noon, state => {
+      state.count_bo_for_ann()
+      for call in calls { state.record(stamp_at(noon), :called(call)) }
+      state.set_roll_call(stamp_at(noon), none, :roll_call_closed)
+    })
+  }
+}
+
+test "the record can't have a closing while no roll call is running" {
+  expect broken_rule(State {}, noon, state => state.record(stamp_at(noon), :roll_call_closed))
+    == untrue
+}
+
+test "marks move nobody until the closing, and then they have to" {
+  stamp = stamp_at(noon)
+  expect broken_rule(miscounted(), noon, state => state.count_bo_for_ann()) == unrecorded
+  expect unrecorded == broken_rule(miscounted(), noon, state => {
+    state.count_bo_for_ann()
+    state.cancel_roll_call(stamp)
+  })
+
+  expect "closing a roll call counts just those marked"
+    == broken_rule(miscounted(), noon, state => {
+      state.mark("ann", is_marked: true)
+      state.close_roll_call(stamp)
+    })
+}
+
+test "a closing at the bell's very end is too late, though the timer hasn't run" {
+  for (at, status) in [(bell.ends - 1ms, Status.sitting), (bell.ends, Status.suspended)] {
+    var chamber = ringing()
+    chamber.start_roll_call(stamp_at(noon))
+    chamber.mark("ann", is_marked: true)
+    expect is_allowed(chamber, at, state => state.close_roll_call(stamp_at(at)))
+    chamber.close_roll_call(stamp_at(at))
+    expect chamber.status() == status and chamber.count() == 1
+  }
 }
 
 const out_of_step = "in a sitting, the bell rings just while there's no quorum"
@@ -374,7 +444,17 @@ fn suspended() -> State {
   state
 }
 
-type Act = swipe | set_orders | enroll | remove_member | open | resume | adjourn | start | cancel
+type Act =
+  | swipe
+  | set_orders
+  | enroll
+  | remove_member
+  | open
+  | resume
+  | adjourn
+  | start
+  | close
+  | cancel
 
 test "only a clerk changes the chamber, or a door the count" {
   stamp = stamp_at(bell.ends)
@@ -392,7 +472,7 @@ test "only a clerk changes the chamber, or a door the count" {
       before = match act {
         :open => adjourned()
         :resume => suspended()
-        :cancel => marked()
+        :close | :cancel => marked()
         else => sitting()
       }
 
@@ -405,6 +485,7 @@ test "only a clerk changes the chamber, or a door the count" {
         :resume => state.resume(stamp)
         :adjourn => state.adjourn(stamp)
         :start => state.start_roll_call(stamp)
+        :close => state.close_roll_call(stamp)
         :cancel => state.cancel_roll_call(stamp)
       })
 
