@@ -13,8 +13,11 @@ pub fn add_routes(edit router: http.Router<Text>) {
   router.write("POST /roll-call", start)
   router.write("PUT /roll-call/marks/:id", mark)
   router.write("DELETE /roll-call/marks/:id", unmark)
-  router.write("POST /roll-call/close", close)
   router.write("POST /roll-call/cancel", cancel)
+
+  // Closing the largest roll takes about 100 ms, which is too near the usual limit for a slow
+  // machine.
+  router.with(http.Options { cpu: 2s }, group => group.write("POST /roll-call/close", close))
 }
 
 data RollCallReply is Json { started_at: Moment, marked: List<Text> }

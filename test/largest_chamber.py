@@ -56,6 +56,37 @@ def badge(seat):
     return f"{seat:0128}"
 
 
+def restart():
+    global server
+    server.kill()
+    server.wait()
+    server = start()
+    kept.connection = None
+
+
+def read_record():
+    days = sorted({first_day, today()})  # Midnight may have passed.
+    return [row for day in days for row in csv.DictReader(io.StringIO(get(admin, f"/record/{day}")))]
+
+
+def count():
+    return json.loads(get(admin, "/chamber"))["count"]
+
+
+def close_roll_call(event, counted):
+    """Closes one that moves everybody, and returns how many seconds that took."""
+    began = time.monotonic()
+    call(admin, "POST", "/roll-call/close")
+    took = time.monotonic() - began
+    print(f"closing took {took:.2f} s")
+    assert took < 2 and count() == counted
+    *calls, closed = read_record()[-SEATS - 1 :]
+    assert [row["member_id"] for row in calls] == [f"'{seat:064}" for seat in range(SEATS)]
+    assert {(row["event"], row["count"], row["detail"]) for row in calls} == {(event, str(counted), "corrected")}
+    assert closed["event"] == "roll_call_closed"
+    return took
+
+
 def wait_for_change(stream):
     while (line := stream.readline()) != b"event: changed\n":
         assert line, "the stream ended"
@@ -84,11 +115,8 @@ try:
     call(admin, "POST", "/sitting/open")
 
     # Everything is really on the disk.
-    server.kill()
-    server.wait()
-    server = start()
-    kept.connection = None
-    assert json.loads(get(admin, "/chamber"))["count"] == SEATS
+    restart()
+    assert count() == SEATS
     assert len(json.loads(get(admin, "/members"))["members"]) == SEATS
     for path in ["/board", "/speaker"]:
         assert get(admin, path).count("<li>") == SEATS
@@ -106,10 +134,33 @@ try:
     assert time.time() - before_swipe > 2.99
     assert "Sitting suspended" in get(admin, "/board")
 
-    days = sorted({first_day, today()})  # Midnight may have passed.
-    rows = [row for day in days for row in csv.DictReader(io.StringIO(get(admin, f"/record/{day}")))]
+    rows = read_record()
     assert [int(row["number"]) for row in rows] == list(range(1, 2 * SEATS + 6))
     assert [row["event"] for row in rows[-4:]] == ["opened", "left", "bell_started", "suspended"]
+
+    # A roll call moves everybody out, and another moves them back in.
+    call(admin, "POST", "/sitting/adjourn")
+    call(door, "POST", "/swipes", {"badge": badge(0), "direction": "entry"})
+    call(admin, "POST", "/roll-call")
+    took = close_roll_call("called_absent", counted=0)
+    call(admin, "POST", "/roll-call")
+    for_each_seat(lambda seat: call(admin, "PUT", f"/roll-call/marks/{seat:064}"))
+    assert len(json.loads(get(admin, "/roll-call"))["marked"]) == SEATS
+    close_roll_call("called_present", counted=SEATS)
+
+    # The server is killed later and later in a closing, which is all there or not at all.
+    call(admin, "POST", "/roll-call")
+    rows_before = len(read_record())
+    for share in [0.3, 0.6, 0.8, 0.9, 1, 1.2, 1.5]:
+        closer = connect()
+        closer.request("POST", "/roll-call/close", headers=admin)
+        time.sleep(took * share)
+        restart()
+        chamber = json.loads(get(admin, "/chamber"))
+        found = (chamber["count"], chamber["roll_call"], len(read_record()) - rows_before)
+        assert found in [(SEATS, True, 0), (0, False, SEATS + 1)], found
+        if not chamber["roll_call"]:
+            break
 
     server.terminate()
     assert server.wait(30) == 0, "the server didn't stop cleanly"
