@@ -51,6 +51,11 @@ type Step =
   | open
   | resume
   | adjourn
+  | start_roll_call
+  | mark(Who)
+  | unmark(Who)
+  | close_roll_call
+  | cancel_roll_call
   | pause
   | pause_unnoticed  // The disk is full, so the timer has saved nothing when the next step comes.
   | change_clock(Shift)  // and then pause
@@ -82,6 +87,8 @@ data Model {
   ],
   figures: Figures = first_figures,
   status: Text = "sitting",
+  is_calling_roll: Bool = false,
+  marked: Set<Who> = Set(),
   minute: Int = 0,
   bell_ends: Int = 0,
   is_timer_late: Bool = false,  // The last row is a suspension that may not be saved yet.
@@ -116,8 +123,33 @@ fn Model.swipe(edit self, at: Int, way: Way, by: Str) -> Text {
   }
 
   @roll[at].in_since = if way is :entry { some(@roll[at].in_since else @minute) } else { none }
+  _ = @mark(@roll[at].who, is_marked: way is :entry)
   @write(outcome, by, @roll[at])
   outcome
+}
+
+fn Model.mark(edit self, who: Who, is_marked: Bool) -> Text {
+  if not @is_calling_roll { return "409" }
+  if not @roll.any(person => person.who == who) { return "404" }
+  if is_marked { @marked.add(who) } else { _ = @marked.swap_remove(who) }
+  "204"
+}
+
+fn Model.call_roll(edit self) {
+  were_in = @inside().map(person => person.who)
+  for edit person in @roll {
+    person.in_since = if @marked.has(person.who) {
+      some(person.in_since else @minute)
+    } else {
+      none
+    }
+  }
+
+  for person in @roll.sorted_by(person => person.who.name) {
+    is_in = @marked.has(person.who)
+    detail = if is_in == were_in.has(person.who) { "" } else { "corrected" }
+    @write(if is_in { "called_present" } else { "called_absent" }, "admin", person, detail)
+  }
 }
 
 fn Model.run_sitting(edit self, is_allowed: Bool, status: Str, event: Str) -> Text {
@@ -162,12 +194,34 @@ fn Model.act(edit self, step: Step) -> Text {
     :remove_member(who) => {
       at = @roll.find_where(person => person.who == who) else return "404"
       person = @roll.remove(at)
+      _ = @marked.swap_remove(who)
       @write("member_removed", "admin", person)
       "204"
     }
     :open => @run_sitting(@status == "adjourned" and @is_quorate(), "sitting", "opened")
     :resume => @run_sitting(@status == "suspended" and @is_quorate(), "sitting", "resumed")
     :adjourn => @run_sitting(@status != "adjourned", "adjourned", "adjourned")
+    :start_roll_call => {
+      if @is_calling_roll { return "409" }
+      @is_calling_roll = true
+      @marked = Set()
+      @write("roll_call_started", "admin")
+      "204"
+    }
+    :mark(who) => @mark(who, is_marked: true)
+    :unmark(who) => @mark(who, is_marked: false)
+    :close_roll_call | :cancel_roll_call => {
+      if not @is_calling_roll { return "409" }
+      @is_calling_roll = false
+      if step is :close_roll_call {
+        @call_roll()
+        @write("roll_call_closed", "admin")
+      } else {
+        @write("roll_call_cancelled", "admin")
+      }
+
+      "204"
+    }
     :pause | :pause_unnoticed => {
       for _ in 0..pause_minutes {
         @minute += 1
@@ -267,6 +321,11 @@ fn send(admin: TestClient, door: TestClient, step: Step) -> Reply {
     :open => admin.post("/sitting/open", "")
     :resume => admin.post("/sitting/resume", "")
     :adjourn => admin.post("/sitting/adjourn", "")
+    :start_roll_call => admin.post("/roll-call", "")
+    :mark(who) => admin.put("/roll-call/marks/{who.name}", "")
+    :unmark(who) => admin.delete("/roll-call/marks/{who.name}")
+    :close_roll_call => admin.post("/roll-call/close", "")
+    :cancel_roll_call => admin.post("/roll-call/cancel", "")
     :pause | :pause_unnoticed | :change_clock(_) | :power_cut => panic("that isn't a request")
   }
 }
@@ -304,6 +363,7 @@ fn expect_chamber(chamber: Reply, model: Model) {
   expect chamber.int_at("count") == inside.size and chamber.int_at("present.size") == inside.size
   expect chamber.int_at("quorum") == model.quorum()
   expect chamber.json_at("has_quorum") == "{model.is_quorate()}"
+  expect chamber.json_at("roll_call") == "{model.is_calling_roll}"
   for i, person in inside {
     expect chamber.text_at("present.{i}.id") == person.who.name
     expect chamber.text_at("present.{i}.name") == person.name
@@ -332,6 +392,9 @@ fn compare(steps: [Step]) {
     for step in steps {
       expect perform(admin, door, step) == model.apply(step)
       expect_chamber(admin.get("/chamber"), model)
+      if model.is_calling_roll {
+        expect scenes.marked(admin) == model.marked.keys().map(who => copy who.name).sorted()
+      }
     }
 
     scenarios.wait(3s)  // for the timer
@@ -403,4 +466,58 @@ test "the server agrees with the model through a long, busy day" {
   expect wanted.filter(case => not seen.has(case)) == []
   compare(steps)
   compare(steps.filter(step => step is not :change_clock(_)))
+}
+
+// Half of these are a roll call's.
+fn draw_step_with_roll_calls(edit rng: random.Rng) -> Step {
+  who = pick(edit rng, Who.all)
+  match rng.below(50) {
+    0..=5 => :start_roll_call
+    6..=17 => :mark(who)
+    18..=19 => :unmark(who)
+    20..=23 => :close_roll_call
+    24 => :cancel_roll_call
+    else => draw_step(edit rng)
+  }
+}
+
+test "the server agrees with the model through a day of roll calls" {
+  set_time_limit(480s)
+  var rng = random.new(1), steps = List<Step>(), model = Model {}, seen = Set<Text>()
+  for _ in 0..1_500 {
+    step = draw_step_with_roll_calls(edit rng)
+    before = copy model
+    _ = model.apply(step)
+    steps.push(step)
+    if not before.is_calling_roll { continue }
+    if step is :close_roll_call { seen.add("closing from {before.status} to {model.status}") }
+    if step is :power_cut { seen.add("power cut") }
+    for row in model.rows[before.rows.size..] { seen.add(row.split('|').get(1) else "") }
+  }
+
+  wanted = [
+    "closing from adjourned to adjourned",
+    "closing from sitting to sitting",
+    "closing from sitting to bell",
+    "closing from bell to bell",
+    "closing from bell to sitting",
+    "closing from suspended to suspended",
+    "power cut",
+    "entered",
+    "left",
+    "already_in",
+    "unmatched_exit",
+    "enrolled",
+    "member_edited",
+    "member_removed",
+    "orders_set",
+    "opened",
+    "suspended",
+    "resumed",
+    "adjourned",
+    "clock_changed",
+    "roll_call_cancelled",
+  ]
+  expect wanted.filter(case => not seen.has(case)) == []
+  compare(steps)
 }

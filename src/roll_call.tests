@@ -1,4 +1,5 @@
-import server/scenarios { TestClient, kill, wait }
+import tasks
+import server/scenarios { TestClient, kill, power_loss, wait }
 import ./scenes {
   add_account, count, enroll, last_rows, mark_all, marked, present, send_swipe, start_roll_call,
   status, swipe_by_hand, with_server,
@@ -232,5 +233,49 @@ test "the roll is called in ASCII order of id, even if it's empty or there are n
     expect marked(admin) == in_order
     close_now(admin)
     expect last_rows(admin, 9)[..8].map(row => copy row.split('|').list()[3]) == in_order
+  })
+}
+
+test "whatever fails, a closing is all there or not at all" {
+  set_time_limit(120s)
+  with_server(() => {
+    (_, clerk, _) = start_roll_call()
+    mark_all(clerk, ["ann", "di"])
+    reply = simulate(() => clerk.post("/roll-call/close", ""))
+    power_loss()
+    scenarios.start([])
+
+    events = last_rows(clerk, 100).map(row => copy row.split('|').list()[1])
+    added = events[(events.find("roll_call_started") else panic("it was started")) + 1..]
+    if clerk.get("/chamber").json_at("roll_call") == "true" {
+      expect reply.end is not :status(204) and added.is_empty()
+      expect present(clerk) == ["ann", "bo", "cy"] and marked(clerk) == ["ann", "di"]
+    } else {
+      expect present(clerk) == ["ann", "di"]
+      expect added.join(" ")
+        == "called_present called_absent called_absent called_present called_absent roll_call_closed bell_started"
+    }
+  })
+}
+
+test "two closings, a mark and a swipe at once are taken one after another" {
+  set_time_limit(120s)
+  with_server(() => {
+    (admin, clerk, door) = start_roll_call()
+    mark_all(clerk, ["ann", "bo"])
+    statuses = simulate(only: [], () => tasks.map_index(4, i => {
+      reply = match i {
+        0 => clerk.post("/roll-call/close", "")
+        1 => admin.post("/roll-call/close", "")
+        2 => admin.put("/roll-call/marks/ed", "")
+        else => send_swipe(door, "DI", "entry")
+      }
+
+      reply.status()
+    }))
+
+    // Di is counted whichever came first, and Ed just if his mark was in time.
+    expect statuses[..2].sorted() == [204, 409] and statuses[2] is 204 | 409
+    expect present(clerk).join(" ") == if statuses[2] == 204 { "ann bo di ed" } else { "ann bo di" }
   })
 }

@@ -110,5 +110,5 @@ pub fn present(client: TestClient) -> List<Text> {
 // The end of the first day's record. Each row has its time of day, and then the cells after that.
 pub fn last_rows(client: TestClient, n: Size) -> List<Text> {
   rows = csv.rows(client.get("/record/2027-03-01").body, ',')
-  rows.last_items(n).map(cells => "{cells[1][11..19]}|{cells[2..].join("|")}")
+  rows[1..].last_items(n).map(cells => "{cells[1][11..19]}|{cells[2..].join("|")}")
 }
