@@ -220,26 +220,114 @@ fn State.set_mark(edit self, id: Str, is_marked: Bool) {
 
 // Everyone is moved before anything is recorded or judged, so that all of it has the final count.
 pub fn State.close_roll_call(edit self, stamp: Stamp) {
-  _ = @running_roll_call()
-  @suspend_if_due(stamp.now)
-  calls = @roll.all().map(row => @call_of(Person { id: row.key(), name: row.value().name }))
-  for call in calls {
-    if not call.is_correction { continue }
-    if call.is_present {
-      @present.insert(call.member.id, stamp.now.at)
-    } else {
-      @present.remove(call.member.id)
+  claim succeeds == (old @roll_call is not none)
+  claim @roll_call is none
+
+  // Just the marked members are counted, and those who already were keep their time.
+  claim if succeeds {
+    every id: Text {
+      if @roll.has(id) {
+        @present.row(id)
+          == if old @marks.has(id) { some(old @present.row(id) else stamp.now.at) } else { none }
+      }
     }
   }
 
-  for call in calls { @record(stamp, :called(call)) }
+  // A sitting goes by the final count alone. A bell that's still short is the same bell, and one
+  // that has run out isn't undone.
+  claim if succeeds {
+    match (old @status()).at(stamp.now) {
+      :sitting => if @is_quorate() { @status() is :sitting } else { @status() is :ringing(_) }
+      :ringing(bell) => @status() == if @is_quorate() { :sitting } else { :ringing(bell) }
+      :suspended => @status() is :suspended
+      :adjourned => @status() is :adjourned
+    }
+  }
+
+  _ = @running_roll_call()
+  @suspend_if_due(stamp.now)
+  ids = @roll.all().keys()
+  calls = ids.map(id => @call_of(id))
+  @count_marked(ids, stamp.now.at)
+  @record_calls(stamp, calls)
   @set_roll_call(stamp, none, :roll_call_closed)
   @update_bell(stamp.now)
 }
 
-fn State.call_of(self, take member: Person) -> Call {
-  is_present = @marks.has(member.id)
-  Call { is_present, is_correction: is_present != @present.has(member.id), member }
+fn State.call_of(self, id: Str) -> Call {
+  member = @roll.get(id) else panic("the roll has each id that's called")
+  is_present = @marks.has(id)
+  Call {
+    member: Person { id, name: member.name },
+    is_present,
+    is_correction: is_present != @present.has(id),
+  }
+}
+
+fn State.count_marked(edit self, ids: [Text], at: Moment) {
+  claim identical(self, State { ..old self, present: @present })
+    and @present.has_same_origin(old @present)
+  claim every id: Text {
+    @present.row(id)
+      == if ids.has(id) { (old self).since_if_closed(id, at) } else { old @present.row(id) }
+  }
+
+  for done, id in ids {
+    invariant identical(self, State { ..old self, present: @present })
+      and @present.has_same_origin(old @present)
+    invariant every other: Text {
+      @present.row(other)
+        == if ids[..done].has(other) {
+          (old self).since_if_closed(other, at)
+        } else {
+          old @present.row(other)
+        }
+    }
+
+    if not @marks.has(id) {
+      @present.remove(id)
+    } else if not @present.has(id) {
+      @present.insert(id, at)
+    }
+  }
+}
+
+spec fn State.since_if_closed(self, id: Str, at: Moment) -> Moment? {
+  if @marks.has(id) { some(@present.row(id) else at) } else { none }
+}
+
+fn State.record_calls(edit self, stamp: Stamp, calls: [Call]) {
+  claim @has_recorded(old self, stamp, calls)
+
+  for done, call in calls {
+    invariant @has_recorded(old self, stamp, calls[..done])
+
+    @record(stamp, :called(call))
+  }
+}
+
+// Whether this is `before` with a new entry for each of the calls, in order, and nothing else.
+spec fn State.has_recorded(self, before: State, stamp: Stamp, calls: [Call]) -> Bool {
+  identical(self, State {
+    ..before,
+    journal: @journal,
+    last_entry_number: @last_entry_number,
+    times: @times,
+  })
+    and @last_entry_number == before.last_entry_number + calls.size
+    and @journal.has_same_origin(before.journal)
+    and every key: (Moment, Int) {
+      i = key.1 - before.last_entry_number - 1
+      if key.0 == stamp.now.at and 0 <= i < calls.size {
+        before.entry_at(key) is none
+          and @entry_at(key) is some(entry)
+          and entry.event == :called(calls[i])
+          and entry.by == stamp.by
+          and @has_figures_of(entry)
+      } else {
+        identical(@entry_at(key), before.entry_at(key))
+      }
+    }
 }
 
 pub fn State.cancel_roll_call(edit self, stamp: Stamp) {

@@ -64,11 +64,27 @@ fn is_true_call(before: State, after: State, call: Call) -> Bool {
 fn follows_every_call(before: State, after: State, key: (Moment, Int)) -> Bool {
   ids = after.roll.all().keys()
   first = key.1 - ids.size
-  for i, id in ids {
-    if not is_call_of(after.journal.get((key.0, first + i)), id) { return false }
+  first > before.last_entry_number and after.has_calls_from(key.0, first, ids)
+}
+
+fn State.has_calls_from(self, at: Moment, first: Int, ids: [Text]) -> Bool {
+  claim result == every key: (Moment, Int) {
+    if key.0 == at and first <= key.1 < first + ids.size {
+      is_call_of(@entry_at(key), ids[key.1 - first])
+    }
   }
 
-  first > before.last_entry_number
+  for i, id in ids {
+    invariant every key: (Moment, Int) {
+      if key.0 == at and first <= key.1 < first + i {
+        is_call_of(@entry_at(key), ids[key.1 - first])
+      }
+    }
+
+    if not is_call_of(@journal.get((at, first + i)), id) { return false }
+  }
+
+  true
 }
 
 fn is_call_of(row: Entry?, id: Str) -> Bool {
