@@ -2,7 +2,8 @@
 
 An HTTP service that counts the members in a legislature's chamber from their door swipes. When a
 sitting drops below quorum it starts a bell, and if the quorum isn't back before the bell ends, it
-suspends the sitting. It serves a live board, a page for the Speaker, and each day's record as CSV.
+suspends the sitting. It serves a live board, pages for the Speaker and the clerk, and each day's
+record as CSV.
 
 ## Running it
 
@@ -40,10 +41,11 @@ Each role may also use the routes of the roles above it in this table. A door's 
 |-|-|-|
 | anyone | `POST /login` | Takes `name` and `password`, and sets a cookie |
 | board | `GET /board`, `GET /chamber` | Who is present, the count against the quorum, the bell, and whether a roll call is running, as a live page and as JSON |
-| board | `GET /events` | Sends a server-sent event named `changed` at every change |
+| board | `GET /events` | Sends a server-sent event named `changed` at every change. Only clerks get one for a mark |
 | board | `POST /logout`, `POST /password` | The first ends that login, as the pages' "Log out" button does. The second takes `password` and `new_password` |
 | officer | `GET /speaker` | The Speaker's page, which adds absentees and flagged swipes |
 | officer | `GET /record/2027-03-01` | That day's record, for the journal clerk. A clerk's copy also has the codes of unknown badges |
+| clerk | `GET /clerk` | The clerk's page, for the sitting, the figures, swipes by hand and the roll call |
 | clerk | `GET`, `PUT /orders` | The seats, vacancies, fraction and length of the bell |
 | clerk | `GET /members`, `PUT`, `DELETE /members/:id` | The roll. Put a member again to replace their badge |
 | clerk | `POST /members/:id/swipes` | Takes `direction`, to swipe for a member by hand |

@@ -3,6 +3,7 @@ import server/http { Anyone, Request, Response, SignedIn }
 import server/page
 import server/updates
 import server/verbs { Verbs }
+import ./access
 import ./pages
 import ./refusals { Refusals }
 import ./snapshot { Snapshot }
@@ -26,15 +27,20 @@ fn show_chamber(_: SignedIn<Text>, request: Request) -> Snapshot {
   database.read(request, state => snapshot.of(state, now))
 }
 
-fn show_board(_: SignedIn<Text>, request: Request) -> Response {
+fn show_board(caller: SignedIn<Text>, request: Request) -> Response {
   (now, is_refused) = (stopwatch.now(), Refusals.is_swipe_refused())
-  page.html(200, database.read(request, state => pages.board(snapshot.of(state, now), is_refused)))
+  page.html(
+    200,
+    database.read(request, state => pages.board(snapshot.of(state, now), is_refused, caller.role)),
+  )
 }
 
 // Every swipe and every change of the bell adds to the journal, so its last number stands for all
-// that a page shows of the saved data.
+// that a page shows of the saved data, except for the marks. Only the clerks hear of those.
 fn send_changes(caller: SignedIn<Text>, edit out: http.Stream, request: Request) {
   updates.notify_on_change(request, caller.id, edit out, () => {
-    (database.state().last_entry_number, Refusals.is_swipe_refused())
+    state = database.state()
+    marked = if access.is_clerk(caller.role) { state.marks.all().keys() } else { [] }
+    (state.last_entry_number, Refusals.is_swipe_refused(), marked)
   })
 }

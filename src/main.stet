@@ -16,6 +16,7 @@ import ./access { Role }
 import ./accounts
 import ./board
 import ./clerk
+import ./clerk_page
 import ./doors
 import ./record
 import ./refusals { LatestSwipe, Refusals }
@@ -39,6 +40,7 @@ fn add_routes(edit router: http.Router<Text>) {
   accounts.add_routes(edit router)
   board.add_routes(edit router)
   clerk.add_routes(edit router)
+  clerk_page.add_routes(edit router)
   doors.add_routes(edit router)
   record.add_routes(edit router)
   roll_call.add_routes(edit router)

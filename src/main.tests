@@ -13,6 +13,7 @@ const least_roles: List<(Text, Text, Role)> = [
   ("GET", "/chamber", :board),
   ("GET", "/speaker", :officer),
   ("GET", "/record/2027-03-01", :officer),
+  ("GET", "/clerk", :clerk),
   ("GET", "/orders", :clerk),
   ("PUT", "/orders", :clerk),
   ("GET", "/members", :clerk),

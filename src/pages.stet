@@ -1,5 +1,6 @@
-// The HTML of the board and the form for logging in, and the parts that the Speaker's page shares.
+// The HTML of the board and the form for logging in, and the parts that the other pages share.
 import markup
+import ./access
 import ./snapshot { Phase, Snapshot }
 
 fn document(title: Str, content: Html) -> Html {
@@ -19,7 +20,7 @@ fn document(title: Str, content: Html) -> Html {
 
 // A page whose content web/live.js keeps current. A link or a button in it needs an id, to keep the
 // focus.
-pub fn live_document(title: Str, is_swipe_refused: Bool, content: Html) -> Html {
+pub fn live_document(title: Str, is_swipe_refused: Bool, links: Html, content: Html) -> Html {
   warning: Html = if is_swipe_refused {
     `<p id="refused">A swipe could not be saved. The count may be wrong.</p>`
   } else {
@@ -28,10 +29,16 @@ pub fn live_document(title: Str, is_swipe_refused: Bool, content: Html) -> Html 
 
   document(title, """
     <p id="offline" role="alert" hidden>No connection. This page may be out of date.</p>
+    <nav>{links}</nav>
     <form id="log-out" method="post" action="/logout"><button>Log out</button></form>
     <main>{warning}{content}</main>
     <script src="/live.js"></script>
     """)
+}
+
+// The links on the board and the Speaker's page, for an account of this rank.
+pub fn links_for(rank: Int) -> Html {
+  if access.is_clerk(rank) { `<a id="to-clerk" href="/clerk">Clerk's page</a>` } else { "" }
 }
 
 pub fn login(message: Str) -> Html {
@@ -49,18 +56,19 @@ pub fn login(message: Str) -> Html {
   )
 }
 
-pub fn board(chamber: Snapshot, is_swipe_refused: Bool) -> Html {
+pub fn board(chamber: Snapshot, is_swipe_refused: Bool, rank: Int) -> Html {
   names = chamber.present.map(attendee => item(attendee.name))
   live_document(
     "Chamber board",
     is_swipe_refused,
+    links_for(rank),
     "{headline(chamber)}<h2>Present</h2><ul>{names}</ul>",
   )
 }
 
 pub fn item(text: Str) -> Html { "<li>{text}</li>" }
 
-// The status, the time left on the bell, and the count against the quorum.
+// The status, the time left on the bell, the count against the quorum, and any roll call.
 pub fn headline(chamber: Snapshot) -> Html {
   countdown: Html = if chamber.bell is some(bell) {
     """
@@ -70,11 +78,13 @@ pub fn headline(chamber: Snapshot) -> Html {
     ""
   }
 
+  calling: Html = if chamber.roll_call { `<p id="calling">Roll call in progress</p>` } else { "" }
   """
     <header class="{chamber.status.name}">
     <h1>{title_of(chamber.status)}</h1>
     {countdown}
     <p><strong>{chamber.count}</strong> present<br>{against_quorum(chamber.count, chamber.quorum)}</p>
+    {calling}
     </header>
     """
 }

@@ -19,13 +19,16 @@ const max_flags_shown = 20
 
 pub fn add_routes(edit router: http.Router<Text>) { router.read("GET /speaker", show) }
 
-fn show(_: Officer, request: Request) -> Response {
+fn show(officer: Officer, request: Request) -> Response {
   local = settings.Given<Zone>.get()
   (now, is_refused) = (stopwatch.now(), Refusals.is_swipe_refused())
-  page.html(200, database.read(request, state => draw(state, local, now, is_refused)))
+  page.html(
+    200,
+    database.read(request, state => draw(state, local, now, is_refused, officer.caller.role)),
+  )
 }
 
-fn draw(state: State, local: Zone, now: Now, is_swipe_refused: Bool) -> Html {
+fn draw(state: State, local: Zone, now: Now, is_swipe_refused: Bool, rank: Int) -> Html {
   chamber = snapshot.of(state, now)
   today = local.to_local(now.at).date
   present = chamber.present.map(attendee => {
@@ -37,7 +40,7 @@ fn draw(state: State, local: Zone, now: Now, is_swipe_refused: Bool) -> Html {
     .map(((at, entry)) => item("{short_time(local, today, at)} {describe_flag(entry)}"))
 
   day = "{today}"
-  pages.live_document("Speaker's page", is_swipe_refused, """
+  pages.live_document("Speaker's page", is_swipe_refused, pages.links_for(rank), """
     {pages.headline(chamber)}
     {roll_warning(state)}
     <h2>Present ({present.size})</h2><ul>{present}</ul>

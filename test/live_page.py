@@ -216,7 +216,7 @@ def test_a_screen_that_is_logged_out_reloads_to_get_the_form():
 
 
 def test_no_refresh_moves_the_focus_or_scrolls_to_it():
-    for path in ["/board", "/speaker"]:
+    for path in ["/board", "/speaker", "/clerk"]:
         for tag in ["body", "a", "button", "input", "select", "textarea", "summary"]:
             for index in range(len(Tab(PORT, admin, path).texts(tag))):
                 tab = open_tab(path)
@@ -232,7 +232,7 @@ def test_no_refresh_moves_the_focus_or_scrolls_to_it():
 def test_the_focus_stays_on_the_download_link():
     tab = open_tab("/speaker")
     link = ["a", "Download today's record"]
-    tab.focus("a")
+    tab.focus("a", tab.texts("a").index(link[1]))
     swipe("Ann", "exit")
     catch_up(tab)
     assert headline(tab) == ["Quorum bell", "1"] and tab.focused() == link, tab.focused()[0]

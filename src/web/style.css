@@ -12,6 +12,7 @@ header h1 { margin: 0; font-size: max(1.6rem, 4.5vw); }
 header p { margin: 0; font-size: max(1rem, 2.2vw); }
 header strong, #countdown { font-size: max(2.5rem, 8vw); font-weight: 700;
   font-variant-numeric: tabular-nums; }
+#calling { flex-basis: 100%; font-weight: 700; }
 header.sitting { background: #14532d; }
 header.bell { background: #f5b301; color: #1a1400; }
 header.suspended { background: #991b1b; }
@@ -28,5 +29,26 @@ form { display: grid; gap: 1em; max-width: 20em; margin: 15vh auto; }
 label { display: grid; gap: 0.3em; }
 input, button { padding: 0.5em; font: inherit; }
 
+nav { float: left; display: flex; gap: 1em; margin: 0.3em 3vw 0; font-size: 0.8rem; }
 #log-out { justify-content: end; max-width: none; margin: 0.5em 3vw 0; font-size: 0.8rem; }
 #log-out button { padding: 0.2em 0.6em; }
+
+/* The clerk's controls are beside the list, so they stay in sight and never push it down. */
+#desk { display: grid; gap: 1em 3em; align-items: start; }
+@media (min-width: 60em) {
+  #desk { grid-template-columns: 22em 1fr; }
+  #controls { position: sticky; top: 0; max-height: 100vh; overflow-y: auto; }
+}
+#controls { box-sizing: border-box; padding: 0 0.3em 4em; overflow-anchor: none; }
+#controls header { gap: 0.3em 1em; padding: 1em; }
+#controls header h1 { flex-basis: 100%; font-size: 1.6rem; }
+#controls header p { font-size: 1rem; }
+#controls header strong, #controls header #countdown { font-size: 2.5rem; }
+
+#members { columns: auto; }
+#members li { display: flex; flex-wrap: wrap; gap: 0.3em 0.8em; align-items: center; padding: 0.3em;
+  border-bottom: 1px solid #2a3240; }
+#members li > * { flex: 0 0 6.5em; }
+#members li > :first-child { flex: 1 1 10em; }
+#members b { color: #6ee7a0; }
+#members small { color: #aab3c2; }

@@ -1,0 +1,85 @@
+import server/scenarios
+import ./scenes { add_account, enroll, mark_all, send_swipe, start_roll_call, with_server }
+
+with scenarios
+
+// The words of each element with this tag.
+fn texts(html: Str, tag: Str) -> List<Text> {
+  html.split_text("<{tag} ").list()[1..].map(rest => {
+    words = rest.cut_text("</{tag}>").0.split('<').map(part => part.cut('>').1 else "")
+    words.join("").trim().replace("\n", " ")
+  })
+}
+
+test "the clerk sees the bell, and every member in order of name with their mark" {
+  with_server(() => {
+    (_, clerk, door) = start_roll_call()
+    _ = enroll(clerk, "ann", "<Zoe>", "ANN")
+    _ = enroll(clerk, "bo", "de Vries", "BO")
+    _ = send_swipe(door, "CY", "exit")
+    mark_all(clerk, ["bo", "ed"])
+    shown = clerk.get("/clerk").body
+    expect shown.contains("<h1>Quorum bell</h1>") and shown.contains(">4:00<")
+    expect shown.contains("<strong>2</strong> present<br>1 short of a quorum of 3")
+    expect texts(shown, "li") == [
+      "&lt;Zoe&gt; (ann) In Not marked",
+      "Cy (cy) Out Not marked",
+      "de Vries (bo) In Marked",
+      "Di (di) Out Not marked",
+      "Ed (ed) Out Marked",
+    ]
+  })
+}
+
+test "the page says what closing would give, even before there are figures" {
+  with_server(() => {
+    admin = scenes.log_in("admin")
+    _ = enroll(admin, "ann", "Ann", "ANN")
+    expect not admin.get("/clerk").contains("Closing")
+    _ = admin.post("/roll-call", "")
+    expect admin.get("/clerk").contains("Closing would give 0 with no quorum set")
+    _ = scenes.set_seats(admin, 4, 0)
+    mark_all(admin, ["ann"])
+    expect admin.get("/clerk").contains("Closing would give 1 against a quorum of 2")
+  })
+}
+
+test "all three pages say when a roll call is in progress" {
+  with_server(() => {
+    (_, clerk, _) = start_roll_call()
+    paths = ["/board", "/speaker", "/clerk"]
+    for path in paths { expect clerk.get(path).contains("Roll call in progress") }
+    _ = clerk.post("/roll-call/cancel", "")
+    for path in paths { expect not clerk.get(path).contains("Roll call in progress") }
+  })
+}
+
+test "the other pages link to it just for those who may use it" {
+  with_server(() => {
+    admin = scenes.log_in("admin")
+    for role in ["board", "officer", "clerk", "admin"] {
+      client = add_account(admin, "some-{role}", role)
+      may = role == "clerk" or role == "admin"
+      expect client.get("/clerk").status() == if may { 200 } else { 403 }
+      for path in ["/board", "/speaker"] {
+        expect client.get(path).body.contains(`href="/clerk"`) == may
+      }
+    }
+  })
+}
+
+test "only the clerks are told of a mark, and everyone of a roll call's end" {
+  with_server(() => {
+    (admin, clerk, _) = start_roll_call()
+    (other_clerk, speaker) =
+      (admin.stream("/events"), add_account(admin, "speaker", "officer").stream("/events"))
+    _ = (other_clerk.read_for(1s), speaker.read_for(1s))
+    for method in ["PUT", "DELETE"] {
+      _ = clerk.call(method, "/roll-call/marks/ed", "")
+      expect other_clerk.read_for(1s).size == 1 and speaker.read_for(1s).is_empty()
+    }
+
+    _ = clerk.post("/roll-call/cancel", "")
+    expect other_clerk.read_for(1s).size == 1 and speaker.read_for(1s).size == 1
+  })
+}
