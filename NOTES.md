@@ -99,3 +99,5 @@ None.
 - Beside "Close" is the count that closing would give, against the quorum.
 - A refusal is explained in words, which stay until the next press.
 - Neither a press nor a refresh loses the clerk's place in the list, the focus, or figures being typed.
+  If the control that had the focus is gone, it passes to that row or section, or to the row beside a
+  member who was removed, and never to another button.

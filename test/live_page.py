@@ -241,6 +241,54 @@ def test_the_focus_stays_on_the_download_link():
     assert tab.focused() == link, tab.focused()[0]
 
 
+def enroll(id, name):
+    call(admin, "PUT", f"/members/{id}", {"name": name, "badge": id})
+
+
+def test_after_any_change_a_page_is_the_same_as_a_new_one():
+    open_tabs = {path: open_tab(path) for path in ["/board", "/speaker", "/clerk"]}
+    for change in [
+        lambda: call(admin, "POST", "/sitting/adjourn"),
+        lambda: enroll("Cy", "Cy"),
+        lambda: call(admin, "POST", "/roll-call"),
+        lambda: swipe("Ann", "exit"),
+        lambda: enroll("Ann", "Zoe"),
+        lambda: enroll("Cy", "Al"),
+        lambda: call(admin, "DELETE", "/members/Cy"),
+        lambda: enroll("Ann", "Ann"),
+        lambda: call(admin, "POST", "/roll-call/cancel"),
+        lambda: swipe("Ann", "entry"),
+        lambda: call(admin, "POST", "/sitting/open"),
+    ]:
+        change()
+        for path, tab in open_tabs.items():
+            catch_up(tab)
+            assert tab.main() == Tab(PORT, admin, path).main(), path
+
+
+def test_a_refresh_leaves_the_clerks_row_in_the_document():
+    tab = open_tab("/clerk")
+    tab.focus_on("member-Bo")
+    for change in [lambda: enroll("Al", "Al"), lambda: swipe("Bo", "exit"), lambda: call(admin, "DELETE", "/members/Al")]:
+        change()
+        catch_up(tab)
+        assert tab.focused_id() == "member-Bo" and tab.script.value("fake.focusings") == 1
+
+
+def test_the_focus_follows_a_renamed_member_and_goes_beside_a_removed_one():
+    for name, neighbor in [("Axel", "member-Bo"), ("Cy", "member-Bo"), ("Al", "member-Ann")]:
+        enroll("new", "Zoe")
+        tab = open_tab("/clerk")
+        tab.focus_on("member-new")
+        enroll("new", name)
+        tab.wait(5_000)
+        tab.answer_all()
+        assert tab.focused_id() == "member-new"
+        call(admin, "DELETE", "/members/new")
+        catch_up(tab)
+        assert tab.focused_id() == neighbor and tab.script.value("fake.scrolls") == 0
+
+
 start()
 try:
     admin, tabs = log_in(), []

@@ -1,5 +1,5 @@
 // Keeps a page current. The server draws it, so at each change this fetches the same page again and
-// swaps in its <main>. In between, it only counts the bell down.
+// updates <main> to match. In between, it only counts the bell down.
 //
 // It's ES5, with no promises, because that's what the engine in test/live_page.py runs.
 "use strict";
@@ -31,17 +31,61 @@ function show(request, askedAt) {
   // A proxy may answer in the server's place, even with 200.
   var main = request.status === 200 && request.response && request.response.querySelector("main");
   if (!main) return false;
-  replaceMain(main);
+  redraw(main);
   startCountdown(askedAt);
   return true;
 }
 
-// If the keyboard's focus was in the old one, it goes to the element that has the same id.
-function replaceMain(main) {
+function redraw(main) {
   var focused = document.activeElement;
-  document.querySelector("main").replaceWith(main);
-  var successor = focused && focused.id && document.getElementById(focused.id);
-  if (successor && successor !== focused) successor.focus({ preventScroll: true });
+  var successors = focused ? successorsOf(focused) : [];
+  update(document.querySelector("main"), main);
+  if (document.activeElement === focused) return;
+  var successor = successors.map(function (id) { return document.getElementById(id); }).filter(Boolean)[0];
+  if (successor) successor.focus({ preventScroll: true });
+}
+
+// The ids to give the focus to if this element loses it, best first. If it's gone for good, that's
+// its row or section, or the next or previous one. It's never another button, which could then be
+// pressed by mistake.
+function successorsOf(element) {
+  var place = element.closest("[tabindex]");
+  var nearby = place ? [place, place.nextElementSibling, place.previousElementSibling] : [];
+  return [element].concat(nearby).filter(Boolean).map(function (node) { return node.id; });
+}
+
+// Makes `shown` the same as `fresh`. A child that has an id in both stays in the document, and so
+// keeps its scrolling, its caret and a click that's half done. The other children are replaced.
+function update(shown, fresh) {
+  if (shown.isEqualNode(fresh)) return;
+  copyAttributes(shown, fresh);
+
+  var freshIds = Object.create(null), kept = Object.create(null);
+  childrenOf(fresh).forEach(function (node) { freshIds[node.id] = true; });
+  childrenOf(shown).forEach(function (node) {
+    if (node.id && freshIds[node.id]) kept[node.id] = node;
+    else shown.removeChild(node);
+  });
+
+  var next = shown.firstChild;
+  childrenOf(fresh).forEach(function (node) {
+    var old = node.id && kept[node.id];
+    if (old) update(old, node);
+    if (old && old === next) next = next.nextSibling;
+    else shown.insertBefore(old || node, next);
+  });
+}
+
+function childrenOf(element) { return Array.prototype.slice.call(element.childNodes); }
+
+function copyAttributes(shown, fresh) {
+  shown.getAttributeNames().forEach(function (name) {
+    if (!fresh.hasAttribute(name)) shown.removeAttribute(name);
+  });
+  fresh.getAttributeNames().forEach(function (name) {
+    var value = fresh.getAttribute(name);
+    if (shown.getAttribute(name) !== value) shown.setAttribute(name, value);
+  });
 }
 
 // One load at a time, so that an older page can't arrive after a newer one.

@@ -135,6 +135,18 @@ class Tab:
         """Returns the tag and the text of the element that has the keyboard's focus."""
         return self.script.value("[document.activeElement.tag, document.activeElement.textContent]")
 
+    def element(self, id):
+        return f"document.getElementById('{id}')"
+
+    def focus_on(self, id):
+        self.script.run(f"{self.element(id)}.focus({{preventScroll: true}})")
+
+    def focused_id(self):
+        return self.script.value("document.activeElement.id")
+
+    def main(self):
+        return self.script.value("treeOf(document.querySelector('main'))")
+
     def countdown(self):
         return self.script.value("document.getElementById('countdown').textContent")
 

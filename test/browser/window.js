@@ -2,63 +2,109 @@
 // Nothing happens by itself: tab.py moves the clock, and answers the requests and the streams.
 "use strict";
 
-var fake = { now: 0, timers: [], requests: [], streams: [], reloads: 0, focused: null, scrolls: 0 };
+var fake = {
+  now: 0, timers: [], requests: [], streams: [], reloads: 0, focused: null, focusings: 0, scrolls: 0,
+};
 
 // ## Documents. A tree is [tag, attributes, children], and a child is a tree or a text.
+
+function TextNode(text, parent) {
+  this.textContent = text;
+  this.parentNode = parent;
+  Object.seal(this);
+}
 
 function Element(tree, parent) {
   this.tag = tree[0];
   this.attributes = tree[1];
-  this.parent = parent;
-  this.id = this.attributes.id || "";
+  this.parentNode = parent;
   this.hidden = "hidden" in this.attributes;
-  this.dataset = {};
-  Object.keys(this.attributes).forEach(function (name) {
-    if (name.indexOf("data-") !== 0) return;
-    var key = name.slice(5).replace(/-([a-z])/g, function (_, c) { return c.toUpperCase(); });
-    this.dataset[key] = this.attributes[name];
-  }, this);
-  this.children = tree[2].map(function (child) {
-    return typeof child === "string" ? child : new Element(child, this);
+  this.childNodes = tree[2].map(function (child) {
+    return typeof child === "string" ? new TextNode(child, this) : new Element(child, this);
   }, this);
   Object.seal(this);
 }
 
+function treeOf(node) {
+  if (node instanceof TextNode) return node.textContent;
+  return [node.tag, node.attributes, node.childNodes.map(treeOf)];
+}
+
+function beside(node, nodes, step) { return nodes[nodes.indexOf(node) + step] || null; }
+
 Element.prototype = {
+  get id() { return this.attributes.id || ""; },
+  get dataset() {
+    var dataset = {};
+    this.getAttributeNames().forEach(function (name) {
+      if (name.indexOf("data-") !== 0) return;
+      var key = name.slice(5).replace(/-([a-z])/g, function (_, c) { return c.toUpperCase(); });
+      dataset[key] = this.attributes[name];
+    }, this);
+    return dataset;
+  },
+  getAttributeNames: function () { return Object.keys(this.attributes); },
+  hasAttribute: function (name) { return name in this.attributes; },
+  getAttribute: function (name) { return this.hasAttribute(name) ? this.attributes[name] : null; },
+  setAttribute: function (name, value) { this.attributes[name] = String(value); },
+  removeAttribute: function (name) { delete this.attributes[name]; },
+  isEqualNode: function (other) {
+    return JSON.stringify(treeOf(this)) === JSON.stringify(treeOf(other));
+  },
+
+  get children() { return this.childNodes.filter(function (node) { return node instanceof Element; }); },
+  get firstChild() { return this.childNodes[0] || null; },
+  get nextSibling() { return beside(this, this.parentNode.childNodes, 1); },
+  get nextElementSibling() { return beside(this, this.parentNode.children, 1); },
+  get previousElementSibling() { return beside(this, this.parentNode.children, -1); },
   findAll: function (isWanted) {
     return this.children.reduce(function (found, child) {
-      if (typeof child === "string") return found;
       return found.concat(isWanted(child) ? [child] : [], child.findAll(isWanted));
     }, []);
   },
   getElementById: function (id) {
     return this.findAll(function (element) { return element.attributes.id === id; })[0] || null;
   },
-  querySelectorAll: function (tag) {
-    return this.findAll(function (element) { return element.tag === tag; });
+  // A selector is a tag, or an attribute's name in brackets.
+  matches: function (selector) {
+    return selector[0] === "[" ? this.hasAttribute(selector.slice(1, -1)) : this.tag === selector;
   },
-  querySelector: function (tag) { return this.querySelectorAll(tag)[0] || null; },
-  // As in a browser, what isn't an element becomes text, even if it's null.
-  replaceWith: function (other) {
-    var siblings = this.parent.children;
-    if (other instanceof Element) other.parent = this.parent;
-    siblings[siblings.indexOf(this)] = other instanceof Element ? other : String(other);
+  querySelectorAll: function (selector) {
+    return this.findAll(function (element) { return element.matches(selector); });
   },
-  // As in a browser, the body has the focus once the element that had it has left the document.
-  get activeElement() {
-    var found = this.findAll(function (element) { return element === fake.focused; });
-    return found[0] || this.querySelector("body");
+  querySelector: function (selector) { return this.querySelectorAll(selector)[0] || null; },
+  closest: function (selector) {
+    return this.matches(selector) ? this : this.parentNode && this.parentNode.closest(selector);
   },
+
+  // As in a browser, an element loses the focus when it leaves the document, even just to be moved.
+  removeChild: function (node) {
+    if (node.parentNode !== this) throw new Error("that isn't a child");
+    for (var at = fake.focused; at; at = at.parentNode) {
+      if (at === node) fake.focused = null;
+    }
+    this.childNodes.splice(this.childNodes.indexOf(node), 1);
+    node.parentNode = null;
+  },
+  insertBefore: function (node, next) {
+    if (next && next.parentNode !== this) throw new Error("that isn't a child");
+    if (node.parentNode) node.parentNode.removeChild(node);
+    this.childNodes.splice(next ? this.childNodes.indexOf(next) : this.childNodes.length, 0, node);
+    node.parentNode = this;
+  },
+
+  get activeElement() { return fake.focused || this.querySelector("body"); },
   focus: function (options) {
+    var isControl = ["a", "button", "input"].indexOf(this.tag) >= 0;
+    if (!isControl && !this.hasAttribute("tabindex")) return;
     fake.focused = this;
+    fake.focusings += 1;
     if (!(options && options.preventScroll)) fake.scrolls += 1;
   },
   get textContent() {
-    return this.children.map(function (child) {
-      return typeof child === "string" ? child : child.textContent;
-    }).join("");
+    return this.childNodes.map(function (node) { return node.textContent; }).join("");
   },
-  set textContent(text) { this.children = [String(text)]; },
+  set textContent(text) { this.childNodes = [new TextNode(String(text), this)]; },
 };
 
 var document = null;
