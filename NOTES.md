@@ -97,7 +97,10 @@ None.
 - It offers to open, resume or adjourn by the status alone, so opening is offered without a quorum,
   and then refused.
 - Beside "Close" is the count that closing would give, against the quorum.
-- A refusal is explained in words, which stay until the next press.
+- A refusal is explained in words, which stay until the next press. If the service doesn't confirm a
+  press within ten seconds, the page says that it may not have been done.
+- Presses are sent one at a time, in order. If one fails, those waiting behind it aren't sent, and the
+  page names them. A double click is one press.
 - Neither a press nor a refresh loses the clerk's place in the list, the focus, or figures being typed.
   If the control that had the focus is gone, it passes to that row or section, or to the row beside a
   member who was removed, and never to another button.

@@ -1,4 +1,5 @@
-// The clerk's page. Whatever has to outlast a refresh has an id (web/live.js).
+// The clerk's page. Whatever has to outlast a refresh has an id (web/live.js), and each button
+// names the request that web/clerk.js sends for it.
 import markup
 import unicode
 import server/http { Request, Response }
@@ -7,7 +8,7 @@ import server/verbs { Verbs }
 import ./access { Clerk }
 import ./pages
 import ./refusals { Refusals }
-import ./snapshot
+import ./snapshot { Phase }
 import ./state { State, database }
 import ./stopwatch { Now }
 
@@ -21,19 +22,38 @@ fn show(_: Clerk, request: Request) -> Response {
 fn draw(state: State, now: Now, is_swipe_refused: Bool) -> Html {
   chamber = snapshot.of(state, now)
   links: Html = `<a href="/board">Board</a> <a href="/speaker">Speaker's page</a>`
-  pages.live_document("Clerk's page", is_swipe_refused, links, """
+  content: Html = """
     <div id="desk">
     <div id="controls">
     {pages.headline(chamber)}
+    <section id="sitting" tabindex="-1"><h2>Sitting</h2>{sitting(chamber.status)}</section>
     <section id="roll-call" tabindex="-1"><h2>Roll call</h2>{roll_call(state)}</section>
     </div>
     <ul id="members">{members(state)}</ul>
     </div>
-    """)
+    """
+
+  after: Html = `<p id="refusal" role="alert"></p><script src="/clerk.js"></script>`
+  pages.live_document("Clerk's page", is_swipe_refused, links, content, after)
+}
+
+fn button(id: Str, path: Literal, words: Str) -> Html {
+  """
+    <button id="{id}" data-method="POST" data-path="{path}">{words}</button>
+    """
+}
+
+fn sitting(status: Phase) -> List<Html> {
+  adjourn = button("adjourn", "/sitting/adjourn", "Adjourn")
+  match status {
+    :adjourned => [button("open", "/sitting/open", "Open the sitting")]
+    :sitting | :bell => [adjourn]
+    :suspended => [button("resume", "/sitting/resume", "Resume"), adjourn]
+  }
 }
 
 fn roll_call(state: State) -> Html {
-  if state.roll_call is none { return "" }
+  if state.roll_call is none { return button("start", "/roll-call", "Start a roll call") }
   against = if state.quorum() is some(quorum) {
     "against a quorum of {quorum}"
   } else {
@@ -41,7 +61,9 @@ fn roll_call(state: State) -> Html {
   }
 
   """
+    {button("close", "/roll-call/close", "Close")}
     <span id="if-closed">Closing would give {state.marks.size()} {against}</span>
+    {button("cancel", "/roll-call/cancel", "Cancel the roll call")}
     """
 }
 
@@ -59,10 +81,24 @@ fn member(state: State, id: Str, name: Str) -> Html {
 }
 
 fn presence(state: State, id: Str) -> Html {
-  if state.present.has(id) { "<b>In</b>" } else { "<span>Out</span>" }
+  is_in = state.present.has(id)
+  shown: Html = if is_in { "<b>In</b>" } else { "<span>Out</span>" }
+  words = if is_in { "Swipe out" } else { "Swipe in" }
+  direction: Literal = if is_in { "exit" } else { "entry" }
+  path: Url = "/members/{id}/swipes"
+  """
+    {shown} <button id="swipe-{id}" aria-describedby="name-{id}" data-method="POST" data-path="{path}" data-direction="{direction}">{words}</button>
+    """
 }
 
 fn mark(state: State, id: Str) -> Html {
   if state.roll_call is none { return "" }
-  if state.marks.has(id) { "<b>Marked</b>" } else { "<span>Not marked</span>" }
+  is_marked = state.marks.has(id)
+  shown: Html = if is_marked { "<b>Marked</b>" } else { "<span>Not marked</span>" }
+  words = if is_marked { "Unmark" } else { "Mark" }
+  method: Literal = if is_marked { "DELETE" } else { "PUT" }
+  path: Url = "/roll-call/marks/{id}"
+  """
+    {shown} <button id="mark-{id}" aria-describedby="name-{id}" data-method="{method}" data-path="{path}">{words}</button>
+    """
 }

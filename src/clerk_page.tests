@@ -22,11 +22,11 @@ test "the clerk sees the bell, and every member in order of name with their mark
     expect shown.contains("<h1>Quorum bell</h1>") and shown.contains(">4:00<")
     expect shown.contains("<strong>2</strong> present<br>1 short of a quorum of 3")
     expect texts(shown, "li") == [
-      "&lt;Zoe&gt; (ann) In Not marked",
-      "Cy (cy) Out Not marked",
-      "de Vries (bo) In Marked",
-      "Di (di) Out Not marked",
-      "Ed (ed) Out Marked",
+      "&lt;Zoe&gt; (ann) In Swipe out Not marked Mark",
+      "Cy (cy) Out Swipe in Not marked Mark",
+      "de Vries (bo) In Swipe out Marked Unmark",
+      "Di (di) Out Swipe in Not marked Mark",
+      "Ed (ed) Out Swipe in Marked Unmark",
     ]
   })
 }
@@ -42,6 +42,23 @@ test "the page says what closing would give, even before there are figures" {
     mark_all(admin, ["ann"])
     expect admin.get("/clerk").contains("Closing would give 1 against a quorum of 2")
   })
+}
+
+test "the clerk is offered just what fits the status" {
+  with_server(() => {
+    (_, clerk, door) = start_roll_call()
+    expect offers(clerk) == ["Adjourn"]
+    _ = send_swipe(door, "CY", "exit")
+    expect offers(clerk) == ["Adjourn"]
+    scenarios.wait(5m)
+    expect offers(clerk) == ["Resume", "Adjourn"]
+    _ = clerk.post("/sitting/adjourn", "")
+    expect offers(clerk) == ["Open the sitting"]
+  })
+}
+
+fn offers(clerk: scenarios.TestClient) -> List<Text> {
+  texts(clerk.get("/clerk").body.cut_text("</section>").0, "button")
 }
 
 test "all three pages say when a roll call is in progress" {

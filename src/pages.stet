@@ -19,8 +19,14 @@ fn document(title: Str, content: Html) -> Html {
 }
 
 // A page whose content web/live.js keeps current. A link or a button in it needs an id, to keep the
-// focus.
-pub fn live_document(title: Str, is_swipe_refused: Bool, links: Html, content: Html) -> Html {
+// focus. `after` isn't refreshed.
+pub fn live_document(
+  title: Str,
+  is_swipe_refused: Bool,
+  links: Html,
+  content: Html,
+  after: Html = "",
+) -> Html {
   warning: Html = if is_swipe_refused {
     `<p id="refused">A swipe could not be saved. The count may be wrong.</p>`
   } else {
@@ -32,7 +38,7 @@ pub fn live_document(title: Str, is_swipe_refused: Bool, links: Html, content: H
     <nav>{links}</nav>
     <form id="log-out" method="post" action="/logout"><button>Log out</button></form>
     <main>{warning}{content}</main>
-    <script src="/live.js"></script>
+    <script src="/live.js"></script>{after}
     """)
 }
 

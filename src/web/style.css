@@ -52,3 +52,13 @@ nav { float: left; display: flex; gap: 1em; margin: 0.3em 3vw 0; font-size: 0.8r
 #members li > :first-child { flex: 1 1 10em; }
 #members b { color: #6ee7a0; }
 #members small { color: #aab3c2; }
+#members button { padding: 0.3em; }
+
+#controls section { display: flex; flex-wrap: wrap; gap: 0 0.8em; align-items: center; }
+#controls h2 { flex-basis: 100%; }
+#if-closed { flex: 1 1 60%; }
+#cancel { margin-top: 0.8em; }
+
+/* It's seen from anywhere in the list, and moves nothing. */
+#refusal { position: sticky; bottom: 0; margin: 0; background: #fff; color: #991b1b; font-weight: 700; }
+#refusal:not(:empty) { padding: 0.8em 3vw; }

@@ -1,4 +1,4 @@
-"""A stand-in for a browser tab. It runs a page's script in Duktape, against a real server."""
+"""A stand-in for a browser tab. It runs a page's scripts in Duktape, against a real server."""
 import ctypes
 import ctypes.util
 import html.parser
@@ -65,12 +65,19 @@ class Tab:
         self.script.run(pathlib.Path(__file__).with_name("window.js").read_text())
         page = parse(self.get(path).read().decode())
         self.script.run(f"document = new Element({page}, null); location.pathname = '{path}'")
-        source = self.script.value("document.querySelector('script').attributes.src")
-        self.script.run(self.get(source).read().decode())
+        source_of = "function (script) { return script.attributes.src }"
+        for source in self.script.value(f"document.querySelectorAll('script').map({source_of})"):
+            self.script.run(self.get(source).read().decode())
 
     def get(self, path):
+        return self.send("GET", path, None, {})
+
+    def send(self, method, path, body, headers):
         connection = http.client.HTTPConnection("127.0.0.1", self.port, timeout=60)
-        connection.request("GET", path, headers={"accept": "*/*"} | self.headers)
+        browser = {"accept": "*/*", "sec-fetch-site": "same-origin"}
+        if method != "GET":
+            browser["origin"] = f"http://127.0.0.1:{self.port}"
+        connection.request(method, path, body, browser | headers | self.headers)
         return connection.getresponse()
 
     def wait(self, ms):
@@ -82,17 +89,20 @@ class Tab:
 
     def fetch(self):
         """Sends the oldest request to the server, and returns its response, for `deliver`."""
-        assert self.script.value("fake.requests[0].method") == "GET"
+        request = self.script.value("fake.requests[0]")
         try:
-            response = self.get(self.script.value("fake.requests[0].path"))
+            response = self.send(*(request[part] for part in ["method", "path", "body", "headers"]))
         except ConnectionError:
             return 0, None
-        is_html = response.headers["content-type"].startswith("text/html")
-        return response.status, response.read().decode() if is_html else None
+        kind = response.headers.get("content-type", "")
+        if kind.startswith("application/json"):
+            return response.status, json.load(response)
+        return response.status, response.read().decode() if kind.startswith("text/html") else None
 
-    def deliver(self, status, page):
-        tree = parse(page) if page else "null"
-        self.script.run(f"fake.finish(fake.requests[0], {status}, {tree})")
+    def deliver(self, status, content):
+        """The content is the text of a page, a JSON object, or None."""
+        value = parse(content) if isinstance(content, str) else json.dumps(content)
+        self.script.run(f"fake.finish(fake.requests[0], {status}, {value})")
 
     def answer_all(self):
         for _ in range(10):
@@ -140,6 +150,16 @@ class Tab:
 
     def focus_on(self, id):
         self.script.run(f"{self.element(id)}.focus({{preventScroll: true}})")
+
+    def click(self, id, detail=1):
+        self.script.run(f"fake.click({self.element(id)}, {detail})")
+
+    def press(self, id):
+        self.click(id)
+        self.answer_all()
+
+    def text(self, id):
+        return self.script.value(f"{self.element(id)}.textContent")
 
     def focused_id(self):
         return self.script.value("document.activeElement.id")

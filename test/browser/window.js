@@ -1,4 +1,4 @@
-// The few parts of a browser that src/web/live.js uses. Using any other throws, and fails the test.
+// The few parts of a browser that the scripts in src/web use. Using any other throws, and fails the test.
 // Nothing happens by itself: tab.py moves the clock, and answers the requests and the streams.
 "use strict";
 
@@ -18,6 +18,7 @@ function Element(tree, parent) {
   this.tag = tree[0];
   this.attributes = tree[1];
   this.parentNode = parent;
+  this.listeners = [];
   this.hidden = "hidden" in this.attributes;
   this.childNodes = tree[2].map(function (child) {
     return typeof child === "string" ? new TextNode(child, this) : new Element(child, this);
@@ -93,6 +94,7 @@ Element.prototype = {
     node.parentNode = this;
   },
 
+  addEventListener: addListener,
   get activeElement() { return fake.focused || this.querySelector("body"); },
   focus: function (options) {
     var isControl = ["a", "button", "input"].indexOf(this.tag) >= 0;
@@ -105,6 +107,12 @@ Element.prototype = {
     return this.childNodes.map(function (node) { return node.textContent; }).join("");
   },
   set textContent(text) { this.childNodes = [new TextNode(String(text), this)]; },
+};
+
+// Events only have listeners on the document. `detail` is 2 for the second half of a double click.
+fake.click = function (element, detail) {
+  element.focus({ preventScroll: true });
+  fake.fire(document, "click", { target: element, detail: detail });
 };
 
 var document = null;
@@ -136,29 +144,36 @@ fake.wait = function (ms) {
 
 function addListener(name, listener) { this.listeners.push({ name: name, run: listener }); }
 
-fake.fire = function (target, name) {
-  target.listeners.forEach(function (listener) { if (listener.name === name) listener.run({}); });
+fake.fire = function (target, name, event) {
+  target.listeners.forEach(function (listener) { if (listener.name === name) listener.run(event); });
 };
 
-function XMLHttpRequest() { this.listeners = []; }
+function XMLHttpRequest() {
+  this.listeners = [];
+  this.headers = {};
+}
 
 XMLHttpRequest.prototype = {
   addEventListener: addListener,
   open: function (method, path) { this.method = method; this.path = path; },
-  send: function () {
+  setRequestHeader: function (name, value) { this.headers[name] = value; },
+  send: function (body) {
     var request = this;
+    request.body = body || null;
     fake.requests.push(request);
     if (!request.timeout) return;
     setTimeout(function () { fake.finish(request, 0, null); }, request.timeout);
   },
 };
 
-// The status is 0 if no response came, and the tree is null unless the response is HTML.
-fake.finish = function (request, status, tree) {
+// The status is 0 if no response came, and the content is a tree for HTML, an object for JSON, or null.
+fake.finish = function (request, status, content) {
   if (fake.requests.indexOf(request) < 0) return;
   fake.requests.splice(fake.requests.indexOf(request), 1);
   request.status = status;
-  request.response = tree && request.responseType === "document" ? new Element(tree, null) : null;
+  request.response = null;
+  if (request.responseType === "document" && Array.isArray(content)) request.response = new Element(content, null);
+  if (request.responseType === "json" && !Array.isArray(content)) request.response = content;
   fake.fire(request, "loadend");
 };
 
