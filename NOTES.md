@@ -104,3 +104,5 @@ None.
 - Neither a press nor a refresh loses the clerk's place in the list, the focus, or figures being typed.
   If the control that had the focus is gone, it passes to that row or section, or to the row beside a
   member who was removed, and never to another button.
+- A box for a figure follows what's saved, unless something else has been typed in it. Saving sends all
+  five.

@@ -6,6 +6,7 @@ import server/http { Request, Response }
 import server/page
 import server/verbs { Verbs }
 import ./access { Clerk }
+import ./orders { Orders }
 import ./pages
 import ./refusals { Refusals }
 import ./snapshot { Phase }
@@ -28,6 +29,7 @@ fn draw(state: State, now: Now, is_swipe_refused: Bool) -> Html {
     {pages.headline(chamber)}
     <section id="sitting" tabindex="-1"><h2>Sitting</h2>{sitting(chamber.status)}</section>
     <section id="roll-call" tabindex="-1"><h2>Roll call</h2>{roll_call(state)}</section>
+    {figures(state.orders)}
     </div>
     <ul id="members">{members(state)}</ul>
     </div>
@@ -64,6 +66,30 @@ fn roll_call(state: State) -> Html {
     {button("close", "/roll-call/close", "Close")}
     <span id="if-closed">Closing would give {state.marks.size()} {against}</span>
     {button("cancel", "/roll-call/cancel", "Cancel the roll call")}
+    """
+}
+
+// What's saved is also given in words, since the boxes may hold something else.
+fn figures(orders: Orders?) -> Html {
+  saved = if orders is some(given) { "Saved: {given.summary()}" } else { "None are saved yet" }
+  """
+    <form id="figures" autocomplete="off">
+    <h2>Figures</h2>
+    {figure("seats", "Seats", orders?.seats)}
+    {figure("vacancies", "Vacancies", orders?.vacancies)}
+    {figure("numerator", "Fraction's numerator", orders?.fraction.numerator)}
+    {figure("denominator", "Fraction's denominator", orders?.fraction.denominator)}
+    {figure("bell-seconds", "Bell, in seconds", orders?.bell_seconds)}
+    <button id="save">Save the figures</button>
+    <p id="saved">{saved}</p>
+    </form>
+    """
+}
+
+fn figure(id: Str, label: Str, saved: Int?) -> Html {
+  value = if saved is some(number) { "{number}" } else { "" }
+  """
+    <label for="{id}">{label}</label><input id="{id}" inputmode="numeric" value="{value}">
     """
 }
 

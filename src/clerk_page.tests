@@ -36,6 +36,7 @@ test "the page says what closing would give, even before there are figures" {
     admin = scenes.log_in("admin")
     _ = enroll(admin, "ann", "Ann", "ANN")
     expect not admin.get("/clerk").contains("Closing")
+    expect admin.get("/clerk").body.contains(`<input id="seats" inputmode="numeric" value="">`)
     _ = admin.post("/roll-call", "")
     expect admin.get("/clerk").contains("Closing would give 0 with no quorum set")
     _ = scenes.set_seats(admin, 4, 0)

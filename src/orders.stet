@@ -33,3 +33,8 @@ pub fn Orders.quorum(self) -> Int {
 }
 
 pub fn Orders.bell_period(self) -> Duration { Duration.from_seconds(@bell_seconds) }
+
+pub fn Orders.summary(self) -> Text {
+  fraction = "{@fraction.numerator}/{@fraction.denominator}"
+  "{@seats} seats, {@vacancies} vacant, quorum {fraction}, bell {@bell_seconds} s"
+}

@@ -109,10 +109,7 @@ fn detail(local: Zone, event: Event, shows_badges: Bool) -> Text {
       if shows_badges { "{swipe.direction.name} with badge {badge}" } else { swipe.direction.name }
     }
     :bell_started(bell) | :clock_changed(bell) => "until {timestamp(local, bell.ends)}"
-    :orders_set(orders) => {
-      fraction = "{orders.fraction.numerator}/{orders.fraction.denominator}"
-      "{orders.seats} seats, {orders.vacancies} vacant, quorum {fraction}, bell {orders.bell_seconds} s"
-    }
+    :orders_set(orders) => orders.summary()
     :called(call) if call.is_correction => "corrected"
     else => ""
   }

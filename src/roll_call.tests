@@ -70,7 +70,7 @@ test "a roll call outlasts a crash, and canceling it moves nobody" {
     }
 
     officer = add_account(admin, "officer", "officer")
-    expect officer.get("/roll-call").status() == 403
+    for path in ["/roll-call", "/clerk"] { expect officer.get(path).status() == 403 }
     expect officer.put("/roll-call/marks/bo", "").status() == 403
 
     expect clerk.post("/roll-call/cancel", "").status() == 204

@@ -179,6 +179,77 @@ def test_a_double_click_is_one_press():
     assert get("/roll-call")["marked"] == ["ann", "bo"]
 
 
+def test_two_clerks_see_each_others_marks_and_keep_what_they_type():  # Case 7.
+    first, second, board = open_tab(), open_tab(second_clerk), open_tab(path="/board")
+    for id in ["ann", "bo"]:
+        first.press(f"mark-{id}")
+        catch_up(second)
+    assert first.focused_id() == "mark-bo"
+    for tab in [first, second]:
+        assert [tab.text(f"mark-{name.lower()}") for name in NAMES] == ["Unmark"] * 2 + ["Mark"] * 3
+        assert tab.text("if-closed") == "Closing would give 2 against a quorum of 3"
+    assert board.text("calling") == "Roll call in progress" and board.texts("strong") == ["3"]
+
+    second.type("vacancies", "5")
+    swipe("di", "entry")
+    for tab in [first, second]:
+        catch_up(tab)
+        assert tab.texts("strong") == ["4"]
+    assert second.boxes() == ["5", "5", "3", "5", "240"] and second.focused_id() == "vacancies"
+    assert second.script.value("fake.focusings") == 1  # So the caret hasn't moved either.
+
+    second.press("save")
+    assert second.text("refusal") == "“Save the figures” was refused: must have fewer vacancies than seats."
+    assert first.text("refusal") == "" and get("/orders")["orders"] == ORDERS
+    assert second.text("saved") == "Saved: 5 seats, 0 vacant, quorum 3/5, bell 240 s"
+    assert second.boxes()[1] == "5"
+
+
+def test_a_box_follows_what_is_saved_unless_it_has_been_typed_in():
+    tab = open_tab()
+    tab.type("seats", " 07")
+    tab.type("vacancies", "")
+    call(admin, "PUT", "/orders", ORDERS | {"seats": 6, "vacancies": 1, "bell_seconds": 60})
+    refresh(tab)
+    assert tab.boxes() == [" 07", "", "3", "5", "60"]
+
+    for id, text in [("vacancies", "2"), ("numerator", "1"), ("denominator", "3")]:
+        tab.type(id, text)
+    tab.click("save")
+    tab.type("bell-seconds", "9")  # before the reply
+    tab.answer_all()
+    third = {"numerator": 1, "denominator": 3}
+    assert get("/orders")["orders"] == {"seats": 7, "vacancies": 2, "fraction": third, "bell_seconds": 60}
+
+    call(admin, "PUT", "/orders", ORDERS)
+    refresh(tab)
+    assert tab.boxes() == ["5", "0", "3", "5", "9"]
+
+
+def test_a_bad_figure_is_named():
+    for id, text, why in [
+        ("seats", "five", "seats: must be a whole number"),
+        ("seats", "5.5", "seats: must be a whole number"),
+        ("vacancies", "", "vacancies: must be a whole number"),
+        ("vacancies", "-1", "vacancies: must be 0 to 9999"),
+        ("numerator", "6", "fraction: can't be more than 1"),
+        ("denominator", "0", "fraction denominator: must be 1 to 1000000"),
+        ("bell-seconds", "0", "bell seconds: must be 1 to 86400"),
+    ]:
+        tab = open_tab()
+        tab.type(id, text)
+        tab.press("save")
+        assert tab.text("refusal") == f"“Save the figures” was refused: {why}.", tab.text("refusal")
+    assert get("/orders")["orders"] == ORDERS
+
+
+def test_only_the_form_for_logging_out_leaves_the_page():
+    tab = open_tab()
+    tab.press("save")
+    tab.script.run(f"fake.click({tab.element('log-out')}.querySelector('button'), 1)")
+    assert tab.script.value("fake.formsSent") == ["log-out"] and tab.requests_waiting() == 0
+
+
 with open("server.log", "a") as log:
     settings = {"ADMIN_NAME": "admin", "ADMIN_PASSWORD": PASSWORD}
     server = subprocess.Popen([os.environ["PROGRAM"]], env=os.environ | settings, stdout=subprocess.PIPE, stderr=log)

@@ -146,6 +146,10 @@ try:
     call(admin, "POST", "/roll-call")
     for_each_seat(lambda seat: call(admin, "PUT", f"/roll-call/marks/{seat:064}"))
     assert len(json.loads(get(admin, "/roll-call"))["marked"]) == SEATS
+    began = time.monotonic()
+    page = get(admin, "/clerk")
+    print(f"the clerk's page has {len(page)} characters, and took {time.monotonic() - began:.2f} s")
+    assert page.count(">Unmark<") == SEATS
     close_roll_call("called_present", counted=SEATS)
 
     # The server is killed later and later in a closing, which is all there or not at all.

@@ -47,8 +47,13 @@ function explain(request) {
   var reply = request.response;
   if (request.status === 404 && reply) return "was refused: that member isn't on the roll.";
   if (request.status === 507) return "was refused: the service has no room to save it.";
-  if (request.status < 500 && reply && reply.message) return "was refused: " + reply.message + ".";
+  if (request.status < 500 && reply && reply.message) return "was refused: " + inWords(reply) + ".";
   return "may not have been done: the service didn't confirm it. Check before you press again.";
+}
+
+// A message about one figure begins with its name in the JSON, such as `bell_seconds`.
+function inWords(reply) {
+  return reply.field ? reply.message.replace(reply.field, reply.field.replace(/[._]/g, " ")) : reply.message;
 }
 
 var lastPlace = null;
@@ -66,3 +71,25 @@ document.addEventListener("click", function (event) {
   var direction = button.dataset.direction;
   press(what, button.dataset.method, button.dataset.path, direction && { direction: direction });
 });
+
+document.addEventListener("submit", function (event) {
+  if (event.target.id !== "figures") return;
+  event.preventDefault();
+  press(document.getElementById("save").textContent, "PUT", "/orders", {
+    seats: readFigure("seats"),
+    vacancies: readFigure("vacancies"),
+    fraction: { numerator: readFigure("numerator"), denominator: readFigure("denominator") },
+    bell_seconds: readFigure("bell-seconds"),
+  });
+});
+
+// What isn't a whole number is sent as it is, for the service to refuse.
+function readFigure(id) {
+  var box = document.getElementById(id);
+  if (!/^\s*-?\d+\s*$/.test(box.value)) return box.value;
+
+  // Or else "05" would still look typed once 5 is saved.
+  var number = Number(box.value);
+  if (box.value !== String(number)) box.value = String(number);
+  return number;
+}

@@ -58,6 +58,15 @@ function successorsOf(element) {
 // keeps its scrolling, its caret and a click that's half done. The other children are replaced.
 function update(shown, fresh) {
   if (shown.isEqualNode(fresh)) return;
+
+  // A box follows what's saved, unless something else has been typed in it.
+  if (shown.tagName === "INPUT") {
+    var text = shown.value === shown.defaultValue ? fresh.defaultValue : shown.value;
+    copyAttributes(shown, fresh);
+    if (shown.value !== text) shown.value = text;
+    return;
+  }
+
   copyAttributes(shown, fresh);
 
   var freshIds = Object.create(null), kept = Object.create(null);

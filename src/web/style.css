@@ -59,6 +59,10 @@ nav { float: left; display: flex; gap: 1em; margin: 0.3em 3vw 0; font-size: 0.8r
 #if-closed { flex: 1 1 60%; }
 #cancel { margin-top: 0.8em; }
 
+#figures { grid-template-columns: 1fr 7em; gap: 0.4em; align-items: center; max-width: none; margin: 0; }
+#figures input { min-width: 0; padding: 0.3em; }
+#figures h2, #save, #saved { grid-column: 1 / -1; }
+
 /* It's seen from anywhere in the list, and moves nothing. */
 #refusal { position: sticky; bottom: 0; margin: 0; background: #fff; color: #991b1b; font-weight: 700; }
 #refusal:not(:empty) { padding: 0.8em 3vw; }

@@ -158,6 +158,13 @@ class Tab:
         self.click(id)
         self.answer_all()
 
+    def type(self, id, text):
+        self.focus_on(id)
+        self.script.run(f"{self.element(id)}.value = {json.dumps(text)}")
+
+    def boxes(self):
+        return self.script.value("document.querySelectorAll('input').map(function (box) { return box.value })")
+
     def text(self, id):
         return self.script.value(f"{self.element(id)}.textContent")
 

@@ -4,6 +4,7 @@
 
 var fake = {
   now: 0, timers: [], requests: [], streams: [], reloads: 0, focused: null, focusings: 0, scrolls: 0,
+  formsSent: [],
 };
 
 // ## Documents. A tree is [tag, attributes, children], and a child is a tree or a text.
@@ -19,6 +20,7 @@ function Element(tree, parent) {
   this.attributes = tree[1];
   this.parentNode = parent;
   this.listeners = [];
+  this.typed = null;
   this.hidden = "hidden" in this.attributes;
   this.childNodes = tree[2].map(function (child) {
     return typeof child === "string" ? new TextNode(child, this) : new Element(child, this);
@@ -35,6 +37,11 @@ function beside(node, nodes, step) { return nodes[nodes.indexOf(node) + step] ||
 
 Element.prototype = {
   get id() { return this.attributes.id || ""; },
+  get tagName() { return this.tag.toUpperCase(); },
+  // As in a browser, a box shows its attribute until its value is set, by typing or by a script.
+  get defaultValue() { return this.attributes.value; },
+  get value() { return this.typed === null ? this.defaultValue : this.typed; },
+  set value(text) { this.typed = String(text); },
   get dataset() {
     var dataset = {};
     this.getAttributeNames().forEach(function (name) {
@@ -113,6 +120,11 @@ Element.prototype = {
 fake.click = function (element, detail) {
   element.focus({ preventScroll: true });
   fake.fire(document, "click", { target: element, detail: detail });
+  var form = element.tag === "button" && element.closest("form");
+  if (!form) return;
+  var isPrevented = false;
+  fake.fire(document, "submit", { target: form, preventDefault: function () { isPrevented = true; } });
+  if (!isPrevented) fake.formsSent.push(form.id);
 };
 
 var document = null;
