@@ -279,3 +279,41 @@ test "two closings, a mark and a swipe at once are taken one after another" {
     expect present(clerk).join(" ") == if statuses[2] == 204 { "ann bo di ed" } else { "ann bo di" }
   })
 }
+
+// Case 8. test/largest_chamber.py times it, on the built program.
+test "a power cut during the closing of 10,000 leaves all of it or none" {
+  set_time_limit(480s)
+  with_server(() => {
+    admin = scenes.log_in("admin")
+    for i in 0..10_000 {
+      _ = enroll(admin, "m{i}", "Member", "B{i}")
+      _ = swipe_by_hand(admin, "m{i}", "entry")
+    }
+
+    _ = admin.post("/roll-call", "")
+    var outcomes = Set<Bool>()
+
+    // Each cut comes later than the last, until one finds the closing on the disk.
+    for tenths in 1..=30 {
+      scenarios.set_disk_fault(:slow(500ms))
+      _ = tasks.all(
+        () => admin.post("/roll-call/close", ""),
+        () => {
+          wait(100ms * tenths)
+          power_loss()
+        },
+      )
+
+      scenarios.set_disk_fault(:ok)
+      scenarios.start([])
+      chamber = admin.get("/chamber")
+      is_running = chamber.json_at("roll_call") == "true"
+      absent = admin.get("/record/2027-03-01").body.count("called_absent")
+      expect (chamber.int_at("count"), absent) == if is_running { (10_000, 0) } else { (0, 10_000) }
+      outcomes.add(is_running)
+      if not is_running { break }
+    }
+
+    expect outcomes.size == 2
+  })
+}
