@@ -1,7 +1,11 @@
 # Notes
 
 ## Open questions
-None.
+The spec doesn't settle this. It says what the service does today.
+
+- **Should a roll call that was left running expire?** It doesn't. If one is forgotten overnight and
+  closed the next day, it counts the members who were marked and haven't swiped out since. Cancel it,
+  and start another.
 
 ## Rules that must always hold
 1. A member is counted at most once, however many times they swipe in.

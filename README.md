@@ -33,6 +33,9 @@ Open http://localhost:8080/board in a browser and log in. Then ring the bell, an
     api GET /chamber
     api GET /record/$(TZ=Europe/Oslo date +%F)
 
+At http://localhost:8080/clerk, the clerk can enter the figures, run the sitting, swipe for a member
+and call the roll.
+
 ## Routes
 
 Each role may also use the routes of the roles above it in this table. A door's key only sends swipes.
@@ -60,6 +63,13 @@ Each role may also use the routes of the roles above it in this table. A door's 
 A swipe's `outcome` is `entered`, `left`, `already_in`, `unmatched_exit` or `unknown_badge`, and the
 last two are flagged. A door that retries should send an `Idempotency-Key` header, and wait for one
 swipe's reply before it sends the next.
+
+## Calling the roll
+
+Someone who leaves without swiping is still counted. To put the count right, start a roll call on
+the clerk's page, mark each member who is in the room, and close it. Until then, marks move nobody,
+and swipes count as usual. An entry also marks its member, and an exit unmarks them. Closing counts
+just the marked members, and then judges the quorum once. A bell doesn't wait for it.
 
 ## Replacing a door's key
 
@@ -105,6 +115,14 @@ snapshot.stet and record.stet):
 - An adjourned sitting can be opened, and a suspended one resumed, just when there's a quorum. Any
   sitting can be adjourned, any member removed, and new figures are always taken. Enrolling is
   refused only for another member's badge, or a full roll.
+- A roll call can be started just when none is running, and closed or canceled just when one is. Any
+  member can then be marked or unmarked, which changes nothing else. Starting and canceling move
+  nobody (9).
+- In a roll call, a swipe marks or unmarks its own member and nobody else. A member who is removed
+  loses their mark, and enrolling or editing one changes no mark.
+- Closing counts just the marked members. Those who stay keep their `since`, and the rest get the
+  time of closing. The sitting then goes by the final count. A bell that's still short is the same
+  bell, and a suspension stays, even one that was only due (9).
 - Within one run of the service, a bell runs out within a second of its end by the stopwatch,
   whatever the clock shows, and its time left is as close (5). With the clock left alone, it runs
   out just when the record's time reaches its end, and that's the suspension's date.
@@ -117,25 +135,29 @@ into the JSON, the HTML or the file unharmed, is only tested.
 
 **Proved for every route and the timer,** including any that's added later, and also checked before
 each change is saved (`State.rules` in src/state.stet):
-- Only members on the roll are counted.
+- Only members on the roll are counted or marked, and a roll call begins and ends with nobody marked.
+- A closing leaves counted just the members who were marked, and nothing but a closing, a swipe or a
+  removal moves anyone (9). It has an entry for every member, in order of id, which truly says
+  whether they're present and whether it moved them. `roll_call_closed` comes straight after those.
 - Business goes on only with a quorum, and the bell rings only without one. A bell starts only in a
   sitting that had a quorum until then, and its end by the stopwatch is set one bell period later
   and never moved (4). The clock's time for that end only moves to follow a change of the clock.
 - A suspension only follows a bell that has run out, with no quorum in all that time. Once it has,
   nothing can happen in the chamber, not even an adjournment, until the suspension is in the record,
   dated at the bell's end (5).
-- Each change to who is present, the roll, the figures or the sitting adds an entry that says so.
-  Each new entry is of something that happened, and has the true time, count and quorum. So a
-  member's badge is never recorded as unknown. No entry is changed or removed (6).
-- Only a clerk or an admin changes the roll or the figures, or opens, resumes or adjourns a sitting,
-  and only they and the doors swipe. A change that opens or resumes one does nothing else (7). This
-  holds because the caller is checked in every such change, by the role or key that the library
-  reports.
+- Each change to who is present, the roll, the figures or the sitting adds an entry that says so, as
+  does a roll call's start or end. Each new entry is of something that happened, and has the true
+  time, count and quorum. So a member's badge is never recorded as unknown. No entry is changed or
+  removed (6).
+- Only a clerk or an admin changes the roll or the figures, runs a roll call, or opens, resumes or
+  adjourns a sitting, and only they and the doors swipe. A door changes a mark only by that member's
+  swipe. A change that opens or resumes a sitting does nothing else that's recorded (7). This holds because the
+  caller is checked in every such change, by the role or key that the library reports.
 - The entry for a member's swipe doesn't hold their badge (8).
 
 These are about each change, so they say nothing of entries that an earlier version wrote. That an
-event is written just once, the order of a swipe's entry and its bell's, and whom an entry names as
-its cause, are only tested.
+event is written just once, the order of a swipe's or a closing's entries and the bell's, and whom an
+entry names as its cause, are only tested.
 
 **Only checked as it runs:** that the roll has at most 10,000 members, that no two share a badge,
 and the limits on what a request may hold.
@@ -145,9 +167,12 @@ and the limits on what a request may hold.
 - That the stopwatch is read rightly, that a change of the clock is saved for a restart, and that a
   suspension is dated as the clock read at the bell's end when it was also changed afterward. The
   tests change a simulated clock, and compare each bell with the time that really passed.
+- That a closing is saved all at once or not at all (9). It's one change to the store, and the tests
+  cut a simulated disk's power during one, with five members and with 10,000.
+- That closing a roll call of 10,000 takes under two seconds. It has taken about 0.15.
 - Who may use each route, and who is said to have made each door.
-- That no reply tells an officer or the board a member's badge, or tells a stranger about the
-  chamber (8). Two runs that differ only in the secret are compared byte for byte.
+- That no reply tells an officer or the board a member's badge or mark, or tells a stranger about
+  the chamber (8). Two runs that differ only in the secret are compared byte for byte.
 - The pages, their warning of a refused swipe, the events, and which entries a day's CSV has.
 
 The tests compare the server's replies, its board and every cell of its record with a plain model,
@@ -155,9 +180,10 @@ with times to the minute. They also race doors against each other, cut the power
 of 10,000 and a door's 100,000 swipes through the built program.
 
 test/live_page.py runs src/web/live.js on the built server's pages and events, and checks the count,
-the countdown, the keyboard's focus and the warning of a lost connection. It uses the Duktape
-engine, with a small stand-in for a browser in test/browser, and is skipped on a machine without
-libduktape.
+the countdown, the keyboard's focus and the warning of a lost connection. test/clerk_page.py presses
+the clerk's buttons and types figures. Both use the Duktape engine, with a small stand-in for a
+browser in test/browser, and are skipped on a machine without libduktape.
 
 **Not tested:** the pages in a real browser, and so the style sheet, and a change of a real
-machine's clock.
+machine's clock. The stand-in has no layout, so for the clerk's place in the list, the tests only
+show that a row stays in the document and that no script scrolls.
