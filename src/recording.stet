@@ -75,12 +75,6 @@ fn State.has_calls_from(self, at: Moment, first: Int, ids: [Text]) -> Bool {
   }
 
   for i, id in ids {
-    invariant every key: (Moment, Int) {
-      if key.0 == at and first <= key.1 < first + i {
-        is_call_of(@entry_at(key), ids[key.1 - first])
-      }
-    }
-
     if not is_call_of(@journal.get((at, first + i)), id) { return false }
   }
 
