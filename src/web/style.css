@@ -18,7 +18,7 @@ header.bell { background: #f5b301; color: #1a1400; }
 header.suspended { background: #991b1b; }
 
 #offline, #refused { position: sticky; top: 0; padding: 0.6em; background: #fff; color: #991b1b;
-  font-size: max(1.2rem, 2.5vw); font-weight: 700; text-align: center; }
+  font-size: max(1.2rem, 2.5vw); font-weight: 700; text-align: center; z-index: 1; }
 
 ul { columns: 13em; margin: 0; padding: 0; list-style: none; line-height: 1.5; }
 ul.wide { columns: 1; }
