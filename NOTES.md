@@ -1,11 +1,16 @@
 # Notes
 
 ## Open questions
-The spec doesn't settle this. It says what the service does today.
-
-- **Should a roll call that was left running expire?** It doesn't. If one is forgotten overnight and
-  closed the next day, it counts the members who were marked and haven't swiped out since. Cancel it,
-  and start another.
+**Should an undo be let off rules 4, 5 and 7?** Its ticket says that whatever the swipe did to the
+bell or the sitting is undone with it. Where that would break one of those rules, the service keeps
+the rule, so the quorum is always judged as after any other swipe:
+- If the swipe started a bell that has since run out, the suspension stays until the clerk resumes
+  (5, 7).
+- If the swipe started a bell, and the chamber is still short after the undo, that bell rings on to
+  the same end (4, 5).
+- If the swipe stopped a bell, and the undo leaves the sitting short, a new bell gets a whole period.
+  The old one doesn't come back, since the count didn't stay below quorum for all of it (5). If there's
+  still a quorum, no bell rings (4).
 
 ## Rules that must always hold
 1. A member is counted at most once, however many times they swipe in.
@@ -15,9 +20,9 @@ The spec doesn't settle this. It says what the service does today.
    below quorum without one.
 5. A sitting is suspended only after a whole bell period has really passed below quorum, and then it
    always is, whatever is done to the clock while the service runs.
-6. Each swipe, each start and end of a roll call, and each change to the count, the roll, the figures
-   or the sitting, is in the record with the true count and quorum. Nothing in the record is ever
-   changed or removed.
+6. Each swipe or undo, each start and end of a roll call, and each change to the count, the roll, the
+   figures or the sitting, is in the record with the true count and quorum. Nothing in the record is
+   ever changed or removed.
 7. Only the doors and the clerks can change the count or the marks, and only the clerks the roll, the
    quorum, the sitting or a roll call. Opening or resuming a sitting is never a side effect of
    something else.
@@ -25,6 +30,9 @@ The spec doesn't settle this. It says what the service does today.
    sees the chamber without logging in.
 9. Closing a roll call leaves counted exactly the members then marked, all at once or not at all,
    even through a power cut. Until then, marks move nobody.
+10. An undo moves that one member, and nobody else.
+11. A swipe is undone at most once, and a door's swipe never is.
+12. Data that an earlier version saved still opens.
 
 ## Other rules
 - A rise in the quorum rings the bell, as when a vacancy is filled and leaves a sitting short.
@@ -82,7 +90,7 @@ The spec doesn't settle this. It says what the service does today.
 - While none is running, every route of a roll call but the one that starts it gets 409, even for an
   id that isn't on the roll. An id that no member could have always gets 404.
 - Swipes still count at once. Any entry also marks its member and any exit unmarks them, whatever its
-  outcome, and the latest swipe or mark wins.
+  outcome, and the latest swipe, undo or mark wins.
 - A member who is removed loses their mark, and a new one starts unmarked. A new name or badge leaves
   the mark alone.
 - Closing judges the quorum once, on the final count, which may start a bell or stop one. A bell
@@ -96,10 +104,24 @@ The spec doesn't settle this. It says what the service does today.
   closed it. A member whom it moved has the detail `corrected`. None is flagged.
 - All three pages say "Roll call in progress" while one is. A mark sends an event to the clerks alone.
 
+### Undoing a swipe
+- Any clerk may undo a member's latest swipe, if it was made by hand and moved them in or out. That
+  lasts through a restart, until the member swipes again, whatever the outcome, or is removed, a roll
+  call starts or ends, or the sitting is adjourned. A mark, a new name or badge, new figures, a
+  suspension, and opening or resuming a sitting don't end it.
+- With nothing to undo, the reply is 409, or 404 for an id that isn't on the roll. Undoing a swipe
+  doesn't make the one before it the latest. Swipes saved before there was an undo can't be undone.
+- The member gets back the `since` and the mark that they had just before the swipe, even if a clerk
+  has marked or unmarked them since.
+- The record keeps the swipe's row, and gains `swipe_undone`, and then any row for the bell. It names
+  the member and the clerk who undid it, has the swipe's direction as its detail, and isn't flagged.
+
 ### The clerk's page
 - The other two pages link to it, for clerks and admins.
 - It offers to open, resume or adjourn by the status alone, so opening is offered without a quorum,
   and then refused.
+- A member's row has "Undo" just while there's something to undo, and its other buttons don't shift
+  when that comes or goes.
 - Beside "Close" is the count that closing would give, against the quorum.
 - A refusal is explained in words, which stay until the next press. If the service doesn't confirm a
   press within ten seconds, the page says that it may not have been done.

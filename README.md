@@ -71,6 +71,9 @@ the clerk's page, mark each member who is in the room, and close it. Until then,
 and swipes count as usual. An entry also marks its member, and an exit unmarks them. Closing counts
 just the marked members, and then judges the quorum once. A bell doesn't wait for it.
 
+A roll call that's left running doesn't expire. If one is forgotten overnight and closed the next day,
+it counts the members who were marked and haven't swiped out since. So cancel it, and start another.
+
 ## Replacing a door's key
 
 An admin who makes a door sees its key, and the key goes on working after their account is removed.
