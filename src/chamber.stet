@@ -57,13 +57,20 @@ pub fn State.remove_member(edit self, stamp: Stamp, id: Str) {
   @roll.remove(id)
   @present.remove(id)
   @marks.remove(id)
+  @undoable.remove(id)
   @record(stamp, :member_removed(person))
   @update_bell(stamp.now)
 }
 
 // ## Swipes
 
-pub fn State.swipe(edit self, stamp: Stamp, id: Str, direction: Direction) -> Outcome {
+pub fn State.swipe(
+  edit self,
+  stamp: Stamp,
+  id: Str,
+  direction: Direction,
+  is_by_hand: Bool = false,
+) -> Outcome {
   // Any member's swipe is taken.
   claim succeeds == old @roll.has(id)
   claim if succeeds { @follows_swipe(old self, id, direction, result) }
@@ -87,6 +94,12 @@ pub fn State.swipe(edit self, stamp: Stamp, id: Str, direction: Direction) -> Ou
   person = @person(id)
   @suspend_if_due(stamp.now)
   outcome = outcome_of(direction, @present.has(id))
+  if is_by_hand and outcome is :entered | :left {
+    @undoable.put(id, Standing { since: @present.get(id), is_marked: @marks.has(id) })
+  } else {
+    @undoable.remove(id)
+  }
+
   if outcome is :entered { @present.insert(id, stamp.now.at) }
   if outcome is :left { @present.remove(id) }
   if @roll_call is not none { @set_mark(id, is_marked: direction is :entry) }
@@ -120,6 +133,22 @@ pub fn State.swipe_badge(edit self, stamp: Stamp, badge: Str, direction: Directi
   @suspend_if_due(stamp.now)
   @record(stamp, :swiped(Swipe { direction, outcome: :unknown_badge, member: none, badge }))
   :unknown_badge
+}
+
+// Puts a member back where they stood before their latest swipe. The bell then goes by the count,
+// as it always does, so this never brings an old bell back or ends a suspension (NOTES.md says
+// why).
+pub fn State.undo_swipe(edit self, stamp: Stamp, id: Str) {
+  person = @person(id)
+  earlier =
+    @undoable.get(id) else fail error.conflict("there's no swipe to undo", code: "nothing_to_undo")
+  direction: Direction = if earlier.since is none { :entry } else { :exit }
+  @suspend_if_due(stamp.now)
+  @undoable.remove(id)
+  if earlier.since is some(since) { @present.put(id, since) } else { @present.remove(id) }
+  if @roll_call is not none { @set_mark(id, earlier.is_marked) }
+  @record(stamp, :swipe_undone(Undo { member: person, direction }))
+  @update_bell(stamp.now)
 }
 
 // This reads the roll itself, and not its index of badges.
@@ -342,6 +371,7 @@ pub fn State.cancel_roll_call(edit self, stamp: Stamp) {
 fn State.set_roll_call(edit self, stamp: Stamp, roll_call: RollCall?, take event: Event) {
   @roll_call = roll_call
   @marks.clear()
+  @undoable.clear()
   @record(stamp, event)
 }
 
@@ -394,6 +424,7 @@ pub fn State.adjourn(edit self, stamp: Stamp) {
   }
 
   @suspend_if_due(stamp.now)
+  @undoable.clear()
   @set_status(stamp, :adjourned, :adjourned)
 }
 

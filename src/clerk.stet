@@ -20,6 +20,7 @@ pub fn add_routes(edit router: http.Router<Text>) {
   router.write("PUT /members/:id", put_member)
   router.write("DELETE /members/:id", delete_member)
   router.write("POST /members/:id/swipes", swipe_by_hand)
+  router.write("POST /members/:id/swipes/undo", undo_swipe)
 }
 
 // A route's `Clerk` has already tested the role, but `State.rules` needs it tested in the change.
@@ -86,6 +87,15 @@ data SwipeReply is Json { outcome: Outcome }
 fn swipe_by_hand(clerk: Clerk, request: Request, id: MemberId, form: SwipeForm) -> Response {
   watch = Timekeeper.stopwatch()
   database.write(request, clerk.caller, (state, tx) => {
-    http.json_of(200, SwipeReply { outcome: state.swipe(stamp(tx, watch), id, form.direction) })
+    outcome = state.swipe(stamp(tx, watch), id, form.direction, is_by_hand: true)
+    http.json_of(200, SwipeReply { outcome })
+  })
+}
+
+fn undo_swipe(clerk: Clerk, request: Request, id: MemberId) -> Response {
+  watch = Timekeeper.stopwatch()
+  database.write(request, clerk.caller, (state, tx) => {
+    state.undo_swipe(stamp(tx, watch), id)
+    http.empty(204)
   })
 }

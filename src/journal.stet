@@ -16,6 +16,9 @@ pub type Outcome = entered | left | already_in | unmatched_exit | unknown_badge
 // member's could copy it.
 pub data Swipe { direction: Direction, outcome: Outcome, member: Person?, badge: Text? = none }
 
+// A swipe by hand that a clerk took back. `direction` is the swipe's.
+pub data Undo { member: Person, direction: Direction }
+
 // What closing a roll call found of one member. It's a correction if that moved them in or out.
 pub data Call { member: Person, is_present: Bool, is_correction: Bool }
 
@@ -36,12 +39,14 @@ pub type Event =
   | roll_call_cancelled
   | called(Call)
   | roll_call_closed
+  | swipe_undone(Undo)
 
 pub fn Event.member(self) -> Person? {
   match self {
     :swiped(swipe) => swipe.member
     :enrolled(person) | :member_edited(person) | :member_removed(person) => person
     :called(call) => call.member
+    :swipe_undone(undo) => undo.member
     else => none
   }
 }

@@ -20,6 +20,7 @@ const least_roles: List<(Text, Text, Role)> = [
   ("PUT", "/members/eve", :clerk),
   ("DELETE", "/members/eve", :clerk),
   ("POST", "/members/eve/swipes", :clerk),
+  ("POST", "/members/eve/swipes/undo", :clerk),
   ("POST", "/sitting/open", :clerk),
   ("POST", "/sitting/resume", :clerk),
   ("POST", "/sitting/adjourn", :clerk),
@@ -68,6 +69,8 @@ fn set_up(name: Str) -> Customer {
   _ = enroll(clerk, name, name, "{name}-badge")
   _ = send_swipe(door, "{name}-badge", "entry")
   _ = clerk.post("/sitting/open", "")
+  _ = scenes.swipe_by_hand(clerk, name, "exit")
+  _ = clerk.post("/members/{name}/swipes/undo", "")
   _ = scenes.swipe_by_hand(clerk, name, "exit")
   scenarios.wait(1s)
   _ = send_swipe(door, "{name}-badge", "entry")

@@ -100,6 +100,7 @@ fn name_of(event: Event) -> Text {
     :roll_call_cancelled => "roll_call_cancelled"
     :called(call) => if call.is_present { "called_present" } else { "called_absent" }
     :roll_call_closed => "roll_call_closed"
+    :swipe_undone(_) => "swipe_undone"
   }
 }
 
@@ -111,6 +112,7 @@ fn detail(local: Zone, event: Event, shows_badges: Bool) -> Text {
     :bell_started(bell) | :clock_changed(bell) => "until {timestamp(local, bell.ends)}"
     :orders_set(orders) => orders.summary()
     :called(call) if call.is_correction => "corrected"
+    :swipe_undone(undo) => undo.direction.name
     else => ""
   }
 }

@@ -45,6 +45,7 @@ fn has_happened(before: State, after: State, now: Now, event: Event) -> Bool {
     }
     :roll_call_cancelled | :roll_call_closed => ends_roll_call(before, after)
     :called(call) => ends_roll_call(before, after) and is_true_call(before, after, call)
+    :swipe_undone(undo) => is_true_undo(before, after, undo)
   }
 }
 
@@ -105,6 +106,19 @@ fn is_true_swipe(before: State, after: State, swipe: Swipe) -> Bool {
     }
 }
 
+// It uses up the swipe, puts its member back as they were, and leaves everyone else alone.
+fn is_true_undo(before: State, after: State, undo: Undo) -> Bool {
+  id = undo.member.id
+  earlier = before.undoable.get(id) else return false
+  after.has_on_roll(undo.member)
+    and not after.undoable.has(id)
+    and (undo.direction is :entry) == (earlier.since is none)
+    and after.present.get(id) == earlier.since
+    and (after.roll_call is none or after.marks.has(id) == earlier.is_marked)
+    and after.present.all_changes(before.present, (moved, _, _) => moved == id)
+    and after.marks.all_changes(before.marks, (marked, _, _) => marked == id)
+}
+
 fn State.has_on_roll(self, person: Person) -> Bool { @roll.get(person.id)?.name == person.name }
 
 // Whether there's a new entry for each thing that changed. `is_true_entry` checks their details.
@@ -112,9 +126,13 @@ fn is_recorded(before: State, after: State, now: Moment) -> Bool {
   // A closing has an entry for everyone on the roll, which `follows_every_call` checks in one pass.
   is_roll_called = is_closing(before, after)
   has_moves = after.present.all_changes(before.present, (id, was_since, since) => {
-    (since is none or (was_since is none and since == now))
-      and ((is_roll_called and after.roll.has(id))
-        or has_new(before, after, event => is_move_of(event, id)))
+    if since is none or (was_since is none and since == now) {
+      (is_roll_called and after.roll.has(id))
+        or has_new(before, after, event => is_move_of(event, id))
+    } else {
+      // Only an undo gives anyone an earlier time.
+      has_new(before, after, event => event is :swipe_undone(undo) and undo.member.id == id)
+    }
   })
 
   has_roll = after.roll.all_changes(before.roll, (id, _, _) => {
@@ -161,6 +179,7 @@ fn begins_with_suspension(before: State, after: State) -> Bool {
 fn is_move_of(event: Event, id: Str) -> Bool {
   match event {
     :swiped(swipe) => swipe.member?.id == id
+    :swipe_undone(undo) => undo.member.id == id
     :member_removed(person) => person.id == id
     else => false
   }

@@ -6,7 +6,7 @@ import error
 import server/saved_state { Tx }
 import server/store
 import ./access { Role }
-import ./journal { Call, Direction, Entry, Event, Journal, Outcome, Person, Stamp, Swipe }
+import ./journal { Call, Direction, Entry, Event, Journal, Outcome, Person, Stamp, Swipe, Undo }
 import ./orders { Orders, max_seats }
 import ./roll { Member, MemberId, Roll }
 import ./status { Bell, Status }
@@ -17,6 +17,9 @@ const status_key = 0
 const time_key = 0
 
 pub data RollCall { started_at: Moment }
+
+// Where one member stands. `since` is none if they're out.
+pub data Standing { since: Moment?, is_marked: Bool }
 
 pub type State {
   pub readonly roll: Roll = store.Table(),  // by member id
@@ -32,6 +35,9 @@ pub type State {
 
   pub readonly roll_call: RollCall? = none,                   // none unless one is running
   pub readonly marks: store.Table<Text, ()> = store.Table(),  // the ids that it has marked present
+
+  // For each member whose latest swipe can be undone, where they stood just before it.
+  pub readonly undoable: store.Table<Text, Standing> = store.Table(),
 
   // The time of the latest change to the chamber, for the rules, which can't read the stopwatch.
   times: store.Table<Int, Now, store.Unsaved> = store.Table(),
@@ -55,6 +61,7 @@ pub State is saved_state.Stored {
       last_entry_number: _,
       roll_call,
       marks,
+      undoable: _,
       times,
     } = after
 

@@ -1,0 +1,178 @@
+// Undoing a swipe that was made by hand.
+import server/scenarios { TestClient, kill, move_clock, wait }
+import ./scenes {
+  add_account, add_door, count, enroll, last_rows, log_in, mark_all, marked, present, send_swipe,
+  status, swipe_by_hand, with_server,
+}
+
+with scenarios
+
+// As the ticket's cases begin: a sitting of five seats, whose quorum is three. All but Ed came in
+// by a door at 08:00, and it's now 09:00. Returns the admin, a clerk and the door.
+fn sit_for_an_hour() -> (TestClient, TestClient, TestClient) {
+  move_clock(-1h)
+  admin = log_in("admin")
+  (clerk, door) = (add_account(admin, "clerk", "clerk"), add_door(admin, "North"))
+  orders = `{"seats":5,"vacancies":0,"fraction":{"numerator":3,"denominator":5},"bell_seconds":240}`
+  expect clerk.put("/orders", orders).int_at("quorum") == 3
+  for name in ["Ann", "Bo", "Cy", "Di", "Ed"] {
+    _ = enroll(clerk, name.lower_ascii(), name, name.upper_ascii())
+  }
+
+  for badge in ["ANN", "BO", "CY", "DI"] { _ = send_swipe(door, badge, "entry") }
+  expect clerk.post("/sitting/open", "").status() == 204
+  wait(1h)
+  (admin, clerk, door)
+}
+
+// Returns the reply's status.
+fn undo(client: TestClient, id: Str) -> Int {
+  client.post("/members/{id}/swipes/undo", "").status()
+}
+
+// The ticket's case 1.
+test "another clerk undoes an exit once, and the member gets their time back" {
+  with_server(() => {
+    (admin, clerk, door) = sit_for_an_hour()
+    before = clerk.get("/chamber").body
+    _ = swipe_by_hand(clerk, "di", "exit")
+    expect undo(add_account(admin, "second", "clerk"), "di") == 204
+
+    chamber = clerk.get("/chamber")
+    expect chamber.body == before and chamber.int_at("count") == 4
+    expect chamber.text_at("present.3.since").starts_with("2027-03-01T08:00:00")
+    expect last_rows(clerk, 2)
+      == ["09:00:00|left||di|Di|clerk|3|3|", "09:00:00|swipe_undone||di|Di|second|4|3|exit"]
+    expect undo(clerk, "di") == 409
+    expect send_swipe(door, "DI", "exit").text_at("outcome") == "left"
+  })
+}
+
+// Case 2.
+test "an entry can be undone after a crash, and others stay where they are now" {
+  with_server(() => {
+    (_, clerk, door) = sit_for_an_hour()
+    _ = swipe_by_hand(clerk, "ed", "entry")
+    _ = send_swipe(door, "BO", "exit")
+    kill()
+    scenarios.start([])
+    expect undo(clerk, "ed") == 204
+    expect present(clerk) == ["ann", "cy", "di"] and status(clerk) == "sitting"
+    expect last_rows(clerk, 1) == ["09:00:00|swipe_undone||ed|Ed|clerk|3|3|entry"]
+  })
+}
+
+// Di leaves by the door, and at 09:00 the clerk swipes Cy out. Returns the clerk and the door.
+fn start_bell_by_hand() -> (TestClient, TestClient) {
+  (_, clerk, door) = sit_for_an_hour()
+  _ = send_swipe(door, "DI", "exit")
+  _ = swipe_by_hand(clerk, "cy", "exit")
+  expect status(clerk) == "bell"
+  (clerk, door)
+}
+
+// Case 3.
+test "undoing the exit that started a bell stops it" {
+  with_server(() => {
+    (clerk, _) = start_bell_by_hand()
+    wait(10s)
+    expect undo(clerk, "cy") == 204
+    expect count(clerk) == 3 and status(clerk) == "sitting"
+    expect last_rows(clerk, 4) == [
+      "09:00:00|left||cy|Cy|clerk|2|3|",
+      "09:00:00|bell_started|||||2|3|until 2027-03-01T09:04:00+00:00",
+      "09:00:10|swipe_undone||cy|Cy|clerk|3|3|exit",
+      "09:00:10|quorum_restored|||||3|3|",
+    ]
+  })
+}
+
+// Case 4.
+test "an undo that leaves the sitting short starts a bell" {
+  with_server(() => {
+    (_, clerk, door) = sit_for_an_hour()
+    _ = swipe_by_hand(clerk, "ed", "entry")
+    for badge in ["BO", "CY"] { _ = send_swipe(door, badge, "exit") }
+    expect count(clerk) == 3
+    expect undo(clerk, "ed") == 204 and count(clerk) == 2
+    expect last_rows(clerk, 2) == [
+      "09:00:00|swipe_undone||ed|Ed|clerk|2|3|entry",
+      "09:00:00|bell_started|||||2|3|until 2027-03-01T09:04:00+00:00",
+    ]
+  })
+}
+
+// Case 5.
+test "an undo gives back the mark that the member had" {
+  with_server(() => {
+    (_, clerk, _) = sit_for_an_hour()
+    _ = clerk.post("/roll-call", "")
+    mark_all(clerk, ["ann"])
+    for (id, direction) in [("ann", "exit"), ("bo", "exit"), ("ed", "entry")] {
+      _ = swipe_by_hand(clerk, id, direction)
+      expect undo(clerk, id) == 204
+    }
+
+    expect count(clerk) == 4 and marked(clerk) == ["ann"]
+  })
+}
+
+// Case 6.
+test "an undo that's refused changes nothing" {
+  with_server(() => {
+    (admin, clerk, door) = sit_for_an_hour()
+    expect undo(clerk, "ann") == 409 and undo(clerk, "zed") == 404
+    _ = swipe_by_hand(clerk, "ed", "entry")
+    expect undo(add_account(admin, "officer", "officer"), "ed") == 403
+    expect send_swipe(door, "ED", "entry").text_at("outcome") == "already_in"
+    expect undo(clerk, "ed") == 409
+
+    _ = swipe_by_hand(clerk, "di", "exit")
+    _ = clerk.post("/roll-call", "")
+    expect undo(clerk, "di") == 409
+    expect present(clerk) == ["ann", "bo", "cy", "ed"]
+    expect not clerk.get("/record/2027-03-01").contains("swipe_undone")
+  })
+}
+
+// ## Where a rule about the bell outranks putting things back
+
+test "an undo doesn't end a suspension, even one that the swipe led to" {
+  with_server(() => {
+    (clerk, _) = start_bell_by_hand()
+    wait(5m)
+    expect undo(clerk, "cy") == 204 and status(clerk) == "suspended"
+    expect last_rows(clerk, 2)
+      == ["09:04:00|suspended|||||2|3|", "09:05:00|swipe_undone||cy|Cy|clerk|3|3|exit"]
+    expect clerk.post("/sitting/resume", "").status() == 204
+  })
+}
+
+test "the swipe's bell rings on to the same end, if the undo leaves the chamber short" {
+  with_server(() => {
+    (clerk, door) = start_bell_by_hand()
+    wait(1m)
+    _ = send_swipe(door, "BO", "exit")
+    expect undo(clerk, "cy") == 204 and status(clerk) == "bell"
+    wait(4m)
+    expect last_rows(clerk, 2)
+      == ["09:01:00|swipe_undone||cy|Cy|clerk|2|3|exit", "09:04:00|suspended|||||2|3|"]
+  })
+}
+
+test "undoing the entry that stopped a bell starts a whole new one, or none if there's a quorum" {
+  (minutes, is_di_back) = (each(1, 5), each(false, true))  // The first bell was to end at 09:04.
+  with_server(() => {
+    (clerk, door) = start_bell_by_hand()
+    _ = swipe_by_hand(clerk, "ed", "entry")
+    wait(1m * minutes)
+    if is_di_back { _ = send_swipe(door, "DI", "entry") }
+    expect undo(clerk, "ed") == 204
+    if is_di_back {
+      expect status(clerk) == "sitting"
+    } else {
+      expect last_rows(clerk, 1)
+        == ["09:0{minutes}:00|bell_started|||||2|3|until 2027-03-01T09:0{minutes + 4}:00+00:00"]
+    }
+  })
+}
