@@ -45,6 +45,7 @@ data Figures { seats: Seats, vacancies: Vacancies, share: Share, bell: BellLengt
 type Step =
   | swipe(Badge, Way)
   | swipe_by_hand(Who, Way)
+  | undo(Who)
   | figures(Figures)
   | put_member(Who, Badge)
   | remove_member(Who)
@@ -77,6 +78,9 @@ fn clock(minute: Int) -> Text {
 
 data Person { who: Who, name: Text, badge: Badge, in_since: Int? = none }
 
+// A swipe that can be undone, and how its member stood just before it.
+data Slip { who: Who, way: Way, in_since: Int?, was_marked: Bool }
+
 // It starts as `compare` sets the server up. `rows` is what the record should gain.
 data Model {
   roll: List<Person> = [
@@ -89,6 +93,7 @@ data Model {
   status: Text = "sitting",
   is_calling_roll: Bool = false,
   marked: Set<Who> = Set(),
+  slips: List<Slip> = [],
   minute: Int = 0,
   bell_ends: Int = 0,
   is_timer_late: Bool = false,  // The last row is a suspension that may not be saved yet.
@@ -122,6 +127,7 @@ fn Model.swipe(edit self, at: Int, way: Way, by: Str) -> Text {
     if was_in { "left" } else { "unmatched_exit" }
   }
 
+  @slips.retain(slip => slip.who != @roll[at].who)
   @roll[at].in_since = if way is :entry { some(@roll[at].in_since else @minute) } else { none }
   _ = @mark(@roll[at].who, is_marked: way is :entry)
   @write(outcome, by, @roll[at])
@@ -172,7 +178,18 @@ fn Model.act(edit self, step: Step) -> Text {
     }
     :swipe_by_hand(who, way) => {
       at = @roll.find_where(person => person.who == who) else return "404"
-      @swipe(at, way, "admin")
+      slip = Slip { who, way, in_since: @roll[at].in_since, was_marked: @marked.has(who) }
+      outcome = @swipe(at, way, "admin")
+      if outcome == "entered" or outcome == "left" { @slips.push(slip) }
+      outcome
+    }
+    :undo(who) => {
+      at = @roll.find_where(person => person.who == who) else return "404"
+      slip = @slips.remove(@slips.find_where(each_slip => each_slip.who == who) else return "409")
+      @roll[at].in_since = slip.in_since
+      _ = @mark(who, slip.was_marked)
+      @write("swipe_undone", "admin", @roll[at], slip.way.name)
+      "204"
     }
     :figures(given) => {
       if given.vacancies >= given.seats { return "400" }
@@ -195,16 +212,21 @@ fn Model.act(edit self, step: Step) -> Text {
       at = @roll.find_where(person => person.who == who) else return "404"
       person = @roll.remove(at)
       _ = @marked.swap_remove(who)
+      @slips.retain(slip => slip.who != who)
       @write("member_removed", "admin", person)
       "204"
     }
     :open => @run_sitting(@status == "adjourned" and @is_quorate(), "sitting", "opened")
     :resume => @run_sitting(@status == "suspended" and @is_quorate(), "sitting", "resumed")
-    :adjourn => @run_sitting(@status != "adjourned", "adjourned", "adjourned")
+    :adjourn => {
+      if @status != "adjourned" { @slips = [] }
+      @run_sitting(@status != "adjourned", "adjourned", "adjourned")
+    }
     :start_roll_call => {
       if @is_calling_roll { return "409" }
       @is_calling_roll = true
       @marked = Set()
+      @slips = []
       @write("roll_call_started", "admin")
       "204"
     }
@@ -213,6 +235,7 @@ fn Model.act(edit self, step: Step) -> Text {
     :close_roll_call | :cancel_roll_call => {
       if not @is_calling_roll { return "409" }
       @is_calling_roll = false
+      @slips = []
       if step is :close_roll_call {
         @call_roll()
         @write("roll_call_closed", "admin")
@@ -315,6 +338,7 @@ fn send(admin: TestClient, door: TestClient, step: Step) -> Reply {
     :swipe(badge, way) => send_swipe(door, badge.code(), way.name)
     :swipe_by_hand(who, way) =>
       admin.post("/members/{who.name}/swipes", json.object().put("direction", way.name).finish())
+    :undo(who) => admin.post("/members/{who.name}/swipes/undo", "")
     :figures(given) => put_figures(admin, given)
     :put_member(who, badge) => enroll(admin, who.name, name_for(who, badge), badge.code())
     :remove_member(who) => admin.delete("/members/{who.name}")
@@ -518,6 +542,61 @@ test "the server agrees with the model through a day of roll calls" {
     "clock_changed",
     "roll_call_cancelled",
   ]
+  expect wanted.filter(case => not seen.has(case)) == []
+  compare(steps)
+}
+
+// Over half of these are swipes by hand and undos.
+fn draw_step_with_undos(edit rng: random.Rng) -> Step {
+  who = pick(edit rng, Who.all)
+  match rng.below(20) {
+    0..=5 => :swipe_by_hand(who, pick(edit rng, Way.all))
+    6..=10 => :undo(who)
+    11..=14 => draw_step_with_roll_calls(edit rng)
+    else => draw_step(edit rng)
+  }
+}
+
+test "the server agrees with the model through a day of undos" {
+  set_time_limit(480s)
+  var rng = random.new(1), steps = List<Step>(), model = Model {}, seen = Set<Text>()
+  for _ in 0..2_000 {
+    step = draw_step_with_undos(edit rng)
+    before = copy model
+    answer = model.apply(step)
+    steps.push(step)
+    if step is :undo(_) and answer == "204" {
+      seen.add("undo from {before.status} to {model.status}")
+      if before.marked != model.marked { seen.add("undo of a mark") }
+    }
+
+    for slip in before.slips {
+      fate = if model.slips.has(slip) { "outlasts" } else { "ends with" }
+      if step is :power_cut { seen.add("{fate} power cut") }
+      for row in model.rows[before.rows.size..] {
+        seen.add("{fate} {row.split('|').get(1) else ""}")
+      }
+    }
+  }
+
+  changes = [
+    "adjourned to adjourned",
+    "sitting to sitting",
+    "sitting to bell",
+    "bell to bell",
+    "bell to sitting",
+    "suspended to suspended",
+  ]
+  outlasted = ["power cut", "member_edited", "orders_set", "opened", "suspended", "resumed"]
+  ends = [
+    "entered", "left", "already_in", "unmatched_exit", "member_removed", "adjourned",
+    "roll_call_started", "roll_call_closed", "roll_call_cancelled",
+  ]
+
+  wanted = changes.map(change => "undo from {change}")
+    + outlasted.map(event => "outlasts {event}")
+    + ends.map(event => "ends with {event}")
+    + ["undo of a mark"]
   expect wanted.filter(case => not seen.has(case)) == []
   compare(steps)
 }

@@ -1,5 +1,6 @@
 // Undoing a swipe that was made by hand.
-import server/scenarios { TestClient, kill, move_clock, wait }
+import tasks
+import server/scenarios { TestClient, kill, move_clock, power_loss, wait }
 import ./scenes {
   add_account, add_door, count, enroll, last_rows, log_in, mark_all, marked, present, send_swipe,
   status, swipe_by_hand, with_server,
@@ -132,6 +133,57 @@ test "an undo that's refused changes nothing" {
     expect undo(clerk, "di") == 409
     expect present(clerk) == ["ann", "bo", "cy", "ed"]
     expect not clerk.get("/record/2027-03-01").contains("swipe_undone")
+  })
+}
+
+test "a mark since the swipe doesn't stop the undo, or outlast it" {
+  with_server(() => {
+    (_, clerk, _) = sit_for_an_hour()
+    _ = clerk.post("/roll-call", "")
+    _ = swipe_by_hand(clerk, "ann", "exit")
+    mark_all(clerk, ["ann", "bo"])
+    expect undo(clerk, "ann") == 204 and marked(clerk) == ["bo"]
+  })
+}
+
+test "two undos and a door's swipe at once undo the clerk's swipe at most once" {
+  set_time_limit(120s)
+  with_server(() => {
+    (admin, clerk, door) = sit_for_an_hour()
+    _ = swipe_by_hand(clerk, "ed", "entry")
+    statuses = simulate(only: [], () => tasks.map_index(3, i => match i {
+      0 => undo(clerk, "ed")
+      1 => undo(admin, "ed")
+      else => send_swipe(door, "ED", "entry").status()
+    }))
+
+    // The door's swipe stands, whichever came first.
+    expect present(clerk).has("ed")
+    events = last_rows(clerk, 3).map(row => copy row.split('|').list()[1]).join(" ")
+    if statuses.has(204) {
+      expect statuses.sorted() == [200, 204, 409] and events == "entered swipe_undone entered"
+    } else {
+      expect statuses == [409, 409, 200] and events == "opened entered already_in"
+    }
+  })
+}
+
+test "whatever fails, an undo that's tried again is done just once" {
+  set_time_limit(120s)
+  with_server(() => {
+    (clerk, _) = start_bell_by_hand()
+    _ = clerk.post("/roll-call", "")
+    _ = swipe_by_hand(clerk, "ed", "entry")
+    reply = simulate(() => clerk.post("/members/ed/swipes/undo", ""))
+    power_loss()
+    scenarios.start([])
+
+    was_saved = not present(clerk).has("ed")
+    expect was_saved or reply.end is not :status(204)
+    expect marked(clerk).has("ed") != was_saved
+    expect undo(clerk, "ed") == if was_saved { 409 } else { 204 }
+    record = clerk.get("/record/2027-03-01").body
+    expect record.count("swipe_undone") == 1 and record.count("bell_started") == 2
   })
 }
 
