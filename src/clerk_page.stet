@@ -102,7 +102,7 @@ fn members(state: State) -> List<Html> {
 // The id tells apart two members who have the same name.
 fn member(state: State, id: Str, name: Str) -> Html {
   """
-    <li id="member-{id}" tabindex="-1"><span id="name-{id}">{name} <small>({id})</small></span> {presence(state, id)} {mark(state, id)}</li>
+    <li id="member-{id}" tabindex="-1"><span id="name-{id}">{name} <small>({id})</small></span> {presence(state, id)} {mark(state, id)} {undo(state, id)}</li>
     """
 }
 
@@ -126,5 +126,14 @@ fn mark(state: State, id: Str) -> Html {
   path: Url = "/roll-call/marks/{id}"
   """
     {shown} <button id="mark-{id}" aria-describedby="name-{id}" data-method="{method}" data-path="{path}">{words}</button>
+    """
+}
+
+// With nothing to undo, a gap of the button's size keeps the row's other buttons where they are.
+fn undo(state: State, id: Str) -> Html {
+  if not state.undoable.has(id) { return `<span class="gap"></span>` }
+  path: Url = "/members/{id}/swipes/undo"
+  """
+    <button id="undo-{id}" aria-describedby="name-{id}" data-method="POST" data-path="{path}">Undo</button>
     """
 }

@@ -31,6 +31,22 @@ test "the clerk sees the bell, and every member in order of name with their mark
   })
 }
 
+test "a row has Undo just while there's a swipe to undo" {
+  with_server(() => {
+    (_, clerk, door) = start_roll_call()
+    for id in ["ann", "di", "ed"] { _ = scenes.swipe_by_hand(clerk, id, "entry") }
+    _ = scenes.swipe_by_hand(clerk, "bo", "exit")
+    for badge in ["CY", "ED"] { _ = send_swipe(door, badge, "exit") }
+    expect texts(clerk.get("/clerk").body, "li") == [
+      "Ann (ann) In Swipe out Marked Unmark",
+      "Bo (bo) Out Swipe in Not marked Mark Undo",
+      "Cy (cy) Out Swipe in Not marked Mark",
+      "Di (di) In Swipe out Marked Unmark Undo",
+      "Ed (ed) Out Swipe in Not marked Mark",
+    ]
+  })
+}
+
 test "the page says what closing would give, even before there are figures" {
   with_server(() => {
     admin = scenes.log_in("admin")

@@ -205,6 +205,53 @@ def test_two_clerks_see_each_others_marks_and_keep_what_they_type():  # Case 7.
     assert second.boxes()[1] == "5"
 
 
+def undo_buttons(tab):
+    ids = tab.script.value("document.querySelectorAll('button').map(function (button) { return button.id })")
+    return [id for id, words in zip(ids, tab.texts("button")) if words == "Undo"]
+
+
+def test_two_clerks_see_undo_come_and_go():  # Case 7 of the ticket for undoing.
+    swipe("di", "entry")
+    call(admin, "POST", "/roll-call/cancel")
+    first, second = open_tab(), open_tab(second_clerk)
+    assert undo_buttons(first) == undo_buttons(second) == []
+    for button, undos, di in [("swipe-di", ["undo-di"], "Swipe in"), ("undo-di", [], "Swipe out")]:
+        first.press(button)
+        catch_up(second)
+        for tab in [first, second]:
+            assert undo_buttons(tab) == undos and tab.text("swipe-di") == di
+    assert present() == ["ann", "bo", "cy", "di"]
+    assert first.focused_id() == "member-di" and first.text("refusal") == ""
+
+    for button, undos in [("swipe-ed", ["undo-ed"]), ("adjourn", [])]:
+        first.press(button)
+        catch_up(second)
+        assert undo_buttons(first) == undo_buttons(second) == undos
+    assert call(admin, "POST", "/members/ed/swipes/undo", allowed=[409]).status == 409
+
+
+def test_undo_takes_the_place_of_a_gap_at_the_end_of_its_row():
+    def cells():
+        row = f"{tab.element('member-di')}.childNodes.filter(function (node) {{ return node.tag }})"
+        return tab.script.value(row + ".map(function (cell) { return cell.id || cell.attributes.class || '' })")
+
+    tab = open_tab()
+    others = ["name-di", "", "swipe-di", "", "mark-di"]
+    assert cells() == others + ["gap"]
+    tab.press("swipe-di")
+    assert cells() == others + ["undo-di"] and tab.focused_id() == "swipe-di"
+    tab.press("undo-di")
+    assert cells() == others + ["gap"] and tab.script.value("fake.scrolls") == 0
+
+
+def test_an_undo_that_another_clerk_has_made_is_refused_in_words():
+    swipe("di", "entry")
+    tab, other = open_tab(), open_tab(second_clerk)
+    other.press("undo-di")
+    tab.press("undo-di")
+    assert tab.text("refusal") == "“Undo Di (di)” was refused: there's no swipe to undo."
+
+
 def test_a_box_follows_what_is_saved_unless_it_has_been_typed_in():
     tab = open_tab()
     tab.type("seats", " 07")

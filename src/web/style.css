@@ -54,6 +54,9 @@ nav { float: left; display: flex; gap: 1em; margin: 0.3em 3vw 0; font-size: 0.8r
 #members small { color: #aab3c2; }
 #members button { padding: 0.3em; }
 
+/* A gap is as large as the "Undo" that may take its place, even if that wraps to a line of its own. */
+#members button, #members .gap { min-height: 2.5em; }
+
 #controls section { display: flex; flex-wrap: wrap; gap: 0 0.8em; align-items: center; }
 #controls h2 { flex-basis: 100%; }
 #if-closed { flex: 1 1 60%; }
