@@ -80,6 +80,14 @@ pub fn State.swipe(
   claim if succeeds and @roll_call is not none { @marks.has(id) == (direction is :entry) }
   claim @marks.differs_only_at(old @marks, id)
 
+  // It can be undone just if it's made by hand and moves them, and no swipe before it can.
+  claim if succeeds {
+    has_moved = (direction is :entry) != old @present.has(id)
+    @undoable.row(id) == if is_by_hand and has_moved { some((old self).standing(id)) } else { none }
+  }
+
+  claim @undoable.differs_only_at(old @undoable, id)
+
   // Even one that moves nobody is recorded, and it's flagged just if it's an exit without an entry.
   claim if succeeds {
     is_unmatched = direction is :exit and not old @present.has(id)
@@ -111,12 +119,13 @@ pub fn State.swipe(
 pub fn State.swipe_badge(edit self, stamp: Stamp, badge: Str, direction: Direction) -> Outcome {
   claim succeeds
 
-  // A member's badge is that member's swipe.
+  // A member's badge is that member's swipe, and can't be undone.
   claim every id: Text {
     if (old self).holds(id, badge) {
       is_unmatched = direction is :exit and not old @present.has(id)
       succeeds
         and @follows_swipe(old self, id, direction, result)
+        and not @undoable.has(id)
         and is_entry_of_swipe(@entry_at((old self).next_key(stamp.now)), id, result, is_unmatched)
     }
   }
@@ -126,6 +135,7 @@ pub fn State.swipe_badge(edit self, stamp: Stamp, badge: Str, direction: Directi
     succeeds
       and result is :unknown_badge
       and identical(@present, old @present)
+      and identical(@undoable, old @undoable)
       and is_entry_of_swipe(@entry_at((old self).next_key(stamp.now)), none, result, true)
   }
 
@@ -139,6 +149,27 @@ pub fn State.swipe_badge(edit self, stamp: Stamp, badge: Str, direction: Directi
 // as it always does, so this never brings an old bell back or ends a suspension (NOTES.md says
 // why).
 pub fn State.undo_swipe(edit self, stamp: Stamp, id: Str) {
+  claim succeeds == (old @roll.has(id) and old @undoable.has(id))
+  claim if succeeds {
+    old @undoable.row(id) is some(standing)
+      and @present.row(id) == standing.since
+      and (@roll_call is none or @marks.has(id) == standing.is_marked)
+      and not @undoable.has(id)
+  }
+
+  // Nobody else is moved or marked, or loses their own undo.
+  claim @present.differs_only_at(old @present, id) and @marks.differs_only_at(old @marks, id)
+  claim @undoable.differs_only_at(old @undoable, id)
+  claim if succeeds { @goes_by_count((old @status()).at(stamp.now)) }
+
+  // It's recorded as an undo, and not as another swipe.
+  claim if succeeds {
+    @entry_at((old self).next_key(stamp.now)) is some(entry)
+      and entry.event is :swipe_undone(undo)
+      and undo.member.id == id
+      and not entry.event.is_flagged()
+  }
+
   person = @person(id)
   earlier =
     @undoable.get(id) else fail error.conflict("there's no swipe to undo", code: "nothing_to_undo")
@@ -149,6 +180,10 @@ pub fn State.undo_swipe(edit self, stamp: Stamp, id: Str) {
   if @roll_call is not none { @set_mark(id, earlier.is_marked) }
   @record(stamp, :swipe_undone(Undo { member: person, direction }))
   @update_bell(stamp.now)
+}
+
+spec fn State.standing(self, id: Str) -> Standing {
+  Standing { since: @present.row(id), is_marked: @marks.has(id) }
 }
 
 // This reads the roll itself, and not its index of badges.
@@ -262,16 +297,7 @@ pub fn State.close_roll_call(edit self, stamp: Stamp) {
     }
   }
 
-  // A sitting goes by the final count alone. A bell that's still short is the same bell, and one
-  // that has run out isn't undone.
-  claim if succeeds {
-    match (old @status()).at(stamp.now) {
-      :sitting => if @is_quorate() { @status() is :sitting } else { @status() is :ringing(_) }
-      :ringing(bell) => @status() == if @is_quorate() { :sitting } else { :ringing(bell) }
-      :suspended => @status() is :suspended
-      :adjourned => @status() is :adjourned
-    }
-  }
+  claim if succeeds { @goes_by_count((old @status()).at(stamp.now)) }
 
   _ = @running_roll_call()
   @suspend_if_due(stamp.now)
@@ -403,6 +429,17 @@ pub fn State.resume(edit self, stamp: Stamp) {
 // For claims, so that they don't share a mistake with `has_quorum`.
 pub spec fn State.is_quorate(self) -> Bool {
   @orders is some(orders) and @present.size() >= orders.quorum()
+}
+
+// A sitting goes by the final count alone. A bell that's still short is the same bell, and one that
+// has run out isn't undone.
+spec fn State.goes_by_count(self, was: Status) -> Bool {
+  match was {
+    :sitting => if @is_quorate() { @status() is :sitting } else { @status() is :ringing(_) }
+    :ringing(bell) => @status() == if @is_quorate() { :sitting } else { :ringing(bell) }
+    :suspended => @status() is :suspended
+    :adjourned => @status() is :adjourned
+  }
 }
 
 fn State.begin_business(edit self, stamp: Stamp, take event: Event) {

@@ -119,6 +119,35 @@ fn is_true_undo(before: State, after: State, undo: Undo) -> Bool {
     and after.marks.all_changes(before.marks, (marked, _, _) => marked == id)
 }
 
+// Whether what can be undone has changed as this change's entries call for, and in no other way.
+// Without `inline`, the rule isn't proved for the change that makes a door.
+inline fn is_undoable_up_to_date(before: State, after: State, tx: Tx) -> Bool {
+  ends_all = has_new(before, after, event => {
+    event is :roll_call_started | :roll_call_cancelled | :roll_call_closed | :adjourned
+  })
+
+  if ends_all { return after.undoable.size() == 0 }
+  has_causes = after.undoable.all_changes(before.undoable, (id, _, _) => {
+    has_new(before, after, event => is_move_of(event, id))
+  })
+
+  has_causes and not has_new(before, after, event => leaves_false_undo(before, after, event, tx))
+}
+
+fn leaves_false_undo(before: State, after: State, event: Event, tx: Tx) -> Bool {
+  match event {
+    :swiped(swipe)
+        if swipe.member is some(person) and after.undoable.get(person.id) is some(earlier) => {
+      tx.role < Role.clerk.rank
+        or swipe.outcome is not :entered | :left
+        or earlier.since != before.present.get(person.id)
+        or earlier.is_marked != before.marks.has(person.id)
+    }
+    :member_removed(person) => after.undoable.has(person.id)
+    else => false
+  }
+}
+
 fn State.has_on_roll(self, person: Person) -> Bool { @roll.get(person.id)?.name == person.name }
 
 // Whether there's a new entry for each thing that changed. `is_true_entry` checks their details.

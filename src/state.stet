@@ -148,6 +148,12 @@ pub State is saved_state.Stored {
     kept_may_mark = tx.keeps_rule("only a clerk or a member's own swipe changes a mark", may_mark)
     proved require kept_may_mark
 
+    // With `rows_true`, by which an undo uses its swipe up, none is undone twice, and no door's is.
+    undoes_latest = is_undoable_up_to_date(before, after, tx)
+    kept_undoes_latest =
+      tx.keeps_rule("only a member's latest swipe can be undone, and only a clerk's", undoes_latest)
+    proved require kept_undoes_latest
+
     // So a swipe or new figures can't restart business as a side effect, even if they're a clerk's.
     deliberate = before.status() is :sitting | :ringing(_)
       or after.status() is not :sitting

@@ -156,6 +156,7 @@ test "the record can't have an event that didn't happen" {
     :roll_call_started,
     :roll_call_cancelled,
     :called(Call { member: ann, is_present: true, is_correction: false }),
+    :swipe_undone(Undo { member: ann, direction: :exit }),
   ]
 
   for event in events {
@@ -310,6 +311,96 @@ test "a closing at the bell's very end is too late, though the timer hasn't run"
   }
 }
 
+// The same as `miscounted`, once the clerk has swiped Ann out by mistake.
+fn slipped() -> State {
+  var state = miscounted()
+  _ = state.swipe(stamp_at(noon), "ann", :exit, is_by_hand: true)
+  state
+}
+
+// The rule that's broken by undoing that swipe an hour later, and then making this edit.
+fn broken_by_undo_and(make_edit: fn(edit State)) -> Text {
+  broken_rule(slipped(), noon + 1h, state => {
+    state.undo_swipe(stamp_at(noon + 1h), "ann")
+    make_edit(edit state)
+  })
+}
+
+test "an undo puts its member back as they were, uses the swipe up, and moves nobody else" {
+  expect broken_by_undo_and(_ => {}) == no_rule
+  expect broken_by_undo_and(state => state.present.put("ann", noon + 1h)) == untrue
+  expect broken_by_undo_and(state => state.marks.put("ann", ())) == untrue
+  expect broken_by_undo_and(state => state.marks.remove("bo")) == untrue
+  expect untrue == broken_by_undo_and(state => {
+    state.undoable.put("ann", Standing { since: noon, is_marked: false })
+  })
+
+  expect untrue == broken_by_undo_and(state => {
+    state.record(stamp_at(noon + 1h), :swipe_undone(Undo { member: ann, direction: :entry }))
+  })
+
+  expect untrue == broken_rule(slipped(), noon, state => {
+    state.present.put("bo", noon)
+    state.undo_swipe(stamp_at(noon), "ann")
+  })
+}
+
+test "only an undo gives a member an earlier time" {
+  expect unrecorded == broken_rule(slipped(), noon + 1h, state => {
+    _ = state.swipe(stamp_at(noon + 1h), "ann", :entry)
+    state.present.put("ann", noon)
+  })
+}
+
+test "only a member's latest swipe can be undone, and only a clerk's" {
+  rule = "only a member's latest swipe can be undone, and only a clerk's"
+  (stamp, standing) = (stamp_at(noon), Standing { since: noon, is_marked: false })
+  expect rule == broken_rule_for("key:1", :board, sitting(), stamp.now, state => {
+    _ = state.swipe(stamp, "ann", :exit, is_by_hand: true)
+  })
+
+  expect broken_rule(sitting(), noon, state => state.undoable.put("ann", standing)) == rule
+  expect broken_rule(slipped(), noon, state => state.undoable.remove("ann")) == rule
+  for (direction, earlier, broken) in [
+    (Direction.exit, standing, no_rule),
+    (Direction.exit, Standing { ..standing, since: noon - 1h }, rule),
+    (Direction.exit, Standing { ..standing, is_marked: true }, rule),
+    (Direction.entry, standing, rule),
+  ] {
+    expect broken == broken_rule(sitting(), noon, state => {
+      _ = state.swipe(stamp, "ann", direction)
+      state.undoable.put("ann", earlier)
+    })
+  }
+
+  for act in [Act.swipe, :remove_member, :adjourn, :start, :close, :cancel] {
+    var chamber = if act is :close | :cancel { calling() } else { sitting() }
+    _ = chamber.swipe(stamp, "ann", :exit, is_by_hand: true)
+    expect rule == broken_rule(chamber, noon, state => {
+      match act {
+        :swipe => { _ = state.swipe(stamp, "ann", :exit) }
+        :remove_member => state.remove_member(stamp, "ann")
+        :adjourn => state.adjourn(stamp)
+        :start => state.start_roll_call(stamp)
+        :close => state.close_roll_call(stamp)
+        else => state.cancel_roll_call(stamp)
+      }
+
+      state.undoable.put("ann", standing)
+    })
+  }
+}
+
+test "an undo at the bell's very end is too late, though the timer hasn't run" {
+  for (at, status) in [(bell.ends - 1ms, Status.sitting), (bell.ends, Status.suspended)] {
+    var chamber = sitting()
+    _ = chamber.swipe(stamp_at(noon), "ann", :exit, is_by_hand: true)
+    expect is_allowed(chamber, at, state => state.undo_swipe(stamp_at(at), "ann"))
+    chamber.undo_swipe(stamp_at(at), "ann")
+    expect chamber.status() == status and chamber.count() == 1
+  }
+}
+
 const out_of_step = "in a sitting, the bell rings just while there's no quorum"
 const out_of_order = "a bell runs its period, and only then suspends"
 
@@ -446,6 +537,7 @@ fn suspended() -> State {
 
 type Act =
   | swipe
+  | undo
   | set_orders
   | enroll
   | remove_member
@@ -470,6 +562,7 @@ test "only a clerk changes the chamber, or a door the count" {
   for (caller, role) in callers {
     for act in Act.all {
       before = match act {
+        :undo => slipped()
         :open => adjourned()
         :resume => suspended()
         :close | :cancel => marked()
@@ -478,6 +571,7 @@ test "only a clerk changes the chamber, or a door the count" {
 
       rule = broken_rule_for(caller, role, before, stamp.now, state => match act {
         :swipe => { _ = state.swipe(stamp, "ann", :exit) }
+        :undo => state.undo_swipe(stamp, "ann")
         :set_orders => state.set_orders(stamp, orders)
         :enroll => state.enroll(stamp, "bo", Member { name: "Bo", badge: "B2" })
         :remove_member => state.remove_member(stamp, "ann")
