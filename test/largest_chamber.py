@@ -87,6 +87,17 @@ def close_roll_call(event, counted):
     return took
 
 
+def swipe_everyone_by_hand(direction):
+    for_each_seat(lambda seat: call(admin, "POST", f"/members/{seat:064}/swipes", {"direction": direction}))
+
+
+def timed(method, path):
+    began = time.monotonic()
+    text = call(admin, method, path)[1]
+    print(f"{method} {path[:20]} gave {len(text)} characters, and took {time.monotonic() - began:.3f} s")
+    return text
+
+
 def wait_for_change(stream):
     while (line := stream.readline()) != b"event: changed\n":
         assert line, "the stream ended"
@@ -146,11 +157,23 @@ try:
     call(admin, "POST", "/roll-call")
     for_each_seat(lambda seat: call(admin, "PUT", f"/roll-call/marks/{seat:064}"))
     assert len(json.loads(get(admin, "/roll-call"))["marked"]) == SEATS
-    began = time.monotonic()
-    page = get(admin, "/clerk")
-    print(f"the clerk's page has {len(page)} characters, and took {time.monotonic() - began:.2f} s")
-    assert page.count(">Unmark<") == SEATS
+    assert timed("GET", "/clerk").count(">Unmark<") == SEATS
     close_roll_call("called_present", counted=SEATS)
+
+    # Everybody has a swipe to undo, even after a restart, until a closing or an adjournment.
+    call(admin, "POST", "/sitting/open")
+    call(admin, "POST", "/roll-call")
+    swipe_everyone_by_hand("exit")
+    restart()
+    assert timed("GET", "/clerk").count(">Undo<") == SEATS
+    timed("POST", f"/members/{0:064}/swipes/undo")
+    assert count() == 1
+    began = time.monotonic()
+    timed("POST", "/roll-call/close")
+    assert time.monotonic() - began < 2 and ">Undo<" not in get(admin, "/clerk")
+    swipe_everyone_by_hand("entry")
+    timed("POST", "/sitting/adjourn")
+    assert count() == SEATS and ">Undo<" not in get(admin, "/clerk")
 
     # The server is killed later and later in a closing, which is all there or not at all.
     call(admin, "POST", "/roll-call")
