@@ -33,8 +33,8 @@ Open http://localhost:8080/board in a browser and log in. Then ring the bell, an
     api GET /chamber
     api GET /record/$(TZ=Europe/Oslo date +%F)
 
-At http://localhost:8080/clerk, the clerk can enter the figures, run the sitting, swipe for a member
-and call the roll.
+At http://localhost:8080/clerk, the clerk can enter the figures, run the sitting, swipe for a member,
+undo that, and call the roll.
 
 ## Routes
 
@@ -48,10 +48,11 @@ Each role may also use the routes of the roles above it in this table. A door's 
 | board | `POST /logout`, `POST /password` | The first ends that login, as the pages' "Log out" button does. The second takes `password` and `new_password` |
 | officer | `GET /speaker` | The Speaker's page, which adds absentees and flagged swipes |
 | officer | `GET /record/2027-03-01` | That day's record, for the journal clerk. A clerk's copy also has the codes of unknown badges |
-| clerk | `GET /clerk` | The clerk's page, for the sitting, the figures, swipes by hand and the roll call |
+| clerk | `GET /clerk` | The clerk's page, for the sitting, the figures, swipes by hand, undoing them and the roll call |
 | clerk | `GET`, `PUT /orders` | The seats, vacancies, fraction and length of the bell |
 | clerk | `GET /members`, `PUT`, `DELETE /members/:id` | The roll. Put a member again to replace their badge |
 | clerk | `POST /members/:id/swipes` | Takes `direction`, to swipe for a member by hand |
+| clerk | `POST /members/:id/swipes/undo` | Undoes that member's latest swipe, if it was made by hand and moved them. Otherwise it gets 409 |
 | clerk | `POST /sitting/open`, `/sitting/resume`, `/sitting/adjourn` | Runs the sitting |
 | clerk | `GET`, `POST /roll-call` | The first gives a roll call's `started_at` and the ids that are `marked`. The second starts one |
 | clerk | `PUT`, `DELETE /roll-call/marks/:id` | Marks a member present, or unmarks them. Any swipe does so too |
@@ -63,6 +64,17 @@ Each role may also use the routes of the roles above it in this table. A door's 
 A swipe's `outcome` is `entered`, `left`, `already_in`, `unmatched_exit` or `unknown_badge`, and the
 last two are flagged. A door that retries should send an `Idempotency-Key` header, and wait for one
 swipe's reply before it sends the next.
+
+## Undoing a swipe
+
+After a swipe by hand that moves a member, their row on the clerk's page has "Undo". It puts them back
+in or out, with the time and the mark that they had, and adds `swipe_undone` to the record. Any clerk
+may press it, until that member swipes again or is removed, a roll call starts or ends, or the sitting
+is adjourned.
+
+The bell then goes by the count, as after any swipe. So an undo that brings the quorum back stops the
+bell, but it doesn't end a suspension, which the clerk has to resume. Undoing the entry that stopped a
+bell starts a whole new one, if the sitting is then short.
 
 ## Calling the roll
 
@@ -113,6 +125,11 @@ snapshot.stet and record.stet):
 - A badge is a swipe by the member who holds it. Any other badge moves nobody.
 - Every swipe gets an entry in the record, which is flagged just if it's an exit without an entry or
   an unknown badge (2, 6).
+- A swipe leaves something to undo just if it's made by hand and moves its member, so a badge's never
+  does. An undo is taken just when there's something to undo, and uses that up (11).
+- An undo gives its member the place, the `since` and, in a roll call, the mark that they had just
+  before the swipe. It moves and marks nobody else (10), and gets an entry that isn't flagged. The
+  sitting then goes by the count. A bell that's still short is the same bell, and a suspension stays.
 - The quorum is the fraction of the filled seats, rounded up. It's at least one, and no more than
   the filled seats (3).
 - An adjourned sitting can be opened, and a suspended one resumed, just when there's a quorum. Any
@@ -139,9 +156,14 @@ into the JSON, the HTML or the file unharmed, is only tested.
 **Proved for every route and the timer,** including any that's added later, and also checked before
 each change is saved (`State.rules` in src/state.stet):
 - Only members on the roll are counted or marked, and a roll call begins and ends with nobody marked.
-- A closing leaves counted just the members who were marked, and nothing but a closing, a swipe or a
-  removal moves anyone (9). It has an entry for every member, in order of id, which truly says
-  whether they're present and whether it moved them. `roll_call_closed` comes straight after those.
+- A closing leaves counted just the members who were marked, and nothing but a closing, a swipe, an
+  undo or a removal moves anyone (9). It has an entry for every member, in order of id, which truly
+  says whether they're present and whether it moved them. `roll_call_closed` comes straight after
+  those.
+- Only a member's latest swipe can be undone, just once, and only if a clerk or an admin made it and it
+  moved them (11). That ends when they're removed, a roll call starts or ends, or the sitting is
+  adjourned, and nothing else but a swipe or the undo ends it. A change that records an undo moves and
+  marks nobody else (10).
 - Business goes on only with a quorum, and the bell rings only without one. A bell starts only in a
   sitting that had a quorum until then, and its end by the stopwatch is set one bell period later
   and never moved (4). The clock's time for that end only moves to follow a change of the clock.
@@ -152,18 +174,21 @@ each change is saved (`State.rules` in src/state.stet):
   does a roll call's start or end. Each new entry is of something that happened, and has the true
   time, count and quorum. So a member's badge is never recorded as unknown. No entry is changed or
   removed (6).
-- Only a clerk or an admin changes the roll or the figures, runs a roll call, or opens, resumes or
-  adjourns a sitting, and only they and the doors swipe. A door changes a mark only by that member's
-  swipe. A change that opens or resumes a sitting does nothing else that's recorded (7). This holds because the
-  caller is checked in every such change, by the role or key that the library reports.
+- Only a clerk or an admin changes the roll or the figures, undoes a swipe, runs a roll call, or opens,
+  resumes or adjourns a sitting, and only they and the doors swipe. A door changes a mark only by that
+  member's swipe. A change that opens or resumes a sitting does nothing else that's recorded (7). This
+  holds because the caller is checked in every such change, by the role or key that the library reports.
 - The entry for a member's swipe doesn't hold their badge (8).
 
 These are about each change, so they say nothing of entries that an earlier version wrote. That an
-event is written just once, the order of a swipe's or a closing's entries and the bell's, and whom an
-entry names as its cause, are only tested.
+event is written just once, the order of a swipe's, an undo's or a closing's entries and the bell's,
+and whom an entry names as its cause, are only tested.
 
 **Only checked as it runs:** that the roll has at most 10,000 members, that no two share a badge,
 and the limits on what a request may hold.
+
+**Checked by the compiler:** that the saved types can still read what earlier versions wrote, which
+saved/ describes (12). Starting on an earlier version's real data has only been tried by hand.
 
 **Only tested:**
 - That the timer saves a suspension on time when nothing else happens. The pages wait for that.
@@ -173,6 +198,7 @@ and the limits on what a request may hold.
 - That a closing is saved all at once or not at all (9). It's one change to the store, and the tests
   cut a simulated disk's power during one, with five members and with 10,000.
 - That closing a roll call of 10,000 takes under two seconds. It has taken about 0.15.
+- That a swipe can still be undone after a restart, and that an undo is saved whole or not at all.
 - Who may use each route, and who is said to have made each door.
 - That no reply tells an officer or the board a member's badge or mark, or tells a stranger about
   the chamber (8). Two runs that differ only in the secret are compared byte for byte.
@@ -189,4 +215,5 @@ browser in test/browser, and are skipped on a machine without libduktape.
 
 **Not tested:** the pages in a real browser, and so the style sheet, and a change of a real
 machine's clock. The stand-in has no layout, so for the clerk's place in the list, the tests only
-show that a row stays in the document and that no script scrolls.
+show that a row stays in the document and that no script scrolls. For the buttons that mustn't shift,
+they only show that "Undo" takes the place of a gap at the end of its row.
