@@ -187,8 +187,8 @@ and whom an entry names as its cause, are only tested.
 **Only checked as it runs:** that the roll has at most 10,000 members, that no two share a badge,
 and the limits on what a request may hold.
 
-**Checked by the compiler:** that the saved types can still read what earlier versions wrote, which
-saved/ describes (12). Starting on an earlier version's real data has only been tried by hand.
+**Checked by the compiler:** that the saved types still fit those of earlier versions, which saved/
+records (12). Starting on an earlier version's real data has only been tried by hand.
 
 **Only tested:**
 - That the timer saves a suspension on time when nothing else happens. The pages wait for that.
