@@ -149,16 +149,15 @@ test "a mark since the swipe doesn't stop the undo, or outlast it" {
 test "two undos and a door's swipe at once undo the clerk's swipe at most once" {
   set_time_limit(120s)
   with_server(() => {
-    (admin, clerk, door) = sit_for_an_hour()
-    _ = swipe_by_hand(clerk, "ed", "entry")
+    (clerk, door) = scenes.open_sitting()  // It's short, so that more orders get tried.
+    _ = swipe_by_hand(clerk, "di", "entry")
     statuses = simulate(only: [], () => tasks.map_index(3, i => match i {
-      0 => undo(clerk, "ed")
-      1 => undo(admin, "ed")
-      else => send_swipe(door, "ED", "entry").status()
+      0 | 1 => undo(clerk, "di")
+      else => send_swipe(door, "DI", "entry").status()
     }))
 
     // The door's swipe stands, whichever came first.
-    expect present(clerk).has("ed")
+    expect present(clerk).has("di")
     events = last_rows(clerk, 3).map(row => copy row.split('|').list()[1]).join(" ")
     if statuses.has(204) {
       expect statuses.sorted() == [200, 204, 409] and events == "entered swipe_undone entered"
