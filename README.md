@@ -113,76 +113,79 @@ A day's rows are in order of time. If the clock was put back, their numbers give
 
 ## What's proved, and what's tested
 
-The proofs take the store's library on trust, and say nothing of a call that panics, which saves
-nothing. In them, time is what src/stopwatch.stet reads from the machine's clock and its own
-stopwatch, and the count is of the swipes that were saved. The numbers are those of the rules in
-NOTES.md.
+The numbers in brackets are those of the rules in NOTES.md. All the proofs share these limits:
+- They're about what's saved. A request can still be refused because it's malformed, the disk is full
+  or the code panics. It then changes nothing, and a swipe that's refused isn't counted or recorded.
+- They trust the store's library, including what it says of a caller's role or key.
+- They trust the machine's clock and the stopwatch, as src/stopwatch.stet reads them. A stopwatch lasts
+  for one run of the service, so it isn't proved that a bell lasts its whole period across a restart.
+  See "The bell and the clock".
 
 **Proved of the functions that the routes call** (src/chamber.stet, orders.stet, status.stet,
 snapshot.stet and record.stet):
-- A member's swipe is always taken, leaves them in or out as it says, and moves nobody else. A
-  repeated entry leaves the count alone, and so does an exit without an entry (1, 2).
-- A badge is a swipe by the member who holds it. Any other badge moves nobody.
-- Every swipe gets an entry in the record, which is flagged just if it's an exit without an entry or
-  an unknown badge (2, 6).
-- A swipe leaves something to undo just if it's made by hand and moves its member, so a badge's never
-  does. An undo is taken just when there's something to undo, and uses that up (11).
-- An undo gives its member the place, the `since` and, in a roll call, the mark that they had just
-  before the swipe. It moves and marks nobody else (10), and gets an entry that isn't flagged. The
-  sitting then goes by the count. A bell that's still short is the same bell, and a suspension stays.
+- A member's swipe leaves them in or out as it says, whatever the state of the sitting, and moves
+  nobody else. A repeated entry leaves the count alone, and so does an exit without an entry (1, 2).
+- A badge swipes for the member who holds it. Any other badge moves nobody.
+- Every swipe gets a row in the record. Exits without an entry and unknown badges are flagged, and no
+  other swipe is (2, 6).
+- A swipe by hand that moves its member can be undone, once. No other swipe can be (11).
+- An undo puts its member back in or out, with the `since` and any mark that they had just before the
+  swipe. It moves and marks nobody else (10), and its row isn't flagged.
 - The quorum is the fraction of the filled seats, rounded up. It's at least one, and no more than
   the filled seats (3).
-- An adjourned sitting can be opened, and a suspended one resumed, just when there's a quorum. Any
-  sitting can be adjourned, any member removed, and new figures are always taken. Enrolling is
-  refused only for another member's badge, or a full roll.
-- A roll call can be started just when none is running, and closed or canceled just when one is. Any
-  member can then be marked or unmarked, which changes nothing else. Starting and canceling move
-  nobody (9).
+- An adjourned sitting can be opened, and a suspended one resumed, if there's a quorum, and not
+  otherwise. Any sitting can be adjourned, any member removed, and any valid figures saved. Enrolling
+  is refused only for another member's badge, or a full roll.
+- A roll call can be started whenever none is running. While one is, it can be closed or canceled, and
+  any member can be marked or unmarked. Starting, marking and canceling move nobody (9).
 - In a roll call, a swipe marks or unmarks its own member and nobody else. A member who is removed
   loses their mark, and enrolling or editing one changes no mark.
-- Closing counts just the marked members. Those who stay keep their `since`, and the rest get the
-  time of closing. The sitting then goes by the final count. A bell that's still short is the same
-  bell, and a suspension stays, even one that was only due (9).
-- Within one run of the service, a bell runs out within a second of its end by the stopwatch,
-  whatever the clock shows, and its time left is as close (5). With the clock left alone, it runs
-  out just when the record's time reaches its end, and that's the suspension's date.
-- The board is given the count, quorum and status that are saved, and the bell's true time left. So
-  it never shows a suspension that isn't in the record. An entry's row for the CSV has its flag,
-  count and quorum.
+- Closing a roll call counts the marked members and nobody else. Those who stay keep their `since`, and
+  those added get the time of closing (9).
+- After an undo or a closing, the new count decides whether the bell rings. If it was ringing and the
+  chamber is still short, it keeps its end. A suspension stays, and a bell that has already run out
+  still leads to one.
+- A bell runs out within a second of its end by the stopwatch, whatever the clock shows, and its time
+  left is right to within a second (5). If the clock is left alone, the bell runs out exactly at the
+  end that the record gives, and the suspension has that time.
+- The board is given the saved count, quorum and status, and the bell's time left. So it's never given
+  a suspension that isn't in the record.
+- A row of the CSV has the flag, count and quorum that were saved for it.
 
-Those stop at the function. That a route passes on what its request said, and that the answer gets
-into the JSON, the HTML or the file unharmed, is only tested.
+These proofs stop at the function. It's only tested that a route passes on what its request said, and
+that the answer reaches the JSON, the page or the file unharmed. The names and times shown there are
+only tested too.
 
 **Proved for every route and the timer,** including any that's added later, and also checked before
 each change is saved (`State.rules` in src/state.stet):
 - Only members on the roll are counted or marked, and a roll call begins and ends with nobody marked.
-- A closing leaves counted just the members who were marked, and nothing but a closing, a swipe, an
-  undo or a removal moves anyone (9). It has an entry for every member, in order of id, which truly
-  says whether they're present and whether it moved them. `roll_call_closed` comes straight after
-  those.
-- Only a member's latest swipe can be undone, just once, and only if a clerk or an admin made it and it
-  moved them (11). That ends when they're removed, a roll call starts or ends, or the sitting is
-  adjourned, and nothing else but a swipe or the undo ends it. A change that records an undo moves and
-  marks nobody else (10).
+- Only a swipe, an undo, a removal or the closing of a roll call moves anyone in or out.
+- A closing counts the marked members and nobody else (9). It writes a row for every member, in order
+  of id, that says whether they're present and whether it moved them. `roll_call_closed` comes next.
+- Only a member's latest swipe can be undone, only once, and only if a clerk or an admin made it and
+  it moved them (11). An undo moves and marks nobody else (10).
+- The chance to undo lasts until it's used, the member swipes again or is removed, a roll call starts
+  or ends, or the sitting is adjourned.
 - Business goes on only with a quorum, and the bell rings only without one. A bell starts only in a
-  sitting that had a quorum until then, and its end by the stopwatch is set one bell period later
-  and never moved (4). The clock's time for that end only moves to follow a change of the clock.
-- A suspension only follows a bell that has run out, with no quorum in all that time. Once it has,
-  nothing can happen in the chamber, not even an adjournment, until the suspension is in the record,
-  dated at the bell's end (5).
-- Each change to who is present, the roll, the figures or the sitting adds an entry that says so, as
-  does a roll call's start or end. Each new entry is of something that happened, and has the true
-  time, count and quorum. So a member's badge is never recorded as unknown. No entry is changed or
-  removed (6).
+  sitting that had a quorum until then (4).
+- A bell is set to end one bell period after it starts. By the stopwatch, that end never moves. The
+  time shown for it moves only if the clock is changed.
+- A sitting is suspended only when a bell has run out, with no quorum in all that time. From then on,
+  nothing else is recorded, not even an adjournment, until the suspension is, with the time of the
+  bell's end (5).
+- Each change to who is present, the roll, the figures or the sitting gets a row in the record, as does
+  a roll call's start or end. No row is ever changed or removed (6).
+- Each new row is of something that happened, and has the count and quorum just after it, and its time
+  by the machine's clock. So a member's badge is never recorded as unknown (6).
 - Only a clerk or an admin changes the roll or the figures, undoes a swipe, runs a roll call, or opens,
-  resumes or adjourns a sitting, and only they and the doors swipe. A door changes a mark only by that
-  member's swipe. A change that opens or resumes a sitting does nothing else that's recorded (7). This
-  holds because the caller is checked in every such change, by the role or key that the library reports.
-- The entry for a member's swipe doesn't hold their badge (8).
+  resumes or adjourns a sitting. Only they and the doors swipe, and a door changes a mark only by that
+  member's swipe (7).
+- Opening or resuming a sitting is never a side effect of anything else that's recorded (7).
+- The row for a member's swipe doesn't hold their badge (8).
 
-These are about each change, so they say nothing of entries that an earlier version wrote. That an
-event is written just once, the order of a swipe's, an undo's or a closing's entries and the bell's,
-and whom an entry names as its cause, are only tested.
+These proofs say nothing of rows that an earlier version wrote. Three things about new rows are only
+tested: that an event is written just once, that the bell's row comes after the rows of what caused it,
+and whom a row names in `by`.
 
 **Only checked as it runs:** that the roll has at most 10,000 members, that no two share a badge,
 and the limits on what a request may hold.
@@ -202,7 +205,7 @@ records (12). Starting on an earlier version's real data has only been tried by 
 - Who may use each route, and who is said to have made each door.
 - That no reply tells an officer or the board a member's badge or mark, or tells a stranger about
   the chamber (8). Two runs that differ only in the secret are compared byte for byte.
-- The pages, their warning of a refused swipe, the events, and which entries a day's CSV has.
+- The pages, their warning of a refused swipe, the events, and which rows a day's CSV has.
 
 The tests compare the server's replies, its board and every cell of its record with a plain model,
 with times to the minute. They also race doors against each other, cut the power, and run a chamber
