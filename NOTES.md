@@ -1,16 +1,7 @@
 # Notes
 
 ## Open questions
-**Should an undo be let off rules 4, 5 and 7?** Its ticket says that whatever the swipe did to the
-bell or the sitting is undone with it. Where that would break one of those rules, the service keeps
-the rule, so the quorum is always judged as after any other swipe:
-- If the swipe started a bell that has since run out, the suspension stays until the clerk resumes
-  (5, 7).
-- If the swipe started a bell, and the chamber is still short after the undo, that bell rings on to
-  the same end (4, 5).
-- If the swipe stopped a bell, and the undo leaves the sitting short, a new bell gets a whole period.
-  The old one doesn't come back, since the count didn't stay below quorum for all of it (5). If there's
-  still a quorum, no bell rings (4).
+None.
 
 ## Rules that must always hold
 1. A member is counted at most once, however many times they swipe in.
@@ -115,6 +106,8 @@ the rule, so the quorum is always judged as after any other swipe:
   has marked or unmarked them since.
 - The record keeps the swipe's row, and gains `swipe_undone`, and then any row for the bell. It names
   the member and the clerk who undid it, has the swipe's direction as its detail, and isn't flagged.
+- An undo isn't let off any rule, so the quorum is judged as after any other swipe. A suspension stays,
+  a bell that's still short keeps its end, and a bell that the swipe stopped doesn't come back.
 
 ### The clerk's page
 - The other two pages link to it, for clerks and admins.

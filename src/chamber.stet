@@ -146,8 +146,7 @@ pub fn State.swipe_badge(edit self, stamp: Stamp, badge: Str, direction: Directi
 }
 
 // Puts a member back where they stood before their latest swipe. The bell then goes by the count,
-// as it always does, so this never brings an old bell back or ends a suspension (NOTES.md says
-// why).
+// as it always does, so this never brings an old bell back or ends a suspension.
 pub fn State.undo_swipe(edit self, stamp: Stamp, id: Str) {
   claim succeeds == (old @roll.has(id) and old @undoable.has(id))
   claim if succeeds {
