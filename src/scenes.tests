@@ -78,15 +78,28 @@ pub fn open_sitting() -> (TestClient, TestClient) {
   (admin, door)
 }
 
-// Opens a sitting of five seats, whose quorum is three, and starts a roll call. Ann, Bo and Cy are
-// in, and Di and Ed are out. Returns the admin, the clerk who started it, and a door.
-pub fn start_roll_call() -> (TestClient, TestClient, TestClient) {
+// Opens a sitting of five seats, whose quorum is three. Ann, Bo and Cy are in, and Di and Ed are
+// out. Returns the admin, a clerk and a door.
+fn open_sitting_of_five() -> (TestClient, TestClient, TestClient) {
   (admin, door) = open_sitting()
   clerk = add_account(admin, "clerk", "clerk")
   _ = enroll(clerk, "ed", "Ed", "ED")
   _ = send_swipe(door, "CY", "entry")
   orders = `{"seats":5,"vacancies":0,"fraction":{"numerator":3,"denominator":5},"bell_seconds":240}`
   expect clerk.put("/orders", orders).int_at("quorum") == 3
+  (admin, clerk, door)
+}
+
+// The same, with Di in too.
+pub fn sit_without_ed() -> (TestClient, TestClient, TestClient) {
+  (admin, clerk, door) = open_sitting_of_five()
+  _ = send_swipe(door, "DI", "entry")
+  (admin, clerk, door)
+}
+
+// The same with Di out, once the clerk has started a roll call.
+pub fn start_roll_call() -> (TestClient, TestClient, TestClient) {
+  (admin, clerk, door) = open_sitting_of_five()
   expect clerk.post("/roll-call", "").status() == 204
   (admin, clerk, door)
 }
@@ -105,6 +118,25 @@ pub fn marked(clerk: TestClient) -> List<Text> {
 pub fn present(client: TestClient) -> List<Text> {
   chamber = client.get("/chamber")
   List.filled_by(chamber.int_at("count"), i => chamber.text_at("present.{i}.id"))
+}
+
+// The words of a page's warning of a refused swipe, if it has one.
+fn warning_on(client: TestClient, path: Str) -> Text? {
+  page = client.get(path)
+  expect page.status() == 200
+  copy (try page.body.cut_text(`<p id="refused">`).1).cut_text("</p>").0
+}
+
+// Expects all three pages to warn if there are any of these members, and the clerk's alone to name
+// them. Each is given as on that page, as in "Di (di)".
+pub fn expect_warning_of(clerk: TestClient, members: [Text]) {
+  words = "A swipe could not be saved. The count may be wrong."
+  for path in ["/board", "/speaker"] {
+    expect warning_on(clerk, path) == if members.is_empty() { none } else { some(words) }
+  }
+
+  named = "{words} Not yet accounted for: {members.join(", ")}."
+  expect warning_on(clerk, "/clerk") == if members.is_empty() { none } else { some(named) }
 }
 
 // The end of the first day's record. Each row has its time of day, and then the cells after that.
