@@ -59,6 +59,8 @@ type Step =
   | cancel_roll_call
   | pause
   | pause_unnoticed  // The disk is full, so the timer has saved nothing when the next step comes.
+  | refused_swipe(Badge, Way)  // as such a pause begins
+  | refused_swipe_by_hand(Who, Way)
   | change_clock(Shift)  // and then pause
   | power_cut
 
@@ -94,6 +96,8 @@ data Model {
   is_calling_roll: Bool = false,
   marked: Set<Who> = Set(),
   slips: List<Slip> = [],
+  unaccounted: Set<Who> = Set(),
+  refused_since_call: Set<Who> = Set(),  // since the latest roll call started
   minute: Int = 0,
   bell_ends: Int = 0,
   is_timer_late: Bool = false,  // The last row is a suspension that may not be saved yet.
@@ -128,10 +132,20 @@ fn Model.swipe(edit self, at: Int, way: Way, by: Str) -> Text {
   }
 
   @slips.retain(slip => slip.who != @roll[at].who)
+  _ = @unaccounted.swap_remove(@roll[at].who)
   @roll[at].in_since = if way is :entry { some(@roll[at].in_since else @minute) } else { none }
   _ = @mark(@roll[at].who, is_marked: way is :entry)
   @write(outcome, by, @roll[at])
   outcome
+}
+
+fn Model.refuse(edit self, who: Who?) -> Text {
+  if who is some(member) {
+    @unaccounted.add(member)
+    @refused_since_call.add(member)
+  }
+
+  @act(:pause_unnoticed)
 }
 
 fn Model.mark(edit self, who: Who, is_marked: Bool) -> Text {
@@ -183,6 +197,8 @@ fn Model.act(edit self, step: Step) -> Text {
       if outcome == "entered" or outcome == "left" { @slips.push(slip) }
       outcome
     }
+    :refused_swipe(badge, _) => @refuse(@roll.first_where(person => person.badge == badge)?.who)
+    :refused_swipe_by_hand(who, _) => @refuse(@roll.first_where(person => person.who == who)?.who)
     :undo(who) => {
       at = @roll.find_where(person => person.who == who) else return "404"
       slip = @slips.remove(@slips.find_where(each_slip => each_slip.who == who) else return "409")
@@ -213,6 +229,7 @@ fn Model.act(edit self, step: Step) -> Text {
       person = @roll.remove(at)
       _ = @marked.swap_remove(who)
       @slips.retain(slip => slip.who != who)
+      _ = @unaccounted.swap_remove(who)
       @write("member_removed", "admin", person)
       "204"
     }
@@ -226,6 +243,7 @@ fn Model.act(edit self, step: Step) -> Text {
       if @is_calling_roll { return "409" }
       @is_calling_roll = true
       @marked = Set()
+      @refused_since_call = Set()
       @slips = []
       @write("roll_call_started", "admin")
       "204"
@@ -238,6 +256,7 @@ fn Model.act(edit self, step: Step) -> Text {
       @slips = []
       if step is :close_roll_call {
         @call_roll()
+        @unaccounted = @unaccounted.intersection(@refused_since_call)
         @write("roll_call_closed", "admin")
       } else {
         @write("roll_call_cancelled", "admin")
@@ -265,7 +284,10 @@ fn Model.act(edit self, step: Step) -> Text {
       if @status == "bell" { @write("clock_changed", detail: "until {clock(@bell_ends)}") }
       @act(:pause)
     }
-    :power_cut => ""
+    :power_cut => {
+      @unaccounted = Set()
+      ""
+    }
   }
 }
 
@@ -306,8 +328,9 @@ fn pause() {
 fn perform(admin: TestClient, door: TestClient, step: Step) -> Text {
   match step {
     :pause => pause()
-    :pause_unnoticed => {
+    :pause_unnoticed | :refused_swipe(_, _) | :refused_swipe_by_hand(_, _) => {
       set_disk_fault(:full, optional: true)
+      if step is not :pause_unnoticed { expect send(admin, door, step).status() >= 400 }
       pause()
       set_disk_fault(:ok)
     }
@@ -335,8 +358,8 @@ fn perform(admin: TestClient, door: TestClient, step: Step) -> Text {
 
 fn send(admin: TestClient, door: TestClient, step: Step) -> Reply {
   match step {
-    :swipe(badge, way) => send_swipe(door, badge.code(), way.name)
-    :swipe_by_hand(who, way) =>
+    :swipe(badge, way) | :refused_swipe(badge, way) => send_swipe(door, badge.code(), way.name)
+    :swipe_by_hand(who, way) | :refused_swipe_by_hand(who, way) =>
       admin.post("/members/{who.name}/swipes", json.object().put("direction", way.name).finish())
     :undo(who) => admin.post("/members/{who.name}/swipes/undo", "")
     :figures(given) => put_figures(admin, given)
@@ -407,7 +430,17 @@ fn expect_chamber(chamber: Reply, model: Model) {
   }
 }
 
+fn expect_warning(admin: TestClient, model: Model) {
+  named = model.roll.filter(person => model.unaccounted.has(person.who))
+  scenes.expect_warning_of(
+    admin,
+    named.sorted_by(person => person.who.name).map(person => "{person.name} ({person.who.name})"),
+  )
+}
+
 fn compare(steps: [Step]) {
+  // Reading three pages at each step would be too slow for the other long days.
+  has_refusals = steps.any(step => step is :refused_swipe(_, _) | :refused_swipe_by_hand(_, _))
   with_server(() => {
     (admin, door) = open_sitting()
     _ = put_figures(admin, first_figures)
@@ -416,6 +449,7 @@ fn compare(steps: [Step]) {
     for step in steps {
       expect perform(admin, door, step) == model.apply(step)
       expect_chamber(admin.get("/chamber"), model)
+      if has_refusals { expect_warning(admin, model) }
       if model.is_calling_roll {
         expect scenes.marked(admin) == model.marked.keys().map(who => copy who.name).sorted()
       }
@@ -597,6 +631,46 @@ test "the server agrees with the model through a day of undos" {
     + outlasted.map(event => "outlasts {event}")
     + ends.map(event => "ends with {event}")
     + ["undo of a mark"]
+  expect wanted.filter(case => not seen.has(case)) == []
+  compare(steps)
+}
+
+fn draw_step_with_refusals(edit rng: random.Rng) -> Step {
+  way = pick(edit rng, Way.all)
+  match rng.below(20) {
+    0..=2 => :refused_swipe(pick(edit rng, Badge.all), way)
+    3 => :refused_swipe_by_hand(pick(edit rng, Who.all), way)
+    4..=7 => draw_step_with_undos(edit rng)
+    else => draw_step_with_roll_calls(edit rng)
+  }
+}
+
+test "the pages' warning agrees with the model through a day of refused swipes" {
+  set_time_limit(480s)
+  var rng = random.new(1), steps = List<Step>(), model = Model {}, seen = Set<Text>()
+  for _ in 0..1_000 {
+    step = draw_step_with_refusals(edit rng)
+    before = copy model
+    _ = model.apply(step)
+    steps.push(step)
+    for who in before.unaccounted {
+      fate = if model.unaccounted.has(who) { "outlasts" } else { "ends with" }
+      if step is :power_cut { seen.add("{fate} power cut") }
+      for row in model.rows[before.rows.size..] {
+        seen.add("{fate} {row.split('|').get(1) else ""}")
+      }
+    }
+  }
+
+  either = ["entered", "left", "already_in", "unmatched_exit", "member_removed", "roll_call_closed"]
+  outlasted = [
+    "unknown_badge", "member_edited", "swipe_undone", "roll_call_started", "roll_call_cancelled",
+    "adjourned",
+  ]
+
+  wanted = either.flat_map(event => ["outlasts {event}", "ends with {event}"])
+    + outlasted.map(event => "outlasts {event}")
+    + ["ends with power cut"]
   expect wanted.filter(case => not seen.has(case)) == []
   compare(steps)
 }
