@@ -1,7 +1,9 @@
 # Notes
 
 ## Open questions
-None.
+**Should a swipe by hand that's refused raise the warning too?** Its ticket's cases only refuse a
+door's, but it speaks of "each member whose swipe was refused", and the count is just as wrong. So it
+does.
 
 ## Rules that must always hold
 1. A member is counted at most once, however many times they swipe in.
@@ -24,6 +26,8 @@ None.
 10. An undo moves that one member, and nobody else.
 11. A swipe is undone at most once, and a door's swipe never is.
 12. Data that an earlier version saved still opens.
+13. While the service runs, no page drops the warning of a refused swipe until every member whose swipe
+    was refused is accounted for.
 
 ## Other rules
 - A rise in the quorum rings the bell, as when a vacancy is filled and leaves a sitting short.
@@ -53,9 +57,10 @@ None.
   A code that's outside the limits below gets 400, and isn't recorded.
 - A member who is taken off the roll leaves the count at once, which can start the bell.
 - The roll needn't match the filled seats. The Speaker's page warns when it doesn't.
-- If a door's swipe is refused, as when the disk is full, both pages warn that the count may be
-  wrong, until any door's swipe is saved or the service restarts. The refused one only counts if
-  it's sent again. `GET /chamber` has no such warning.
+- A refused swipe only counts if it's sent again. `GET /chamber` has no warning of one.
+- For that warning, a swipe or a roll call is later than a refused swipe if its request came in later.
+  A repeat with an `Idempotency-Key` that was already saved accounts for nobody, and nor does a mark, an
+  undo or a new badge. Undoing the swipe that accounted for a member doesn't bring the warning back.
 - The Speaker's page lists the day's latest 20 flagged swipes. The record has them all.
 - A day's record is a calendar day, so a sitting that passes midnight is in two. It has a row for
   each event, in order of time, with the count and quorum just after it, and names as they were

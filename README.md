@@ -65,6 +65,16 @@ A swipe's `outcome` is `entered`, `left`, `already_in`, `unmatched_exit` or `unk
 last two are flagged. A door that retries should send an `Idempotency-Key` header, and wait for one
 swipe's reply before it sends the next.
 
+## When a swipe is refused
+
+If a member's swipe can't be saved, as when the disk is full, all three pages warn that the count may
+be wrong, and the clerk's page names the member. The warning stays until each such member is accounted
+for. That's when a later swipe of theirs is saved, at a door or by hand, when they're removed, or when
+a roll call that started after the refusal is closed. There are three limits:
+- A badge that's nobody's, a bad key and a malformed swipe raise no warning.
+- Nor does a swipe that never reaches the service, or that it's too overloaded to read.
+- A restart clears the warning, so call the roll after one if it was showing.
+
 ## Undoing a swipe
 
 After a swipe by hand that moves a member, their row on the clerk's page has "Undo". It puts them back
@@ -205,10 +215,11 @@ records (12). Starting on an earlier version's real data has only been tried by 
 - Who may use each route, and who is said to have made each door.
 - That no reply tells an officer or the board a member's badge or mark, or tells a stranger about
   the chamber (8). Two runs that differ only in the secret are compared byte for byte.
-- The pages, their warning of a refused swipe, the events, and which rows a day's CSV has.
+- That the pages warn of a refused swipe just until its member is accounted for (13).
+- The pages, the events, and which rows a day's CSV has.
 
-The tests compare the server's replies, its board and every cell of its record with a plain model,
-with times to the minute. They also race doors against each other, cut the power, and run a chamber
+The tests compare the server's replies, its board, its warning and every cell of its record with a plain
+model, with times to the minute. They also race doors against each other, cut the power, and run a chamber
 of 10,000 and a door's 100,000 swipes through the built program.
 
 test/live_page.py runs src/web/live.js on the built server's pages and events, and checks the count,

@@ -30,11 +30,10 @@ fn show_chamber(_: SignedIn<Text>, request: Request) -> Snapshot {
 }
 
 fn show_board(caller: SignedIn<Text>, request: Request) -> Response {
-  (now, is_refused) = (stopwatch.now(), Refusals.is_swipe_refused())
-  page.html(
-    200,
-    database.read(request, state => pages.board(snapshot.of(state, now), is_refused, caller.role)),
-  )
+  (now, refused) = (stopwatch.now(), Refusals.ids())
+  page.html(200, database.read(request, state => {
+    pages.board(snapshot.of(state, now), refusals.unaccounted(state, refused), caller.role)
+  }))
 }
 
 // Every swipe and every change of the bell adds to the journal, so its last number stands for all
@@ -43,6 +42,6 @@ fn send_changes(caller: SignedIn<Text>, edit out: http.Stream, request: Request)
   updates.notify_on_change(request, caller.id, edit out, () => {
     state = database.state()
     marked = if access.is_clerk(caller.role) { state.marks.all().keys() } else { [] }
-    (state.last_entry_number, Refusals.is_swipe_refused(), marked)
+    (state.last_entry_number, Refusals.revision(), marked)
   })
 }

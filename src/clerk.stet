@@ -7,6 +7,7 @@ import server/verbs { Verbs }
 import ./access { Clerk, Role }
 import ./journal { Direction, Outcome, Stamp }
 import ./orders { Orders }
+import ./refusals { Refusals }
 import ./roll { Badge, Member, MemberId, Name }
 import ./state { database }
 import ./stopwatch { Stopwatch, Timekeeper }
@@ -74,10 +75,14 @@ fn put_member(clerk: Clerk, request: Request, id: MemberId, form: MemberForm) ->
 
 fn delete_member(clerk: Clerk, request: Request, id: MemberId) -> Response {
   watch = Timekeeper.stopwatch()
-  database.write(request, clerk.caller, (state, tx) => {
+  response = database.write(request, clerk.caller, (state, tx) => {
     state.remove_member(stamp(tx, watch), id)
     http.empty(204)
   })
+
+  // The turn is taken last, to cover a swipe that was refused while this was being saved.
+  if not response.is_repeat { Refusals.account_for(id, Refusals.next_turn()) }
+  response
 }
 
 data SwipeForm is Json { direction: Direction }
@@ -86,10 +91,15 @@ data SwipeReply is Json { outcome: Outcome }
 // For a member who has no badge with them, or went through a door without swiping.
 fn swipe_by_hand(clerk: Clerk, request: Request, id: MemberId, form: SwipeForm) -> Response {
   watch = Timekeeper.stopwatch()
-  database.write(request, clerk.caller, (state, tx) => {
-    outcome = state.swipe(stamp(tx, watch), id, form.direction, is_by_hand: true)
-    http.json_of(200, SwipeReply { outcome })
-  })
+  refusals.track_swipe(
+    () => if database.state().roll.has(id) { some(id) } else { none },
+    () => {
+      database.write(request, clerk.caller, (state, tx) => {
+        outcome = state.swipe(stamp(tx, watch), id, form.direction, is_by_hand: true)
+        http.json_of(200, SwipeReply { outcome })
+      })
+    },
+  )
 }
 
 fn undo_swipe(clerk: Clerk, request: Request, id: MemberId) -> Response {

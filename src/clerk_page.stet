@@ -16,11 +16,11 @@ import ./stopwatch { Now }
 pub fn add_routes(edit router: http.Router<Text>) { router.read("GET /clerk", show) }
 
 fn show(_: Clerk, request: Request) -> Response {
-  (now, is_refused) = (stopwatch.now(), Refusals.is_swipe_refused())
-  page.html(200, database.read(request, state => draw(state, now, is_refused)))
+  (now, refused) = (stopwatch.now(), Refusals.ids())
+  page.html(200, database.read(request, state => draw(state, now, refused)))
 }
 
-fn draw(state: State, now: Now, is_swipe_refused: Bool) -> Html {
+fn draw(state: State, now: Now, refused: [Text]) -> Html {
   chamber = snapshot.of(state, now)
   links: Html = `<a href="/board">Board</a> <a href="/speaker">Speaker's page</a>`
   content: Html = """
@@ -36,7 +36,17 @@ fn draw(state: State, now: Now, is_swipe_refused: Bool) -> Html {
     """
 
   after: Html = `<p id="refusal" role="alert"></p><script src="/clerk.js"></script>`
-  pages.live_document("Clerk's page", is_swipe_refused, links, content, after)
+  pages.live_document("Clerk's page", warning(state, refused), links, content, after)
+}
+
+fn warning(state: State, refused: [Text]) -> Html {
+  unaccounted = refusals.unaccounted(state, refused)
+  names = unaccounted.sorted().map(id => {
+    "{state.roll.get(id)?.name else panic("only members are unaccounted for")} ({id})"
+  })
+
+  listed = names.sorted_by(name => unicode.name_key(name)).join(", ")
+  pages.refusal_warning(unaccounted, " Not yet accounted for: {listed}.")
 }
 
 fn button(id: Str, path: Literal, words: Str) -> Html {

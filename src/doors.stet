@@ -7,7 +7,7 @@ import server/members
 import server/saved_state { Tx }
 import server/verbs { Verbs }
 import ./journal { Direction, Outcome, Stamp }
-import ./refusals { Refusals }
+import ./refusals
 import ./roll { Badge, Name }
 import ./state { database }
 import ./stopwatch { Timekeeper }
@@ -78,16 +78,20 @@ data SwipeReply is Json { outcome: Outcome }
 
 fn swipe(door: SignedIn<Text>, request: Request, form: SwipeForm) -> Response {
   watch = Timekeeper.stopwatch()
-  response = database.write(request, door, (state, tx) => {
-    by = name_of_caller(tx) else panic("the store checks the key again at each change")
-    outcome = state.swipe_badge(Stamp { now: watch.read(tx.now), by }, form.badge, form.direction)
-    http.json_of(200, SwipeReply { outcome })
-  }) catch e {
-    Refusals.note(is_refused: true)
-    fail e
-  }
+  refusals.track_swipe(
+    () => holder_of(form.badge),
+    () => {
+      database.write(request, door, (state, tx) => {
+        by = name_of_caller(tx) else panic("the store checks the key again at each change")
+        outcome =
+          state.swipe_badge(Stamp { now: watch.read(tx.now), by }, form.badge, form.direction)
+        http.json_of(200, SwipeReply { outcome })
+      })
+    },
+  )
+}
 
-  // A repeat is answered without a save, so it doesn't show that saves work again.
-  if not response.is_repeat { Refusals.note(is_refused: false) }
-  response
+fn holder_of(badge: Str) -> Text? {
+  (id, _) = try database.state().roll.find(it => it.badge, badge)
+  id
 }

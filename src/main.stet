@@ -19,7 +19,7 @@ import ./clerk
 import ./clerk_page
 import ./doors
 import ./record
-import ./refusals { LatestSwipe, Refusals }
+import ./refusals { Ledger, Refusals }
 import ./roll_call
 import ./sittings
 import ./speaker
@@ -66,7 +66,7 @@ pub fn main() {
   http_config.validate(host)
   with saved_state.Store = saved_state_disk.open(database, store_options),
       settings.Given = settings.give(local),
-      Refusals = LatestSwipe {},
+      Refusals = Ledger(),
       Timekeeper = stopwatch.start() {
     members.add_admin_from_env("ADMIN_NAME", "ADMIN_PASSWORD", database, Role.admin.rank)
     cores.each(config.core_count(port), _ => {

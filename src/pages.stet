@@ -22,17 +22,11 @@ fn document(title: Str, content: Html) -> Html {
 // focus. `after` isn't refreshed.
 pub fn live_document(
   title: Str,
-  is_swipe_refused: Bool,
+  warning: Html,
   links: Html,
   content: Html,
   after: Html = "",
 ) -> Html {
-  warning: Html = if is_swipe_refused {
-    `<p id="refused">A swipe could not be saved. The count may be wrong.</p>`
-  } else {
-    ""
-  }
-
   document(title, """
     <p id="offline" role="alert" hidden>No connection. This page may be out of date.</p>
     <nav>{links}</nav>
@@ -40,6 +34,14 @@ pub fn live_document(
     <main>{warning}{content}</main>
     <script src="/live.js"></script>{after}
     """)
+}
+
+// There's none unless some members are `unaccounted` for. Only `details` can say who they are.
+pub fn refusal_warning(unaccounted: [Text], details: Str = "") -> Html {
+  if unaccounted.is_empty() { return "" }
+  """
+    <p id="refused">A swipe could not be saved. The count may be wrong.{details}</p>
+    """
 }
 
 // The links on the board and the Speaker's page, for an account of this rank.
@@ -62,11 +64,11 @@ pub fn login(message: Str) -> Html {
   )
 }
 
-pub fn board(chamber: Snapshot, is_swipe_refused: Bool, rank: Int) -> Html {
+pub fn board(chamber: Snapshot, unaccounted: [Text], rank: Int) -> Html {
   names = chamber.present.map(attendee => item(attendee.name))
   live_document(
     "Chamber board",
-    is_swipe_refused,
+    refusal_warning(unaccounted),
     links_for(rank),
     "{headline(chamber)}<h2>Present</h2><ul>{names}</ul>",
   )

@@ -4,6 +4,7 @@ import server/http { Request, Response }
 import server/verbs { Verbs }
 import ./access { Clerk }
 import ./clerk { check_clerk, stamp }
+import ./refusals { Refusals }
 import ./roll { MemberId }
 import ./state { database }
 import ./stopwatch { Timekeeper }
@@ -32,11 +33,14 @@ fn show(_: Clerk, request: Request) -> RollCallReply {
 }
 
 fn start(clerk: Clerk, request: Request) -> Response {
-  watch = Timekeeper.stopwatch()
-  database.write(request, clerk.caller, (state, tx) => {
+  (watch, turn) = (Timekeeper.stopwatch(), Refusals.next_turn())
+  response = database.write(request, clerk.caller, (state, tx) => {
     state.start_roll_call(stamp(tx, watch))
     http.empty(204)
   })
+
+  if not response.is_repeat { Refusals.start_roll_call(turn) }
+  response
 }
 
 fn mark(clerk: Clerk, request: Request, id: MemberId) -> Response {
@@ -56,11 +60,16 @@ fn save_mark(clerk: Clerk, request: Request, id: MemberId, is_marked: Bool) -> R
 }
 
 fn close(clerk: Clerk, request: Request) -> Response {
+  // This is read first, since another roll call may start as soon as this one is closed.
+  started = Refusals.latest_roll_call()
   watch = Timekeeper.stopwatch()
-  database.write(request, clerk.caller, (state, tx) => {
+  response = database.write(request, clerk.caller, (state, tx) => {
     state.close_roll_call(stamp(tx, watch))
     http.empty(204)
   })
+
+  if not response.is_repeat { Refusals.account_for_all(started) }
+  response
 }
 
 fn cancel(clerk: Clerk, request: Request) -> Response {

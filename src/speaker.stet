@@ -21,14 +21,14 @@ pub fn add_routes(edit router: http.Router<Text>) { router.read("GET /speaker", 
 
 fn show(officer: Officer, request: Request) -> Response {
   local = settings.Given<Zone>.get()
-  (now, is_refused) = (stopwatch.now(), Refusals.is_swipe_refused())
+  (now, refused) = (stopwatch.now(), Refusals.ids())
   page.html(
     200,
-    database.read(request, state => draw(state, local, now, is_refused, officer.caller.role)),
+    database.read(request, state => draw(state, local, now, refused, officer.caller.role)),
   )
 }
 
-fn draw(state: State, local: Zone, now: Now, is_swipe_refused: Bool, rank: Int) -> Html {
+fn draw(state: State, local: Zone, now: Now, refused: [Text], rank: Int) -> Html {
   chamber = snapshot.of(state, now)
   today = local.to_local(now.at).date
   present = chamber.present.map(attendee => {
@@ -40,7 +40,8 @@ fn draw(state: State, local: Zone, now: Now, is_swipe_refused: Bool, rank: Int) 
     .map(((at, entry)) => item("{short_time(local, today, at)} {describe_flag(entry)}"))
 
   day = "{today}"
-  pages.live_document("Speaker's page", is_swipe_refused, pages.links_for(rank), """
+  warning = pages.refusal_warning(refusals.unaccounted(state, refused))
+  pages.live_document("Speaker's page", warning, pages.links_for(rank), """
     {pages.headline(chamber)}
     {roll_warning(state)}
     <h2>Present ({present.size})</h2><ul>{present}</ul>

@@ -20,6 +20,9 @@ header.suspended { background: #991b1b; }
 #offline, #refused { position: sticky; top: 0; padding: 0.6em; background: #fff; color: #991b1b;
   font-size: max(1.2rem, 2.5vw); font-weight: 700; text-align: center; z-index: 1; }
 
+/* On the clerk's page it names members, and however many there are, it mustn't hide the controls. */
+#refused { max-height: 25vh; overflow-y: auto; }
+
 ul { columns: 13em; margin: 0; padding: 0; list-style: none; line-height: 1.5; }
 ul.wide { columns: 1; }
 .warning { margin-top: 1em; color: #f5b301; }
