@@ -51,6 +51,16 @@ def present():
     return [member["id"] for member in get("/chamber")["present"]]
 
 
+def today():
+    return time.strftime("%Y-%m-%d", time.gmtime())
+
+
+def events():
+    days = sorted({first_day, today()})  # Midnight may have passed.
+    sheets = [call(admin, "GET", f"/record/{day}").read().decode() for day in days]
+    return [row.split(",")[2] for sheet in sheets for row in sheet.splitlines()[1:]]
+
+
 def open_tab(caller=None, path="/clerk"):
     tab = Tab(PORT, caller or first_clerk, path)
     tabs.append(tab)
@@ -290,6 +300,52 @@ def test_a_bad_figure_is_named():
     assert get("/orders")["orders"] == ORDERS
 
 
+def test_a_page_that_is_behind_cannot_end_a_newer_roll_call():
+    for button, words in [("close", "Close"), ("cancel", "Cancel the roll call")]:
+        set_up()
+        swipe("di", "entry")
+        for id in ["ann", "bo", "cy", "di"]:
+            call(admin, "PUT", f"/roll-call/marks/{id}")
+        first, second = open_tab(), open_tab(second_clerk)
+        assert second.text("if-closed") == "Closing would give 4 against a quorum of 3"
+        first.press("cancel")
+        first.press("start")
+        record = events()
+        second.press(button)
+        assert len(present()) == 4 and get("/chamber")["roll_call"] and events() == record
+        assert second.text("refusal") == (
+            f"“{words}” was refused: another roll call has started since the page showed that one."
+        )
+        second.press(button)
+        assert second.text("refusal") == "" and not get("/chamber")["roll_call"]
+
+
+def test_a_page_that_is_behind_cannot_replace_newer_figures():
+    first, second = open_tab(), open_tab(second_clerk)
+    first.type("vacancies", "2")
+    first.press("save")
+    second.type("bell-seconds", "300")
+    second.press("save")
+    assert get("/orders")["orders"] == ORDERS | {"vacancies": 2}
+    assert second.text("refusal") == (
+        "“Save the figures” was refused: someone else has changed the figures since the page showed them."
+    )
+    assert second.boxes() == ["5", "2", "3", "5", "300"]
+    second.press("save")
+    assert get("/orders")["orders"] == ORDERS | {"vacancies": 2, "bell_seconds": 300}
+    assert get("/orders")["quorum"] == 2 and second.text("refusal") == ""
+
+
+def test_a_second_save_may_be_pressed_before_the_first_is_answered():
+    tab = open_tab()
+    for text in ["2", "0"]:
+        tab.type("vacancies", text)
+        tab.click("save")
+    tab.answer_all()
+    assert events()[-2:] == ["orders_set"] * 2 and get("/orders")["quorum"] == 3
+    assert tab.text("refusal") == "" and tab.boxes()[1] == "0"
+
+
 def test_only_the_form_for_logging_out_leaves_the_page():
     tab = open_tab()
     tab.press("save")
@@ -297,8 +353,9 @@ def test_only_the_form_for_logging_out_leaves_the_page():
     assert tab.script.value("fake.formsSent") == ["log-out"] and tab.requests_waiting() == 0
 
 
+first_day = today()
 with open("server.log", "a") as log:
-    settings = {"ADMIN_NAME": "admin", "ADMIN_PASSWORD": PASSWORD}
+    settings = {"ADMIN_NAME": "admin", "ADMIN_PASSWORD": PASSWORD, "TIME_ZONE": "UTC"}
     server = subprocess.Popen([os.environ["PROGRAM"]], env=os.environ | settings, stdout=subprocess.PIPE, stderr=log)
 try:
     assert server.stdout.readline(), "the server didn't start"
