@@ -3,6 +3,7 @@
 import http.client
 import json
 import os
+import random
 import subprocess
 import sys
 import time
@@ -344,6 +345,119 @@ def test_a_second_save_may_be_pressed_before_the_first_is_answered():
     tab.answer_all()
     assert events()[-2:] == ["orders_set"] * 2 and get("/orders")["quorum"] == 3
     assert tab.text("refusal") == "" and tab.boxes()[1] == "0"
+
+
+BOXES = {"seats": "5 6", "vacancies": "0 1 2", "numerator": "3", "denominator": "5", "bell-seconds": "240 300"}
+
+
+def figures_of(orders):
+    fraction = orders["fraction"]
+    numbers = [orders["seats"], orders["vacancies"], fraction["numerator"], fraction["denominator"]]
+    return [str(number) for number in numbers + [orders["bell_seconds"]]]
+
+
+class Chamber:
+    """What the service should hold, by the rules alone."""
+
+    def __init__(self):
+        self.saves = [(None, figures_of(ORDERS))]  # Each one that was taken, with the desk that made it.
+        self.roll_calls_started, self.is_calling = 1, True
+        self.seen = set()  # The kinds of thing that have happened, to show that the draws reach them.
+
+    def view(self):
+        return {"save": len(self.saves) - 1, "roll_call": self.roll_calls_started}
+
+    def take(self, desk, button, view, boxes):
+        """Returns whether a press should be taken, if its page was showing this view and these boxes."""
+        if button == "save":
+            unseen = self.saves[view["save"] :]
+            authors = {by for (_, was), (by, figures) in zip(unseen, unseen[1:]) if figures != was}
+            if authors - {desk}:
+                self.seen.add("save behind another")
+                return False
+            self.seen.add("save behind its own" if authors else "save")
+            self.saves.append((desk, boxes))
+        elif button == "start":
+            if self.is_calling:
+                return False
+            self.roll_calls_started, self.is_calling = self.roll_calls_started + 1, True
+        else:
+            if not self.is_calling:
+                return False
+            if view["roll_call"] != self.roll_calls_started:
+                self.seen.add(f"{button} behind another")
+                return False
+            self.seen.add(button)
+            self.is_calling = False
+        return True
+
+    def check(self):
+        assert figures_of(get("/orders")["orders"]) == self.saves[-1][1]
+        assert get("/chamber")["roll_call"] == self.is_calling
+
+
+class Desk:
+    """A clerk's page on a bad connection. A request reaches the service, and is answered, only when told."""
+
+    def __init__(self, chamber, caller):
+        self.chamber, self.tab, self.view = chamber, open_tab(caller), chamber.view()
+        self.presses, self.reply, self.page = [], None, None
+
+    def waiting(self, is_load):
+        places = [i for i, method in enumerate(self.tab.methods_waiting()) if (method == "GET") == is_load]
+        return places[0] if places else None
+
+    def type(self, id, text):
+        self.tab.type(id, text)
+
+    def click(self, button):
+        if self.tab.has(button):
+            self.presses.append((button, self.view, self.tab.boxes()))
+            self.tab.click(button)
+
+    def advance_press(self, is_reply_lost=False):
+        index = self.waiting(is_load=False)
+        assert (index is None) == (not self.presses)
+        if self.presses and not self.reply:
+            self.reply = self.tab.fetch(index)
+            is_taken = self.chamber.take(self, *self.presses[0])
+            assert self.reply[0] in ([200, 204] if is_taken else [409]), (self.presses[0], self.reply)
+            self.chamber.check()
+        elif self.presses:
+            is_done = self.reply[0] < 300 and not is_reply_lost
+            self.tab.deliver(*((0, None) if is_reply_lost else self.reply), index)
+            assert is_done or self.tab.text("refusal")
+            self.presses, self.reply = self.presses[1:] if is_done else [], None
+
+    def advance_load(self):
+        index = self.waiting(is_load=True)
+        if index is None:
+            self.tab.script.run("fake.signal('OPEN', 'changed')")
+        elif not self.page:
+            self.page = (self.tab.fetch(index), self.chamber.view())
+        else:
+            (response, self.view), self.page = self.page, None
+            self.tab.deliver(*response, index)
+
+
+def test_two_clerks_work_at_once_on_bad_connections():
+    rng, chamber = random.Random(1), Chamber()
+    desks = [Desk(chamber, first_clerk), Desk(chamber, first_clerk)]  # They may even share an account.
+    for _ in range(4_000):
+        desk, draw = rng.choice(desks), rng.randrange(40)
+        if draw < 4:
+            id = rng.choice(["seats", "vacancies", "vacancies", "bell-seconds"])
+            desk.type(id, rng.choice(BOXES[id].split()))
+        elif draw < 7:
+            desk.click("save")
+        elif draw < 13:
+            desk.click(rng.choice(["start", "start", "close", "cancel"]))
+        elif draw < 29:
+            desk.advance_press(is_reply_lost=draw == 28)
+        else:
+            desk.advance_load()
+    kinds = {f"{button}{when}" for button in ["save", "close", "cancel"] for when in ["", " behind another"]}
+    assert chamber.seen >= kinds | {"save behind its own"}, chamber.seen
 
 
 def test_only_the_form_for_logging_out_leaves_the_page():

@@ -87,9 +87,12 @@ class Tab:
     def requests_waiting(self):
         return self.script.value("fake.requests.length")
 
-    def fetch(self):
-        """Sends the oldest request to the server, and returns its response, for `deliver`."""
-        request = self.script.value("fake.requests[0]")
+    def methods_waiting(self):
+        return self.script.value("fake.requests.map(function (request) { return request.method })")
+
+    def fetch(self, index=0):
+        """Sends a request to the server, by default the oldest, and returns its response, for `deliver`."""
+        request = self.script.value(f"fake.requests[{index}]")
         try:
             response = self.send(*(request[part] for part in ["method", "path", "body", "headers"]))
         except ConnectionError:
@@ -99,10 +102,10 @@ class Tab:
             return response.status, json.load(response)
         return response.status, response.read().decode() if kind.startswith("text/html") else None
 
-    def deliver(self, status, content):
+    def deliver(self, status, content, index=0):
         """The content is the text of a page, a JSON object, or None."""
         value = parse(content) if isinstance(content, str) else json.dumps(content)
-        self.script.run(f"fake.finish(fake.requests[0], {status}, {value})")
+        self.script.run(f"fake.finish(fake.requests[{index}], {status}, {value})")
 
     def answer_all(self):
         for _ in range(10):
@@ -147,6 +150,9 @@ class Tab:
 
     def element(self, id):
         return f"document.getElementById('{id}')"
+
+    def has(self, id):
+        return self.script.value(f"{self.element(id)} !== null")
 
     def focus_on(self, id):
         self.script.run(f"{self.element(id)}.focus({{preventScroll: true}})")
