@@ -28,6 +28,8 @@ does.
 12. Data that an earlier version saved still opens.
 13. While the service runs, no page drops the warning of a refused swipe until every member whose swipe
     was refused is accounted for.
+14. A press never ends a roll call that its page hadn't shown, or replaces someone else's figures that it
+    hadn't shown.
 
 ## Other rules
 - A rise in the quorum rings the bell, as when a vacancy is filled and leaves a sitting short.
@@ -123,6 +125,11 @@ does.
 - Beside "Close" is the count that closing would give, against the quorum.
 - A refusal is explained in words, which stay until the next press. If the service doesn't confirm a
   press within ten seconds, the page says that it may not have been done.
+- "Close" and "Cancel the roll call" are refused if the running roll call isn't the one that the page
+  showed at the press.
+- "Save the figures" is refused if someone else has changed them since the page showed them, even if
+  they've changed them back. Saving the same figures again isn't a change. Another page counts as someone
+  else, even on the same account, but this page's own saves never do.
 - Presses are sent one at a time, in order. If one fails, those waiting behind it aren't sent, and the
   page names them. A double click is one press.
 - Neither a press nor a refresh loses the clerk's place in the list, the focus, or figures being typed.

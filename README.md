@@ -65,6 +65,10 @@ A swipe's `outcome` is `entered`, `left`, `already_in`, `unmatched_exit` or `unk
 last two are flagged. A door that retries should send an `Idempotency-Key` header, and wait for one
 swipe's reply before it sends the next.
 
+The clerk's page adds `?shown=` to a save of the figures and to the end of a roll call, to say which it
+was showing. If that's out of date, the reply is 409, so that it can't overrule another clerk. A request
+without it acts on whatever is there.
+
 ## When a swipe is refused
 
 If a member's swipe can't be saved, as when the disk is full, all three pages warn that the count may

@@ -13,11 +13,21 @@ pub fn State.status(self) -> Status { @statuses.get(status_key) else :adjourned 
 
 // ## The figures and the roll
 
-pub fn State.set_orders(edit self, stamp: Stamp, orders: Orders) {
-  claim succeeds and @orders == orders
+pub fn State.set_orders(edit self, stamp: Stamp, orders: Orders, basis: Basis = Basis {}) {
+  claim succeeds == (old @revision).is_known_to(basis)
+  claim @orders == if succeeds { some(orders) } else { old @orders }
+  claim if @orders != old @orders { @revision == (old @revision).next(basis.page) }
   claim identical(@present, old @present)
 
+  if not @revision.is_known_to(basis) {
+    fail error.conflict(
+      "someone else has changed the figures since the page showed them",
+      code: "figures_changed",
+    )
+  }
+
   @suspend_if_due(stamp.now)
+  if @orders != orders { @revision = @revision.next(basis.page) }
   @orders = orders
   @record(stamp, :orders_set(orders))
   @update_bell(stamp.now)
@@ -256,12 +266,28 @@ pub fn State.start_roll_call(edit self, stamp: Stamp) {
   }
 
   @suspend_if_due(stamp.now)
-  @set_roll_call(stamp, RollCall { started_at: stamp.now.at }, :roll_call_started)
+  roll_call = RollCall { started_at: stamp.now.at, number: @last_entry_number + 1 }
+  @set_roll_call(stamp, roll_call, :roll_call_started)
 }
 
 // Fails with 409 if there's none.
 pub fn State.running_roll_call(self) -> RollCall {
   @roll_call else fail error.conflict("no roll call is running", code: "no_roll_call")
+}
+
+// `shown` is the number of the roll call that the caller means, or none for whichever is running.
+fn State.check_roll_call(self, shown: Int?) {
+  running = @running_roll_call()
+  if shown is some(number) and number != running.number {
+    fail error.conflict(
+      "another roll call has started since the page showed that one",
+      code: "other_roll_call",
+    )
+  }
+}
+
+spec fn State.is_calling(self, shown: Int?) -> Bool {
+  @roll_call is some(running) and (shown is none or shown == running.number)
 }
 
 pub fn State.mark(edit self, id: Str, is_marked: Bool) {
@@ -282,9 +308,9 @@ fn State.set_mark(edit self, id: Str, is_marked: Bool) {
 }
 
 // Everyone is moved before anything is recorded or judged, so that all of it has the final count.
-pub fn State.close_roll_call(edit self, stamp: Stamp) {
-  claim succeeds == (old @roll_call is not none)
-  claim @roll_call is none
+pub fn State.close_roll_call(edit self, stamp: Stamp, shown: Int? = none) {
+  claim succeeds == (old self).is_calling(shown)
+  claim @roll_call == if succeeds { none } else { old @roll_call }
 
   // Just the marked members are counted, and those who already were keep their time.
   claim if succeeds {
@@ -298,7 +324,7 @@ pub fn State.close_roll_call(edit self, stamp: Stamp) {
 
   claim if succeeds { @goes_by_count((old @status()).at(stamp.now)) }
 
-  _ = @running_roll_call()
+  @check_roll_call(shown)
   @suspend_if_due(stamp.now)
   ids = @roll.all().keys()
   calls = ids.map(id => @call_of(id))
@@ -384,11 +410,12 @@ spec fn State.has_recorded(self, before: State, stamp: Stamp, calls: [Call]) -> 
     }
 }
 
-pub fn State.cancel_roll_call(edit self, stamp: Stamp) {
-  claim succeeds == (old @roll_call is not none)
-  claim @roll_call is none and identical(@present, old @present)
+pub fn State.cancel_roll_call(edit self, stamp: Stamp, shown: Int? = none) {
+  claim succeeds == (old self).is_calling(shown)
+  claim @roll_call == if succeeds { none } else { old @roll_call }
+  claim identical(@present, old @present)
 
-  _ = @running_roll_call()
+  @check_roll_call(shown)
   @suspend_if_due(stamp.now)
   @set_roll_call(stamp, none, :roll_call_cancelled)
 }

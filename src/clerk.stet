@@ -6,7 +6,7 @@ import server/saved_state { Tx }
 import server/verbs { Verbs }
 import ./access { Clerk, Role }
 import ./journal { Direction, Outcome, Stamp }
-import ./orders { Orders }
+import ./orders { Basis, Orders }
 import ./refusals { Refusals }
 import ./roll { Badge, Member, MemberId, Name }
 import ./state { database }
@@ -43,10 +43,13 @@ fn describe(orders: Orders) -> OrdersReply {
 
 fn get_orders(_: Clerk) -> OrdersReply { describe(error.found(database.state().orders)) }
 
-fn put_orders(clerk: Clerk, request: Request, orders: Orders) -> Response {
+data OrdersQuery { shown: Int?, page: Int? }
+OrdersQuery is http.Query { null_is_none = false }
+
+fn put_orders(clerk: Clerk, request: Request, query: OrdersQuery, orders: Orders) -> Response {
   watch = Timekeeper.stopwatch()
   database.write(request, clerk.caller, (state, tx) => {
-    state.set_orders(stamp(tx, watch), orders)
+    state.set_orders(stamp(tx, watch), orders, Basis { shown: query.shown, page: query.page })
     http.json_of(200, describe(orders))
   })
 }

@@ -29,7 +29,7 @@ fn draw(state: State, now: Now, refused: [Text]) -> Html {
     {pages.headline(chamber)}
     <section id="sitting" tabindex="-1"><h2>Sitting</h2>{sitting(chamber.status)}</section>
     <section id="roll-call" tabindex="-1"><h2>Roll call</h2>{roll_call(state)}</section>
-    {figures(state.orders)}
+    {figures(state.orders, state.revision.number)}
     </div>
     <ul id="members">{members(state)}</ul>
     </div>
@@ -49,7 +49,7 @@ fn warning(state: State, refused: [Text]) -> Html {
   pages.refusal_warning(unaccounted, " Not yet accounted for: {listed}.")
 }
 
-fn button(id: Str, path: Literal, words: Str) -> Html {
+fn button(id: Str, path: Url, words: Str) -> Html {
   """
     <button id="{id}" data-method="POST" data-path="{path}">{words}</button>
     """
@@ -65,7 +65,7 @@ fn sitting(status: Phase) -> List<Html> {
 }
 
 fn roll_call(state: State) -> Html {
-  if state.roll_call is none { return button("start", "/roll-call", "Start a roll call") }
+  running = state.roll_call else return button("start", "/roll-call", "Start a roll call")
   against = if state.quorum() is some(quorum) {
     "against a quorum of {quorum}"
   } else {
@@ -73,17 +73,17 @@ fn roll_call(state: State) -> Html {
   }
 
   """
-    {button("close", "/roll-call/close", "Close")}
+    {button("close", "/roll-call/close?shown={running.number}", "Close")}
     <span id="if-closed">Closing would give {state.marks.size()} {against}</span>
-    {button("cancel", "/roll-call/cancel", "Cancel the roll call")}
+    {button("cancel", "/roll-call/cancel?shown={running.number}", "Cancel the roll call")}
     """
 }
 
 // What's saved is also given in words, since the boxes may hold something else.
-fn figures(orders: Orders?) -> Html {
+fn figures(orders: Orders?, revision: Int) -> Html {
   saved = if orders is some(given) { "Saved: {given.summary()}" } else { "None are saved yet" }
   """
-    <form id="figures" autocomplete="off">
+    <form id="figures" autocomplete="off" data-revision="{revision}">
     <h2>Figures</h2>
     {figure("seats", "Seats", orders?.seats)}
     {figure("vacancies", "Vacancies", orders?.vacancies)}

@@ -38,3 +38,30 @@ pub fn Orders.summary(self) -> Text {
   fraction = "{@fraction.numerator}/{@fraction.denominator}"
   "{@seats} seats, {@vacancies} vacant, quorum {fraction}, bell {@bell_seconds} s"
 }
+
+// What a save from the clerk's page goes by: the revision that it had `shown`, and a number that
+// tells that `page` from any other. A save with nothing shown replaces whatever is there.
+pub data Basis { shown: Int? = none, page: Int? = none }
+
+// It counts the changes to the figures. All those since number `base` were made by `page`, if any.
+pub data Revision { number: Int = 0, page: Int? = none, base: Int = 0 } where base <= number
+
+// Whether that page has shown every change that it didn't make itself.
+pub fn Revision.is_known_to(self, basis: Basis) -> Bool {
+  shown = basis.shown else return true
+  shown == @number or (@is_by(basis.page) and shown >= @base)
+}
+
+pub fn Revision.next(self, page: Int?) -> Revision {
+  // A change shuts out every other page until it's shown there, and never its own.
+  claim every basis: Basis {
+    if basis.shown is some(shown) and shown <= @number {
+      is_own = page is not none and basis.page == page
+      result.is_known_to(basis) == (is_own and @is_known_to(basis))
+    }
+  }
+
+  Revision { number: @number + 1, page, base: if @is_by(page) { @base } else { @number } }
+}
+
+fn Revision.is_by(self, page: Int?) -> Bool { page is not none and page == @page }

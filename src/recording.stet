@@ -41,7 +41,9 @@ fn has_happened(before: State, after: State, now: Now, event: Event) -> Bool {
     :adjourned => was is not :adjourned and status is :adjourned
     :clock_changed(bell) => was is :ringing(_) and status != was and status == :ringing(bell)
     :roll_call_started => {
-      before.roll_call is none and after.roll_call?.started_at == now.at and after.marks.size() == 0
+      before.roll_call is none
+        and after.roll_call == RollCall { started_at: now.at, number: after.last_entry_number }
+        and after.marks.size() == 0
     }
     :roll_call_cancelled | :roll_call_closed => ends_roll_call(before, after)
     :called(call) => ends_roll_call(before, after) and is_true_call(before, after, call)

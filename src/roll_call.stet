@@ -59,12 +59,16 @@ fn save_mark(clerk: Clerk, request: Request, id: MemberId, is_marked: Bool) -> R
   })
 }
 
-fn close(clerk: Clerk, request: Request) -> Response {
+// The clerk's page gives the number of the roll call that it's showing.
+data Ending { shown: Int? }
+Ending is http.Query { null_is_none = false }
+
+fn close(clerk: Clerk, request: Request, ending: Ending) -> Response {
   // This is read first, since another roll call may start as soon as this one is closed.
   started = Refusals.latest_roll_call()
   watch = Timekeeper.stopwatch()
   response = database.write(request, clerk.caller, (state, tx) => {
-    state.close_roll_call(stamp(tx, watch))
+    state.close_roll_call(stamp(tx, watch), ending.shown)
     http.empty(204)
   })
 
@@ -72,10 +76,10 @@ fn close(clerk: Clerk, request: Request) -> Response {
   response
 }
 
-fn cancel(clerk: Clerk, request: Request) -> Response {
+fn cancel(clerk: Clerk, request: Request, ending: Ending) -> Response {
   watch = Timekeeper.stopwatch()
   database.write(request, clerk.caller, (state, tx) => {
-    state.cancel_roll_call(stamp(tx, watch))
+    state.cancel_roll_call(stamp(tx, watch), ending.shown)
     http.empty(204)
   })
 }

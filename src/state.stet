@@ -7,7 +7,7 @@ import server/saved_state { Tx }
 import server/store
 import ./access { Role }
 import ./journal { Call, Direction, Entry, Event, Journal, Outcome, Person, Stamp, Swipe, Undo }
-import ./orders { Orders, max_seats }
+import ./orders { Basis, Orders, Revision, max_seats }
 import ./roll { Member, MemberId, Roll }
 import ./status { Bell, Status }
 import ./stopwatch { Now, Reading }
@@ -16,7 +16,9 @@ import ./stopwatch { Now, Reading }
 const status_key = 0
 const time_key = 0
 
-pub data RollCall { started_at: Moment }
+// `number` is that of its start's entry, or 0 if an earlier version saved it. Two may have one
+// time.
+pub data RollCall { started_at: Moment, number: Int = 0 }
 
 // Where one member stands. `since` is none if they're out.
 pub data Standing { since: Moment?, is_marked: Bool }
@@ -28,7 +30,8 @@ pub type State {
   // so it can't hold anyone twice or be negative.
   pub readonly present: store.Table<Text, Moment> = store.Table(),
 
-  pub readonly orders: Orders? = none,  // none until the clerk first enters them
+  pub readonly orders: Orders? = none,            // none until the clerk first enters them
+  pub readonly revision: Revision = Revision {},  // of `orders`
   pub readonly statuses: store.Table<Int, Status> = store.Table(),
   pub readonly journal: Journal = store.Table(),
   pub readonly last_entry_number: Int = 0,
@@ -55,7 +58,8 @@ pub State is saved_state.Stored {
     State {
       roll,
       present,
-      orders: _,
+      orders,
+      revision,
       statuses: _,
       journal,
       last_entry_number: _,
@@ -88,6 +92,16 @@ pub State is saved_state.Stored {
 
     kept_marks_fit = tx.keeps_rule("only members are marked, and only in a roll call", marks_fit)
     proved require kept_marks_fit
+
+    // Or else a page that's behind couldn't be told from one that isn't.
+    revised = if orders == before.orders {
+      revision == before.revision
+    } else {
+      revision == before.revision.next(revision.page)
+    }
+
+    kept_revised = tx.keeps_rule("each change of the figures is a new revision", revised)
+    proved require kept_revised
 
     only_grows = journal.all_old_rows(before.journal, _ => false)
     kept_only_grows = tx.keeps_rule("nothing in the record is changed or removed", only_grows)

@@ -98,6 +98,21 @@ test "only members are marked, and only in a roll call" {
   })
 }
 
+test "each change of the figures is a new revision" {
+  rule = "each change of the figures is a new revision"
+  orders = sitting().orders else panic("a sitting has orders")
+  for bell_seconds in [60, 61] {
+    expect rule == broken_rule(sitting(), noon, state => {
+      state.set_orders(stamp_at(noon), Orders { ..orders, bell_seconds })
+      state.revision = if bell_seconds == 60 {
+        state.revision.next(none)
+      } else {
+        sitting().revision
+      }
+    })
+  }
+}
+
 test "nothing in the record is changed or removed" {
   rule = "nothing in the record is changed or removed"
   expect broken_rule(sitting(), noon, state => state.journal.remove((noon, 1))) == rule
@@ -191,6 +206,13 @@ test "a swipe sets its member's mark, and a roll call begins and ends with none"
   })
 }
 
+test "a roll call can't have an earlier one's number" {
+  expect untrue == broken_rule(sitting(), noon, state => {
+    roll_call = RollCall { started_at: noon, number: state.last_entry_number }
+    state.set_roll_call(stamp_at(noon), roll_call, :roll_call_started)
+  })
+}
+
 test "a suspension that's noticed late is dated at the bell's end" {
   late = bell.ends + 1h
   for (at, rule) in [(bell.ends, no_rule), (late, untrue)] {
@@ -215,7 +237,11 @@ test "nothing in the chamber can change without an entry" {
   expect broken_rule(adjourned(), noon, state => state.present.remove("ann")) == unrecorded
   expect broken_rule(adjourned(), noon, state => state.present.put("ann", noon - 1h)) == unrecorded
   expect broken_rule(adjourned(), noon, state => state.roll.put("ann", renamed)) == unrecorded
-  expect broken_rule(adjourned(), noon, state => { state.orders = none }) == unrecorded
+  expect unrecorded == broken_rule(adjourned(), noon, state => {
+    state.orders = none
+    state.revision = state.revision.next(none)
+  })
+
   expect broken_rule(adjourned(), noon, state => { state.last_entry_number = 0 }) == unrecorded
   expect broken_rule(adjourned(), noon, state => state.force(:sitting, true)) == unrecorded
   expect broken_rule(sitting(), noon, state => state.force(:adjourned, true)) == unrecorded

@@ -72,10 +72,14 @@ document.addEventListener("click", function (event) {
   press(what, button.dataset.method, button.dataset.path, direction && { direction: direction });
 });
 
+// By this the service tells this page's saves from anyone else's, even one whose reply was lost.
+var pageNumber = Math.floor(Math.random() * 1e15);
+
 document.addEventListener("submit", function (event) {
   if (event.target.id !== "figures") return;
   event.preventDefault();
-  press(document.getElementById("save").textContent, "PUT", "/orders", {
+  var path = "/orders?shown=" + event.target.dataset.revision + "&page=" + pageNumber;
+  press(document.getElementById("save").textContent, "PUT", path, {
     seats: readFigure("seats"),
     vacancies: readFigure("vacancies"),
     fraction: { numerator: readFigure("numerator"), denominator: readFigure("denominator") },
