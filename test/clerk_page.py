@@ -337,6 +337,23 @@ def test_a_page_that_is_behind_cannot_replace_newer_figures():
     assert get("/orders")["quorum"] == 2 and second.text("refusal") == ""
 
 
+def test_a_figure_that_is_typed_back_during_a_save_is_kept():
+    tab, other = open_tab(), open_tab(second_clerk)
+    tab.type("vacancies", "2")
+    tab.click("save")
+    tab.type("vacancies", "0")
+    tab.answer_all()
+    assert tab.boxes()[1] == "0" and tab.text("saved") == "Saved: 5 seats, 2 vacant, quorum 3/5, bell 240 s"
+    tab.press("save")
+    assert get("/orders")["quorum"] == 3
+
+    refresh(other)
+    other.type("vacancies", "1")
+    other.press("save")
+    refresh(tab)
+    assert tab.boxes()[1] == "1"
+
+
 def test_a_second_save_may_be_pressed_before_the_first_is_answered():
     tab = open_tab()
     for text in ["2", "0"]:
