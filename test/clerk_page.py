@@ -413,12 +413,21 @@ class Chamber:
         assert get("/chamber")["roll_call"] == self.is_calling
 
 
+class Typing:
+    """What a clerk has typed in one box."""
+
+    def __init__(self, first_save):
+        self.first_save = first_save  # None of the chamber's saves before this one can have saved it.
+        self.loads_left = None  # Once its save is confirmed, the loads until the box has to follow again.
+
+
 class Desk:
     """A clerk's page on a bad connection. A request reaches the service, and is answered, only when told."""
 
     def __init__(self, chamber, caller):
         self.chamber, self.tab, self.view = chamber, open_tab(caller), chamber.view()
         self.presses, self.reply, self.page = [], None, None
+        self.typings, self.latest_save = {}, 0
 
     def waiting(self, is_load):
         places = [i for i, method in enumerate(self.tab.methods_waiting()) if (method == "GET") == is_load]
@@ -426,10 +435,14 @@ class Desk:
 
     def type(self, id, text):
         self.tab.type(id, text)
+        self.typings[id] = Typing(max(self.view["save"], self.latest_save))
 
     def click(self, button):
         if self.tab.has(button):
-            self.presses.append((button, self.view, self.tab.boxes()))
+            typings = list(self.typings.values()) if button == "save" else []
+            for typing in typings:
+                typing.loads_left = None
+            self.presses.append((button, self.view, self.tab.boxes(), typings))
             self.tab.click(button)
 
     def advance_press(self, is_reply_lost=False):
@@ -437,13 +450,21 @@ class Desk:
         assert (index is None) == (not self.presses)
         if self.presses and not self.reply:
             self.reply = self.tab.fetch(index)
-            is_taken = self.chamber.take(self, *self.presses[0])
-            assert self.reply[0] in ([200, 204] if is_taken else [409]), (self.presses[0], self.reply)
+            button, view, boxes, typings = self.presses[0]
+            is_taken = self.chamber.take(self, button, view, boxes)
+            assert self.reply[0] in ([200, 204] if is_taken else [409]), (button, view, self.reply)
             self.chamber.check()
+            if is_taken and button == "save":
+                self.latest_save = self.chamber.view()["save"]
+                for later in set(self.typings.values()) - set(typings):
+                    later.first_save = self.latest_save
         elif self.presses:
             is_done = self.reply[0] < 300 and not is_reply_lost
             self.tab.deliver(*((0, None) if is_reply_lost else self.reply), index)
             assert is_done or self.tab.text("refusal")
+            if is_done and not any(press[0] == "save" for press in self.presses[1:]):
+                for typing in self.presses[0][3]:
+                    typing.loads_left = 2  # The first may have been asked for already.
             self.presses, self.reply = self.presses[1:] if is_done else [], None
 
     def advance_load(self):
@@ -454,7 +475,23 @@ class Desk:
             self.page = (self.tab.fetch(index), self.chamber.view())
         else:
             (response, self.view), self.page = self.page, None
+            boxes = self.tab.boxes()
             self.tab.deliver(*response, index)
+            self.check_boxes(boxes)
+
+    def check_boxes(self, before):
+        """A box keeps what was typed until that has been saved, and then follows what's saved."""
+        saves = [figures for _, figures in self.chamber.saves[: self.view["save"] + 1]]
+        for i, (id, was, text) in enumerate(zip(BOXES, before, self.tab.boxes())):
+            typing = self.typings.get(id)
+            if typing and typing.loads_left:
+                typing.loads_left -= 1
+            if typing and typing.loads_left != 0:
+                if text == was:
+                    continue
+                assert was in [figures[i] for figures in saves[typing.first_save :]], f"{id} lost its {was}"
+            self.typings.pop(id, None)
+            assert text == saves[-1][i], f"{id} has {text}, and doesn't follow"
 
 
 def test_two_clerks_work_at_once_on_bad_connections():
