@@ -135,5 +135,6 @@ does.
 - Neither a press nor a refresh loses the clerk's place in the list, the focus, or figures being typed.
   If the control that had the focus is gone, it passes to that row or section, or to the row beside a
   member who was removed, and never to another button.
-- A box for a figure follows what's saved, unless something else has been typed in it. Saving sends all
-  five.
+- A box for a figure follows what's saved, unless something else has been typed in it. The old figure
+  counts as something else if it's typed back while a save may be on its way. Once what was typed is
+  saved, the box follows again. Saving sends all five.

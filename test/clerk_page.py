@@ -354,6 +354,41 @@ def test_a_figure_that_is_typed_back_during_a_save_is_kept():
     assert tab.boxes()[1] == "1"
 
 
+def test_a_box_follows_again_once_a_save_that_was_in_doubt_is_shown():
+    for text, after_another_save in [("2", "1"), ("0", "0")]:
+        call(admin, "PUT", "/orders", ORDERS)
+        tab = open_tab()
+        tab.type("vacancies", "2")
+        tab.click("save")
+        late = tab.script.value("fake.requests[0]")
+        tab.wait(10_000)
+        tab.type("vacancies", text)
+        tab.answer_all()
+        assert tab.send(late["method"], late["path"], late["body"], late["headers"]).status == 200
+        refresh(tab)
+        assert tab.boxes()[1] == text
+        call(admin, "PUT", "/orders", ORDERS | {"vacancies": 1})
+        refresh(tab)
+        assert tab.boxes()[1] == after_another_save
+
+
+def test_a_figure_that_is_typed_again_to_answer_another_clerk_is_kept():
+    for is_typed_again, kept in [(True, "2"), (False, "1")]:
+        call(admin, "PUT", "/orders", ORDERS)
+        tab = open_tab()
+        tab.type("vacancies", "2")
+        tab.click("save")
+        slow_reply = tab.fetch()
+        call(admin, "PUT", "/orders", ORDERS | {"vacancies": 1})
+        tab.wait(5_000)
+        tab.deliver(*tab.fetch(1), 1)
+        if is_typed_again:
+            tab.type("vacancies", "2")
+        tab.deliver(*slow_reply)
+        tab.answer_all()
+        assert tab.boxes()[1] == kept
+
+
 def test_a_second_save_may_be_pressed_before_the_first_is_answered():
     tab = open_tab()
     for text in ["2", "0"]:

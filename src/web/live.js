@@ -36,7 +36,14 @@ function show(request, askedAt) {
   return true;
 }
 
+// The clerk's page replaces these, to hold what's in a box while a save is on its way.
+var beforeRedraw = function () {};
+var isHeld = function (box) { return false; };
+
+function isTyped(box) { return box.value !== box.defaultValue || isHeld(box); }
+
 function redraw(main) {
+  beforeRedraw();
   var focused = document.activeElement;
   var successors = focused ? successorsOf(focused) : [];
   update(document.querySelector("main"), main);
@@ -61,7 +68,7 @@ function update(shown, fresh) {
 
   // A box follows what's saved, unless something else has been typed in it.
   if (shown.tagName === "INPUT") {
-    var text = shown.value === shown.defaultValue ? fresh.defaultValue : shown.value;
+    var text = isTyped(shown) ? shown.value : fresh.defaultValue;
     copyAttributes(shown, fresh);
     if (shown.value !== text) shown.value = text;
     return;
@@ -100,11 +107,13 @@ function copyAttributes(shown, fresh) {
 // One load at a time, so that an older page can't arrive after a newer one.
 var isLoading = false;
 var isWanted = false;
+var loadsBegun = 0;
 
 function refresh() {
   isWanted = isLoading;
   if (isLoading) return;
   isLoading = true;
+  loadsBegun += 1;
 
   var askedAt = performance.now();
   var request = new XMLHttpRequest();

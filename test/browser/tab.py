@@ -167,6 +167,7 @@ class Tab:
     def type(self, id, text):
         self.focus_on(id)
         self.script.run(f"{self.element(id)}.value = {json.dumps(text)}")
+        self.script.run(f"fake.fire(document, 'input', {{target: {self.element(id)}}})")
 
     def boxes(self):
         return self.script.value("document.querySelectorAll('input').map(function (box) { return box.value })")
