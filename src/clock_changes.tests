@@ -124,6 +124,25 @@ test "a slow disk isn't taken for a change of the clock" {
   })
 }
 
+test "a bell that starts just after the clock is put back is whole in the record" {
+  with_server(() => {
+    (admin, _, door) = scenes.sit_without_ed()
+    _ = send_swipe(door, "DI", "exit")
+    wait(10m - 1ms * (checkpoint().at % 60_000))
+    expect send_swipe(door, "BO", "entry").text_at("outcome") == "already_in"
+    move_clock(-50s)
+    wait(1s)
+    _ = send_swipe(door, "ANN", "exit")
+    expect time_of_day(admin.get("/chamber").text_at("bell.started")) == "09:09:11"
+
+    wait(241s)
+    rows = csv.rows(admin.get("/record/2027-03-01").body, ',').last_items(4)
+    expect rows.map(cells => "{time_of_day(cells[1])} {cells[2]}")
+      == ["09:09:11 left", "09:09:11 bell_started", "09:10:00 already_in", "09:13:11 suspended"]
+    expect rows.find_min_by(cells => cells[0].to_int() else panic("a row has a number")) == 2
+  })
+}
+
 // ## Any changes of the clock, at any time
 
 // The store's own time stands still through a step back of up to a minute, and follows a larger
