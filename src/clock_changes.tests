@@ -302,3 +302,84 @@ test "a suspension that can't be saved yet is dated as the clock read at the bel
     each(Step.move_ann, Step.restart),
   ])
 }
+
+// ## The times of everything else
+
+type Act = swipe_ann | swipe_bo_by_hand | undo | enroll | set_orders | call_roll | adjourn_or_open
+type Jump = Int where -70_000 <= it <= 70_000  // in milliseconds
+
+data Timed { jump: Jump, act: Act }
+type Timeline = List<Timed> where it.size <= 12
+
+fn act_out(admin: TestClient, door: TestClient, act: Act) {
+  present = scenes.present(admin)
+  match act {
+    :swipe_ann => _ = send_swipe(door, "ANN", if present.has("ann") { "exit" } else { "entry" })
+    :swipe_bo_by_hand =>
+      _ = scenes.swipe_by_hand(admin, "bo", if present.has("bo") { "exit" } else { "entry" })
+    :undo => _ = admin.post("/members/bo/swipes/undo", "")
+    :enroll => _ = scenes.enroll(admin, "cy", "Cy", "CY")
+    :set_orders => _ = scenes.set_seats(admin, 4, 0)
+    :call_roll => if admin.post("/roll-call", "").status() == 409 {
+      scenes.mark_all(admin, ["ann", "bo"])
+      _ = admin.post("/roll-call/close", "")
+    }
+    :adjourn_or_open => _ = admin.post(
+      if status(admin) == "adjourned" { "/sitting/open" } else { "/sitting/adjourn" },
+      "",
+    )
+  }
+}
+
+// Every time that's been saved, with what it's the time of. The timer's rows are left out, since
+// they aren't written during the act that causes them.
+fn saved_times(admin: TestClient) -> List<(Text, Text)> {
+  var times = csv.rows(admin.get("/record/2027-03-01").body, ',')[1..]
+    .filter(cells => cells[2] != "clock_changed")
+    .map(cells => ("row {cells[0]}", copy cells[1]))
+  chamber = admin.get("/chamber")
+  for i in 0..chamber.int_at("count") {
+    times.push((chamber.text_at("present.{i}.id"), chamber.text_at("present.{i}.since")))
+  }
+
+  if chamber.json_at("bell") != "null" { times.push(("bell", chamber.text_at("bell.started"))) }
+  if chamber.json_at("roll_call") == "true" {
+    times.push(("roll call", admin.get("/roll-call").text_at("started_at")))
+  }
+
+  times
+}
+
+fn expect_true_times(timeline: [Timed]) {
+  with_server(() => {
+    move_clock(3h)  // so that it stays in one day
+    (admin, door) = open_sitting()
+    var known = Set.of(saved_times(admin))
+    for step in timeline {
+      move_clock(1ms * step.jump)
+      began = Moment.from_ms(checkpoint().at)
+      act_out(admin, door, step.act)
+      ended = Moment.from_ms(checkpoint().at)
+      for (what, timestamp) in saved_times(admin) {
+        if known.has((what, timestamp)) { continue }
+        known.add((what, timestamp))
+        earliest = if what.starts_with("row") { began.round_down(1s) } else { began }
+        expect earliest <= moment_of(timestamp) <= ended
+      }
+    }
+  })
+}
+
+test "each time that's saved is what the clock then showed" (timeline: Timeline) {
+  set_time_limit(120s)
+  expect_true_times(timeline)
+}
+
+test "saved times follow the clock through steps of every size, from a moment to over a minute" {
+  set_time_limit(120s)
+  var rng = random.new(1)
+  expect_true_times(List.filled_by(150, _ => {
+    size = [100, 200, 900, 30_000, 60_000, 61_000][rng.below(6)]
+    Timed { jump: size * (rng.below(3) - 1), act: Act.all[rng.below(Act.all.size)] }
+  }))
+}
