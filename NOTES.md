@@ -30,6 +30,7 @@ does.
     was refused is accounted for.
 14. A press never ends a roll call that its page hadn't shown, or replaces someone else's figures that it
     hadn't shown.
+15. Each new row has the time that the clock showed when its event happened.
 
 ## Other rules
 - A rise in the quorum rings the bell, as when a vacancy is filled and leaves a sitting short.

@@ -118,7 +118,7 @@ pub fn State.swipe(
     @undoable.remove(id)
   }
 
-  if outcome is :entered { @present.insert(id, stamp.now.at) }
+  if outcome is :entered { @present.insert(id, stamp.now.at()) }
   if outcome is :left { @present.remove(id) }
   if @roll_call is not none { @set_mark(id, is_marked: direction is :entry) }
   @record(stamp, :swiped(Swipe { direction, outcome, member: person }))
@@ -225,7 +225,7 @@ spec fn State.entry_at(self, key: (Moment, Int)) -> Entry? { @journal.row(key) }
 // The key of the next entry, after any suspension that's due.
 spec fn State.next_key(self, now: Now) -> (Moment, Int) {
   is_due = @status() is :ringing(bell) and bell.has_run_out(now.reading)
-  (now.at, @last_entry_number + if is_due { 2 } else { 1 })
+  (now.at(), @last_entry_number + if is_due { 2 } else { 1 })
 }
 
 spec fn is_entry_of_swipe(
@@ -256,7 +256,7 @@ fn State.person(self, id: Str) -> Person { Person { id, name: error.found(@roll.
 pub fn State.start_roll_call(edit self, stamp: Stamp) {
   claim succeeds == (old @roll_call is none)
   claim if succeeds {
-    @roll_call?.started_at == stamp.now.at and @marks.size() == 0
+    @roll_call?.started_at == stamp.now.at() and @marks.size() == 0
   }
 
   claim identical(@present, old @present)
@@ -266,7 +266,7 @@ pub fn State.start_roll_call(edit self, stamp: Stamp) {
   }
 
   @suspend_if_due(stamp.now)
-  roll_call = RollCall { started_at: stamp.now.at, number: @last_entry_number + 1 }
+  roll_call = RollCall { started_at: stamp.now.at(), number: @last_entry_number + 1 }
   @set_roll_call(stamp, roll_call, :roll_call_started)
 }
 
@@ -317,7 +317,7 @@ pub fn State.close_roll_call(edit self, stamp: Stamp, shown: Int? = none) {
     every id: Text {
       if @roll.has(id) {
         @present.row(id)
-          == if old @marks.has(id) { some(old @present.row(id) else stamp.now.at) } else { none }
+          == if old @marks.has(id) { some(old @present.row(id) else stamp.now.at()) } else { none }
       }
     }
   }
@@ -328,7 +328,7 @@ pub fn State.close_roll_call(edit self, stamp: Stamp, shown: Int? = none) {
   @suspend_if_due(stamp.now)
   ids = @roll.all().keys()
   calls = ids.map(id => @call_of(id))
-  @count_marked(ids, stamp.now.at)
+  @count_marked(ids, stamp.now.at())
   @record_calls(stamp, calls)
   @set_roll_call(stamp, none, :roll_call_closed)
   @update_bell(stamp.now)
@@ -398,7 +398,7 @@ spec fn State.has_recorded(self, before: State, stamp: Stamp, calls: [Call]) -> 
     and @journal.has_same_origin(before.journal)
     and every key: (Moment, Int) {
       i = key.1 - before.last_entry_number - 1
-      if key.0 == stamp.now.at and 0 <= i < calls.size {
+      if key.0 == stamp.now.at() and 0 <= i < calls.size {
         before.entry_at(key) is none
           and @entry_at(key) is some(entry)
           and entry.event == :called(calls[i])
@@ -532,7 +532,7 @@ fn State.set_status(edit self, stamp: Stamp, status: Status, take event: Event) 
 // ## The journal
 
 fn State.record(edit self, stamp: Stamp, take event: Event) {
-  @record_at(stamp.now.at, stamp, event)
+  @record_at(stamp.now.at(), stamp, event)
 }
 
 fn State.record_at(edit self, at: Moment, stamp: Stamp, take event: Event) {

@@ -12,7 +12,7 @@ fn is_true_entry(before: State, after: State, now: Now, key: (Moment, Int), entr
       and key == (bell.end(now), before.last_entry_number + 1)
       and before.has_figures_of(entry)
   } else {
-    at == now.at and after.has_figures_of(entry)
+    at == now.at() and after.has_figures_of(entry)
   }
 
   before.last_entry_number < number <= after.last_entry_number
@@ -42,7 +42,7 @@ fn has_happened(before: State, after: State, now: Now, event: Event) -> Bool {
     :clock_changed(bell) => was is :ringing(_) and status != was and status == :ringing(bell)
     :roll_call_started => {
       before.roll_call is none
-        and after.roll_call == RollCall { started_at: now.at, number: after.last_entry_number }
+        and after.roll_call == RollCall { started_at: now.at(), number: after.last_entry_number }
         and after.marks.size() == 0
     }
     :roll_call_cancelled | :roll_call_closed => ends_roll_call(before, after)

@@ -30,7 +30,7 @@ fn show(officer: Officer, request: Request) -> Response {
 
 fn draw(state: State, local: Zone, now: Now, refused: [Text], rank: Int) -> Html {
   chamber = snapshot.of(state, now)
-  today = local.to_local(now.at).date
+  today = local.to_local(now.at()).date
   present = chamber.present.map(attendee => {
     item("{attendee.name}, since {short_time(local, today, attendee.since)}")
   })

@@ -115,7 +115,7 @@ pub State is saved_state.Stored {
 
     // Each change to the chamber has an entry, so any other passes the rules below at any time.
     now = times.get(time_key) else Now {}
-    timed = after.last_entry_number == before.last_entry_number or now.at == tx.now
+    timed = after.last_entry_number == before.last_entry_number or now.store_time == tx.now
     kept_timed = tx.keeps_rule("a change to the chamber reads the time itself", timed)
     proved require kept_timed
 
@@ -137,7 +137,7 @@ pub State is saved_state.Stored {
     kept_rows_true = tx.keeps_rule("each new entry in the record is true", rows_true)
     proved require kept_rows_true
 
-    recorded = is_recorded(before, after, tx.now)
+    recorded = is_recorded(before, after, now.at())
     kept_recorded = tx.keeps_rule("each change to the chamber is in the record", recorded)
     proved require kept_recorded
 

@@ -9,7 +9,7 @@ const ann: Person = Person { id: "ann", name: "Ann" }
 // `at` is what the clock would show, had it not been put forward by `shift` since noon.
 fn time_at(at: Moment, shift: Duration = 0s) -> Now {
   Now {
-    at: at + shift,
+    store_time: at + shift,
     reading: Reading { run: 1, clock: at + shift, steady: at },
     earlier: Reading { run: 1, clock: noon, steady: noon },
   }
@@ -50,7 +50,7 @@ fn broken_rule_for(
   now: Now,
   make_edit: fn(edit State),
 ) -> Text {
-  var after = copy before, tx = saved_state.fake_tx(caller, now.at, role.rank)
+  var after = copy before, tx = saved_state.fake_tx(caller, now.store_time, role.rank)
   after.times.put(time_key, now)
   make_edit(edit after)
   saved_state.run_rules(before, after, edit tx)
@@ -140,6 +140,15 @@ test "an entry has the true time, number, count and quorum" {
     expect rule == broken_rule(sitting(), noon, state => {
       state.last_entry_number = 5
       state.journal.insert(key, entry)
+    })
+  }
+}
+
+test "an entry goes by the clock, and not by the store's time" {
+  now = Now { ..time_at(noon, shift: -50s), store_time: noon }
+  for (at, rule) in [(noon - 50s, no_rule), (noon, untrue)] {
+    expect rule == broken_rule_for("clerk", :clerk, sitting(), now, state => {
+      state.record_at(at, Stamp { now }, swiped(:entry, :already_in, ann))
     })
   }
 }
@@ -533,21 +542,21 @@ test "once a bell has run out, nothing can happen before the suspension" {
   }
 
   late = stamp_at(bell.ends)
-  expect is_allowed(ringing(), late.now.at, state => state.adjourn(late))
-  expect is_allowed(ringing(), late.now.at, _ => {})
+  expect is_allowed(ringing(), late.now.at(), state => state.adjourn(late))
+  expect is_allowed(ringing(), late.now.at(), _ => {})
 
   // Nor can it be written second, or written while the bell goes on.
-  expect untrue == broken_rule(ringing(), late.now.at, state => {
+  expect untrue == broken_rule(ringing(), late.now.at(), state => {
     state.set_status(late, :adjourned, :adjourned)
     state.record(late, :suspended)
   })
 
-  expect broken_rule(ringing(), late.now.at, state => state.record(late, :suspended)) == untrue
+  expect broken_rule(ringing(), late.now.at(), state => state.record(late, :suspended)) == untrue
 }
 
 test "no entry shares a suspension's number" {
   late = stamp_at(bell.ends + 1s)
-  expect unsuspended == broken_rule(ringing(), late.now.at, state => {
+  expect unsuspended == broken_rule(ringing(), late.now.at(), state => {
     state.suspend_if_due(late.now)
     state.last_entry_number -= 1
     state.set_status(late, :adjourned, :adjourned)
@@ -636,7 +645,7 @@ test "only a clerk or a member's own swipe changes a mark" {
 test "a swipe can't open or resume a sitting, even if it's the clerk's" {
   stamp = stamp_at(bell.ends)
   for (before, event) in [(adjourned(), Event.opened), (suspended(), Event.resumed)] {
-    rule = broken_rule(before, stamp.now.at, state => {
+    rule = broken_rule(before, stamp.now.at(), state => {
       _ = state.swipe(stamp, "ann", :entry)
       state.begin_business(stamp, event)
     })

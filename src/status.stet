@@ -77,11 +77,9 @@ spec fn Bell.is_undisturbed_at(self, reading: Reading) -> Bool {
 
 // With the clock left alone, a bell goes exactly by the time that dates the record's rows.
 pub proof fn undisturbed_bell_goes_by_the_clock(bell: Bell, now: Now) {
-  require (now.reading.clock - now.at).abs() <= 200ms
   require bell.is_undisturbed_at(now.reading) and bell.is_undisturbed_at(now.earlier)
-  claim now.reading.clock == now.at
-  claim bell.has_run_out(now.reading) == (now.at >= bell.ends)
-  claim bell.time_left(now.reading) == bell.ends - now.at
+  claim bell.has_run_out(now.reading) == (now.at() >= bell.ends)
+  claim bell.time_left(now.reading) == bell.ends - now.at()
   claim bell.end_by(now.reading) == bell.ends and bell.end(now) == bell.ends
 }
 

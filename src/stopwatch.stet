@@ -9,14 +9,17 @@ pub data Reading { run: Int = 0, clock: Moment = Moment.epoch(), steady: Moment 
 
 // The time of a change, or of a look at the chamber.
 //
-// `at` dates a change's entries. It's the store's time, which stands still if the clock is put back
-// by up to a minute, so the bell goes by `reading`. `earlier` is the one that the timer last kept,
-// which is the first after a bell's end once that has come.
+// `store_time` is only for the rules, to show that a change read this itself. It dates nothing,
+// since it stands still if the clock is put back by up to a minute. `earlier` is the reading that
+// the timer last kept, which is the first after a bell's end once that has come.
 pub data Now {
-  at: Moment = Moment.epoch(),
+  store_time: Moment = Moment.epoch(),
   reading: Reading = Reading {},
   earlier: Reading = Reading {},
-} where reading.clock == at or not is_near(reading.clock, at)
+}
+
+// What the clock shows, which dates all that a change saves.
+pub fn Now.at(self) -> Moment { @reading.clock }
 
 // Two times that are closer than this don't show a change of the clock, since no two clocks are
 // read at quite the same moment.
@@ -38,12 +41,11 @@ pub fn start() -> Stopwatch {
 pub fn Stopwatch.stopwatch(self) -> Stopwatch { self }
 pub fn Stopwatch.keep(edit self, reading: Reading) { @kept = reading }
 
-// In a change, `at` is `tx.now`. Like that, a reading is in whole milliseconds.
-pub fn Stopwatch.read(self, at: Moment) -> Now {
+// In a change, `store_time` is `tx.now`. Like that, a reading is in whole milliseconds.
+pub fn Stopwatch.read(self, store_time: Moment) -> Now {
   time = Clock.now().round_down(1ms)
   steady = (@first.steady + clock.since(@started)).round_down(1ms)
-  reading = Reading { run: @first.run, clock: if is_near(time, at) { at } else { time }, steady }
-  Now { at, reading, earlier: @kept }
+  Now { store_time, reading: Reading { run: @first.run, clock: time, steady }, earlier: @kept }
 }
 
 // For use outside a change.
