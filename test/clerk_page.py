@@ -190,6 +190,21 @@ def test_a_double_click_is_one_press():
     assert get("/roll-call")["marked"] == ["ann", "bo"]
 
 
+def test_a_double_click_saves_the_figures_once():
+    tab, record = open_tab(), events()
+    tab.type("vacancies", "1")
+    tab.click("save")
+    tab.click("save", detail=2)
+    tab.answer_all()
+    assert events() == record + ["orders_set"] and tab.text("refusal") == ""
+    assert tab.script.value("fake.formsSent") == []
+
+    # Enter in a box clicks the button too, with a detail of 0.
+    tab.click("save", detail=0)
+    tab.answer_all()
+    assert events() == record + ["orders_set"] * 2
+
+
 def test_two_clerks_see_each_others_marks_and_keep_what_they_type():  # Case 7.
     first, second, board = open_tab(), open_tab(second_clerk), open_tab(path="/board")
     for id in ["ann", "bo"]:
