@@ -205,6 +205,31 @@ def test_a_double_click_saves_the_figures_once():
     assert events() == record + ["orders_set"] * 2
 
 
+def test_every_button_takes_any_number_of_quick_clicks_as_one_press():
+    def buttons():
+        every = "document.querySelector('main').querySelectorAll('button')"
+        return tab.script.value(every + ".map(function (button) { return button.id })")
+
+    def presses_sent():
+        sent = 0
+        while methods := tab.methods_waiting():
+            sent += methods[0] != "GET"
+            tab.deliver(*tab.fetch())
+        return sent
+
+    rng, tab, kinds = random.Random(1), open_tab(), set()
+    for _ in range(150):
+        button, is_quickly_answered = rng.choice(buttons()), rng.random() < 0.5
+        kinds.add(button.split("-")[0])
+        sent = 0
+        for detail in range(1, rng.choice([3, 4])):
+            if tab.has(button):
+                tab.click(button, detail)
+            sent += presses_sent() if is_quickly_answered else 0
+        assert sent + presses_sent() == 1 and not tab.script.value("fake.formsSent"), button
+    assert kinds >= {"open", "adjourn", "start", "close", "cancel", "save", "swipe", "mark", "undo"}, kinds
+
+
 def test_two_clerks_see_each_others_marks_and_keep_what_they_type():  # Case 7.
     first, second, board = open_tab(), open_tab(second_clerk), open_tab(path="/board")
     for id in ["ann", "bo"]:
