@@ -77,13 +77,17 @@ function inWords(reply) {
 
 var lastPlace = null;
 
+// Whether the latest click only repeated the one before. A form's button is clicked before it submits.
+var isRepeat = false;
+
 document.addEventListener("click", function (event) {
-  var button = event.target.closest("[data-path]");
+  var button = event.target.closest("button");
   if (!button) return;
 
   // By a double click's second half, "Close" may be where "Start a roll call" was.
-  if (event.detail > 1 && button.parentNode === lastPlace) return;
+  isRepeat = event.detail > 1 && button.parentNode === lastPlace;
   lastPlace = button.parentNode;
+  if (isRepeat || !button.dataset.path) return;
 
   var member = document.getElementById(button.getAttribute("aria-describedby"));
   var what = button.textContent + (member ? " " + member.textContent : "");
@@ -97,6 +101,11 @@ var pageNumber = Math.floor(Math.random() * 1e15);
 document.addEventListener("submit", function (event) {
   if (event.target.id !== "figures") return;
   event.preventDefault();
+  if (isRepeat) {
+    isRepeat = false;
+    return;
+  }
+
   var path = "/orders?shown=" + event.target.dataset.revision + "&page=" + pageNumber;
   var orders = {
     seats: readFigure("seats"),
