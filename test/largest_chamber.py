@@ -31,7 +31,7 @@ def connect():
     return http.client.HTTPConnection("127.0.0.1", PORT, timeout=60)
 
 
-def call(caller, method, path, body=None):
+def call(caller, method, path, body=None, refused_with=None):
     """Returns the response's headers and text. Each thread keeps one connection."""
     if not getattr(kept, "connection", None):
         kept.connection = connect()
@@ -39,7 +39,8 @@ def call(caller, method, path, body=None):
     kept.connection.request(method, path, body and json.dumps(body), headers)
     response = kept.connection.getresponse()
     text = response.read().decode("utf-8-sig")
-    assert response.status < 300, f"{method} {path}: {response.status} {text}"
+    is_as_expected = response.status == refused_with if refused_with else response.status < 300
+    assert is_as_expected, f"{method} {path}: {response.status} {text}"
     return response.headers, text
 
 
@@ -174,6 +175,18 @@ try:
     swipe_everyone_by_hand("entry")
     timed("POST", "/sitting/adjourn")
     assert count() == SEATS and ">Undo<" not in get(admin, "/clerk")
+
+    # Everybody's swipe is refused, for a key that was used before, and one roll call accounts for them all.
+    reusing = door | {"idempotency-key": "used"}
+    call(reusing, "POST", "/swipes", {"badge": "nobody", "direction": "exit"})
+    for_each_seat(lambda seat: call(reusing, "POST", "/swipes", {"badge": badge(seat), "direction": "exit"}, 409))
+    assert timed("GET", "/clerk").split('<p id="refused">')[1].split("</p>")[0].count("(") == SEATS
+    assert all('id="refused"' in timed("GET", path) for path in ["/board", "/speaker"])
+    call(admin, "POST", "/roll-call")
+    for_each_seat(lambda seat: call(admin, "PUT", f"/roll-call/marks/{seat:064}"))
+    began = time.monotonic()
+    timed("POST", "/roll-call/close")
+    assert time.monotonic() - began < 2 and 'id="refused"' not in get(admin, "/clerk")
 
     # The server is killed later and later in a closing, which is all there or not at all.
     call(admin, "POST", "/roll-call")
