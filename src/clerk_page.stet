@@ -9,6 +9,7 @@ import ./access { Clerk }
 import ./orders { Orders }
 import ./pages
 import ./refusals { Refusals }
+import ./roll { Name }
 import ./snapshot { Phase }
 import ./state { State, database }
 import ./stopwatch { Now }
@@ -21,7 +22,8 @@ fn show(_: Clerk, request: Request) -> Response {
 }
 
 fn draw(state: State, now: Now, refused: [Text]) -> Html {
-  chamber = snapshot.of(state, now)
+  (chamber, people) = (snapshot.of(state, now), people_by_name(state))
+  rows = people.map(((id, name)) => member(state, id, name))
   links: Html = `<a href="/board">Board</a> <a href="/speaker">Speaker's page</a>`
   content: Html = """
     <div id="desk">
@@ -31,22 +33,17 @@ fn draw(state: State, now: Now, refused: [Text]) -> Html {
     <section id="roll-call" tabindex="-1"><h2>Roll call</h2>{roll_call(state)}</section>
     {figures(state.orders, state.revision.number)}
     </div>
-    <ul id="members">{members(state)}</ul>
+    <ul id="members">{rows}</ul>
     </div>
     """
 
   after: Html = `<p id="refusal" role="alert"></p><script src="/clerk.js"></script>`
-  pages.live_document("Clerk's page", warning(state, refused), links, content, after)
+  pages.live_document("Clerk's page", warning(people, Set.of(refused)), links, content, after)
 }
 
-fn warning(state: State, refused: [Text]) -> Html {
-  unaccounted = refusals.unaccounted(state, refused)
-  names = unaccounted.sorted().map(id => {
-    "{state.roll.get(id)?.name else panic("only members are unaccounted for")} ({id})"
-  })
-
-  listed = names.sorted_by(name => unicode.name_key(name)).join(", ")
-  pages.refusal_warning(unaccounted, " Not yet accounted for: {listed}.")
+fn warning(people: [(Text, Name)], refused: Set<Text>) -> Html {
+  named = people.filter(person => refused.has(person.0)).map(((id, name)) => "{name} ({id})")
+  pages.refusal_warning(named, " Not yet accounted for: {named.join(", ")}.")
 }
 
 fn button(id: Str, path: Url, words: Str) -> Html {
@@ -103,10 +100,11 @@ fn figure(id: Str, label: Str, saved: Int?) -> Html {
     """
 }
 
-fn members(state: State) -> List<Html> {
+// Each one's id and name.
+fn people_by_name(state: State) -> List<(Text, Name)> {
   var people = state.roll.all().map(row => (row.key(), row.value().name))
   people.sort_by(person => unicode.name_key(person.1))
-  people.map(((id, name)) => member(state, id, name))
+  people
 }
 
 // The id tells apart two members who have the same name.
