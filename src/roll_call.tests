@@ -1,3 +1,4 @@
+import csv
 import tasks
 import server/scenarios { TestClient, kill, power_loss, wait }
 import ./scenes {
@@ -245,7 +246,10 @@ test "whatever fails, a closing is all there or not at all" {
     power_loss()
     scenarios.start([])
 
-    events = last_rows(clerk, 100).map(row => copy row.split('|').list()[1])
+    // One of the faults puts the clock back, and then only the rows' numbers give their order.
+    events = csv.rows(clerk.get("/record/2027-03-01").body, ',')[1..]
+      .sorted_by(cells => cells[0].to_int() else panic("a row has a number"))
+      .map(cells => copy cells[2])
     added = events[(events.find("roll_call_started") else panic("it was started")) + 1..]
     if clerk.get("/chamber").json_at("roll_call") == "true" {
       expect reply.end is not :status(204) and added.is_empty()
