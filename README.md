@@ -148,10 +148,13 @@ snapshot.stet and record.stet):
 - The quorum is the fraction of the filled seats, rounded up. It's at least one, and no more than
   the filled seats (3).
 - An adjourned sitting can be opened, and a suspended one resumed, if there's a quorum, and not
-  otherwise. Any sitting can be adjourned, any member removed, and any valid figures saved. Enrolling
-  is refused only for another member's badge, or a full roll.
-- A roll call can be started whenever none is running. While one is, it can be closed or canceled, and
-  any member can be marked or unmarked. Starting, marking and canceling move nobody (9).
+  otherwise. Any sitting can be adjourned, and any member removed. Enrolling is refused only for
+  another member's badge, or a full roll.
+- Any valid figures can be saved, unless the save says which it had shown, and they've changed since. A
+  change then shuts out every other page that hadn't shown it, and never the page that made it (14).
+- A roll call can be started whenever none is running. While one is, any member can be marked or
+  unmarked. It can be closed or canceled, unless the request gives another roll call's number (14).
+  Starting, marking and canceling move nobody (9).
 - In a roll call, a swipe marks or unmarks its own member and nobody else. A member who is removed
   loses their mark, and enrolling or editing one changes no mark.
 - Closing a roll call counts the marked members and nobody else. Those who stay keep their `since`, and
@@ -174,6 +177,7 @@ only tested too.
 each change is saved (`State.rules` in src/state.stet):
 - Only members on the roll are counted or marked, and a roll call begins and ends with nobody marked.
 - Only a swipe, an undo, a removal or the closing of a roll call moves anyone in or out.
+- No two roll calls share a number, and the figures get a new revision just when they change (14).
 - A closing counts the marked members and nobody else (9). It writes a row for every member, in order
   of id, that says whether they're present and whether it moved them. `roll_call_closed` comes next.
 - Only a member's latest swipe can be undone, only once, and only if a clerk or an admin made it and
@@ -189,8 +193,8 @@ each change is saved (`State.rules` in src/state.stet):
   bell's end (5).
 - Each change to who is present, the roll, the figures or the sitting gets a row in the record, as does
   a roll call's start or end. No row is ever changed or removed (6).
-- Each new row is of something that happened, and has the count and quorum just after it, and its time
-  by the machine's clock. So a member's badge is never recorded as unknown (6).
+- Each new row is of something that happened, and has the count and quorum just after it, and the time
+  that its change read from the clock (15). So a member's badge is never recorded as unknown (6).
 - Only a clerk or an admin changes the roll or the figures, undoes a swipe, runs a roll call, or opens,
   resumes or adjourns a sitting. Only they and the doors swipe, and a door changes a mark only by that
   member's swipe (7).
@@ -209,9 +213,10 @@ records (12). Starting on an earlier version's real data has only been tried by 
 
 **Only tested:**
 - That the timer saves a suspension on time when nothing else happens. The pages wait for that.
-- That the stopwatch is read rightly, that a change of the clock is saved for a restart, and that a
-  suspension is dated as the clock read at the bell's end when it was also changed afterward. The
-  tests change a simulated clock, and compare each bell with the time that really passed.
+- That the clock and the stopwatch are read rightly (15), that a change of the clock is saved for a
+  restart, and that a suspension is dated as the clock read at the bell's end when it was also changed
+  afterward. The tests change a simulated clock, and compare each bell with the time that really
+  passed, and each saved time with the clock.
 - That a closing is saved all at once or not at all (9). It's one change to the store, and the tests
   cut a simulated disk's power during one, with five members and with 10,000.
 - That closing a roll call of 10,000 takes under two seconds. It has taken about 0.15.
@@ -220,6 +225,8 @@ records (12). Starting on an earlier version's real data has only been tried by 
 - That no reply tells an officer or the board a member's badge or mark, or tells a stranger about
   the chamber (8). Two runs that differ only in the secret are compared byte for byte.
 - That the pages warn of a refused swipe just until its member is accounted for (13).
+- That the clerk's page sends what it was showing at the press (14), keeps what's typed, and takes a
+  double click as one press.
 - The pages, the events, and which rows a day's CSV has.
 
 The tests compare the server's replies, its board, its warning and every cell of its record with a plain
@@ -228,8 +235,9 @@ of 10,000 and a door's 100,000 swipes through the built program.
 
 test/live_page.py runs src/web/live.js on the built server's pages and events, and checks the count,
 the countdown, the keyboard's focus and the warning of a lost connection. test/clerk_page.py presses
-the clerk's buttons and types figures. Both use the Duktape engine, with a small stand-in for a
-browser in test/browser, and are skipped on a machine without libduktape.
+the clerk's buttons and types figures, also on two pages at once with late and lost replies. Both use
+the Duktape engine, with a small stand-in for a browser in test/browser, and are skipped on a machine
+without libduktape.
 
 **Not tested:** the pages in a real browser, and so the style sheet, and a change of a real
 machine's clock. The stand-in has no layout, so for the clerk's place in the list, the tests only

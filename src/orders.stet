@@ -48,6 +48,8 @@ pub data Revision { number: Int = 0, page: Int? = none, base: Int = 0 } where ba
 
 // Whether that page has shown every change that it didn't make itself.
 pub fn Revision.is_known_to(self, basis: Basis) -> Bool {
+  claim if basis.shown is none or basis.shown == @number { result }
+
   shown = basis.shown else return true
   shown == @number or (@is_by(basis.page) and shown >= @base)
 }
