@@ -1,10 +1,5 @@
 # Notes
 
-## Open questions
-**Should a swipe by hand that's refused raise the warning too?** Its ticket's cases only refuse a
-door's, but it speaks of "each member whose swipe was refused", and the count is just as wrong. So it
-does.
-
 ## Rules that must always hold
 1. A member is counted at most once, however many times they swipe in.
 2. An exit without a matching entry is flagged, and never lowers the count or makes it negative.
@@ -60,7 +55,8 @@ does.
   A code that's outside the limits below gets 400, and isn't recorded.
 - A member who is taken off the roll leaves the count at once, which can start the bell.
 - The roll needn't match the filled seats. The Speaker's page warns when it doesn't.
-- A refused swipe only counts if it's sent again. `GET /chamber` has no warning of one.
+- A refused swipe only counts if it's sent again. One by hand raises the warning as a door's does.
+  `GET /chamber` has no warning of either.
 - For that warning, a swipe or a roll call is later than a refused swipe if its request came in later.
   A repeat with an `Idempotency-Key` that was already saved accounts for nobody, and nor does a mark, an
   undo or a new badge. Undoing the swipe that accounted for a member doesn't bring the warning back.
