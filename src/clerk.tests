@@ -38,6 +38,23 @@ test "the quorum is worked out from the seats and vacancies" {
   })
 }
 
+test "a majority takes a fraction that's just over a half" {
+  with_server(() => {
+    clerk = log_in("admin")
+    half = `{"numerator":1,"denominator":2}`
+    majority = `{"numerator":500001,"denominator":1000000}`
+    for (seats, fraction, quorum) in [
+      (168, half, 84),
+      (168, majority, 85),
+      (169, majority, 85),
+      (10_000, majority, 5_001),
+    ] {
+      form = "\{\"seats\":{seats},\"vacancies\":0,\"fraction\":{fraction},\"bell_seconds\":240}"
+      expect clerk.put("/orders", form).int_at("quorum") == quorum
+    }
+  })
+}
+
 test "figures that make no sense are refused" {
   with_server(() => {
     clerk = log_in("admin")

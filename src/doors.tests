@@ -94,6 +94,19 @@ test "a badge that's swiped at several doors at once is counted once" {
   })
 }
 
+test "a door's retry is recognized for a day, and is then a new swipe" {
+  (delay, counted) = each((23h, 4), (25h, 5))
+  with_server(() => {
+    (_, clerk, door) = scenes.sit_without_ed()
+    retrying = door.with_header("idempotency-key", "ed-entry")
+    expect send_swipe(retrying, "ED", "entry").text_at("outcome") == "entered"
+    expect send_swipe(door, "ED", "exit").text_at("outcome") == "left"
+    scenarios.wait(delay)
+    expect send_swipe(retrying, "ED", "entry").text_at("outcome") == "entered"
+    expect count(clerk) == counted
+  })
+}
+
 fn enter(door: TestClient, i: Int) -> scenarios.Reply {
   send_swipe(door.with_header("idempotency-key", "swipe-{i}"), "B{i}", "entry")
 }

@@ -48,6 +48,19 @@ test "a roll call ends the warning only if it started after the refusal, and is 
   })
 }
 
+test "a roll call that started before a restart doesn't account for a swipe refused after it" {
+  with_server(() => {
+    (_, clerk, door) = sit_without_ed()
+    _ = clerk.post("/roll-call", "")
+    mark_all(clerk, ["ann", "bo", "cy", "di"])
+    scenarios.kill()
+    scenarios.start([])
+    refuse(door, ["DI"], "exit")
+    expect clerk.post("/roll-call/close", "").status() == 204 and count(clerk) == 4
+    expect_warning_of(clerk, ["Di (di)"])
+  })
+}
+
 test "only a member's swipe raises the warning, and removing them ends it" {
   with_server(() => {
     (_, clerk, door) = sit_without_ed()

@@ -220,6 +220,22 @@ test "closing outside a sitting can empty the chamber, and rings no bell" {
   })
 }
 
+test "a roll call that's closed a day late goes by its old marks, in the second day's record" {
+  with_server(() => {
+    (_, clerk, door) = scenes.sit_without_ed()
+    _ = clerk.post("/roll-call", "")
+    mark_all(clerk, ["ann", "bo", "ed"])
+    _ = clerk.post("/sitting/adjourn", "")
+    _ = send_swipe(door, "BO", "exit")
+    wait(24h)
+    close_now(clerk)
+    expect present(clerk) == ["ann", "ed"] and status(clerk) == "adjourned"
+    for (day, calls) in [("2027-03-01", 0), ("2027-03-02", 5)] {
+      expect clerk.get("/record/{day}").body.count(",called_") == calls
+    }
+  })
+}
+
 test "the roll is called in ASCII order of id, even if it's empty or there are no figures" {
   with_server(() => {
     admin = scenes.log_in("admin")

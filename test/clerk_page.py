@@ -1,9 +1,12 @@
 #!/usr/bin/env python3
 """Works the built server's page for the clerk, in a stand-in for a browser."""
+import contextlib
+import csv
 import http.client
 import json
 import os
 import random
+import resource
 import subprocess
 import sys
 import time
@@ -56,10 +59,30 @@ def today():
     return time.strftime("%Y-%m-%d", time.gmtime())
 
 
-def events():
+def rows():
     days = sorted({first_day, today()})  # Midnight may have passed.
     sheets = [call(admin, "GET", f"/record/{day}").read().decode() for day in days]
-    return [row.split(",")[2] for sheet in sheets for row in sheet.splitlines()[1:]]
+    return [row for sheet in sheets for row in csv.DictReader(sheet.splitlines())]
+
+
+def events():
+    return [row["event"] for row in rows()]
+
+
+@contextlib.contextmanager
+def full_disk():
+    """The server may write nothing to a file meanwhile, which it takes for a full disk."""
+    usual = resource.prlimit(server.pid, resource.RLIMIT_FSIZE)
+    resource.prlimit(server.pid, resource.RLIMIT_FSIZE, (0, usual[1]))
+    yield
+    resource.prlimit(server.pid, resource.RLIMIT_FSIZE, usual)
+
+    # The store may take a second to notice. Saving the same figures isn't a change, so it shows when.
+    for _ in range(100):
+        if call(admin, "PUT", "/orders", get("/orders")["orders"], allowed=[507]).status == 200:
+            return
+        time.sleep(0.1)
+    raise AssertionError("the store never found room again")
 
 
 def open_tab(caller=None, path="/clerk"):
@@ -89,6 +112,12 @@ def set_up():
         swipe(name.lower(), "entry" if i < 3 else "exit")
     for path in ["/sitting/open", "/roll-call"]:
         call(admin, "POST", path)
+
+
+def sit_without_ed():
+    """Di is counted too, no roll call is running, and there's nothing to undo."""
+    swipe("di", "entry")
+    call(admin, "POST", "/roll-call/cancel")
 
 
 def test_a_roll_call_is_run_from_the_page():
@@ -262,8 +291,7 @@ def undo_buttons(tab):
 
 
 def test_two_clerks_see_undo_come_and_go():  # Case 7 of the ticket for undoing.
-    swipe("di", "entry")
-    call(admin, "POST", "/roll-call/cancel")
+    sit_without_ed()
     first, second = open_tab(), open_tab(second_clerk)
     assert undo_buttons(first) == undo_buttons(second) == []
     for button, undos, di in [("swipe-di", ["undo-di"], "Swipe in"), ("undo-di", [], "Swipe out")]:
@@ -301,6 +329,61 @@ def test_an_undo_that_another_clerk_has_made_is_refused_in_words():
     other.press("undo-di")
     tab.press("undo-di")
     assert tab.text("refusal") == "“Undo Di (di)” was refused: there's no swipe to undo."
+
+
+def test_undo_takes_back_the_latest_swipe_even_from_a_page_that_is_behind():
+    sit_without_ed()
+    first = open_tab()
+    first.press("swipe-ed")
+    second = open_tab(second_clerk)
+    first.press("swipe-ed")
+    assert second.text("swipe-ed") == "Swipe out"
+    second.press("undo-ed")
+    last = rows()[-1]
+    assert (last["event"], last["member_id"], last["detail"]) == ("swipe_undone", "ed", "exit")
+    assert len(present()) == 5 and undo_buttons(second) == []
+
+
+def test_a_second_press_by_keyboard_is_a_second_swipe():
+    sit_without_ed()
+    tab, earlier = open_tab(), len(rows())
+    for _ in range(2):
+        tab.click("swipe-di", detail=0)
+    tab.answer_all()
+    assert [(row["event"], row["flagged"]) for row in rows()[earlier:]] == [("left", ""), ("unmatched_exit", "yes")]
+    assert len(present()) == 3 and undo_buttons(tab) == []
+
+
+def test_a_swipe_that_there_is_no_room_for_raises_the_warning_until_it_is_pressed_again():
+    def warnings():
+        for page in pages:
+            refresh(page)
+        return [page.text("refused") for page in pages if page.has("refused")]
+
+    sit_without_ed()
+    tab = open_tab()
+    pages = [open_tab(path="/board"), open_tab(path="/speaker"), tab]
+    with full_disk():
+        tab.press("swipe-di")
+        assert tab.text("refusal") == "“Swipe out Di (di)” was refused: the service has no room to save it."
+        words = "A swipe could not be saved. The count may be wrong."
+        assert len(present()) == 4 and warnings() == [words, words, f"{words} Not yet accounted for: Di (di)."]
+    for button, counted in [("swipe-di", 3), ("undo-di", 4)]:
+        tab.press(button)
+        assert len(present()) == counted and warnings() == []
+
+
+def test_figures_that_there_is_no_room_for_stay_in_their_boxes():
+    sit_without_ed()
+    tab = open_tab()
+    with full_disk():
+        tab.type("vacancies", "2")
+        tab.press("save")
+        assert tab.text("refusal") == "“Save the figures” was refused: the service has no room to save it."
+        assert tab.boxes()[1] == "2" and get("/orders")["quorum"] == 3
+        assert not any(open_tab(path=path).has("refused") for path in ["/board", "/speaker", "/clerk"])
+    tab.press("save")
+    assert tab.text("refusal") == "" and get("/orders")["quorum"] == 2
 
 
 def test_a_box_follows_what_is_saved_unless_it_has_been_typed_in():
