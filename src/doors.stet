@@ -6,11 +6,11 @@ import server/http { Created, Reply, Request, Response, SignedIn, Staff }
 import server/members
 import server/saved_state { Tx }
 import server/verbs { Verbs }
-import ./journal { Direction, Outcome, Stamp }
+import ./changes
+import ./journal { Direction, Outcome }
 import ./refusals
 import ./roll { Badge, Name }
 import ./state { database }
-import ./stopwatch { Timekeeper }
 
 // Every door's key belongs to this team, and its label is the door's name.
 const team = "doors"
@@ -77,14 +77,11 @@ data SwipeForm is Json { badge: Badge, direction: Direction }
 data SwipeReply is Json { outcome: Outcome }
 
 fn swipe(door: SignedIn<Text>, request: Request, form: SwipeForm) -> Response {
-  watch = Timekeeper.stopwatch()
   refusals.track_swipe(
     () => holder_of(form.badge),
     () => {
-      database.write(request, door, (state, tx) => {
-        by = name_of_caller(tx) else panic("the store checks the key again at each change")
-        outcome =
-          state.swipe_badge(Stamp { now: watch.read(tx.now), by }, form.badge, form.direction)
+      changes.by_door(door, request, (state, stamp) => {
+        outcome = state.swipe_badge(stamp, form.badge, form.direction)
         http.json_of(200, SwipeReply { outcome })
       })
     },

@@ -3,11 +3,10 @@ import json { Json }
 import server/http { Request, Response }
 import server/verbs { Verbs }
 import ./access { Clerk }
-import ./clerk { check_clerk, stamp }
+import ./changes
 import ./refusals { Refusals }
 import ./roll { MemberId }
 import ./state { database }
-import ./stopwatch { Timekeeper }
 
 pub fn add_routes(edit router: http.Router<Text>) {
   router.read("GET /roll-call", show)
@@ -33,9 +32,9 @@ fn show(_: Clerk, request: Request) -> RollCallReply {
 }
 
 fn start(clerk: Clerk, request: Request) -> Response {
-  (watch, turn) = (Timekeeper.stopwatch(), Refusals.next_turn())
-  response = database.write(request, clerk.caller, (state, tx) => {
-    state.start_roll_call(stamp(tx, watch))
+  turn = Refusals.next_turn()
+  response = changes.by_clerk(clerk, request, (state, stamp) => {
+    state.start_roll_call(stamp)
     http.empty(204)
   })
 
@@ -52,8 +51,7 @@ fn unmark(clerk: Clerk, request: Request, id: MemberId) -> Response {
 }
 
 fn save_mark(clerk: Clerk, request: Request, id: MemberId, is_marked: Bool) -> Response {
-  database.write(request, clerk.caller, (state, tx) => {
-    check_clerk(tx)
+  changes.by_clerk(clerk, request, (state, _) => {
     state.mark(id, is_marked)
     http.empty(204)
   })
@@ -66,9 +64,8 @@ Ending is http.Query { null_is_none = false }
 fn close(clerk: Clerk, request: Request, ending: Ending) -> Response {
   // This is read first, since another roll call may start as soon as this one is closed.
   started = Refusals.latest_roll_call()
-  watch = Timekeeper.stopwatch()
-  response = database.write(request, clerk.caller, (state, tx) => {
-    state.close_roll_call(stamp(tx, watch), ending.shown)
+  response = changes.by_clerk(clerk, request, (state, stamp) => {
+    state.close_roll_call(stamp, ending.shown)
     http.empty(204)
   })
 
@@ -77,9 +74,8 @@ fn close(clerk: Clerk, request: Request, ending: Ending) -> Response {
 }
 
 fn cancel(clerk: Clerk, request: Request, ending: Ending) -> Response {
-  watch = Timekeeper.stopwatch()
-  database.write(request, clerk.caller, (state, tx) => {
-    state.cancel_roll_call(stamp(tx, watch), ending.shown)
+  changes.by_clerk(clerk, request, (state, stamp) => {
+    state.cancel_roll_call(stamp, ending.shown)
     http.empty(204)
   })
 }

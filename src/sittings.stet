@@ -2,9 +2,7 @@
 import server/http { Request, Response }
 import server/verbs { Verbs }
 import ./access { Clerk }
-import ./clerk { stamp }
-import ./state { database }
-import ./stopwatch { Timekeeper }
+import ./changes
 
 pub fn add_routes(edit router: http.Router<Text>) {
   router.write("POST /sitting/open", open)
@@ -13,25 +11,22 @@ pub fn add_routes(edit router: http.Router<Text>) {
 }
 
 fn open(clerk: Clerk, request: Request) -> Response {
-  watch = Timekeeper.stopwatch()
-  database.write(request, clerk.caller, (state, tx) => {
-    state.open(stamp(tx, watch))
+  changes.by_clerk(clerk, request, (state, stamp) => {
+    state.open(stamp)
     http.empty(204)
   })
 }
 
 fn resume(clerk: Clerk, request: Request) -> Response {
-  watch = Timekeeper.stopwatch()
-  database.write(request, clerk.caller, (state, tx) => {
-    state.resume(stamp(tx, watch))
+  changes.by_clerk(clerk, request, (state, stamp) => {
+    state.resume(stamp)
     http.empty(204)
   })
 }
 
 fn adjourn(clerk: Clerk, request: Request) -> Response {
-  watch = Timekeeper.stopwatch()
-  database.write(request, clerk.caller, (state, tx) => {
-    state.adjourn(stamp(tx, watch))
+  changes.by_clerk(clerk, request, (state, stamp) => {
+    state.adjourn(stamp)
     http.empty(204)
   })
 }
