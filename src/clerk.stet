@@ -5,7 +5,6 @@ import server/http { Request, Response }
 import server/verbs { Verbs }
 import ./access { Clerk }
 import ./changes
-import ./journal { Direction, Outcome }
 import ./orders { Basis, Orders }
 import ./refusals { Refusals }
 import ./roll { Badge, Member, MemberId, Name }
@@ -19,8 +18,6 @@ pub fn add_routes(edit router: http.Router<Text>) {
   router.read("GET /members", list_members)
   router.write("PUT /members/:id", put_member)
   router.write("DELETE /members/:id", delete_member)
-  router.write("POST /members/:id/swipes", swipe_by_hand)
-  router.write("POST /members/:id/swipes/undo", undo_swipe)
 }
 
 data OrdersReply is Json { orders: Orders, filled_seats: Int, quorum: Int }
@@ -71,27 +68,4 @@ fn delete_member(clerk: Clerk, request: Request, id: MemberId) -> Response {
   // The turn is taken last, to cover a swipe that was refused while this was being saved.
   if not response.is_repeat { Refusals.account_for(id, Refusals.next_turn()) }
   response
-}
-
-data SwipeForm is Json { direction: Direction }
-data SwipeReply is Json { outcome: Outcome }
-
-// For a member who has no badge with them, or went through a door without swiping.
-fn swipe_by_hand(clerk: Clerk, request: Request, id: MemberId, form: SwipeForm) -> Response {
-  refusals.track_swipe(
-    () => if database.state().roll.has(id) { some(id) } else { none },
-    () => {
-      changes.by_clerk(clerk, request, (state, stamp) => {
-        outcome = state.swipe(stamp, id, form.direction, is_by_hand: true)
-        http.json_of(200, SwipeReply { outcome })
-      })
-    },
-  )
-}
-
-fn undo_swipe(clerk: Clerk, request: Request, id: MemberId) -> Response {
-  changes.by_clerk(clerk, request, (state, stamp) => {
-    state.undo_swipe(stamp, id)
-    http.empty(204)
-  })
 }

@@ -2,14 +2,11 @@
 import json { Json }
 import server/account
 import server/api_keys
-import server/http { Created, Reply, Request, Response, SignedIn, Staff }
+import server/http { Created, Reply, Request, Response, Staff }
 import server/members
 import server/saved_state { Tx }
 import server/verbs { Verbs }
-import ./changes
-import ./journal { Direction, Outcome }
-import ./refusals
-import ./roll { Badge, Name }
+import ./roll { Name }
 import ./state { database }
 
 // Every door's key belongs to this team, and its label is the door's name.
@@ -19,11 +16,6 @@ pub fn add_routes(edit router: http.Router<Text>) {
   router.read("GET /doors", list)
   router.with(members.slow, group => group.write("POST /doors", create))
   router.write("DELETE /doors/:id", remove)
-
-  // Only a door's key works here, and it works nowhere else. A door may not wait for the reply, and
-  // its swipe still has to count.
-  swipe_options = http.Options { caller_kinds: ["team_key"], slow: :finish }
-  router.with(swipe_options, group => group.write("POST /swipes", swipe))
 }
 
 data Door is Json { id: Text, name: Text }
@@ -71,24 +63,4 @@ fn remove(admin: Staff<Text>, request: Request, id: Str) -> Response {
 pub fn name_of_caller(tx: Tx) -> Text? {
   keys = api_keys.list(tx.members, :team(team))
   keys.first_where(key => tx.user_id == "key:{key.id}")?.label
-}
-
-data SwipeForm is Json { badge: Badge, direction: Direction }
-data SwipeReply is Json { outcome: Outcome }
-
-fn swipe(door: SignedIn<Text>, request: Request, form: SwipeForm) -> Response {
-  refusals.track_swipe(
-    () => holder_of(form.badge),
-    () => {
-      changes.by_door(door, request, (state, stamp) => {
-        outcome = state.swipe_badge(stamp, form.badge, form.direction)
-        http.json_of(200, SwipeReply { outcome })
-      })
-    },
-  )
-}
-
-fn holder_of(badge: Str) -> Text? {
-  (id, _) = try database.state().roll.find(it => it.badge, badge)
-  id
 }

@@ -25,6 +25,7 @@ import ./sittings
 import ./speaker
 import ./state { database }
 import ./stopwatch { Timekeeper }
+import ./swipes
 import ./timer
 
 const store_options: saved_state.Options = saved_state.Options {
@@ -46,6 +47,7 @@ fn add_routes(edit router: http.Router<Text>) {
   roll_call.add_routes(edit router)
   sittings.add_routes(edit router)
   speaker.add_routes(edit router)
+  swipes.add_routes(edit router)
   timer.add_tasks(edit router)
   router.health("/healthz", () => true)
 }
