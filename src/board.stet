@@ -10,17 +10,10 @@ import ./snapshot { Snapshot }
 import ./state { database }
 import ./stopwatch
 
-const style: Literal = embed "web/style.css"
-const script: Literal = embed "web/live.js"
-const clerk_script: Literal = embed "web/clerk.js"
-
 pub fn add_routes(edit router: http.Router<Text>) {
   router.read("GET /chamber", show_chamber)
   router.read("GET /", (_: Anyone) => http.redirect("/board"))
   router.read("GET /board", show_board)
-  router.read("GET /style.css", (_: Anyone) => http.asset("text/css", style))
-  router.read("GET /live.js", (_: Anyone) => http.asset("text/javascript", script))
-  router.read("GET /clerk.js", (_: Anyone) => http.asset("text/javascript", clerk_script))
   router.stream("GET /events", send_changes)
 }
 

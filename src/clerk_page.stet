@@ -2,7 +2,7 @@
 // names the request that web/clerk.js sends for it.
 import markup
 import unicode
-import server/http { Request, Response }
+import server/http { Anyone, Request, Response }
 import server/page
 import server/verbs { Verbs }
 import ./access { Clerk }
@@ -14,7 +14,12 @@ import ./snapshot { Phase }
 import ./state { State, database }
 import ./stopwatch { Now }
 
-pub fn add_routes(edit router: http.Router<Text>) { router.read("GET /clerk", show) }
+const script: Literal = embed "web/clerk.js"
+
+pub fn add_routes(edit router: http.Router<Text>) {
+  router.read("GET /clerk", show)
+  router.read("GET /clerk.js", (_: Anyone) => http.asset("text/javascript", script))
+}
 
 fn show(_: Clerk, request: Request) -> Response {
   (now, refused) = (stopwatch.now(), Refusals.ids())

@@ -18,6 +18,7 @@ import ./board
 import ./clerk
 import ./clerk_page
 import ./doors
+import ./pages
 import ./record
 import ./refusals { Ledger, Refusals }
 import ./roll_call
@@ -43,6 +44,7 @@ fn add_routes(edit router: http.Router<Text>) {
   clerk.add_routes(edit router)
   clerk_page.add_routes(edit router)
   doors.add_routes(edit router)
+  pages.add_routes(edit router)
   record.add_routes(edit router)
   roll_call.add_routes(edit router)
   sittings.add_routes(edit router)

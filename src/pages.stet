@@ -1,7 +1,17 @@
 // The HTML of the board and the form for logging in, and the parts that the other pages share.
 import markup
+import server/http { Anyone }
+import server/verbs { Verbs }
 import ./access
 import ./snapshot { Phase, Snapshot }
+
+const style: Literal = embed "web/style.css"
+const script: Literal = embed "web/live.js"
+
+pub fn add_routes(edit router: http.Router<Text>) {
+  router.read("GET /style.css", (_: Anyone) => http.asset("text/css", style))
+  router.read("GET /live.js", (_: Anyone) => http.asset("text/javascript", script))
+}
 
 fn document(title: Str, content: Html) -> Html {
   """
