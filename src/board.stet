@@ -1,11 +1,10 @@
 // The routes that show how the chamber stands.
 import server/http { Anyone, Request, Response, SignedIn }
-import server/page
 import server/updates
 import server/verbs { Verbs }
 import ./access
-import ./pages
-import ./refusals { Refusals }
+import ./pages { LivePage }
+import ./refusals
 import ./snapshot { Snapshot }
 import ./state { database }
 import ./stopwatch
@@ -23,10 +22,16 @@ fn show_chamber(_: SignedIn<Text>, request: Request) -> Snapshot {
 }
 
 fn show_board(caller: SignedIn<Text>, request: Request) -> Response {
-  (now, refused) = (stopwatch.now(), Refusals.ids())
-  page.html(200, database.read(request, state => {
-    pages.board(snapshot.of(state, now), refusals.unaccounted(state, refused), caller.role)
-  }))
+  pages.show_live(request, (state, now, _) => draw(snapshot.of(state, now), caller.role))
+}
+
+fn draw(chamber: Snapshot, rank: Int) -> LivePage {
+  names = chamber.present.map(attendee => pages.item(attendee.name))
+  LivePage {
+    title: "Chamber board",
+    links: pages.links_for(rank),
+    content: "{pages.headline(chamber)}<h2>Present</h2><ul>{names}</ul>",
+  }
 }
 
 // Every swipe and every change of the bell adds to the journal, so its last number stands for all
@@ -35,6 +40,6 @@ fn send_changes(caller: SignedIn<Text>, edit out: http.Stream, request: Request)
   updates.notify_on_change(request, caller.id, edit out, () => {
     state = database.state()
     marked = if access.is_clerk(caller.role) { state.marks.all().keys() } else { [] }
-    (state.last_entry_number, Refusals.revision(), marked)
+    (state.last_entry_number, refusals.change_count(), marked)
   })
 }

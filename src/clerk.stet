@@ -6,7 +6,7 @@ import server/verbs { Verbs }
 import ./access { Clerk }
 import ./changes
 import ./orders { Basis, Orders }
-import ./refusals { Refusals }
+import ./refusals
 import ./roll { Badge, Member, MemberId, Name }
 import ./state { database }
 
@@ -60,12 +60,8 @@ fn put_member(clerk: Clerk, request: Request, id: MemberId, form: MemberForm) ->
 }
 
 fn delete_member(clerk: Clerk, request: Request, id: MemberId) -> Response {
-  response = changes.by_clerk(clerk, request, (state, stamp) => {
+  refusals.track_removal(id, () => changes.by_clerk(clerk, request, (state, stamp) => {
     state.remove_member(stamp, id)
     http.empty(204)
-  })
-
-  // The turn is taken last, to cover a swipe that was refused while this was being saved.
-  if not response.is_repeat { Refusals.account_for(id, Refusals.next_turn()) }
-  response
+  }))
 }

@@ -3,15 +3,13 @@
 import markup
 import unicode
 import server/http { Anyone, Request, Response }
-import server/page
 import server/verbs { Verbs }
 import ./access { Clerk }
 import ./orders { Orders }
-import ./pages
-import ./refusals { Refusals }
+import ./pages { LivePage }
 import ./roll { Name }
 import ./snapshot { Phase }
-import ./state { State, database }
+import ./state { State }
 import ./stopwatch { Now }
 
 const script: Literal = embed "web/clerk.js"
@@ -21,15 +19,11 @@ pub fn add_routes(edit router: http.Router<Text>) {
   router.read("GET /clerk.js", (_: Anyone) => http.asset("text/javascript", script))
 }
 
-fn show(_: Clerk, request: Request) -> Response {
-  (now, refused) = (stopwatch.now(), Refusals.ids())
-  page.html(200, database.read(request, state => draw(state, now, refused)))
-}
+fn show(_: Clerk, request: Request) -> Response { pages.show_live(request, draw) }
 
-fn draw(state: State, now: Now, refused: [Text]) -> Html {
+fn draw(state: State, now: Now, unaccounted: [Text]) -> LivePage {
   (chamber, people) = (snapshot.of(state, now), people_by_name(state))
   rows = people.map(((id, name)) => member(state, id, name))
-  links: Html = `<a href="/board">Board</a> <a href="/speaker">Speaker's page</a>`
   content: Html = """
     <div id="desk">
     <div id="controls">
@@ -42,13 +36,18 @@ fn draw(state: State, now: Now, refused: [Text]) -> Html {
     </div>
     """
 
-  after: Html = `<p id="refusal" role="alert"></p><script src="/clerk.js"></script>`
-  pages.live_document("Clerk's page", warning(people, Set.of(refused)), links, content, after)
+  LivePage {
+    title: "Clerk's page",
+    links: `<a href="/board">Board</a> <a href="/speaker">Speaker's page</a>`,
+    content,
+    warning_details: " Not yet accounted for: {names_of(Set.of(unaccounted), people)}.",
+    after: `<p id="refusal" role="alert"></p><script src="/clerk.js"></script>`,
+  }
 }
 
-fn warning(people: [(Text, Name)], refused: Set<Text>) -> Html {
-  named = people.filter(person => refused.has(person.0)).map(((id, name)) => "{name} ({id})")
-  pages.refusal_warning(named, " Not yet accounted for: {named.join(", ")}.")
+// They're named in the order of `people`, since it's slow to sort a large roll twice.
+fn names_of(ids: Set<Text>, people: [(Text, Name)]) -> Text {
+  people.filter(person => ids.has(person.0)).map(((id, name)) => "{name} ({id})").join(", ")
 }
 
 fn button(id: Str, path: Url, words: Str) -> Html {

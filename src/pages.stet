@@ -1,9 +1,14 @@
-// The HTML of the board and the form for logging in, and the parts that the other pages share.
+// What the three live pages share, and the form for logging in.
 import markup
-import server/http { Anyone }
+import server/http { Anyone, Request, Response }
+import server/marks
+import server/page
 import server/verbs { Verbs }
 import ./access
+import ./refusals
 import ./snapshot { Phase, Snapshot }
+import ./state { State }
+import ./stopwatch { Now }
 
 const style: Literal = embed "web/style.css"
 const script: Literal = embed "web/live.js"
@@ -29,26 +34,39 @@ fn document(title: Str, content: Html) -> Html {
 }
 
 // A page whose content web/live.js keeps current. A link or a button in it needs an id, to keep the
-// focus. `after` isn't refreshed.
-pub fn live_document(
-  title: Str,
-  warning: Html,
+// focus.
+pub data LivePage {
+  title: Text,
   links: Html,
   content: Html,
-  after: Html = "",
-) -> Html {
-  document(title, """
+  warning_details: Text = "",  // It ends the warning of a refused swipe, if there is one.
+  after: Html = "",            // It isn't refreshed.
+}
+
+// `draw` is given the ids of the members whose refused swipes aren't accounted for. If there are
+// any, the page begins with a warning.
+pub fn show_live(
+  request: Request,
+  draw: pure fn(State, Now, [Text]) -> LivePage allowing marks.Rows,
+) -> Response {
+  now = stopwatch.now()
+  page.html(200, refusals.read_with_unaccounted(request, (state, unaccounted) => {
+    live_document(draw(state, now, unaccounted), warns: not unaccounted.is_empty())
+  }))
+}
+
+fn live_document(live: LivePage, warns: Bool) -> Html {
+  warning: Html = if warns { refusal_warning(live.warning_details) } else { "" }
+  document(live.title, """
     <p id="offline" role="alert" hidden>No connection. This page may be out of date.</p>
-    <nav>{links}</nav>
+    <nav>{live.links}</nav>
     <form id="log-out" method="post" action="/logout"><button>Log out</button></form>
-    <main>{warning}{content}</main>
-    <script src="/live.js"></script>{after}
+    <main>{warning}{live.content}</main>
+    <script src="/live.js"></script>{live.after}
     """)
 }
 
-// There's none unless some members are `unaccounted` for. Only `details` can say who they are.
-pub fn refusal_warning(unaccounted: [Text], details: Str = "") -> Html {
-  if unaccounted.is_empty() { return "" }
+fn refusal_warning(details: Str) -> Html {
   """
     <p id="refused">A swipe could not be saved. The count may be wrong.{details}</p>
     """
@@ -71,16 +89,6 @@ pub fn login(message: Str) -> Html {
       <button>Log in</button>
       </form>
       """,
-  )
-}
-
-pub fn board(chamber: Snapshot, unaccounted: [Text], rank: Int) -> Html {
-  names = chamber.present.map(attendee => item(attendee.name))
-  live_document(
-    "Chamber board",
-    refusal_warning(unaccounted),
-    links_for(rank),
-    "{headline(chamber)}<h2>Present</h2><ul>{names}</ul>",
   )
 }
 

@@ -4,7 +4,7 @@ import server/http { Request, Response }
 import server/verbs { Verbs }
 import ./access { Clerk }
 import ./changes
-import ./refusals { Refusals }
+import ./refusals
 import ./roll { MemberId }
 import ./state { database }
 
@@ -32,14 +32,10 @@ fn show(_: Clerk, request: Request) -> RollCallReply {
 }
 
 fn start(clerk: Clerk, request: Request) -> Response {
-  turn = Refusals.next_turn()
-  response = changes.by_clerk(clerk, request, (state, stamp) => {
+  refusals.track_roll_call_start(() => changes.by_clerk(clerk, request, (state, stamp) => {
     state.start_roll_call(stamp)
     http.empty(204)
-  })
-
-  if not response.is_repeat { Refusals.start_roll_call(turn) }
-  response
+  }))
 }
 
 fn mark(clerk: Clerk, request: Request, id: MemberId) -> Response {
@@ -62,15 +58,10 @@ data Ending { shown: Int? }
 Ending is http.Query { null_is_none = false }
 
 fn close(clerk: Clerk, request: Request, ending: Ending) -> Response {
-  // This is read first, since another roll call may start as soon as this one is closed.
-  started = Refusals.latest_roll_call()
-  response = changes.by_clerk(clerk, request, (state, stamp) => {
+  refusals.track_roll_call_close(() => changes.by_clerk(clerk, request, (state, stamp) => {
     state.close_roll_call(stamp, ending.shown)
     http.empty(204)
-  })
-
-  if not response.is_repeat { Refusals.account_for_all(started) }
-  response
+  }))
 }
 
 fn cancel(clerk: Clerk, request: Request, ending: Ending) -> Response {

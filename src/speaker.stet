@@ -5,14 +5,12 @@ import time
 import unicode
 import zone { Zone }
 import server/http { Request, Response }
-import server/page
 import server/verbs { Verbs }
 import ./access { Officer }
 import ./journal { Entry }
-import ./pages { item }
-import ./refusals { Refusals }
+import ./pages { LivePage, item }
 import ./snapshot
-import ./state { State, database }
+import ./state { State }
 import ./stopwatch { Now }
 
 const max_flags_shown = 20
@@ -21,14 +19,10 @@ pub fn add_routes(edit router: http.Router<Text>) { router.read("GET /speaker", 
 
 fn show(officer: Officer, request: Request) -> Response {
   local = settings.Given<Zone>.get()
-  (now, refused) = (stopwatch.now(), Refusals.ids())
-  page.html(
-    200,
-    database.read(request, state => draw(state, local, now, refused, officer.caller.role)),
-  )
+  pages.show_live(request, (state, now, _) => draw(state, local, now, officer.caller.role))
 }
 
-fn draw(state: State, local: Zone, now: Now, refused: [Text], rank: Int) -> Html {
+fn draw(state: State, local: Zone, now: Now, rank: Int) -> LivePage {
   chamber = snapshot.of(state, now)
   today = local.to_local(now.at()).date
   present = chamber.present.map(attendee => {
@@ -40,15 +34,16 @@ fn draw(state: State, local: Zone, now: Now, refused: [Text], rank: Int) -> Html
     .map(((at, entry)) => item("{short_time(local, today, at)} {describe_flag(entry)}"))
 
   day = "{today}"
-  warning = pages.refusal_warning(refusals.unaccounted(state, refused))
-  pages.live_document("Speaker's page", warning, pages.links_for(rank), """
+  content: Html = """
     {pages.headline(chamber)}
     {roll_warning(state)}
     <h2>Present ({present.size})</h2><ul>{present}</ul>
     <h2>Absent ({absent.size})</h2><ul>{absent}</ul>
     <h2>Today's latest flagged swipes</h2><ul class="wide">{flags}</ul>
     <h2>Record</h2><p><a href="/record/{day}" id="download">Download today's record</a></p>
-    """)
+    """
+
+  LivePage { title: "Speaker's page", links: pages.links_for(rank), content }
 }
 
 // An earlier day is spelled out, since that member probably left without swiping.
