@@ -41,7 +41,7 @@ fn draw(state: State, now: Now, unaccounted: [Text]) -> LivePage {
     links: `<a href="/board">Board</a> <a href="/speaker">Speaker's page</a>`,
     content,
     warning_details: " Not yet accounted for: {names_of(Set.of(unaccounted), people)}.",
-    after: `<p id="refusal" role="alert"></p><script src="/clerk.js"></script>`,
+    after: `<p id="failed-press" role="alert"></p><script src="/clerk.js"></script>`,
   }
 }
 

@@ -131,7 +131,7 @@ def test_a_roll_call_is_run_from_the_page():
     assert tab.text("if-closed") == "Closing would give 3 against a quorum of 3"
     tab.press("close")
     assert present() == ["ann", "di", "ed"] and tab.focused_id() == "roll-call"
-    assert tab.text("refusal") == "" and tab.script.value("fake.scrolls") == 0
+    assert tab.text("failed-press") == "" and tab.script.value("fake.scrolls") == 0
 
 
 def test_a_sitting_is_run_from_the_page():
@@ -152,20 +152,20 @@ def test_a_refusal_stays_until_the_next_press():  # The ticket's case 6.
     for button in ["adjourn", "close", "open"]:
         tab.press(button)
     words = "“Open the sitting” was refused: there's no quorum."
-    assert tab.text("refusal") == words and tab.focused_id() == "open"
+    assert tab.text("failed-press") == words and tab.focused_id() == "open"
     refresh(tab)
     swipe("ann", "entry")
     refresh(tab)
-    assert tab.text("refusal") == words and tab.texts("strong") == ["1"]
+    assert tab.text("failed-press") == words and tab.texts("strong") == ["1"]
     tab.press("start")
-    assert tab.text("refusal") == ""
+    assert tab.text("failed-press") == ""
 
 
 def test_the_focus_stays_in_its_row_when_another_clerk_ends_the_roll_call():
     tab, other = open_tab(), open_tab(second_clerk)
     other.press("cancel")
     tab.press("mark-di")
-    assert tab.text("refusal") == "“Mark Di (di)” was refused: no roll call is running."
+    assert tab.text("failed-press") == "“Mark Di (di)” was refused: no roll call is running."
     assert tab.focused_id() == "member-di"
 
 
@@ -185,7 +185,7 @@ def test_nothing_that_waits_behind_a_refused_press_is_sent():
         tab.click(button)
     tab.answer_all()
     assert get("/roll-call")["marked"] == []
-    assert tab.text("refusal") == (
+    assert tab.text("failed-press") == (
         "“Mark Ed (ed)” was refused: that member isn't on the roll. "
         "These were not sent: “Mark Di (di)”, “Close”."
     )
@@ -200,9 +200,9 @@ def test_a_press_that_is_not_confirmed_is_said_to_be_in_doubt():
         else:
             tab.wait(10_000)
         tab.answer_all()
-        assert tab.text("refusal").startswith("“Mark Ann (ann)” may not have been done"), response
+        assert tab.text("failed-press").startswith("“Mark Ann (ann)” may not have been done"), response
         tab.press("mark-bo")
-        assert tab.text("refusal") == ""
+        assert tab.text("failed-press") == ""
 
 
 def test_a_double_click_is_one_press():
@@ -225,7 +225,7 @@ def test_a_double_click_saves_the_figures_once():
     tab.click("save")
     tab.click("save", detail=2)
     tab.answer_all()
-    assert events() == record + ["orders_set"] and tab.text("refusal") == ""
+    assert events() == record + ["orders_set"] and tab.text("failed-press") == ""
     assert tab.script.value("fake.formsSent") == []
 
     # Enter in a box clicks the button too, with a detail of 0.
@@ -279,8 +279,8 @@ def test_two_clerks_see_each_others_marks_and_keep_what_they_type():  # Case 7.
     assert second.script.value("fake.focusings") == 1  # So the caret hasn't moved either.
 
     second.press("save")
-    assert second.text("refusal") == "“Save the figures” was refused: must have fewer vacancies than seats."
-    assert first.text("refusal") == "" and get("/orders")["orders"] == ORDERS
+    assert second.text("failed-press") == "“Save the figures” was refused: must have fewer vacancies than seats."
+    assert first.text("failed-press") == "" and get("/orders")["orders"] == ORDERS
     assert second.text("saved") == "Saved: 5 seats, 0 vacant, quorum 3/5, bell 240 s"
     assert second.boxes()[1] == "5"
 
@@ -300,7 +300,7 @@ def test_two_clerks_see_undo_come_and_go():  # Case 7 of the ticket for undoing.
         for tab in [first, second]:
             assert undo_buttons(tab) == undos and tab.text("swipe-di") == di
     assert present() == ["ann", "bo", "cy", "di"]
-    assert first.focused_id() == "member-di" and first.text("refusal") == ""
+    assert first.focused_id() == "member-di" and first.text("failed-press") == ""
 
     for button, undos in [("swipe-ed", ["undo-ed"]), ("adjourn", [])]:
         first.press(button)
@@ -328,7 +328,7 @@ def test_an_undo_that_another_clerk_has_made_is_refused_in_words():
     tab, other = open_tab(), open_tab(second_clerk)
     other.press("undo-di")
     tab.press("undo-di")
-    assert tab.text("refusal") == "“Undo Di (di)” was refused: there's no swipe to undo."
+    assert tab.text("failed-press") == "“Undo Di (di)” was refused: there's no swipe to undo."
 
 
 def test_undo_takes_back_the_latest_swipe_even_from_a_page_that_is_behind():
@@ -365,7 +365,7 @@ def test_a_swipe_that_there_is_no_room_for_raises_the_warning_until_it_is_presse
     pages = [open_tab(path="/board"), open_tab(path="/speaker"), tab]
     with full_disk():
         tab.press("swipe-di")
-        assert tab.text("refusal") == "“Swipe out Di (di)” was refused: the service has no room to save it."
+        assert tab.text("failed-press") == "“Swipe out Di (di)” was refused: the service has no room to save it."
         words = "A swipe could not be saved. The count may be wrong."
         assert len(present()) == 4 and warnings() == [words, words, f"{words} Not yet accounted for: Di (di)."]
     for button, counted in [("swipe-di", 3), ("undo-di", 4)]:
@@ -379,11 +379,11 @@ def test_figures_that_there_is_no_room_for_stay_in_their_boxes():
     with full_disk():
         tab.type("vacancies", "2")
         tab.press("save")
-        assert tab.text("refusal") == "“Save the figures” was refused: the service has no room to save it."
+        assert tab.text("failed-press") == "“Save the figures” was refused: the service has no room to save it."
         assert tab.boxes()[1] == "2" and get("/orders")["quorum"] == 3
         assert not any(open_tab(path=path).has("refused") for path in ["/board", "/speaker", "/clerk"])
     tab.press("save")
-    assert tab.text("refusal") == "" and get("/orders")["quorum"] == 2
+    assert tab.text("failed-press") == "" and get("/orders")["quorum"] == 2
 
 
 def test_a_box_follows_what_is_saved_unless_it_has_been_typed_in():
@@ -420,7 +420,7 @@ def test_a_bad_figure_is_named():
         tab = open_tab()
         tab.type(id, text)
         tab.press("save")
-        assert tab.text("refusal") == f"“Save the figures” was refused: {why}.", tab.text("refusal")
+        assert tab.text("failed-press") == f"“Save the figures” was refused: {why}.", tab.text("failed-press")
     assert get("/orders")["orders"] == ORDERS
 
 
@@ -437,11 +437,11 @@ def test_a_page_that_is_behind_cannot_end_a_newer_roll_call():
         record = events()
         second.press(button)
         assert len(present()) == 4 and get("/chamber")["roll_call"] and events() == record
-        assert second.text("refusal") == (
+        assert second.text("failed-press") == (
             f"“{words}” was refused: another roll call has started since the page showed that one."
         )
         second.press(button)
-        assert second.text("refusal") == "" and not get("/chamber")["roll_call"]
+        assert second.text("failed-press") == "" and not get("/chamber")["roll_call"]
 
 
 def test_a_page_that_is_behind_cannot_replace_newer_figures():
@@ -451,13 +451,13 @@ def test_a_page_that_is_behind_cannot_replace_newer_figures():
     second.type("bell-seconds", "300")
     second.press("save")
     assert get("/orders")["orders"] == ORDERS | {"vacancies": 2}
-    assert second.text("refusal") == (
+    assert second.text("failed-press") == (
         "“Save the figures” was refused: someone else has changed the figures since the page showed them."
     )
     assert second.boxes() == ["5", "2", "3", "5", "300"]
     second.press("save")
     assert get("/orders")["orders"] == ORDERS | {"vacancies": 2, "bell_seconds": 300}
-    assert get("/orders")["quorum"] == 2 and second.text("refusal") == ""
+    assert get("/orders")["quorum"] == 2 and second.text("failed-press") == ""
 
 
 def test_a_figure_that_is_typed_back_during_a_save_is_kept():
@@ -519,7 +519,7 @@ def test_a_second_save_may_be_pressed_before_the_first_is_answered():
         tab.click("save")
     tab.answer_all()
     assert events()[-2:] == ["orders_set"] * 2 and get("/orders")["quorum"] == 3
-    assert tab.text("refusal") == "" and tab.boxes()[1] == "0"
+    assert tab.text("failed-press") == "" and tab.boxes()[1] == "0"
 
 
 BOXES = {"seats": "5 6", "vacancies": "0 1 2", "numerator": "3", "denominator": "5", "bell-seconds": "240 300"}
@@ -619,7 +619,7 @@ class Desk:
         elif self.presses:
             is_done = self.reply[0] < 300 and not is_reply_lost
             self.tab.deliver(*((0, None) if is_reply_lost else self.reply), index)
-            assert is_done or self.tab.text("refusal")
+            assert is_done or self.tab.text("failed-press")
             if is_done and not any(press[0] == "save" for press in self.presses[1:]):
                 for typing in self.presses[0][3]:
                     typing.loads_left = 2  # The first may have been asked for already.

@@ -3,7 +3,7 @@
 "use strict";
 
 // It's outside <main>, so a refresh leaves it alone.
-var refusal = document.getElementById("refusal");
+var notice = document.getElementById("failed-press");
 
 // The presses that haven't been answered. Only the first has been sent, since the service may take
 // two at once in either order, and "Close" mustn't overtake a mark.
@@ -16,7 +16,7 @@ var saves = [];
 
 function press(what, method, path, body, typed) {
   var pressed = { what: what, method: method, path: path, body: body, typed: typed, doneAtLoad: null };
-  refusal.textContent = "";
+  notice.textContent = "";
   presses.push(pressed);
   if (typed) saves.push(pressed);
   if (presses.length === 1) sendFirstPress();
@@ -53,7 +53,7 @@ function giveUp(failed, request) {
   var unmade = isRefused(request) ? presses.concat(failed) : presses;
   saves = saves.filter(function (save) { return unmade.indexOf(save) < 0; });
   presses = [];
-  refusal.textContent = quote(failed.what) + " " + explain(request)
+  notice.textContent = quote(failed.what) + " " + explain(request)
     + (dropped.length > 0 ? " These were not sent: " + dropped.join(", ") + "." : "");
 }
 

@@ -70,5 +70,5 @@ nav { float: left; display: flex; gap: 1em; margin: 0.3em 3vw 0; font-size: 0.8r
 #figures h2, #save, #saved { grid-column: 1 / -1; }
 
 /* It's seen from anywhere in the list, and moves nothing. */
-#refusal { position: sticky; bottom: 0; margin: 0; background: #fff; color: #991b1b; font-weight: 700; }
-#refusal:not(:empty) { padding: 0.8em 3vw; }
+#failed-press { position: sticky; bottom: 0; margin: 0; background: #fff; color: #991b1b; font-weight: 700; }
+#failed-press:not(:empty) { padding: 0.8em 3vw; }
