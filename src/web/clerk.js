@@ -1,6 +1,8 @@
-// Sends the presses on the clerk's page to the service's own routes, and explains any refusal. The
-// result is drawn by `refresh` in live.js, and like that file, this is ES5.
+// Sends the presses on the clerk's page to the service's own routes, explains any that fails, and decides
+// what the boxes for the figures hold. Of live.js it uses `refresh` and `watchLoads`, and it's ES5 too.
 "use strict";
+
+// ## The queue of presses
 
 // It's outside <main>, so a refresh leaves it alone.
 var notice = document.getElementById("failed-press");
@@ -9,16 +11,11 @@ var notice = document.getElementById("failed-press");
 // two at once in either order, and "Close" mustn't overtake a mark.
 var presses = [];
 
-// The presses of "Save the figures" that the page may not be showing yet, oldest first. Each has what
-// was `typed`, by the box's id. Such a box is held, since if it matches the old figure again, that's a
-// correction.
-var saves = [];
-
-function press(what, method, path, body, typed) {
-  var pressed = { what: what, method: method, path: path, body: body, typed: typed, doneAtLoad: null };
+// A press has `what` to call it, a `method`, a `path` and perhaps a `body`. It may have `onDone`, and
+// `onUnmade` for when it's refused or never sent. If it's left in doubt, neither is called.
+function press(pressed) {
   notice.textContent = "";
   presses.push(pressed);
-  if (typed) saves.push(pressed);
   if (presses.length === 1) sendFirstPress();
 }
 
@@ -32,8 +29,8 @@ function sendFirstPress() {
     presses.shift();
     // A proxy may answer in the server's place with a page, even with 200.
     var isDone = request.status === 204 || (request.status === 200 && request.response);
-    if (isDone) noteDone(first);
-    else giveUp(first, request);
+    if (!isDone) giveUp(first, request);
+    else if (first.onDone) first.onDone();
     if (presses.length > 0) sendFirstPress();
     refresh();
   });
@@ -41,17 +38,11 @@ function sendFirstPress() {
   request.send(first.body ? JSON.stringify(first.body) : null);
 }
 
-// A save has all that was typed for the ones before it, so those no longer matter.
-function noteDone(done) {
-  done.doneAtLoad = loadsBegun;
-  if (saves.indexOf(done) > 0) saves = saves.slice(saves.indexOf(done));
-}
-
 // The later presses are dropped, since the clerk made them believing that this one had worked.
 function giveUp(failed, request) {
   var dropped = presses.map(function (later) { return quote(later.what); });
   var unmade = isRefused(request) ? presses.concat(failed) : presses;
-  saves = saves.filter(function (save) { return unmade.indexOf(save) < 0; });
+  unmade.forEach(function (pressed) { if (pressed.onUnmade) pressed.onUnmade(); });
   presses = [];
   notice.textContent = quote(failed.what) + " " + explain(request)
     + (dropped.length > 0 ? " These were not sent: " + dropped.join(", ") + "." : "");
@@ -75,6 +66,8 @@ function inWords(reply) {
   return reply.field ? reply.message.replace(reply.field, reply.field.replace(/[._]/g, " ")) : reply.message;
 }
 
+// ## The buttons and the form
+
 var lastPlace = null;
 
 // Whether the latest click only repeated the one before. A form's button is clicked before it submits.
@@ -90,9 +83,13 @@ document.addEventListener("click", function (event) {
   if (isRepeat || !button.dataset.path) return;
 
   var member = document.getElementById(button.getAttribute("aria-describedby"));
-  var what = button.textContent + (member ? " " + member.textContent : "");
   var direction = button.dataset.direction;
-  press(what, button.dataset.method, button.dataset.path, direction && { direction: direction });
+  press({
+    what: button.textContent + (member ? " " + member.textContent : ""),
+    method: button.dataset.method,
+    path: button.dataset.path,
+    body: direction && { direction: direction },
+  });
 });
 
 // By this the service tells this page's saves from anyone else's, even one whose reply was lost.
@@ -106,7 +103,6 @@ document.addEventListener("submit", function (event) {
     return;
   }
 
-  var path = "/orders?shown=" + event.target.dataset.revision + "&page=" + pageNumber;
   var orders = {
     seats: readFigure("seats"),
     vacancies: readFigure("vacancies"),
@@ -114,11 +110,15 @@ document.addEventListener("submit", function (event) {
     bell_seconds: readFigure("bell-seconds"),
   };
 
-  var typed = {};
-  Array.prototype.forEach.call(event.target.querySelectorAll("input"), function (box) {
-    if (isTyped(box)) typed[box.id] = { text: box.value, isRetyped: false };
+  var save = beginSave();
+  press({
+    what: document.getElementById("save").textContent,
+    method: "PUT",
+    path: "/orders?shown=" + event.target.dataset.revision + "&page=" + pageNumber,
+    body: orders,
+    onDone: function () { confirmSave(save); },
+    onUnmade: function () { forgetSave(save); },
   });
-  press(document.getElementById("save").textContent, "PUT", path, orders, typed);
 });
 
 // What isn't a whole number is sent as it is, for the service to refuse.
@@ -132,7 +132,35 @@ function readFigure(id) {
   return number;
 }
 
-isHeld = function (box) { return saves.some(function (save) { return box.id in save.typed; }); };
+// ## What a box holds
+//
+// A box follows what's saved, unless something else has been typed in it.
+
+// The saves that the page may not be showing yet, oldest first. Each has what was `typed`, by the box's
+// id, and a `stage`. That's "unconfirmed", then "confirmed", and then "reloading" once a load has begun.
+var saves = [];
+
+function allBoxes() { return Array.prototype.slice.call(document.querySelectorAll("input")); }
+
+// While a box's save is on its way, even the old figure is a correction.
+function isTyped(box) {
+  return box.value !== box.defaultValue || saves.some(function (save) { return box.id in save.typed; });
+}
+
+function beginSave() {
+  var save = { typed: {}, stage: "unconfirmed" };
+  allBoxes().filter(isTyped).forEach(function (box) { save.typed[box.id] = { text: box.value, isRetyped: false }; });
+  saves.push(save);
+  return save;
+}
+
+// A save has all that was typed for the ones before it, so those no longer matter.
+function confirmSave(save) {
+  save.stage = "confirmed";
+  if (saves.indexOf(save) > 0) saves = saves.slice(saves.indexOf(save));
+}
+
+function forgetSave(save) { saves = saves.filter(function (other) { return other !== save; }); }
 
 document.addEventListener("input", function (event) {
   saves.forEach(function (save) {
@@ -140,23 +168,36 @@ document.addEventListener("input", function (event) {
   });
 });
 
-// Once the page has caught up with a save, a box counts as typed in if it differs from what was sent.
-// So does one where that was typed again, perhaps to answer someone else's change.
-beforeRedraw = function () {
-  while (saves.length > 0 && isCaughtUp(saves[0])) {
-    var typed = saves.shift().typed;
-    for (var id in typed) {
-      var box = document.getElementById(id), sent = typed[id];
-      if (!sent.isRetyped || box.value !== sent.text) box.setAttribute("value", sent.text);
-    }
-  }
-};
-
 // A load that began before the reply may be from before the save. With no reply, there are only the
 // saved figures to go by.
 function isCaughtUp(save) {
-  if (save.doneAtLoad !== null) return loadsBegun > save.doneAtLoad;
+  if (save.stage !== "unconfirmed") return save.stage === "reloading";
   return Object.keys(save.typed).every(function (id) {
     return document.getElementById(id).defaultValue === save.typed[id].text;
   });
 }
+
+// Once the page has caught up with a save, a box counts as typed in if it differs from what was sent.
+// So does one where that was typed again, perhaps to answer someone else's change.
+function settle(save) {
+  for (var id in save.typed) {
+    var box = document.getElementById(id), sent = save.typed[id];
+    if (!sent.isRetyped || box.value !== sent.text) box.setAttribute("value", sent.text);
+  }
+}
+
+// A redraw gives each box the saved figure as its `defaultValue`, so which ones follow is decided first.
+var following = [];
+
+watchLoads({
+  beforeLoad: function () {
+    saves.forEach(function (save) { if (save.stage === "confirmed") save.stage = "reloading"; });
+  },
+  beforeRedraw: function () {
+    while (saves.length > 0 && isCaughtUp(saves[0])) settle(saves.shift());
+    following = allBoxes().filter(function (box) { return !isTyped(box); });
+  },
+  afterRedraw: function () {
+    following.forEach(function (box) { if (box.value !== box.defaultValue) box.value = box.defaultValue; });
+  },
+});

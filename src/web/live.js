@@ -1,10 +1,17 @@
 // Keeps a page current. The server draws it, so at each change this fetches the same page again and
-// updates <main> to match. In between, it only counts the bell down.
+// updates <main> to match. In between, it only counts the bell down. Another script on the page may call
+// `refresh` and `watchLoads`, and nothing else here.
 //
 // It's ES5, with no promises, because that's what the engine in test/live_page.py runs.
 "use strict";
 
 var offlineWarning = document.getElementById("offline");
+
+var watchers = [];
+
+// A watcher's `beforeLoad` is called as each load begins. If that brings a page, its `beforeRedraw` and
+// `afterRedraw` are called too, before the next load begins.
+function watchLoads(watcher) { watchers.push(watcher); }
 
 // The bell's end by performance.now(), so that it doesn't matter if this screen's clock is wrong.
 var bellEnds = 0;
@@ -31,19 +38,14 @@ function show(request, askedAt) {
   // A proxy may answer in the server's place, even with 200.
   var main = request.status === 200 && request.response && request.response.querySelector("main");
   if (!main) return false;
+  watchers.forEach(function (watcher) { watcher.beforeRedraw(); });
   redraw(main);
+  watchers.forEach(function (watcher) { watcher.afterRedraw(); });
   startCountdown(askedAt);
   return true;
 }
 
-// The clerk's page replaces these, to hold what's in a box while a save is on its way.
-var beforeRedraw = function () {};
-var isHeld = function (box) { return false; };
-
-function isTyped(box) { return box.value !== box.defaultValue || isHeld(box); }
-
 function redraw(main) {
-  beforeRedraw();
   var focused = document.activeElement;
   var successors = focused ? successorsOf(focused) : [];
   update(document.querySelector("main"), main);
@@ -65,15 +67,6 @@ function successorsOf(element) {
 // keeps its scrolling, its caret and a click that's half done. The other children are replaced.
 function update(shown, fresh) {
   if (shown.isEqualNode(fresh)) return;
-
-  // A box follows what's saved, unless something else has been typed in it.
-  if (shown.tagName === "INPUT") {
-    var text = isTyped(shown) ? shown.value : fresh.defaultValue;
-    copyAttributes(shown, fresh);
-    if (shown.value !== text) shown.value = text;
-    return;
-  }
-
   copyAttributes(shown, fresh);
 
   var freshIds = Object.create(null), kept = Object.create(null);
@@ -107,13 +100,12 @@ function copyAttributes(shown, fresh) {
 // One load at a time, so that an older page can't arrive after a newer one.
 var isLoading = false;
 var isWanted = false;
-var loadsBegun = 0;
 
 function refresh() {
   isWanted = isLoading;
   if (isLoading) return;
   isLoading = true;
-  loadsBegun += 1;
+  watchers.forEach(function (watcher) { watcher.beforeLoad(); });
 
   var askedAt = performance.now();
   var request = new XMLHttpRequest();
