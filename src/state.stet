@@ -1,6 +1,8 @@
 // The stored data, and the rules that every change to it has to pass. Of this module's parts,
-// chamber.stet makes every edit, and recording.stet has the rules' tests of the journal.
-part chamber, recording
+// chamber.stet and chamber/ make every edit, and recording.stet has the rules' tests of the
+// journal.
+part chamber, chamber/figures, chamber/roll, chamber/roll_call, chamber/sitting, chamber/swipes
+part chamber/undo, recording
 
 import error
 import server/saved_state { Tx }
