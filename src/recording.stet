@@ -1,6 +1,16 @@
-// What the record has to say about a change, for `State.rules`. None of this calls chamber.stet's
+// What the record has to say about a change, for `State.rules`. None of this calls the
 // functions that write the record, so that it can't share their mistakes.
 part of state
+
+inline fn only_adds_entries(before: State, after: State) -> Bool {
+  after.journal.all_old_rows(before.journal, _ => false)
+}
+
+inline fn has_true_entries(before: State, after: State, now: Now) -> Bool {
+  after.journal.all_changes(before.journal, (key, _, entry) => {
+    entry is some(added) and is_true_entry(before, after, now, key, added)
+  })
+}
 
 // Whether `entry` tells the truth about the change from `before` to `after`, made at `now`.
 fn is_true_entry(before: State, after: State, now: Now, key: (Moment, Int), entry: Entry) -> Bool {
@@ -153,11 +163,11 @@ fn leaves_false_undo(before: State, after: State, event: Event, tx: Tx) -> Bool 
 fn State.has_on_roll(self, person: Person) -> Bool { @roll.get(person.id)?.name == person.name }
 
 // Whether there's a new entry for each thing that changed. `is_true_entry` checks their details.
-fn is_recorded(before: State, after: State, now: Moment) -> Bool {
+fn is_recorded(before: State, after: State, at: Moment) -> Bool {
   // A closing has an entry for everyone on the roll, which `follows_every_call` checks in one pass.
   is_roll_called = is_closing(before, after)
   has_moves = after.present.all_changes(before.present, (id, was_since, since) => {
-    if since is none or (was_since is none and since == now) {
+    if since is none or (was_since is none and since == at) {
       (is_roll_called and after.roll.has(id))
         or has_new(before, after, event => is_move_of(event, id))
     } else {
@@ -187,6 +197,11 @@ fn is_recorded(before: State, after: State, now: Moment) -> Bool {
   has_moves and has_roll and has_orders and has_status and has_roll_call and numbers_rise
 }
 
+inline fn closing_counts_marked(before: State, after: State) -> Bool {
+  not is_closing(before, after)
+    or after.roll.all().keys().all(id => after.present.has(id) == before.marks.has(id))
+}
+
 fn is_closing(before: State, after: State) -> Bool {
   has_new(before, after, event => event is :roll_call_closed)
 }
@@ -197,6 +212,14 @@ fn has_new(before: State, after: State, is_wanted: fn(Event) -> Bool) -> Bool {
   not after.journal.all_changes(before.journal, (_, _, entry) => {
     not (entry is some(added) and is_wanted(added.event))
   })
+}
+
+// Until the timer runs, only changes that leave the chamber alone, such as a login, can pass.
+inline fn suspends_first(before: State, after: State, reading: Reading) -> Bool {
+  has_run_out = before.status() is :ringing(bell) and bell.has_run_out(reading)
+  not has_run_out
+    or after.last_entry_number == before.last_entry_number
+    or begins_with_suspension(before, after)
 }
 
 // Whether this change added a suspension, and numbered every other entry after it.

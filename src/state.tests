@@ -39,8 +39,8 @@ fn ringing() -> State {
 const no_rule = ""
 
 // The name of the first rule that the edit breaks, or `no_rule`.
-fn broken_rule(before: State, now: Moment, make_edit: fn(edit State)) -> Text {
-  broken_rule_for("clerk", :clerk, before, time_at(now), make_edit)
+fn broken_rule(before: State, at: Moment, make_edit: fn(edit State)) -> Text {
+  broken_rule_for("clerk", :clerk, before, time_at(at), make_edit)
 }
 
 fn broken_rule_for(
@@ -57,8 +57,8 @@ fn broken_rule_for(
   if tx.broken_rule is some(broken) { "{broken.text()}" } else { no_rule }
 }
 
-fn is_allowed(before: State, now: Moment, make_edit: fn(edit State)) -> Bool {
-  broken_rule(before, now, make_edit) == no_rule
+fn is_allowed(before: State, at: Moment, make_edit: fn(edit State)) -> Bool {
+  broken_rule(before, at, make_edit) == no_rule
 }
 
 // This writes nothing in the record.
