@@ -1,45 +1,19 @@
 #!/usr/bin/env python3
 """Works the built server's page for the clerk, in a stand-in for a browser."""
-import contextlib
-import csv
-import http.client
-import json
-import os
 import random
-import resource
-import subprocess
 import sys
 import time
 
 sys.dont_write_bytecode = True
-from browser.tab import ENGINE, Tab
+from browser.runner import open_tab, run_tests, skip_without_engine
+from service import PASSWORD, Server, call, get_json, log_in, read_record
 
-PORT = int(os.environ["PORT"])
-PASSWORD = "a long password"
 NAMES = ["Ann", "Bo", "Cy", "Di", "Ed"]
 ORDERS = {"seats": 5, "vacancies": 0, "fraction": {"numerator": 3, "denominator": 5}, "bell_seconds": 240}
 
-if not ENGINE:
-    with open(os.environ["SKIP_FILE"], "w") as reason:
-        reason.write("it needs libduktape, to run JavaScript")
-    sys.exit()
-
-
-def call(caller, method, path, body=None, allowed=()):
-    connection = http.client.HTTPConnection("127.0.0.1", PORT, timeout=60)
-    connection.request(method, path, body and json.dumps(body), caller | {"content-type": "application/json"})
-    response = connection.getresponse()
-    assert response.status < 300 or response.status in allowed, f"{method} {path}: {response.read()}"
-    return response
-
 
 def get(path):
-    return json.load(call(admin, "GET", path))
-
-
-def log_in(name):
-    reply = call({}, "POST", "/login", {"name": name, "password": PASSWORD})
-    return {"cookie": reply.headers["set-cookie"].split(";")[0]}
+    return get_json(admin, path)
 
 
 def add_clerk(name):
@@ -55,29 +29,12 @@ def present():
     return [member["id"] for member in get("/chamber")["present"]]
 
 
-def today():
-    return time.strftime("%Y-%m-%d", time.gmtime())
-
-
-def rows():
-    days = sorted({first_day, today()})  # Midnight may have passed.
-    sheets = [call(admin, "GET", f"/record/{day}").read().decode() for day in days]
-    return [row for sheet in sheets for row in csv.DictReader(sheet.splitlines())]
-
-
 def events():
-    return [row["event"] for row in rows()]
+    return [row["event"] for row in read_record(admin)]
 
 
-@contextlib.contextmanager
-def full_disk():
-    """The server may write nothing to a file meanwhile, which it takes for a full disk."""
-    usual = resource.prlimit(server.pid, resource.RLIMIT_FSIZE)
-    resource.prlimit(server.pid, resource.RLIMIT_FSIZE, (0, usual[1]))
-    yield
-    resource.prlimit(server.pid, resource.RLIMIT_FSIZE, usual)
-
-    # The store may take a second to notice. Saving the same figures isn't a change, so it shows when.
+def wait_for_room():
+    """The store may take a second to notice it. Saving the same figures isn't a change, so that shows when."""
     for _ in range(100):
         if call(admin, "PUT", "/orders", get("/orders")["orders"], allowed=[507]).status == 200:
             return
@@ -85,21 +42,8 @@ def full_disk():
     raise AssertionError("the store never found room again")
 
 
-def open_tab(caller=None, path="/clerk"):
-    tab = Tab(PORT, caller or first_clerk, path)
-    tabs.append(tab)
-    catch_up(tab)
-    return tab
-
-
-def catch_up(tab):
-    tab.hear()
-    tab.answer_all()
-
-
-def refresh(tab):
-    tab.wait(5_000)
-    tab.answer_all()
+def open_page(caller=None):
+    return open_tab(caller or first_clerk, "/clerk")
 
 
 def set_up():
@@ -121,7 +65,7 @@ def sit_without_ed():
 
 
 def test_a_roll_call_is_run_from_the_page():
-    tab = open_tab()
+    tab = open_page()
     tab.press("cancel")
     assert not get("/chamber")["roll_call"] and tab.focused_id() == "roll-call"
     tab.press("start")
@@ -136,7 +80,7 @@ def test_a_roll_call_is_run_from_the_page():
 
 def test_a_sitting_is_run_from_the_page():
     call(admin, "PUT", "/orders", ORDERS | {"bell_seconds": 1})
-    tab = open_tab()
+    tab = open_page()
     tab.press("swipe-cy")
     assert present() == ["ann", "bo"] and tab.focused() == ["button", "Swipe in"]
     while get("/chamber")["status"] == "bell":
@@ -148,21 +92,21 @@ def test_a_sitting_is_run_from_the_page():
 
 
 def test_a_refusal_stays_until_the_next_press():  # The ticket's case 6.
-    tab = open_tab()
+    tab = open_page()
     for button in ["adjourn", "close", "open"]:
         tab.press(button)
     words = "“Open the sitting” was refused: there's no quorum."
     assert tab.text("failed-press") == words and tab.focused_id() == "open"
-    refresh(tab)
+    tab.refresh()
     swipe("ann", "entry")
-    refresh(tab)
+    tab.refresh()
     assert tab.text("failed-press") == words and tab.texts("strong") == ["1"]
     tab.press("start")
     assert tab.text("failed-press") == ""
 
 
 def test_the_focus_stays_in_its_row_when_another_clerk_ends_the_roll_call():
-    tab, other = open_tab(), open_tab(second_clerk)
+    tab, other = open_page(), open_page(second_clerk)
     other.press("cancel")
     tab.press("mark-di")
     assert tab.text("failed-press") == "“Mark Di (di)” was refused: no roll call is running."
@@ -170,7 +114,7 @@ def test_the_focus_stays_in_its_row_when_another_clerk_ends_the_roll_call():
 
 
 def test_closing_never_overtakes_a_mark():
-    tab = open_tab()
+    tab = open_page()
     for button in ["mark-ed", "mark-di", "mark-ann", "close"]:
         tab.click(button)
     assert tab.requests_waiting() == 1
@@ -179,7 +123,7 @@ def test_closing_never_overtakes_a_mark():
 
 
 def test_nothing_that_waits_behind_a_refused_press_is_sent():
-    tab = open_tab()
+    tab = open_page()
     call(admin, "DELETE", "/members/ed")
     for button in ["mark-ed", "mark-di", "close"]:
         tab.click(button)
@@ -193,7 +137,7 @@ def test_nothing_that_waits_behind_a_refused_press_is_sent():
 
 def test_a_press_that_is_not_confirmed_is_said_to_be_in_doubt():
     for response in [None, (0, None), (200, "<p>Back soon.</p>"), (503, {"message": "busy"})]:
-        tab = open_tab()
+        tab = open_page()
         tab.click("mark-ann")
         if response:
             tab.deliver(*response)
@@ -206,7 +150,7 @@ def test_a_press_that_is_not_confirmed_is_said_to_be_in_doubt():
 
 
 def test_a_double_click_is_one_press():
-    tab = open_tab()
+    tab = open_page()
     tab.press("cancel")
     tab.press("start")
     tab.click("close", detail=2)
@@ -220,7 +164,7 @@ def test_a_double_click_is_one_press():
 
 
 def test_a_double_click_saves_the_figures_once():
-    tab, record = open_tab(), events()
+    tab, record = open_page(), events()
     tab.type("vacancies", "1")
     tab.click("save")
     tab.click("save", detail=2)
@@ -246,7 +190,7 @@ def test_every_button_takes_any_number_of_quick_clicks_as_one_press():
             tab.deliver(*tab.fetch())
         return sent
 
-    rng, tab, kinds = random.Random(1), open_tab(), set()
+    rng, tab, kinds = random.Random(1), open_page(), set()
     for _ in range(150):
         button, is_quickly_answered = rng.choice(buttons()), rng.random() < 0.5
         kinds.add(button.split("-")[0])
@@ -260,10 +204,10 @@ def test_every_button_takes_any_number_of_quick_clicks_as_one_press():
 
 
 def test_two_clerks_see_each_others_marks_and_keep_what_they_type():  # Case 7.
-    first, second, board = open_tab(), open_tab(second_clerk), open_tab(path="/board")
+    first, second, board = open_page(), open_page(second_clerk), open_tab(first_clerk, "/board")
     for id in ["ann", "bo"]:
         first.press(f"mark-{id}")
-        catch_up(second)
+        second.catch_up()
     assert first.focused_id() == "mark-bo"
     for tab in [first, second]:
         assert [tab.text(f"mark-{name.lower()}") for name in NAMES] == ["Unmark"] * 2 + ["Mark"] * 3
@@ -273,7 +217,7 @@ def test_two_clerks_see_each_others_marks_and_keep_what_they_type():  # Case 7.
     second.type("vacancies", "5")
     swipe("di", "entry")
     for tab in [first, second]:
-        catch_up(tab)
+        tab.catch_up()
         assert tab.texts("strong") == ["4"]
     assert second.boxes() == ["5", "5", "3", "5", "240"] and second.focused_id() == "vacancies"
     assert second.script.value("fake.focusings") == 1  # So the caret hasn't moved either.
@@ -292,11 +236,11 @@ def undo_buttons(tab):
 
 def test_two_clerks_see_undo_come_and_go():  # Case 7 of the ticket for undoing.
     sit_without_ed()
-    first, second = open_tab(), open_tab(second_clerk)
+    first, second = open_page(), open_page(second_clerk)
     assert undo_buttons(first) == undo_buttons(second) == []
     for button, undos, di in [("swipe-di", ["undo-di"], "Swipe in"), ("undo-di", [], "Swipe out")]:
         first.press(button)
-        catch_up(second)
+        second.catch_up()
         for tab in [first, second]:
             assert undo_buttons(tab) == undos and tab.text("swipe-di") == di
     assert present() == ["ann", "bo", "cy", "di"]
@@ -304,7 +248,7 @@ def test_two_clerks_see_undo_come_and_go():  # Case 7 of the ticket for undoing.
 
     for button, undos in [("swipe-ed", ["undo-ed"]), ("adjourn", [])]:
         first.press(button)
-        catch_up(second)
+        second.catch_up()
         assert undo_buttons(first) == undo_buttons(second) == undos
     assert call(admin, "POST", "/members/ed/swipes/undo", allowed=[409]).status == 409
 
@@ -314,7 +258,7 @@ def test_undo_takes_the_place_of_a_gap_at_the_end_of_its_row():
         row = f"{tab.element('member-di')}.childNodes.filter(function (node) {{ return node.tag }})"
         return tab.script.value(row + ".map(function (cell) { return cell.id || cell.attributes.class || '' })")
 
-    tab = open_tab()
+    tab = open_page()
     others = ["name-di", "", "swipe-di", "", "mark-di"]
     assert cells() == others + ["gap"]
     tab.press("swipe-di")
@@ -325,7 +269,7 @@ def test_undo_takes_the_place_of_a_gap_at_the_end_of_its_row():
 
 def test_an_undo_that_another_clerk_has_made_is_refused_in_words():
     swipe("di", "entry")
-    tab, other = open_tab(), open_tab(second_clerk)
+    tab, other = open_page(), open_page(second_clerk)
     other.press("undo-di")
     tab.press("undo-di")
     assert tab.text("failed-press") == "“Undo Di (di)” was refused: there's no swipe to undo."
@@ -333,41 +277,42 @@ def test_an_undo_that_another_clerk_has_made_is_refused_in_words():
 
 def test_undo_takes_back_the_latest_swipe_even_from_a_page_that_is_behind():
     sit_without_ed()
-    first = open_tab()
+    first = open_page()
     first.press("swipe-ed")
-    second = open_tab(second_clerk)
+    second = open_page(second_clerk)
     first.press("swipe-ed")
     assert second.text("swipe-ed") == "Swipe out"
     second.press("undo-ed")
-    last = rows()[-1]
+    last = read_record(admin)[-1]
     assert (last["event"], last["member_id"], last["detail"]) == ("swipe_undone", "ed", "exit")
     assert len(present()) == 5 and undo_buttons(second) == []
 
 
 def test_a_second_press_by_keyboard_is_a_second_swipe():
     sit_without_ed()
-    tab, earlier = open_tab(), len(rows())
+    tab, earlier = open_page(), len(read_record(admin))
     for _ in range(2):
         tab.click("swipe-di", detail=0)
     tab.answer_all()
-    assert [(row["event"], row["flagged"]) for row in rows()[earlier:]] == [("left", ""), ("unmatched_exit", "yes")]
+    assert [(row["event"], row["flagged"]) for row in read_record(admin)[earlier:]] == [("left", ""), ("unmatched_exit", "yes")]
     assert len(present()) == 3 and undo_buttons(tab) == []
 
 
 def test_a_swipe_that_there_is_no_room_for_raises_the_warning_until_it_is_pressed_again():
     def warnings():
         for page in pages:
-            refresh(page)
+            page.refresh()
         return [page.text("refused") for page in pages if page.has("refused")]
 
     sit_without_ed()
-    tab = open_tab()
-    pages = [open_tab(path="/board"), open_tab(path="/speaker"), tab]
-    with full_disk():
+    tab = open_page()
+    pages = [open_tab(first_clerk, "/board"), open_tab(first_clerk, "/speaker"), tab]
+    with server.full_disk():
         tab.press("swipe-di")
         assert tab.text("failed-press") == "“Swipe out Di (di)” was refused: the service has no room to save it."
         words = "A swipe could not be saved. The count may be wrong."
         assert len(present()) == 4 and warnings() == [words, words, f"{words} Not yet accounted for: Di (di)."]
+    wait_for_room()
     for button, counted in [("swipe-di", 3), ("undo-di", 4)]:
         tab.press(button)
         assert len(present()) == counted and warnings() == []
@@ -375,23 +320,24 @@ def test_a_swipe_that_there_is_no_room_for_raises_the_warning_until_it_is_presse
 
 def test_figures_that_there_is_no_room_for_stay_in_their_boxes():
     sit_without_ed()
-    tab = open_tab()
-    with full_disk():
+    tab = open_page()
+    with server.full_disk():
         tab.type("vacancies", "2")
         tab.press("save")
         assert tab.text("failed-press") == "“Save the figures” was refused: the service has no room to save it."
         assert tab.boxes()[1] == "2" and get("/orders")["quorum"] == 3
-        assert not any(open_tab(path=path).has("refused") for path in ["/board", "/speaker", "/clerk"])
+        assert not any(open_tab(first_clerk, path).has("refused") for path in ["/board", "/speaker", "/clerk"])
+    wait_for_room()
     tab.press("save")
     assert tab.text("failed-press") == "" and get("/orders")["quorum"] == 2
 
 
 def test_a_box_follows_what_is_saved_unless_it_has_been_typed_in():
-    tab = open_tab()
+    tab = open_page()
     tab.type("seats", " 07")
     tab.type("vacancies", "")
     call(admin, "PUT", "/orders", ORDERS | {"seats": 6, "vacancies": 1, "bell_seconds": 60})
-    refresh(tab)
+    tab.refresh()
     assert tab.boxes() == [" 07", "", "3", "5", "60"]
 
     for id, text in [("vacancies", "2"), ("numerator", "1"), ("denominator", "3")]:
@@ -403,7 +349,7 @@ def test_a_box_follows_what_is_saved_unless_it_has_been_typed_in():
     assert get("/orders")["orders"] == {"seats": 7, "vacancies": 2, "fraction": third, "bell_seconds": 60}
 
     call(admin, "PUT", "/orders", ORDERS)
-    refresh(tab)
+    tab.refresh()
     assert tab.boxes() == ["5", "0", "3", "5", "9"]
 
 
@@ -417,7 +363,7 @@ def test_a_bad_figure_is_named():
         ("denominator", "0", "fraction denominator: must be 1 to 1000000"),
         ("bell-seconds", "0", "bell seconds: must be 1 to 86400"),
     ]:
-        tab = open_tab()
+        tab = open_page()
         tab.type(id, text)
         tab.press("save")
         assert tab.text("failed-press") == f"“Save the figures” was refused: {why}.", tab.text("failed-press")
@@ -430,7 +376,7 @@ def test_a_page_that_is_behind_cannot_end_a_newer_roll_call():
         swipe("di", "entry")
         for id in ["ann", "bo", "cy", "di"]:
             call(admin, "PUT", f"/roll-call/marks/{id}")
-        first, second = open_tab(), open_tab(second_clerk)
+        first, second = open_page(), open_page(second_clerk)
         assert second.text("if-closed") == "Closing would give 4 against a quorum of 3"
         first.press("cancel")
         first.press("start")
@@ -445,7 +391,7 @@ def test_a_page_that_is_behind_cannot_end_a_newer_roll_call():
 
 
 def test_a_page_that_is_behind_cannot_replace_newer_figures():
-    first, second = open_tab(), open_tab(second_clerk)
+    first, second = open_page(), open_page(second_clerk)
     first.type("vacancies", "2")
     first.press("save")
     second.type("bell-seconds", "300")
@@ -461,7 +407,7 @@ def test_a_page_that_is_behind_cannot_replace_newer_figures():
 
 
 def test_a_figure_that_is_typed_back_during_a_save_is_kept():
-    tab, other = open_tab(), open_tab(second_clerk)
+    tab, other = open_page(), open_page(second_clerk)
     tab.type("vacancies", "2")
     tab.click("save")
     tab.type("vacancies", "0")
@@ -470,17 +416,17 @@ def test_a_figure_that_is_typed_back_during_a_save_is_kept():
     tab.press("save")
     assert get("/orders")["quorum"] == 3
 
-    refresh(other)
+    other.refresh()
     other.type("vacancies", "1")
     other.press("save")
-    refresh(tab)
+    tab.refresh()
     assert tab.boxes()[1] == "1"
 
 
 def test_a_box_follows_again_once_a_save_that_was_in_doubt_is_shown():
     for text, after_another_save in [("2", "1"), ("0", "0")]:
         call(admin, "PUT", "/orders", ORDERS)
-        tab = open_tab()
+        tab = open_page()
         tab.type("vacancies", "2")
         tab.click("save")
         late = tab.script.value("fake.requests[0]")
@@ -488,17 +434,17 @@ def test_a_box_follows_again_once_a_save_that_was_in_doubt_is_shown():
         tab.type("vacancies", text)
         tab.answer_all()
         assert tab.send(late["method"], late["path"], late["body"], late["headers"]).status == 200
-        refresh(tab)
+        tab.refresh()
         assert tab.boxes()[1] == text
         call(admin, "PUT", "/orders", ORDERS | {"vacancies": 1})
-        refresh(tab)
+        tab.refresh()
         assert tab.boxes()[1] == after_another_save
 
 
 def test_a_figure_that_is_typed_again_to_answer_another_clerk_is_kept():
     for is_typed_again, kept in [(True, "2"), (False, "1")]:
         call(admin, "PUT", "/orders", ORDERS)
-        tab = open_tab()
+        tab = open_page()
         tab.type("vacancies", "2")
         tab.click("save")
         slow_reply = tab.fetch()
@@ -513,7 +459,7 @@ def test_a_figure_that_is_typed_again_to_answer_another_clerk_is_kept():
 
 
 def test_a_second_save_may_be_pressed_before_the_first_is_answered():
-    tab = open_tab()
+    tab = open_page()
     for text in ["2", "0"]:
         tab.type("vacancies", text)
         tab.click("save")
@@ -583,7 +529,7 @@ class Desk:
     """A clerk's page on a bad connection. A request reaches the service, and is answered, only when told."""
 
     def __init__(self, chamber, caller):
-        self.chamber, self.tab, self.view = chamber, open_tab(caller), chamber.view()
+        self.chamber, self.tab, self.view = chamber, open_page(caller), chamber.view()
         self.presses, self.reply, self.page = [], None, None
         self.typings, self.latest_save = {}, 0
 
@@ -673,25 +619,14 @@ def test_two_clerks_work_at_once_on_bad_connections():
 
 
 def test_only_the_form_for_logging_out_leaves_the_page():
-    tab = open_tab()
+    tab = open_page()
     tab.press("save")
     tab.script.run(f"fake.click({tab.element('log-out')}.querySelector('button'), 1)")
     assert tab.script.value("fake.formsSent") == ["log-out"] and tab.requests_waiting() == 0
 
 
-first_day = today()
-with open("server.log", "a") as log:
-    settings = {"ADMIN_NAME": "admin", "ADMIN_PASSWORD": PASSWORD, "TIME_ZONE": "UTC"}
-    server = subprocess.Popen([os.environ["PROGRAM"]], env=os.environ | settings, stdout=subprocess.PIPE, stderr=log)
-try:
-    assert server.stdout.readline(), "the server didn't start"
-    admin, tabs = log_in("admin"), []
+skip_without_engine()
+with Server() as server:
+    admin = log_in("admin")
     first_clerk, second_clerk = add_clerk("first"), add_clerk("second")
-    for test in [value for name, value in globals().items() if name.startswith("test_")]:
-        set_up()
-        test()
-        print("passed:", test.__name__)
-        while tabs:
-            tabs.pop().close()
-finally:
-    server.kill()
+    run_tests(globals(), set_up)

@@ -1,27 +1,15 @@
 #!/usr/bin/env python3
 """A reader repeats one swipe all day, as if a badge were left on it. Its door has to keep working."""
-import http.client
 import json
-import os
 import socket
-import subprocess
+import sys
 import uuid
 from concurrent.futures import ThreadPoolExecutor
 
+sys.dont_write_bytecode = True
+from service import PORT, Server, add_door, call, get_json, log_in
+
 SENDERS, BATCHES, BATCH_SIZE = 64, 32, 50  # 102,400 swipes are just over one a second, for a day.
-ADMIN = {"name": "admin", "password": "a long password"}
-PORT = int(os.environ["PORT"])
-
-
-def call(caller, method, path, body=None):
-    """Returns the response's headers and JSON."""
-    connection = http.client.HTTPConnection("127.0.0.1", PORT, timeout=60)
-    headers = caller | {"content-type": "application/json"}
-    connection.request(method, path, body and json.dumps(body), headers)
-    response = connection.getresponse()
-    text = response.read()
-    assert response.status < 300, f"{method} {path}: {response.status} {text}"
-    return response.headers, json.loads(text)
 
 
 def repeat_swipe(_):
@@ -41,16 +29,9 @@ def repeat_swipe(_):
             assert replies.count(b"HTTP/1.1 200 ") == BATCH_SIZE, replies[-300:]
 
 
-settings = {"ADMIN_NAME": ADMIN["name"], "ADMIN_PASSWORD": ADMIN["password"]}
-with open("server.log", "w") as log:
-    server = subprocess.Popen(
-        [os.environ["PROGRAM"]], env=os.environ | settings, stdout=subprocess.PIPE, stderr=log
-    )
-try:
-    assert server.stdout.readline(), "the server didn't start"
-    admin = {"cookie": call({}, "POST", "/login", ADMIN)[0]["set-cookie"].split(";")[0]}
-    key = call(admin, "POST", "/doors", {"name": "North"})[1]["key"]
-    door = {"authorization": f"Bearer {key}"}
+with Server():
+    admin = log_in("admin")
+    door = add_door(admin, "North")
     for name in ["ann", "bo"]:
         call(admin, "PUT", f"/members/{name}", {"name": name, "badge": name})
 
@@ -60,7 +41,5 @@ try:
     # The next member is counted, and a retry still isn't a second swipe.
     retrying, swipe = door | {"idempotency-key": "bo-1"}, {"badge": "bo", "direction": "entry"}
     for _ in range(2):
-        assert call(retrying, "POST", "/swipes", swipe)[1] == {"outcome": "entered"}
-    assert call(admin, "GET", "/chamber")[1]["count"] == 2
-finally:
-    server.kill()
+        assert json.loads(call(retrying, "POST", "/swipes", swipe).text) == {"outcome": "entered"}
+    assert get_json(admin, "/chamber")["count"] == 2

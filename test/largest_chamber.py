@@ -1,51 +1,17 @@
 #!/usr/bin/env python3
 """Runs the built server with the largest chamber that it allows, on real sockets, files and time."""
-import csv
-import datetime
-import http.client
-import io
-import json
-import os
-import subprocess
-import threading
+import sys
 import time
 from concurrent.futures import ThreadPoolExecutor
 
+sys.dont_write_bytecode = True
+from service import Server, add_door, call, connect, get_json, log_in, read_record
+
 SEATS = 10_000
-ADMIN = {"name": "admin", "password": "a long password"}
-PORT = int(os.environ["PORT"])
-kept = threading.local()
-
-
-def start():
-    settings = {"ADMIN_NAME": ADMIN["name"], "ADMIN_PASSWORD": ADMIN["password"], "TIME_ZONE": "UTC"}
-    with open("server.log", "a") as log:
-        server = subprocess.Popen(
-            [os.environ["PROGRAM"]], env=os.environ | settings, stdout=subprocess.PIPE, stderr=log
-        )
-    assert server.stdout.readline(), "the server didn't start"
-    return server
-
-
-def connect():
-    return http.client.HTTPConnection("127.0.0.1", PORT, timeout=60)
-
-
-def call(caller, method, path, body=None, refused_with=None):
-    """Returns the response's headers and text. Each thread keeps one connection."""
-    if not getattr(kept, "connection", None):
-        kept.connection = connect()
-    headers = caller | {"content-type": "application/json"}
-    kept.connection.request(method, path, body and json.dumps(body), headers)
-    response = kept.connection.getresponse()
-    text = response.read().decode("utf-8-sig")
-    is_as_expected = response.status == refused_with if refused_with else response.status < 300
-    assert is_as_expected, f"{method} {path}: {response.status} {text}"
-    return response.headers, text
 
 
 def get(caller, path):
-    return call(caller, "GET", path)[1]
+    return call(caller, "GET", path).text
 
 
 def for_each_seat(action):
@@ -57,21 +23,8 @@ def badge(seat):
     return f"{seat:0128}"
 
 
-def restart():
-    global server
-    server.kill()
-    server.wait()
-    server = start()
-    kept.connection = None
-
-
-def read_record():
-    days = sorted({first_day, today()})  # Midnight may have passed.
-    return [row for day in days for row in csv.DictReader(io.StringIO(get(admin, f"/record/{day}")))]
-
-
 def count():
-    return json.loads(get(admin, "/chamber"))["count"]
+    return get_json(admin, "/chamber")["count"]
 
 
 def close_roll_call(event, counted):
@@ -81,7 +34,7 @@ def close_roll_call(event, counted):
     took = time.monotonic() - began
     print(f"closing took {took:.2f} s")
     assert took < 2 and count() == counted
-    *calls, closed = read_record()[-SEATS - 1 :]
+    *calls, closed = read_record(admin)[-SEATS - 1 :]
     assert [row["member_id"] for row in calls] == [f"'{seat:064}" for seat in range(SEATS)]
     assert {(row["event"], row["count"], row["detail"]) for row in calls} == {(event, str(counted), "corrected")}
     assert closed["event"] == "roll_call_closed"
@@ -94,7 +47,7 @@ def swipe_everyone_by_hand(direction):
 
 def timed(method, path):
     began = time.monotonic()
-    text = call(admin, method, path)[1]
+    text = call(admin, method, path).text
     print(f"{method} {path[:20]} gave {len(text)} characters, and took {time.monotonic() - began:.3f} s")
     return text
 
@@ -104,16 +57,9 @@ def wait_for_change(stream):
         assert line, "the stream ended"
 
 
-def today():
-    return datetime.datetime.now(datetime.timezone.utc).date()
-
-
-first_day = today()
-server = start()
-try:
-    admin = {"cookie": call({}, "POST", "/login", ADMIN)[0]["set-cookie"].split(";")[0]}
-    key = json.loads(call(admin, "POST", "/doors", {"name": "North"})[1])["key"]
-    door = {"authorization": f"Bearer {key}"}
+with Server() as server:
+    admin = log_in("admin")
+    door = add_door(admin, "North")
     everyone = {"numerator": 1, "denominator": 1}
     orders = {"seats": SEATS, "vacancies": 0, "fraction": everyone, "bell_seconds": 3}
     call(admin, "PUT", "/orders", orders)
@@ -127,9 +73,9 @@ try:
     call(admin, "POST", "/sitting/open")
 
     # Everything is really on the disk.
-    restart()
+    server.restart()
     assert count() == SEATS
-    assert len(json.loads(get(admin, "/members"))["members"]) == SEATS
+    assert len(get_json(admin, "/members")["members"]) == SEATS
     for path in ["/board", "/speaker"]:
         assert get(admin, path).count("<li>") == SEATS
 
@@ -141,12 +87,12 @@ try:
     before_swipe = time.time()
     call(door, "POST", "/swipes", {"badge": badge(0), "direction": "exit"})
     wait_for_change(stream)
-    while json.loads(get(admin, "/chamber"))["status"] == "bell":
+    while get_json(admin, "/chamber")["status"] == "bell":
         wait_for_change(stream)
     assert time.time() - before_swipe > 2.99
     assert "Sitting suspended" in get(admin, "/board")
 
-    rows = read_record()
+    rows = read_record(admin)
     assert [int(row["number"]) for row in rows] == list(range(1, 2 * SEATS + 6))
     assert [row["event"] for row in rows[-4:]] == ["opened", "left", "bell_started", "suspended"]
 
@@ -157,7 +103,7 @@ try:
     took = close_roll_call("called_absent", counted=0)
     call(admin, "POST", "/roll-call")
     for_each_seat(lambda seat: call(admin, "PUT", f"/roll-call/marks/{seat:064}"))
-    assert len(json.loads(get(admin, "/roll-call"))["marked"]) == SEATS
+    assert len(get_json(admin, "/roll-call")["marked"]) == SEATS
     assert timed("GET", "/clerk").count(">Unmark<") == SEATS
     close_roll_call("called_present", counted=SEATS)
 
@@ -165,7 +111,7 @@ try:
     call(admin, "POST", "/sitting/open")
     call(admin, "POST", "/roll-call")
     swipe_everyone_by_hand("exit")
-    restart()
+    server.restart()
     assert timed("GET", "/clerk").count(">Undo<") == SEATS
     timed("POST", f"/members/{0:064}/swipes/undo")
     assert count() == 1
@@ -179,7 +125,12 @@ try:
     # Everybody's swipe is refused, for a key that was used before, and one roll call accounts for them all.
     reusing = door | {"idempotency-key": "used"}
     call(reusing, "POST", "/swipes", {"badge": "nobody", "direction": "exit"})
-    for_each_seat(lambda seat: call(reusing, "POST", "/swipes", {"badge": badge(seat), "direction": "exit"}, 409))
+
+    def refuse_exit(seat):
+        swipe = {"badge": badge(seat), "direction": "exit"}
+        assert call(reusing, "POST", "/swipes", swipe, allowed=[409]).status == 409
+
+    for_each_seat(refuse_exit)
     assert timed("GET", "/clerk").split('<p id="refused">')[1].split("</p>")[0].count("(") == SEATS
     assert all('id="refused"' in timed("GET", path) for path in ["/board", "/speaker"])
     call(admin, "POST", "/roll-call")
@@ -190,19 +141,17 @@ try:
 
     # The server is killed later and later in a closing, which is all there or not at all.
     call(admin, "POST", "/roll-call")
-    rows_before = len(read_record())
+    rows_before = len(read_record(admin))
     for share in [0.3, 0.6, 0.8, 0.9, 1, 1.2, 1.5]:
         closer = connect()
         closer.request("POST", "/roll-call/close", headers=admin)
         time.sleep(took * share)
-        restart()
-        chamber = json.loads(get(admin, "/chamber"))
-        found = (chamber["count"], chamber["roll_call"], len(read_record()) - rows_before)
+        server.restart()
+        chamber = get_json(admin, "/chamber")
+        found = (chamber["count"], chamber["roll_call"], len(read_record(admin)) - rows_before)
         assert found in [(SEATS, True, 0), (0, False, SEATS + 1)], found
         if not chamber["roll_call"]:
             break
 
-    server.terminate()
-    assert server.wait(30) == 0, "the server didn't stop cleanly"
-finally:
-    server.kill()
+    server.process.terminate()
+    assert server.process.wait(30) == 0, "the server didn't stop cleanly"

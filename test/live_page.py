@@ -1,45 +1,12 @@
 #!/usr/bin/env python3
 """Runs src/web/live.js on the built server's own pages and events, in a stand-in for a browser."""
-import http.client
-import json
-import os
 import re
-import subprocess
 import sys
 
 sys.dont_write_bytecode = True
-from browser.tab import ENGINE, Tab
-
-ADMIN = {"name": "admin", "password": "a long password"}
-PORT = int(os.environ["PORT"])
-
-if not ENGINE:
-    with open(os.environ["SKIP_FILE"], "w") as reason:
-        reason.write("it needs libduktape, to run JavaScript")
-    sys.exit()
-
-
-def start():
-    global server
-    settings = {"ADMIN_NAME": ADMIN["name"], "ADMIN_PASSWORD": ADMIN["password"]}
-    with open("server.log", "a") as log:
-        server = subprocess.Popen(
-            [os.environ["PROGRAM"]], env=os.environ | settings, stdout=subprocess.PIPE, stderr=log
-        )
-    assert server.stdout.readline(), "the server didn't start"
-
-
-def call(caller, method, path, body=None):
-    connection = http.client.HTTPConnection("127.0.0.1", PORT, timeout=60)
-    headers = caller | {"content-type": "application/json"}
-    connection.request(method, path, body and json.dumps(body), headers)
-    response = connection.getresponse()
-    assert response.status < 300, f"{method} {path}: {response.status} {response.read()}"
-    return response
-
-
-def log_in():
-    return {"cookie": call({}, "POST", "/login", ADMIN).headers["set-cookie"].split(";")[0]}
+from browser.runner import open_tab, run_tests, skip_without_engine
+from browser.tab import Tab
+from service import Server, call, log_in
 
 
 def set_bell(seconds):
@@ -52,17 +19,8 @@ def swipe(name, direction):
     call(admin, "POST", f"/members/{name}/swipes", {"direction": direction})
 
 
-def open_tab(path="/board", caller=None):
-    """Returns a tab that has dealt with the event that's sent at once. Its clock is at 0."""
-    tab = Tab(PORT, caller or admin, path)
-    tabs.append(tab)
-    catch_up(tab)
-    return tab
-
-
-def catch_up(tab):
-    tab.hear()
-    tab.answer_all()
+def enroll(id, name):
+    call(admin, "PUT", f"/members/{id}", {"name": name, "badge": id})
 
 
 def headline(tab):
@@ -77,25 +35,31 @@ def with_time_left(response, ms):
     return status, page
 
 
-# Each test starts in a sitting with Ann and Bo, who are both needed, and a bell of four minutes.
+def set_up():
+    """A new sitting with Ann and Bo, who are both needed, and a bell of four minutes."""
+    call(admin, "POST", "/sitting/adjourn", allowed=[409])
+    set_bell(240)
+    for name in ["Ann", "Bo"]:
+        swipe(name, "entry")
+    call(admin, "POST", "/sitting/open")
 
 
 def test_both_pages_follow_each_swipe_at_once():
-    board, speaker = open_tab(), open_tab("/speaker")
+    board, speaker = open_tab(admin, "/board"), open_tab(admin, "/speaker")
     for direction, shown, names in [
         ("exit", ["Quorum bell", "1"], ["Bo"]),
         ("entry", ["Sitting", "2"], ["Ann", "Bo"]),
     ]:
         swipe("Ann", direction)
         for tab in [board, speaker]:
-            catch_up(tab)
+            tab.catch_up()
             assert headline(tab) == shown and not tab.is_warning()
         assert board.texts("li") == names
         assert speaker.texts("h2")[0] == f"Present ({len(names)})"
 
 
 def test_the_bell_counts_down_to_zero_and_no_further():
-    tab = open_tab()
+    tab = open_tab(admin, "/board")
     tab.wait(1_000)
     swipe("Ann", "exit")
     tab.hear()
@@ -114,7 +78,7 @@ def test_the_bell_counts_down_to_zero_and_no_further():
 
 
 def test_a_slow_response_does_not_add_to_the_time_left():
-    tab = open_tab()
+    tab = open_tab(admin, "/board")
     swipe("Ann", "exit")
     tab.hear()
     response = with_time_left(tab.fetch(), 10_000)
@@ -125,7 +89,7 @@ def test_a_slow_response_does_not_add_to_the_time_left():
 
 def test_a_page_that_opens_during_a_bell_counts_down_without_an_event():
     swipe("Ann", "exit")
-    tab = Tab(PORT, admin, "/board")
+    tab = Tab(admin, "/board")
     minutes, seconds = map(int, tab.countdown().split(":"))
     assert 0 < minutes * 60 + seconds <= 240
     tab.wait(60_000)
@@ -134,17 +98,17 @@ def test_a_page_that_opens_during_a_bell_counts_down_without_an_event():
 
 def test_a_suspension_shows_though_no_request_causes_it():
     set_bell(1)
-    tab = open_tab()
+    tab = open_tab(admin, "/board")
     swipe("Ann", "exit")
-    catch_up(tab)
+    tab.catch_up()
     if headline(tab) == ["Quorum bell", "1"]:  # On a slow machine, the second may be over already.
-        catch_up(tab)
+        tab.catch_up()
     assert headline(tab) == ["Sitting suspended", "1"]
     tab.wait(1_000)  # There's no countdown to draw.
 
 
 def test_a_swipe_during_a_load_is_loaded_after_it():
-    tab = open_tab()
+    tab = open_tab(admin, "/board")
     swipe("Ann", "exit")
     tab.hear()
     stale = tab.fetch()
@@ -157,15 +121,14 @@ def test_a_swipe_during_a_load_is_loaded_after_it():
 
 
 def test_a_lost_event_is_made_up_for_in_five_seconds():
-    tab = open_tab()
+    tab = open_tab(admin, "/board")
     swipe("Ann", "exit")
-    tab.wait(5_000)
-    tab.answer_all()
+    tab.refresh()
     assert headline(tab) == ["Quorum bell", "1"]
 
 
 def test_a_silent_connection_gets_a_warning_in_ten_seconds():
-    tab = open_tab()
+    tab = open_tab(admin, "/board")
     tab.wait(10_000)
     assert tab.is_warning()
     tab.answer_all()
@@ -173,80 +136,71 @@ def test_a_silent_connection_gets_a_warning_in_ten_seconds():
 
 
 def test_a_page_warns_while_the_server_is_down_and_then_recovers():
-    tab = open_tab()
+    tab = open_tab(admin, "/board")
     server.kill()
-    server.wait()
-    catch_up(tab)
+    tab.catch_up()
     assert tab.is_warning() and headline(tab) == ["Sitting", "2"]
-    start()
+    server.start()
     swipe("Ann", "exit")
-    catch_up(tab)
+    tab.catch_up()
     assert not tab.is_warning() and headline(tab) == ["Quorum bell", "1"]
 
 
 def test_a_response_that_is_not_the_page_gets_a_warning_and_does_no_damage():
     for response in [(200, "<p>Back soon.</p>"), (200, None), (502, "<main>Bad gateway</main>")]:
-        tab = open_tab()
+        tab = open_tab(admin, "/board")
         tab.wait(5_000)
         tab.deliver(*response)
         assert tab.is_warning() and headline(tab) == ["Sitting", "2"], response
-        tab.wait(5_000)
-        tab.answer_all()
+        tab.refresh()
         assert not tab.is_warning() and headline(tab) == ["Sitting", "2"]
 
 
 def test_a_refused_stream_is_opened_again():
-    tab = open_tab()
+    tab = open_tab(admin, "/board")
     tab.end_stream("CLOSED")
     tab.answer_all()
     tab.wait(3_000)
     swipe("Ann", "exit")
-    catch_up(tab)
+    tab.catch_up()
     assert headline(tab) == ["Quorum bell", "1"]
 
 
 def test_a_screen_that_is_logged_out_reloads_to_get_the_form():
-    screen = log_in()
-    tab = open_tab(caller=screen)
+    screen = log_in("admin")
+    tab = open_tab(screen, "/board")
     assert tab.script.value("fake.reloads") == 0
     call(screen, "POST", "/logout")
-    tab.wait(5_000)
-    tab.answer_all()
+    tab.refresh()
     assert tab.script.value("fake.reloads") == 1 and tab.is_warning()
 
 
 def test_no_refresh_moves_the_focus_or_scrolls_to_it():
     for path in ["/board", "/speaker", "/clerk"]:
         for tag in ["body", "a", "button", "input", "select", "textarea", "summary"]:
-            for index in range(len(Tab(PORT, admin, path).texts(tag))):
-                tab = open_tab(path)
+            for index in range(len(Tab(admin, path).texts(tag))):
+                tab = open_tab(admin, path)
                 tab.focus(tag, index)
                 for direction in ["exit", "entry"]:
                     swipe("Ann", direction)
-                    tab.wait(5_000)
-                    tab.answer_all()
+                    tab.refresh()
                     assert tab.focused() == [tag, tab.texts(tag)[index]], (path, tag, index)
                     assert tab.script.value("fake.scrolls") == 0, (path, tag, index)
 
 
 def test_the_focus_stays_on_the_download_link():
-    tab = open_tab("/speaker")
+    tab = open_tab(admin, "/speaker")
     link = ["a", "Download today's record"]
     tab.focus("a", tab.texts("a").index(link[1]))
     swipe("Ann", "exit")
-    catch_up(tab)
+    tab.catch_up()
     assert headline(tab) == ["Quorum bell", "1"] and tab.focused() == link, tab.focused()[0]
-    tab.wait(5_000)
-    tab.answer_all()
+    tab.refresh()
     assert tab.focused() == link, tab.focused()[0]
 
 
-def enroll(id, name):
-    call(admin, "PUT", f"/members/{id}", {"name": name, "badge": id})
-
-
 def test_after_any_change_a_page_is_the_same_as_a_new_one():
-    open_tabs = {path: open_tab(path) for path in ["/board", "/speaker", "/clerk"]}
+    open_tabs = {path: open_tab(admin, path) for path in ["/board", "/speaker", "/clerk"]}
     for change in [
         lambda: call(admin, "POST", "/sitting/adjourn"),
         lambda: enroll("Cy", "Cy"),
@@ -262,47 +216,35 @@ def test_after_any_change_a_page_is_the_same_as_a_new_one():
     ]:
         change()
         for path, tab in open_tabs.items():
-            catch_up(tab)
-            assert tab.main() == Tab(PORT, admin, path).main(), path
+            tab.catch_up()
+            assert tab.main() == Tab(admin, path).main(), path
 
 
 def test_a_refresh_leaves_the_clerks_row_in_the_document():
-    tab = open_tab("/clerk")
+    tab = open_tab(admin, "/clerk")
     tab.focus_on("member-Bo")
     for change in [lambda: enroll("Al", "Al"), lambda: swipe("Bo", "exit"), lambda: call(admin, "DELETE", "/members/Al")]:
         change()
-        catch_up(tab)
+        tab.catch_up()
         assert tab.focused_id() == "member-Bo" and tab.script.value("fake.focusings") == 1
 
 
 def test_the_focus_follows_a_renamed_member_and_goes_beside_a_removed_one():
     for name, neighbor in [("Axel", "member-Bo"), ("Cy", "member-Bo"), ("Al", "member-Ann")]:
         enroll("new", "Zoe")
-        tab = open_tab("/clerk")
+        tab = open_tab(admin, "/clerk")
         tab.focus_on("member-new")
         enroll("new", name)
-        tab.wait(5_000)
-        tab.answer_all()
+        tab.refresh()
         assert tab.focused_id() == "member-new"
         call(admin, "DELETE", "/members/new")
-        catch_up(tab)
+        tab.catch_up()
         assert tab.focused_id() == neighbor and tab.script.value("fake.scrolls") == 0
 
 
-start()
-try:
-    admin, tabs = log_in(), []
+skip_without_engine()
+with Server() as server:
+    admin = log_in("admin")
     for name in ["Ann", "Bo"]:
-        call(admin, "PUT", f"/members/{name}", {"name": name, "badge": name})
-    for test in [value for name, value in globals().items() if name.startswith("test_")]:
-        set_bell(240)
-        for name in ["Ann", "Bo"]:
-            swipe(name, "entry")
-        call(admin, "POST", "/sitting/open")
-        test()
-        print("passed:", test.__name__)
-        call(admin, "POST", "/sitting/adjourn")
-        while tabs:
-            tabs.pop().close()
-finally:
-    server.kill()
+        enroll(name, name)
+    run_tests(globals(), set_up)

@@ -6,6 +6,8 @@ import http.client
 import json
 import pathlib
 
+from service import PORT, connect
+
 ENGINE = ctypes.util.find_library("duktape")
 
 
@@ -59,8 +61,8 @@ def parse(page):
 
 
 class Tab:
-    def __init__(self, port, headers, path):
-        self.port, self.headers, self.stream = port, headers, None
+    def __init__(self, headers, path):
+        self.headers, self.stream = headers, None
         self.script = Script()
         self.script.run(pathlib.Path(__file__).with_name("window.js").read_text())
         page = parse(self.get(path).read().decode())
@@ -73,10 +75,10 @@ class Tab:
         return self.send("GET", path, None, {})
 
     def send(self, method, path, body, headers):
-        connection = http.client.HTTPConnection("127.0.0.1", self.port, timeout=60)
+        connection = connect()
         browser = {"accept": "*/*", "sec-fetch-site": "same-origin"}
         if method != "GET":
-            browser["origin"] = f"http://127.0.0.1:{self.port}"
+            browser["origin"] = f"http://127.0.0.1:{PORT}"
         connection.request(method, path, body, browser | headers | self.headers)
         return connection.getresponse()
 
@@ -127,6 +129,15 @@ class Tab:
         except (ConnectionError, http.client.IncompleteRead):
             pass
         self.end_stream("CONNECTING")
+
+    def catch_up(self):
+        self.hear()
+        self.answer_all()
+
+    def refresh(self):
+        """Lets the page load again by its timer, with no event."""
+        self.wait(5_000)
+        self.answer_all()
 
     def end_stream(self, state):
         self.close()
