@@ -1,10 +1,11 @@
 // What happens to a bell when the machine's clock is changed.
-import csv
 import random
 import tasks
 import time
 import server/scenarios { TestClient, checkpoint, kill, move_clock, set_disk_fault, start, wait }
-import ./scenes { count, once_there_is_room, open_sitting, send_swipe, status, with_server }
+import ./scenes {
+  count, once_there_is_room, open_sitting, rows, send_swipe, status, time_of_day, with_server,
+}
 
 with scenarios
 
@@ -15,12 +16,9 @@ fn start_bell() -> (TestClient, TestClient) {
   (admin, door)
 }
 
-fn time_of_day(timestamp: Str) -> Text { timestamp[11..19] }
-
 // The times of the record's rows for this event.
 fn times_of(client: TestClient, event: Str) -> List<Text> {
-  rows = csv.rows(client.get("/record/2027-03-01").body, ',')
-  rows.filter(cells => cells[2] == event).map(cells => time_of_day(cells[1]))
+  rows(client).filter(row => row.event == event).map(row => time_of_day(row.time))
 }
 
 fn expect_bell(client: TestClient, left: Str, ends: Str) {
@@ -136,10 +134,10 @@ test "a bell that starts just after the clock is put back is whole in the record
     expect time_of_day(admin.get("/chamber").text_at("bell.started")) == "09:09:11"
 
     wait(241s)
-    rows = csv.rows(admin.get("/record/2027-03-01").body, ',').last_items(4)
-    expect rows.map(cells => "{time_of_day(cells[1])} {cells[2]}")
+    latest = copy rows(admin).last_items(4)
+    expect latest.map(row => "{time_of_day(row.time)} {row.event}")
       == ["09:09:11 left", "09:09:11 bell_started", "09:10:00 already_in", "09:13:11 suspended"]
-    expect rows.find_min_by(cells => cells[0].to_int() else panic("a row has a number")) == 2
+    expect latest.find_min_by(row => row.number) == 2
   })
 }
 
@@ -257,13 +255,10 @@ fn compare(steps: [Step]) {
       witness.expect_chamber(admin.get("/chamber"))
     }
 
-    rows = csv.rows(admin.get("/record/2027-03-01").body, ',')
-    suspensions = rows
-      .filter(cells => cells[2] == "suspended")
-      .sorted_by(cells => cells[0].to_int() else panic("a row has a number"))
+    suspensions = rows(admin).filter(row => row.event == "suspended").sorted_by(row => row.number)
     expect suspensions.size == witness.suspensions.size
-    for i, cells in suspensions {
-      expect (moment_of(cells[1]) - witness.suspensions[i].round_down(1s)).abs() <= 1s
+    for i, row in suspensions {
+      expect (moment_of(row.time) - witness.suspensions[i].round_down(1s)).abs() <= 1s
     }
   })
 }
@@ -334,9 +329,9 @@ fn act_out(admin: TestClient, door: TestClient, act: Act) {
 // Every time that's been saved, with what it's the time of. The timer's rows are left out, since
 // they aren't written during the act that causes them.
 fn saved_times(admin: TestClient) -> List<(Text, Text)> {
-  var times = csv.rows(admin.get("/record/2027-03-01").body, ',')[1..]
-    .filter(cells => cells[2] != "clock_changed")
-    .map(cells => ("row {cells[0]}", copy cells[1]))
+  var times = rows(admin)
+    .filter(row => row.event != "clock_changed")
+    .map(row => ("row {row.number}", copy row.time))
   chamber = admin.get("/chamber")
   for i in 0..chamber.int_at("count") {
     times.push((chamber.text_at("present.{i}.id"), chamber.text_at("present.{i}.since")))

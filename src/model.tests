@@ -3,7 +3,6 @@
 //
 // The model counts whole minutes from 09:00. A pause is two and a bell an odd number, so the
 // moments that requests take never decide a race with the bell's end. state.tests has those.
-import csv
 import json
 import random
 import server/scenarios { Reply, TestClient, move_clock, power_loss, set_disk_fault, start }
@@ -121,6 +120,13 @@ fn Model.write(edit self, event: Str, by: Str = "", person: Person? = none, deta
   member = if person is some(known) { "{known.who.name}|{known.name}" } else { "|" }
   @is_timer_late = false
   @rows.push("{clock(@minute)}|{event}|{flag}|{member}|{by}|{@inside().size}|{@quorum()}|{detail}")
+}
+
+fn Model.events_since(self, before: Model) -> List<Text> {
+  @rows[before.rows.size..].map(row => {
+    [_time, event, ..] = row.split('|').list() else panic("a row has an event")
+    copy event
+  })
 }
 
 fn Model.swipe(edit self, at: Int, way: Way, by: Str) -> Text {
@@ -382,22 +388,20 @@ fn to_minute(time: Str) -> Text { time.first_bytes(clock(0).size) }
 // The record's rows as `Model.write` has them. They come in order of time, which is also the order
 // of their numbers unless the clock was put back.
 fn recorded_rows(admin: TestClient, was_put_back: Bool) -> List<Text> {
-  var sheet = copy csv.rows(admin.get("/record/2027-03-01").body, ',')[1..]
-  expect sheet.map(cells => cells[1]).is_sorted()
-  if was_put_back {
-    sheet.sort_by(cells => cells[0].to_int() else panic("a row has a number"))
-  }
+  var sheet = scenes.rows(admin)
+  expect sheet.map(row => row.time).is_sorted()
+  if was_put_back { sheet.sort_by(row => row.number) }
 
   var rows = List<Text>()
-  for i, cells in sheet {
-    expect cells[0] == "{i + 1}"
-    detail = if cells[9].strip_prefix("until ") is some(end) {
+  for i, row in sheet {
+    expect row.number == i + 1
+    detail = if row.detail.strip_prefix("until ") is some(end) {
       "until {to_minute(end)}"
     } else {
-      cells[9]
+      row.detail
     }
 
-    rows.push("{to_minute(cells[1])}|{cells[2..9].join("|")}|{detail}")
+    rows.push("{to_minute(row.time)}|{scenes.Row { ..row, detail }.summary()}")
   }
 
   rows
@@ -503,9 +507,7 @@ test "the server agrees with the model through a long, busy day" {
     before = copy model
     _ = model.apply(step)
     steps.push(step)
-    for row in model.rows[before.rows.size..] {
-      seen.add("{row.split('|').get(1) else ""} during {before.status}")
-    }
+    for event in model.events_since(before) { seen.add("{event} during {before.status}") }
 
     if before.status == "bell" and model.status == "bell" {
       if model.figures.bell != before.figures.bell { seen.add("new length during bell") }
@@ -550,7 +552,7 @@ test "the server agrees with the model through a day of roll calls" {
     if not before.is_calling_roll { continue }
     if step is :close_roll_call { seen.add("closing from {before.status} to {model.status}") }
     if step is :power_cut { seen.add("power cut") }
-    for row in model.rows[before.rows.size..] { seen.add(row.split('|').get(1) else "") }
+    for event in model.events_since(before) { seen.add(event) }
   }
 
   wanted = [
@@ -607,9 +609,7 @@ test "the server agrees with the model through a day of undos" {
     for slip in before.slips {
       fate = if model.slips.has(slip) { "outlasts" } else { "ends with" }
       if step is :power_cut { seen.add("{fate} power cut") }
-      for row in model.rows[before.rows.size..] {
-        seen.add("{fate} {row.split('|').get(1) else ""}")
-      }
+      for event in model.events_since(before) { seen.add("{fate} {event}") }
     }
   }
 
@@ -656,9 +656,7 @@ test "the pages' warning agrees with the model through a day of refused swipes" 
     for who in before.unaccounted {
       fate = if model.unaccounted.has(who) { "outlasts" } else { "ends with" }
       if step is :power_cut { seen.add("{fate} power cut") }
-      for row in model.rows[before.rows.size..] {
-        seen.add("{fate} {row.split('|').get(1) else ""}")
-      }
+      for event in model.events_since(before) { seen.add("{fate} {event}") }
     }
   }
 

@@ -1,14 +1,11 @@
 import server/scenarios { TestClient, kill, move_clock, start, wait }
-import ./scenes { add_account, enroll, log_in, open_sitting, send_swipe, with_server }
+import ./scenes { add_account, enroll, log_in, open_sitting, rows, send_swipe, with_server }
 
 with scenarios
 
 // Each row of a day's record, with its cells joined by bars.
 fn lines(client: TestClient, day: Str) -> List<Text> {
-  reply = client.get("/record/{day}")
-  expect reply.status() == 200 and reply.header("content-type") == "text/csv; charset=utf-8"
-  expect reply.header("content-disposition").contains("record-{day}.csv")
-  csv.rows(reply.body.trim_prefix("\u{feff}"), ',').map(cells => cells.join("|"))
+  rows(client, day).map(row => "{row.number}|{row.time}|{row.summary()}")
 }
 
 test "the record has the day's attendance and bells, in order" {
@@ -32,7 +29,6 @@ test "the record has the day's attendance and bells, in order" {
 
     journal_clerk = add_account(admin, "journal", "officer")
     expect lines(journal_clerk, "2027-03-01").join("\n").replace("2027-03-01T", "") == """
-      number|time|event|flagged|member_id|member|by|count|quorum|detail
       1|09:00:00+00:00|orders_set||||admin|0|2|4 seats, 0 vacant, quorum 1/2, bell 240 s
       2|09:00:00+00:00|enrolled||ann|Ann|admin|0|2|
       3|09:00:00+00:00|enrolled||bo|Bo|admin|0|2|
@@ -67,11 +63,9 @@ test "a day runs from midnight to midnight in the chamber's time zone" {
     _ = enroll(admin, "ann", "Ann", "B1")
     move_clock(1m)
     _ = enroll(admin, "bo", "Bo", "B2")
-    expect lines(admin, "2027-03-01")[1..]
-      == ["1|2027-03-01T23:59:00+13:00|enrolled||ann|Ann|admin|0||"]
-    expect lines(admin, "2027-03-02")[1..]
-      == ["2|2027-03-02T00:00:00+13:00|enrolled||bo|Bo|admin|0||"]
-    expect lines(admin, "0000-01-01").size == 1 and lines(admin, "9999-12-30").size == 1
+    expect lines(admin, "2027-03-01") == ["1|2027-03-01T23:59:00+13:00|enrolled||ann|Ann|admin|0||"]
+    expect lines(admin, "2027-03-02") == ["2|2027-03-02T00:00:00+13:00|enrolled||bo|Bo|admin|0||"]
+    expect lines(admin, "0000-01-01").is_empty() and lines(admin, "9999-12-30").is_empty()
     expect admin.get("/record/2027-02-30").status() == 404
   })
 }
@@ -80,7 +74,7 @@ test "a name can't run as a formula" {
   with_server(() => {
     admin = log_in("admin")
     _ = enroll(admin, "ann", "=1+1, \"Ann\"", "B1")
-    expect lines(admin, "2027-03-01")[1].contains("|'=1+1, \"Ann\"|")
+    expect rows(admin)[0].member == "'=1+1, \"Ann\""
   })
 }
 
@@ -90,7 +84,7 @@ test "only a clerk is shown the code of a badge that was tried before it was iss
     _ = send_swipe(door, "NEW-BADGE", "entry")
     _ = enroll(admin, "eve", "Eve", "NEW-BADGE")
     for (role, detail) in [("officer", "entry"), ("clerk", "entry with badge NEW-BADGE")] {
-      expect lines(add_account(admin, role, role), "2027-03-01")[9]
+      expect lines(add_account(admin, role, role), "2027-03-01")[8]
         == "9|2027-03-01T09:00:00+00:00|unknown_badge|yes|||North|2|2|{detail}"
     }
   })
@@ -99,11 +93,11 @@ test "only a clerk is shown the code of a badge that was tried before it was iss
 test "a member id with a digit gets a ', unless it's a plain number that a spreadsheet keeps" {
   with_server(() => {
     admin = log_in("admin")
-    cells = [
+    cells: List<Text> = [
       "ann", "0", "1001", "12345678901", "'123456789012", "'007", "'m1", "'3-4", "'1E5", "'-1",
       "'-a", "'true", "'FALSE",
     ]
     for i, cell in cells { _ = enroll(admin, cell.trim_prefix("'"), "Ann", "B{i}") }
-    expect lines(admin, "2027-03-01")[1..].map(line => line.split('|').list()[4]) == cells
+    expect rows(admin).map(row => row.member_id) == cells
   })
 }

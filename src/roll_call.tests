@@ -1,9 +1,8 @@
-import csv
 import tasks
 import server/scenarios { TestClient, kill, power_loss, wait }
 import ./scenes {
-  add_account, count, enroll, last_rows, mark_all, marked, present, send_swipe, start_roll_call,
-  status, swipe_by_hand, with_server,
+  add_account, count, enroll, last_rows, mark_all, marked, present, rows, send_swipe,
+  start_roll_call, status, swipe_by_hand, with_server,
 }
 
 with scenarios
@@ -231,7 +230,7 @@ test "a roll call that's closed a day late goes by its old marks, in the second 
     close_now(clerk)
     expect present(clerk) == ["ann", "ed"] and status(clerk) == "adjourned"
     for (day, calls) in [("2027-03-01", 0), ("2027-03-02", 5)] {
-      expect clerk.get("/record/{day}").body.count(",called_") == calls
+      expect rows(clerk, day).count(row => row.event.starts_with("called_")) == calls
     }
   })
 }
@@ -249,7 +248,7 @@ test "the roll is called in ASCII order of id, even if it's empty or there are n
     mark_all(admin, ["b", "aa", "a-b", "a", "_", "B", "9", "10"])
     expect marked(admin) == in_order
     close_now(admin)
-    expect last_rows(admin, 9)[..8].map(row => copy row.split('|').list()[3]) == in_order
+    expect rows(admin).last_items(9)[..8].map(row => row.member_id) == in_order
   })
 }
 
@@ -263,9 +262,7 @@ test "whatever fails, a closing is all there or not at all" {
     scenarios.start([])
 
     // One of the faults puts the clock back, and then only the rows' numbers give their order.
-    events = csv.rows(clerk.get("/record/2027-03-01").body, ',')[1..]
-      .sorted_by(cells => cells[0].to_int() else panic("a row has a number"))
-      .map(cells => copy cells[2])
+    events = rows(clerk).sorted_by(row => row.number).map(row => row.event)
     added = events[(events.find("roll_call_started") else panic("it was started")) + 1..]
     if clerk.get("/chamber").json_at("roll_call") == "true" {
       expect reply.end is not :status(204) and added.is_empty()

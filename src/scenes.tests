@@ -139,8 +139,40 @@ pub fn expect_warning_of(clerk: TestClient, members: [Text]) {
   expect warning_on(clerk, "/clerk") == if members.is_empty() { none } else { some(named) }
 }
 
-// The end of the first day's record. Each row has its time of day, and then the cells after that.
+// ## The record
+
+// Its fields are the record's columns, and each but `number` is just as it's written there.
+pub data Row is csv.Csv {
+  number: Int,
+  time: Text,
+  event: Text,
+  flagged: Text,
+  member_id: Text,
+  member: Text,
+  by: Text,
+  count: Text,
+  quorum: Text,
+  detail: Text,
+}
+
+// The cells after the time, joined by bars.
+pub fn Row.summary(self) -> Text {
+  [@event, @flagged, @member_id, @member, @by, @count, @quorum, @detail].join("|")
+}
+
+pub fn time_of_day(timestamp: Str) -> Text { timestamp[11..19] }
+
+// A day's record, by default that of the day on which every scene starts.
+pub fn rows(client: TestClient, day: Str = "2027-03-01") -> List<Row> {
+  reply = client.get("/record/{day}")
+  expect reply.status() == 200 and reply.header("content-type") == "text/csv; charset=utf-8"
+  expect reply.header("content-disposition").contains("record-{day}.csv")
+  headings = "number,time,event,flagged,member_id,member,by,count,quorum,detail"
+  expect reply.body.starts_with("\u{feff}{headings}\r\n")
+  csv.decode<Row>(reply.body, ',')
+}
+
+// The end of the first day's record. Each row has its time of day, and then its summary.
 pub fn last_rows(client: TestClient, n: Size) -> List<Text> {
-  rows = csv.rows(client.get("/record/2027-03-01").body, ',')
-  rows[1..].last_items(n).map(cells => "{cells[1][11..19]}|{cells[2..].join("|")}")
+  rows(client).last_items(n).map(row => "{time_of_day(row.time)}|{row.summary()}")
 }

@@ -1,4 +1,3 @@
-import csv
 import server/scenarios { anonymous, move_clock }
 import ./scenes { add_account, open_sitting, send_swipe, set_seats, with_server }
 
@@ -74,10 +73,12 @@ test "the Speaker's flags are the last 20 in the record that the page links to" 
     }
 
     page = admin.get("/speaker").body
-    record = csv.rows(admin.get(between(page, `<a href="`, `"`)).body, ',')
-    flagged = record.filter(cells => cells[3] == "yes").last_items(20).reversed()
+    record = scenes.rows(admin, day: between(page, `<a href="/record/`, `"`))
+    flagged = record.filter(row => row.flagged == "yes").last_items(20).reversed()
     expect between(page, `<ul class="wide">`, "</ul>")
-      == flagged.map(cells => "<li>{cells[1][11..16]} Unknown badge (North)</li>").join("")
+      == flagged
+        .map(row => "<li>{scenes.time_of_day(row.time)[..5]} Unknown badge (North)</li>")
+        .join("")
   })
 }
 

@@ -158,7 +158,7 @@ test "two undos and a door's swipe at once undo the clerk's swipe at most once" 
 
     // The door's swipe stands, whichever came first.
     expect present(clerk).has("di")
-    events = last_rows(clerk, 3).map(row => copy row.split('|').list()[1]).join(" ")
+    events = scenes.rows(clerk).last_items(3).map(row => row.event).join(" ")
     if statuses.has(204) {
       expect statuses.sorted() == [200, 204, 409] and events == "entered swipe_undone entered"
     } else {
