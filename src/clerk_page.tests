@@ -1,6 +1,6 @@
 import tasks
 import server/scenarios
-import ./scenes { add_account, enroll, mark_all, send_swipe, start_roll_call, with_server }
+import ./scenes { add_account, enroll, mark_all, send_swipe, sit_in_roll_call, with_server }
 
 with scenarios
 
@@ -14,7 +14,7 @@ fn texts(html: Str, tag: Str) -> List<Text> {
 
 test "the clerk sees the bell, and every member in order of name with their mark" {
   with_server(() => {
-    (_, clerk, door) = start_roll_call()
+    (_, clerk, door) = sit_in_roll_call()
     _ = enroll(clerk, "ann", "<Zoe>", "ANN")
     _ = enroll(clerk, "bo", "de Vries", "BO")
     _ = send_swipe(door, "CY", "exit")
@@ -34,7 +34,7 @@ test "the clerk sees the bell, and every member in order of name with their mark
 
 test "a row has Undo just while there's a swipe to undo" {
   with_server(() => {
-    (_, clerk, door) = start_roll_call()
+    (_, clerk, door) = sit_in_roll_call()
     for id in ["ann", "di", "ed"] { _ = scenes.swipe_by_hand(clerk, id, "entry") }
     _ = scenes.swipe_by_hand(clerk, "bo", "exit")
     for badge in ["CY", "ED"] { _ = send_swipe(door, badge, "exit") }
@@ -64,7 +64,7 @@ test "the page says what closing would give, even before there are figures" {
 
 test "the clerk is offered just what fits the status" {
   with_server(() => {
-    (_, clerk, door) = start_roll_call()
+    (_, clerk, door) = sit_in_roll_call()
     expect offers(clerk) == ["Adjourn"]
     _ = send_swipe(door, "CY", "exit")
     expect offers(clerk) == ["Adjourn"]
@@ -81,7 +81,7 @@ fn offers(clerk: scenarios.TestClient) -> List<Text> {
 
 test "all three pages say when a roll call is in progress" {
   with_server(() => {
-    (_, clerk, _) = start_roll_call()
+    (_, clerk, _) = sit_in_roll_call()
     paths = ["/board", "/speaker", "/clerk"]
     for path in paths { expect clerk.get(path).contains("Roll call in progress") }
     _ = clerk.post("/roll-call/cancel", "")
@@ -105,7 +105,7 @@ test "the other pages link to it just for those who may use it" {
 
 test "only the clerks are told of a mark, and everyone of a roll call's end" {
   with_server(() => {
-    (admin, clerk, _) = start_roll_call()
+    (admin, clerk, _) = sit_in_roll_call()
     (other_clerk, speaker) =
       (admin.stream("/events"), add_account(admin, "speaker", "officer").stream("/events"))
     _ = (other_clerk.read_for(1s), speaker.read_for(1s))
@@ -133,7 +133,7 @@ fn save(clerk: scenarios.TestClient, query: Str, bell_seconds: Int) -> Int {
 
 test "a save that's behind is refused just for someone else's change, even after a restart" {
   with_server(() => {
-    (admin, clerk, _) = start_roll_call()
+    (admin, clerk, _) = sit_in_roll_call()
     query = "shown={attribute(clerk, "figures", "data-revision")}&page=1"
     expect save(admin, "", 240) == 200  // It changes nothing.
     expect save(clerk, query, 100) == 200

@@ -136,7 +136,7 @@ fn try_marking(client: TestClient) {
 test "only the clerks can tell who is marked" {
   set_time_limit(120s)
   two_worlds.run(with_server, worlds => {
-    (admin, clerk, _) = scenes.start_roll_call()
+    (admin, clerk, _) = scenes.sit_in_roll_call()
     onlookers = [add_account(admin, "speaker", "officer"), add_account(admin, "screen", "board")]
     _ = worlds.secretly(
       owner: clerk,

@@ -2,14 +2,14 @@ import tasks
 import server/scenarios { TestClient, kill, power_loss, wait }
 import ./scenes {
   add_account, count, enroll, last_rows, mark_all, marked, present, rows, send_swipe,
-  start_roll_call, status, swipe_by_hand, with_server,
+  sit_in_roll_call, status, swipe_by_hand, with_server,
 }
 
 with scenarios
 
 test "marks move nobody, write nothing in the record, and may be repeated" {
   with_server(() => {
-    (_, clerk, _) = start_roll_call()
+    (_, clerk, _) = sit_in_roll_call()
     expect clerk.get("/roll-call").text_at("started_at").starts_with("2027-03-01T09:00:00")
     mark_all(clerk, ["ed", "ann", "di", "ed"])
     expect marked(clerk) == ["ann", "di", "ed"]
@@ -23,7 +23,7 @@ test "marks move nobody, write nothing in the record, and may be repeated" {
 
 test "any entry marks its member and any exit unmarks them, but only during a roll call" {
   with_server(() => {
-    (_, clerk, door) = start_roll_call()
+    (_, clerk, door) = sit_in_roll_call()
     mark_all(clerk, ["ed"])
     expect swipe_by_hand(clerk, "ed", "exit") == "unmatched_exit"
     expect swipe_by_hand(clerk, "ann", "entry") == "already_in"
@@ -39,7 +39,7 @@ test "any entry marks its member and any exit unmarks them, but only during a ro
 
 test "a roll call goes on through a new name or badge, and any change of status" {
   with_server(() => {
-    (_, clerk, door) = start_roll_call()
+    (_, clerk, door) = sit_in_roll_call()
     mark_all(clerk, ["ed"])
     _ = enroll(clerk, "ed", "Edda", "EDDA")
     _ = send_swipe(door, "CY", "exit")
@@ -57,7 +57,7 @@ test "a roll call goes on through a new name or badge, and any change of status"
 // The ticket's case 5.
 test "a roll call outlasts a crash, and canceling it moves nobody" {
   with_server(() => {
-    (admin, clerk, _) = start_roll_call()
+    (admin, clerk, _) = sit_in_roll_call()
     mark_all(clerk, ["ann", "ed"])
     _ = clerk.delete("/members/ed")
     _ = enroll(clerk, "ed", "Ed", "ED")
@@ -97,7 +97,7 @@ fn close_now(clerk: TestClient) { expect clerk.post("/roll-call/close", "").stat
 // The ticket's case 1.
 test "closing counts just those marked, and rings no false bell on the way" {
   with_server(() => {
-    (admin, clerk, door) = start_roll_call()
+    (admin, clerk, door) = sit_in_roll_call()
     since = clerk.get("/chamber").text_at("present.0.since")
     mark_all(clerk, ["ed", "ann", "di"])
     expect marked(clerk) == ["ann", "di", "ed"] and present(clerk) == ["ann", "bo", "cy"]
@@ -126,7 +126,7 @@ test "closing counts just those marked, and rings no false bell on the way" {
 // Case 2.
 test "the latest swipe or mark wins, and a closing that's short starts a whole bell" {
   with_server(() => {
-    (_, clerk, door) = start_roll_call()
+    (_, clerk, door) = sit_in_roll_call()
     mark_all(clerk, ["ann", "bo", "ed"])
     for (badge, direction, outcome, counted) in [
       ("DI", "entry", "entered", 4),
@@ -156,7 +156,7 @@ test "the latest swipe or mark wins, and a closing that's short starts a whole b
 
 // Cy leaves at 09:00, which starts the bell. Returns the clerk, who has then marked `ids`.
 fn mark_during_bell(ids: [Str]) -> TestClient {
-  (_, clerk, door) = start_roll_call()
+  (_, clerk, door) = sit_in_roll_call()
   _ = send_swipe(door, "CY", "exit")
   mark_all(clerk, ids)
   expect status(clerk) == "bell"
@@ -204,7 +204,7 @@ test "a bell doesn't wait for a roll call, and closing doesn't end a suspension"
 // Case 6, as far as its page.
 test "closing outside a sitting can empty the chamber, and rings no bell" {
   with_server(() => {
-    (_, clerk, _) = start_roll_call()
+    (_, clerk, _) = sit_in_roll_call()
     _ = clerk.post("/sitting/adjourn", "")
     close_now(clerk)
     expect count(clerk) == 0 and status(clerk) == "adjourned"
@@ -255,7 +255,7 @@ test "the roll is called in ASCII order of id, even if it's empty or there are n
 test "whatever fails, a closing is all there or not at all" {
   set_time_limit(120s)
   with_server(() => {
-    (_, clerk, _) = start_roll_call()
+    (_, clerk, _) = sit_in_roll_call()
     mark_all(clerk, ["ann", "di"])
     reply = simulate(() => clerk.post("/roll-call/close", ""))
     power_loss()
@@ -278,7 +278,7 @@ test "whatever fails, a closing is all there or not at all" {
 test "two closings, a mark and a swipe at once are taken one after another" {
   set_time_limit(120s)
   with_server(() => {
-    (admin, clerk, door) = start_roll_call()
+    (admin, clerk, door) = sit_in_roll_call()
     mark_all(clerk, ["ann", "bo"])
     statuses = simulate(only: [], () => tasks.map_index(4, i => {
       reply = match i {

@@ -97,8 +97,8 @@ pub fn sit_without_ed() -> (TestClient, TestClient, TestClient) {
   (admin, clerk, door)
 }
 
-// The same with Di out, once the clerk has started a roll call.
-pub fn start_roll_call() -> (TestClient, TestClient, TestClient) {
+// Opens a sitting with Ann, Bo and Cy, as `open_sitting_of_five` does, and starts a roll call.
+pub fn sit_in_roll_call() -> (TestClient, TestClient, TestClient) {
   (admin, clerk, door) = open_sitting_of_five()
   expect clerk.post("/roll-call", "").status() == 204
   (admin, clerk, door)

@@ -2,28 +2,18 @@
 import tasks
 import server/scenarios { TestClient, kill, move_clock, power_loss, wait }
 import ./scenes {
-  add_account, add_door, count, enroll, last_rows, log_in, mark_all, marked, present, send_swipe,
-  status, swipe_by_hand, with_server,
+  add_account, count, last_rows, mark_all, marked, present, send_swipe, status, swipe_by_hand,
+  with_server,
 }
 
 with scenarios
 
-// As the ticket's cases begin: a sitting of five seats, whose quorum is three. All but Ed came in
-// by a door at 08:00, and it's now 09:00. Returns the admin, a clerk and the door.
+// As `sit_without_ed`, but they came in at 08:00, and it's now 09:00.
 fn sit_for_an_hour() -> (TestClient, TestClient, TestClient) {
   move_clock(-1h)
-  admin = log_in("admin")
-  (clerk, door) = (add_account(admin, "clerk", "clerk"), add_door(admin, "North"))
-  orders = `{"seats":5,"vacancies":0,"fraction":{"numerator":3,"denominator":5},"bell_seconds":240}`
-  expect clerk.put("/orders", orders).int_at("quorum") == 3
-  for name in ["Ann", "Bo", "Cy", "Di", "Ed"] {
-    _ = enroll(clerk, name.lower_ascii(), name, name.upper_ascii())
-  }
-
-  for badge in ["ANN", "BO", "CY", "DI"] { _ = send_swipe(door, badge, "entry") }
-  expect clerk.post("/sitting/open", "").status() == 204
+  clients = scenes.sit_without_ed()
   wait(1h)
-  (admin, clerk, door)
+  clients
 }
 
 // Returns the reply's status.
