@@ -6,33 +6,6 @@ import ./scenes {
 
 with scenarios
 
-test "a member is counted once, however many times they swipe in" {
-  with_server(() => {
-    clerk = log_in("admin")
-    _ = enroll(clerk, "ann", "Ann", "B1")
-    expect swipe_by_hand(clerk, "ann", "entry") == "entered"
-    expect swipe_by_hand(clerk, "ann", "entry") == "already_in"
-    kill()
-    start([])
-    expect swipe_by_hand(clerk, "ann", "entry") == "already_in"
-    expect count(clerk) == 1
-    expect swipe_by_hand(clerk, "ann", "exit") == "left"
-    expect count(clerk) == 0
-  })
-}
-
-test "an exit with no entry changes nobody's count" {
-  with_server(() => {
-    clerk = log_in("admin")
-    for id in ["ann", "bo"] { _ = enroll(clerk, id, id, id) }
-    expect swipe_by_hand(clerk, "ann", "exit") == "unmatched_exit"
-    expect count(clerk) == 0
-    _ = swipe_by_hand(clerk, "bo", "entry")
-    expect swipe_by_hand(clerk, "ann", "exit") == "unmatched_exit"
-    expect count(clerk) == 1
-  })
-}
-
 test "those present are listed by name, until they're taken off the roll" {
   with_server(() => {
     clerk = log_in("admin")
@@ -95,6 +68,22 @@ test "a page is told of each swipe, and of a suspension that no request causes" 
   })
 }
 
+test "only the clerks are told of a mark, and everyone of a roll call's end" {
+  with_server(() => {
+    (admin, clerk, _) = scenes.sit_in_roll_call()
+    (other_clerk, speaker) =
+      (admin.stream("/events"), add_account(admin, "speaker", "officer").stream("/events"))
+    _ = (other_clerk.read_for(1s), speaker.read_for(1s))
+    for method in ["PUT", "DELETE"] {
+      _ = clerk.call(method, "/roll-call/marks/ed", "")
+      expect other_clerk.read_for(1s).size == 1 and speaker.read_for(1s).is_empty()
+    }
+
+    _ = clerk.post("/roll-call/cancel", "")
+    expect other_clerk.read_for(1s).size == 1 and speaker.read_for(1s).size == 1
+  })
+}
+
 test "no suspension is shown while the swipe that prevents it is being saved" {
   with_server(() => {
     (admin, door) = open_sitting()
@@ -111,53 +100,5 @@ test "no suspension is shown while the swipe that prevents it is being saved" {
 
     expect shown_meanwhile.contains("<h1>Quorum bell</h1>") and shown_meanwhile.contains(">0:00<")
     expect outcome == "entered" and status(admin) == "sitting"
-  })
-}
-
-const refusal_warning = "A swipe could not be saved"
-
-test "the board warns that its count may be wrong while the disk is full" {
-  with_server(() => {
-    (admin, door) = open_sitting()
-    expect not admin.get("/board").contains(refusal_warning)
-    set_disk_fault(:full)
-    expect send_swipe(door, "ANN", "exit").status() == 507
-    expect admin.get("/board").contains(refusal_warning)
-
-    set_disk_fault(:ok)
-    wait(1m)
-    expect send_swipe(door, "ANN", "exit").text_at("outcome") == "left"
-    expect not admin.get("/board").contains(refusal_warning)
-  })
-}
-
-type Trouble = nothing | full_disk | failing_disk | slow_disk | reused_key
-
-test "whatever stops a door's swipe, each page either counts it or warns" {
-  trouble = each(Trouble.all)
-  (badge, direction, true_count) = each(("ANN", "exit", 1), ("CY", "entry", 3))
-  with_server(() => {
-    (admin, door) = open_sitting()
-    earlier = door.with_header("idempotency-key", "earlier")
-    _ = send_swipe(earlier, "BO", "entry")
-    live = admin.stream("/events")
-    _ = live.read_for(1s)
-    match trouble {
-      :nothing | :reused_key => {}
-      :full_disk => set_disk_fault(:full)
-      :failing_disk => set_disk_fault(:error)
-      :slow_disk => set_disk_fault(:slow(3s))
-    }
-
-    _ = send_swipe(if trouble is :reused_key { earlier } else { door }, badge, direction)
-    _ = send_swipe(earlier, "BO", "entry")  // A retry saves nothing, so it's no sign of recovery.
-
-    is_wrong = count(admin) != true_count
-    expect is_wrong == (trouble is not :nothing | :slow_disk)
-    for path in ["/board", "/speaker"] {
-      expect admin.get(path).contains(refusal_warning) == is_wrong
-    }
-
-    expect live.read_for(2s).size == 1
   })
 }

@@ -1,5 +1,6 @@
-import server/scenarios { anonymous, kill, start }
-import ./scenes { log_in, enroll, set_seats, with_server }
+import tasks
+import server/scenarios { TestClient, anonymous, kill, power_loss, start }
+import ./scenes { clerk_page_attribute, enroll, log_in, set_seats, sit_in_roll_call, with_server }
 
 with scenarios
 
@@ -69,5 +70,41 @@ test "figures that make no sense are refused" {
 
     expect clerk.get("/orders").status() == 404
     expect clerk.put("/orders", good).status() == 200
+  })
+}
+
+// Returns the reply's status.
+fn save(clerk: TestClient, query: Str, bell_seconds: Int) -> Int {
+  rest = `"seats":5,"vacancies":0,"fraction":{"numerator":3,"denominator":5}`
+  clerk.put("/orders?{query}", "\{{rest},\"bell_seconds\":{bell_seconds}}").status()
+}
+
+test "a save that's behind is refused just for someone else's change, even after a restart" {
+  with_server(() => {
+    (admin, clerk, _) = sit_in_roll_call()
+    query = "shown={clerk_page_attribute(clerk, "figures", "data-revision")}&page=1"
+    expect save(admin, "", 240) == 200  // It changes nothing.
+    expect save(clerk, query, 100) == 200
+    power_loss()
+    start([])
+    expect save(clerk, query, 200) == 200
+
+    for bell_seconds in [300, 200] { expect save(admin, "", bell_seconds) == 200 }
+    expect save(clerk, query, 400) == 409 and save(clerk, "shown=", 400) == 400
+    expect clerk.get("/orders").int_at("orders.bell_seconds") == 200
+  })
+}
+
+test "of pages that save at once from the same figures, just one is taken" {
+  set_time_limit(120s)
+  with_server(() => {
+    clerk = scenes.log_in("admin")
+    shown = clerk_page_attribute(clerk, "figures", "data-revision")
+    statuses = simulate(
+      only: [],
+      () => tasks.map_index(3, i => save(clerk, "shown={shown}&page={i}", i + 1)),
+    )
+    expect statuses.sorted() == [200, 409, 409]
+    expect statuses.find(200) == clerk.get("/orders").int_at("orders.bell_seconds") - 1
   })
 }

@@ -1,4 +1,3 @@
-import tasks
 import server/scenarios
 import ./scenes { add_account, enroll, mark_all, send_swipe, sit_in_roll_call, with_server }
 
@@ -100,89 +99,5 @@ test "the other pages link to it just for those who may use it" {
         expect client.get(path).body.contains(`href="/clerk"`) == may
       }
     }
-  })
-}
-
-test "only the clerks are told of a mark, and everyone of a roll call's end" {
-  with_server(() => {
-    (admin, clerk, _) = sit_in_roll_call()
-    (other_clerk, speaker) =
-      (admin.stream("/events"), add_account(admin, "speaker", "officer").stream("/events"))
-    _ = (other_clerk.read_for(1s), speaker.read_for(1s))
-    for method in ["PUT", "DELETE"] {
-      _ = clerk.call(method, "/roll-call/marks/ed", "")
-      expect other_clerk.read_for(1s).size == 1 and speaker.read_for(1s).is_empty()
-    }
-
-    _ = clerk.post("/roll-call/cancel", "")
-    expect other_clerk.read_for(1s).size == 1 and speaker.read_for(1s).size == 1
-  })
-}
-
-fn attribute(clerk: scenarios.TestClient, id: Str, name: Str) -> Text {
-  page = clerk.get("/clerk").body
-  element = page.cut_text("id=\"{id}\"").1 else panic("the page has that element")
-  copy (element.cut_text("{name}=\"").1 else panic("it has that attribute")).cut('"').0
-}
-
-// Returns the reply's status.
-fn save(clerk: scenarios.TestClient, query: Str, bell_seconds: Int) -> Int {
-  rest = `"seats":5,"vacancies":0,"fraction":{"numerator":3,"denominator":5}`
-  clerk.put("/orders?{query}", "\{{rest},\"bell_seconds\":{bell_seconds}}").status()
-}
-
-test "a save that's behind is refused just for someone else's change, even after a restart" {
-  with_server(() => {
-    (admin, clerk, _) = sit_in_roll_call()
-    query = "shown={attribute(clerk, "figures", "data-revision")}&page=1"
-    expect save(admin, "", 240) == 200  // It changes nothing.
-    expect save(clerk, query, 100) == 200
-    scenarios.power_loss()
-    scenarios.start([])
-    expect save(clerk, query, 200) == 200
-
-    for bell_seconds in [300, 200] { expect save(admin, "", bell_seconds) == 200 }
-    expect save(clerk, query, 400) == 409 and save(clerk, "shown=", 400) == 400
-    expect clerk.get("/orders").int_at("orders.bell_seconds") == 200
-  })
-}
-
-test "of pages that save at once from the same figures, just one is taken" {
-  set_time_limit(120s)
-  with_server(() => {
-    clerk = scenes.log_in("admin")
-    shown = attribute(clerk, "figures", "data-revision")
-    statuses = simulate(
-      only: [],
-      () => tasks.map_index(3, i => save(clerk, "shown={shown}&page={i}", i + 1)),
-    )
-    expect statuses.sorted() == [200, 409, 409]
-    expect statuses.find(200) == clerk.get("/orders").int_at("orders.bell_seconds") - 1
-  })
-}
-
-test "a page's press ends its own roll call after a restart, and never one that races it" {
-  set_time_limit(120s)
-  button = each("close", "cancel")
-  with_server(() => {
-    clerk = scenes.log_in("admin")
-    _ = clerk.post("/roll-call", "")
-    path = attribute(clerk, button, "data-path")
-    _ = simulate(
-      only: [],
-      () => tasks.all(
-        () => clerk.post(path, "").status(),
-        () => {
-          _ = clerk.post("/roll-call/cancel", "")
-          clerk.post("/roll-call", "").status()
-        },
-      ),
-    )
-
-    newer_path = attribute(clerk, button, "data-path")
-    scenarios.kill()
-    scenarios.start([])
-    expect clerk.post(path, "").text_at("error") == "other_roll_call"
-    expect clerk.post(newer_path, "").status() == 204
   })
 }

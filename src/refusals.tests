@@ -31,6 +31,38 @@ test "the pages warn until each member whose swipe was refused has swiped again"
   })
 }
 
+type Trouble = nothing | full_disk | failing_disk | slow_disk | reused_key
+
+test "whatever stops a door's swipe, each page either counts it or warns" {
+  trouble = each(Trouble.all)
+  (badge, member, direction, true_count) =
+    each(("ANN", "Ann (ann)", "exit", 1), ("CY", "Cy (cy)", "entry", 3))
+  with_server(() => {
+    (admin, door) = scenes.open_sitting()
+    earlier = door.with_header("idempotency-key", "earlier")
+    _ = send_swipe(earlier, "BO", "entry")
+    live = admin.stream("/events")
+    _ = live.read_for(1s)
+    match trouble {
+      :nothing | :reused_key => {}
+      :full_disk => set_disk_fault(:full)
+      :failing_disk => set_disk_fault(:error)
+      :slow_disk => set_disk_fault(:slow(3s))
+    }
+
+    _ = send_swipe(if trouble is :reused_key { earlier } else { door }, badge, direction)
+    _ = send_swipe(earlier, "BO", "entry")  // A retry saves nothing, so it's no sign of recovery.
+
+    is_wrong = count(admin) != true_count
+    expect is_wrong == (trouble is not :nothing | :slow_disk)
+
+    var named: List<Text> = if is_wrong { [member] } else { [] }
+    if trouble is :failing_disk { named.push("Bo (bo)") }  // Then even his retry is refused.
+    expect_warning_of(admin, named.sorted())
+    expect live.read_for(2s).size == 1
+  })
+}
+
 test "a roll call ends the warning only if it started after the refusal, and is closed" {
   with_server(() => {
     (_, clerk, door) = sit_without_ed()

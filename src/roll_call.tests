@@ -1,8 +1,8 @@
 import tasks
 import server/scenarios { TestClient, kill, power_loss, wait }
 import ./scenes {
-  add_account, count, enroll, last_rows, mark_all, marked, present, rows, send_swipe,
-  sit_in_roll_call, status, swipe_by_hand, with_server,
+  add_account, clerk_page_attribute, count, enroll, last_rows, mark_all, marked, present, rows,
+  send_swipe, sit_in_roll_call, status, swipe_by_hand, with_server,
 }
 
 with scenarios
@@ -54,7 +54,6 @@ test "a roll call goes on through a new name or badge, and any change of status"
   })
 }
 
-// The ticket's case 5.
 test "a roll call outlasts a crash, and canceling it moves nobody" {
   with_server(() => {
     (admin, clerk, _) = sit_in_roll_call()
@@ -94,7 +93,6 @@ test "a roll call outlasts a crash, and canceling it moves nobody" {
 
 fn close_now(clerk: TestClient) { expect clerk.post("/roll-call/close", "").status() == 204 }
 
-// The ticket's case 1.
 test "closing counts just those marked, and rings no false bell on the way" {
   with_server(() => {
     (admin, clerk, door) = sit_in_roll_call()
@@ -123,7 +121,6 @@ test "closing counts just those marked, and rings no false bell on the way" {
   })
 }
 
-// Case 2.
 test "the latest swipe or mark wins, and a closing that's short starts a whole bell" {
   with_server(() => {
     (_, clerk, door) = sit_in_roll_call()
@@ -163,7 +160,6 @@ fn mark_during_bell(ids: [Str]) -> TestClient {
   clerk
 }
 
-// Case 3.
 test "a closing that finds a quorum stops the bell" {
   with_server(() => {
     clerk = mark_during_bell(["ann", "bo", "di"])
@@ -188,7 +184,6 @@ test "a bell that's still short after a closing keeps its end" {
   })
 }
 
-// Case 4.
 test "a bell doesn't wait for a roll call, and closing doesn't end a suspension" {
   with_server(() => {
     clerk = mark_during_bell(["ann", "bo", "di"])
@@ -201,7 +196,6 @@ test "a bell doesn't wait for a roll call, and closing doesn't end a suspension"
   })
 }
 
-// Case 6, as far as its page.
 test "closing outside a sitting can empty the chamber, and rings no bell" {
   with_server(() => {
     (_, clerk, _) = sit_in_roll_call()
@@ -297,7 +291,33 @@ test "two closings, a mark and a swipe at once are taken one after another" {
   })
 }
 
-// Case 8. test/largest_chamber.py times it, on the built program.
+test "a page's press ends its own roll call after a restart, and never one that races it" {
+  set_time_limit(120s)
+  button = each("close", "cancel")
+  with_server(() => {
+    clerk = scenes.log_in("admin")
+    _ = clerk.post("/roll-call", "")
+    path = clerk_page_attribute(clerk, button, "data-path")
+    _ = simulate(
+      only: [],
+      () => tasks.all(
+        () => clerk.post(path, "").status(),
+        () => {
+          _ = clerk.post("/roll-call/cancel", "")
+          clerk.post("/roll-call", "").status()
+        },
+      ),
+    )
+
+    newer_path = clerk_page_attribute(clerk, button, "data-path")
+    kill()
+    scenarios.start([])
+    expect clerk.post(path, "").text_at("error") == "other_roll_call"
+    expect clerk.post(newer_path, "").status() == 204
+  })
+}
+
+// test/largest_chamber.py times this closing, on the built program.
 test "a power cut during the closing of 10,000 leaves all of it or none" {
   set_time_limit(480s)
   with_server(() => {

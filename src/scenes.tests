@@ -120,6 +120,14 @@ pub fn present(client: TestClient) -> List<Text> {
   List.filled_by(chamber.int_at("count"), i => chamber.text_at("present.{i}.id"))
 }
 
+// ## The pages
+
+pub fn clerk_page_attribute(clerk: TestClient, id: Str, name: Str) -> Text {
+  page = clerk.get("/clerk").body
+  element = page.cut_text("id=\"{id}\"").1 else panic("the page has that element")
+  copy (element.cut_text("{name}=\"").1 else panic("it has that attribute")).cut('"').0
+}
+
 // The words of a page's warning of a refused swipe, if it has one.
 fn warning_on(client: TestClient, path: Str) -> Text? {
   page = client.get(path)

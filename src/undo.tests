@@ -21,7 +21,6 @@ fn undo(client: TestClient, id: Str) -> Int {
   client.post("/members/{id}/swipes/undo", "").status()
 }
 
-// The ticket's case 1.
 test "another clerk undoes an exit once, and the member gets their time back" {
   with_server(() => {
     (admin, clerk, door) = sit_for_an_hour()
@@ -39,7 +38,6 @@ test "another clerk undoes an exit once, and the member gets their time back" {
   })
 }
 
-// Case 2.
 test "an entry can be undone after a crash, and others stay where they are now" {
   with_server(() => {
     (_, clerk, door) = sit_for_an_hour()
@@ -62,7 +60,6 @@ fn start_bell_by_hand() -> (TestClient, TestClient) {
   (clerk, door)
 }
 
-// Case 3.
 test "undoing the exit that started a bell stops it" {
   with_server(() => {
     (clerk, _) = start_bell_by_hand()
@@ -78,7 +75,6 @@ test "undoing the exit that started a bell stops it" {
   })
 }
 
-// Case 4.
 test "an undo that leaves the sitting short starts a bell" {
   with_server(() => {
     (_, clerk, door) = sit_for_an_hour()
@@ -93,7 +89,6 @@ test "an undo that leaves the sitting short starts a bell" {
   })
 }
 
-// Case 5.
 test "an undo gives back the mark that the member had" {
   with_server(() => {
     (_, clerk, _) = sit_for_an_hour()
@@ -108,7 +103,6 @@ test "an undo gives back the mark that the member had" {
   })
 }
 
-// Case 6.
 test "an undo that's refused changes nothing" {
   with_server(() => {
     (admin, clerk, door) = sit_for_an_hour()

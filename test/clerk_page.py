@@ -47,7 +47,7 @@ def open_page(caller=None):
 
 
 def set_up():
-    """As the ticket's cases begin: Ann, Bo and Cy are counted, in a sitting and a new roll call."""
+    """Ann, Bo and Cy are counted, in a sitting and a new roll call."""
     for path in ["/sitting/adjourn", "/roll-call/cancel"]:
         call(admin, "POST", path, allowed=[409])
     call(admin, "PUT", "/orders", ORDERS)
@@ -91,7 +91,7 @@ def test_a_sitting_is_run_from_the_page():
         assert tab.texts("h1") == [title] and tab.focused_id() == "sitting"
 
 
-def test_a_refusal_stays_until_the_next_press():  # The ticket's case 6.
+def test_a_refusal_stays_until_the_next_press():
     tab = open_page()
     for button in ["adjourn", "close", "open"]:
         tab.press(button)
@@ -203,7 +203,7 @@ def test_every_button_takes_any_number_of_quick_clicks_as_one_press():
     assert kinds >= {"open", "adjourn", "start", "close", "cancel", "save", "swipe", "mark", "undo"}, kinds
 
 
-def test_two_clerks_see_each_others_marks_and_keep_what_they_type():  # Case 7.
+def test_two_clerks_see_each_others_marks_and_keep_what_they_type():
     first, second, board = open_page(), open_page(second_clerk), open_tab(first_clerk, "/board")
     for id in ["ann", "bo"]:
         first.press(f"mark-{id}")
@@ -234,7 +234,7 @@ def undo_buttons(tab):
     return [id for id, words in zip(ids, tab.texts("button")) if words == "Undo"]
 
 
-def test_two_clerks_see_undo_come_and_go():  # Case 7 of the ticket for undoing.
+def test_two_clerks_see_undo_come_and_go():
     sit_without_ed()
     first, second = open_page(), open_page(second_clerk)
     assert undo_buttons(first) == undo_buttons(second) == []
