@@ -47,7 +47,8 @@ fn draw(state: State, now: Now, unaccounted: [Text]) -> LivePage {
 
 // They're named in the order of `people`, since it's slow to sort a large roll twice.
 fn names_of(ids: Set<Text>, people: [(Text, Name)]) -> Text {
-  people.filter(person => ids.has(person.0)).map(((id, name)) => "{name} ({id})").join(", ")
+  named = people.filter_map(((id, name)) => if ids.has(id) { some("{name} ({id})") } else { none })
+  named.join(", ")
 }
 
 fn button(id: Str, path: Url, words: Str) -> Html {
