@@ -68,7 +68,7 @@
 
 ### The record
 - A day's record is a calendar day, so a sitting that passes midnight is in two. A row has the count
-  and quorum just after its event, and names as they were then.
+  and quorum just after its event, and names as they were then. A row for the bell has nobody in `by`.
 - A roll call writes `roll_call_started` and `roll_call_cancelled`, and nothing for a mark. Closing
   writes `called_present` or `called_absent` for every member in ASCII order of id, and then
   `roll_call_closed`. These have the final count, and name the clerk who closed it. A member whom it

@@ -165,9 +165,10 @@ request, and that the answer reaches the JSON, the page or the file unharmed.
 - A swipe leaves its member in or out as it says, counts them at most once and moves nobody else (1).
   Each gets a row, and just unknown badges and exits without an entry are flagged (2).
 - The quorum is the fraction of the filled seats, rounded up (3).
-- The clerk's actions succeed whenever they should, as opening an adjourned sitting does if it has a
-  quorum. A save or the end of a roll call is refused if it would overrule what its page hadn't shown (13).
-- A bell runs out within a second of its real end, whatever the clock shows (5).
+- An adjourned sitting can be opened, and a suspended one resumed, just if there's a quorum.
+- A request that says what its page showed can't end another roll call, or replace figures that someone
+  else has changed since (13).
+- A bell runs out within a second of its end by the stopwatch, whatever the clock shows (5).
 - The board is given the saved count, quorum and status, and the bell's time left.
 
 The proofs are about what's saved, so a request can still be refused because it's malformed, the disk
