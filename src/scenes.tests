@@ -63,43 +63,43 @@ pub fn once_there_is_room(call: fn() -> Reply) -> Reply {
 
 pub fn status(client: TestClient) -> Text { client.get("/chamber").text_at("status") }
 
+// Enrolls these members, lets the first few in, and opens a sitting. Each one's badge is their id
+// in capitals.
+fn enroll_and_open(clerk: TestClient, door: TestClient, names: [Str], inside: Size) {
+  for name in names {
+    _ = enroll(clerk, name.lower_ascii(), name, name.upper_ascii())
+  }
+
+  for name in names[..inside] { _ = send_swipe(door, name.upper_ascii(), "entry") }
+  expect clerk.post("/sitting/open", "").status() == 204
+}
+
 // Opens a sitting of four seats, so the quorum is two. Ann and Bo are in, and Cy and Di are out.
-// Each one's badge is their id in capitals. Returns the admin and a door.
+// Returns the admin and a door.
 pub fn open_sitting() -> (TestClient, TestClient) {
   admin = log_in("admin")
   door = add_door(admin, "North")
   _ = set_seats(admin, 4, 0)
-  for name in ["Ann", "Bo", "Cy", "Di"] {
-    _ = enroll(admin, name.lower_ascii(), name, name.upper_ascii())
-  }
-
-  for badge in ["ANN", "BO"] { _ = send_swipe(door, badge, "entry") }
-  expect admin.post("/sitting/open", "").status() == 204
+  enroll_and_open(admin, door, ["Ann", "Bo", "Cy", "Di"], inside: 2)
   (admin, door)
 }
 
-// Opens a sitting of five seats, whose quorum is three. Ann, Bo and Cy are in, and Di and Ed are
-// out. Returns the admin, a clerk and a door.
-fn open_sitting_of_five() -> (TestClient, TestClient, TestClient) {
-  (admin, door) = open_sitting()
-  clerk = add_account(admin, "clerk", "clerk")
-  _ = enroll(clerk, "ed", "Ed", "ED")
-  _ = send_swipe(door, "CY", "entry")
+// Opens a sitting of five seats, whose quorum is three. Returns the admin, a clerk and a door.
+fn open_sitting_of_five(inside: Size) -> (TestClient, TestClient, TestClient) {
+  admin = log_in("admin")
+  (clerk, door) = (add_account(admin, "clerk", "clerk"), add_door(admin, "North"))
   orders = `{"seats":5,"vacancies":0,"fraction":{"numerator":3,"denominator":5},"bell_seconds":240}`
   expect clerk.put("/orders", orders).int_at("quorum") == 3
+  enroll_and_open(clerk, door, ["Ann", "Bo", "Cy", "Di", "Ed"], inside)
   (admin, clerk, door)
 }
 
-// The same, with Di in too.
-pub fn sit_without_ed() -> (TestClient, TestClient, TestClient) {
-  (admin, clerk, door) = open_sitting_of_five()
-  _ = send_swipe(door, "DI", "entry")
-  (admin, clerk, door)
-}
+// That sitting, with all but Ed in.
+pub fn sit_without_ed() -> (TestClient, TestClient, TestClient) { open_sitting_of_five(inside: 4) }
 
-// Opens a sitting with Ann, Bo and Cy, as `open_sitting_of_five` does, and starts a roll call.
+// That sitting, with Ann, Bo and Cy in, once the clerk has started a roll call.
 pub fn sit_in_roll_call() -> (TestClient, TestClient, TestClient) {
-  (admin, clerk, door) = open_sitting_of_five()
+  (admin, clerk, door) = open_sitting_of_five(inside: 3)
   expect clerk.post("/roll-call", "").status() == 204
   (admin, clerk, door)
 }
