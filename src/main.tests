@@ -146,7 +146,7 @@ test "only the clerks can tell who is marked" {
 
     for onlooker in onlookers {
       for path in ["/accounts/eve", "/doors/eve"] { _ = onlooker.delete(path) }
-      _ = onlooker.post("/sitting/resume", "")
+      for path in ["/sitting/resume", "/members/ann/swipes/undo"] { _ = onlooker.post(path, "") }
       try_marking(onlooker)
     }
 
